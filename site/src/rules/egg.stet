@@ -1,0 +1,76 @@
+// An egg on the calendar, whether it has been laid or is only projected.
+import ./days { Run, Span, runs }
+import ./journey { Journey, Place }
+
+pub const oldest_age = 150
+
+pub type Age = Int where 0 <= it <= oldest_age
+pub type Outcome = developing | hatched(age: Age) | failed(age: Age)
+
+// `clutch` and `number` count from 0.
+pub data EggId { pair: Int, clutch: Size, number: Size }
+
+pub data Egg {
+  key id: EggId,
+  laid: Int,
+  is_projected: Bool,
+  // The days on which the species' timings say that it's due.
+  due: Span,
+  journey: Journey,
+  outcome: Outcome,
+} where laid < due.first
+
+pub type Spell = Run<Place>
+
+pub fn Egg.age_on(self, day: Int) -> Int { day - @laid }
+
+// The days on which it may hatch, or the day on which it did. A failed egg has none.
+pub fn Egg.hatching_window(self) -> Span? {
+  match @outcome {
+    :developing => @due
+    :hatched(age) => Span.on(@laid + age)
+    :failed(_) => none
+  }
+}
+
+// The days on which it needs a place. Until it's known to have hatched, it may take the longest.
+pub fn Egg.life(self) -> Span {
+  last = match @outcome {
+    :developing => @due.last
+    :hatched(age) | :failed(age) => @laid + age
+  }
+
+  Span { first: @laid, last }
+}
+
+pub fn Egg.place_on(self, day: Int) -> Place? {
+  claim if @hatching_window() is some(window) {
+    (result is not none) == (@laid <= day <= window.last)
+  }
+
+  if @life().has(day) { @journey.place_at(@age_on(day)) } else { none }
+}
+
+// The pieces of the egg's bar.
+pub fn Egg.spells(self) -> List<Spell> {
+  // Each day of its life is in exactly one spell, and that spell names its place on that day.
+  claim every day in @life().first..=@life().last {
+    any spell in result { spell.span.has(day) }
+  }
+
+  claim every later in 0..result.size {
+    every earlier in 0..later { result[earlier].span.last < result[later].span.first }
+  }
+
+  claim every spell in result {
+    every day in spell.span.first..=spell.span.last { @place_on(day) == spell.value }
+  }
+
+  runs(@laid, List.filled_by(@life().size(), age => @journey.place_at(age)))
+}
+
+// Whether it's in `place` on any day on which it may hatch.
+pub fn Egg.may_hatch_in(self, place: Place) -> Bool {
+  window = @hatching_window() else return false
+  window.days().any(day => @place_on(day) == place)
+}
