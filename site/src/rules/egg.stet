@@ -12,7 +12,7 @@ pub data EggId { pair: Int, clutch: Size, number: Size }
 
 pub data Egg {
   key id: EggId,
-  laid: Int,
+  laid: Size,
   is_projected: Bool,
   // The days on which the species' timings say that it's due.
   due: Span,

@@ -1,0 +1,34 @@
+// A clutch on the calendar, and when it counts as removed.
+import ./egg { Egg }
+
+// `number` counts from 0. A clutch is projected until its first egg has been entered.
+pub data Clutch { key number: Size, is_projected: Bool, eggs: List<Egg> } where eggs.size > 0
+
+// The day from which the parents' nest stays empty. It's none if an egg may hatch there, since
+// they would then have a chick to rear, and wouldn't lay again.
+pub fn Clutch.removed_on(self) -> Int? {
+  claim (result is none) == any egg in @eggs { egg.may_hatch_in(:parents) }
+  claim if result is some(removed) {
+    every egg in @eggs {
+      every day: Int { day < removed or egg.place_on(day) != :parents }
+    }
+  }
+
+  claim if result is some(removed) {
+    any egg in @eggs { egg.laid == removed or egg.place_on(removed - 1) == :parents }
+  }
+
+  if @eggs.any(egg => egg.may_hatch_in(:parents)) { return none }
+  @eggs.map(leaves_parents_on).max()
+}
+
+fn leaves_parents_on(egg: Egg) -> Int {
+  claim every day: Int { day < result or egg.place_on(day) != :parents }
+  claim result == egg.laid or egg.place_on(result - 1) == :parents
+
+  for day in reverse egg.laid..=egg.life().last {
+    if egg.place_on(day) == :parents { return day + 1 }
+  }
+
+  egg.laid
+}

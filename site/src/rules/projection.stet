@@ -1,0 +1,91 @@
+// Works out each pair's clutches: those that were entered, and those that removals lead to.
+import ./clutch { Clutch }
+import ./days { Span }
+import ./egg { Egg, EggId }
+import ./season { LaidEgg, Laying, Season }
+
+// What a pair does after a clutch.
+pub type Outlook = lays_again(day: Int) | keeps_sitting | has_laid_enough | too_late
+
+pub fn outlook(season: Season, clutch: Clutch) -> Outlook {
+  claim match clutch.removed_on() {
+    none => result is :keeps_sitting
+    some(removed) => {
+      spec next = removed + season.species.days_to_lay_again
+      spec may_lay = clutch.number + 2 <= season.species.most_clutches
+        and (if season.laying_ends is some(end) { next <= end })
+      if result is :lays_again(day) { may_lay and day == next } else { not may_lay }
+    }
+  }
+
+  // A pair is never expected to lay while it still has an egg of this clutch to sit on.
+  claim if result is :lays_again(next) {
+    every egg in clutch.eggs {
+      every day: Int { day < next or egg.place_on(day) != :parents }
+    }
+  }
+
+  removed = clutch.removed_on() else return :keeps_sitting
+  if clutch.number + 1 >= season.species.most_clutches { return :has_laid_enough }
+  first_egg = removed + season.species.days_to_lay_again
+  if season.laying_ends is some(end) and first_egg > end { return :too_late }
+  :lays_again(first_egg)
+}
+
+pub fn clutches(season: Season, pair: Int) -> List<Clutch> {
+  layings = season.pairs.get(pair)?.layings else return []
+  var found = List.filled_by(layings.size, number => {
+    entered_clutch(season, pair, number, layings[number])
+  })
+
+  while found.last() is some(last) and outlook(season, last) is :lays_again(day) {
+    found.push(projected_clutch(season, pair, found.size, day))
+  }
+
+  found
+}
+
+pub fn all_eggs(season: Season) -> List<Egg> {
+  season.pairs.keys().flat_map(pair => clutches(season, pair).flat_map(clutch => clutch.eggs))
+}
+
+pub fn find_clutch(season: Season, id: EggId) -> Clutch? {
+  clutches(season, id.pair).get(id.clutch)
+}
+
+pub fn find_egg(season: Season, id: EggId) -> Egg? {
+  (try find_clutch(season, id)).eggs.get(id.number)
+}
+
+fn entered_clutch(season: Season, pair: Int, clutch: Size, laying: Laying) -> Clutch {
+  newest = laying.eggs.size - 1
+  eggs = List.filled_by(laying.eggs.size + laying.awaited, number => {
+    id = EggId { pair, clutch, number }
+    if laying.eggs.get(number) is some(entry) {
+      Egg { ..projected_egg(season, id, entry.laid), is_projected: false, outcome: entry.outcome }
+    } else {
+      wait = (number - newest) * season.species.days_between_eggs
+      projected_egg(season, id, laying.eggs[newest].laid + wait)
+    }
+  })
+
+  Clutch { number: clutch, is_projected: false, eggs }
+}
+
+fn projected_clutch(season: Season, pair: Int, clutch: Size, first_egg: Int) -> Clutch {
+  eggs = List.filled_by(season.species.clutch_size, number => {
+    laid = first_egg + number * season.species.days_between_eggs
+    projected_egg(season, EggId { pair, clutch, number }, laid)
+  })
+
+  Clutch { number: clutch, is_projected: true, eggs }
+}
+
+fn projected_egg(season: Season, id: EggId, laid: Size) -> Egg {
+  due = Span {
+    first: laid + season.species.shortest_incubation,
+    last: laid + season.species.longest_incubation,
+  }
+
+  Egg { id, laid, is_projected: true, due, journey: season.journey(id), outcome: :developing }
+}

@@ -1,0 +1,28 @@
+// Everything that the keeper has entered. The calendar is worked out from this, and isn't stored.
+import json { Json }
+import ./days { Day }
+import ./egg { EggId, Outcome }
+import ./journey { Journey }
+import ./species { Species }
+
+pub data LaidEgg { laid: Day, outcome: Outcome = :developing }
+
+// A clutch that the pair has begun. `awaited` is how many of its eggs are still to come.
+pub data Laying { eggs: List<LaidEgg>, awaited: Size = 0 }
+  where eggs.size > 0 and eggs.size + awaited <= 20
+
+pub data Pair { name: Text, layings: List<Laying> = [] }
+
+pub data Season {
+  species: Species,
+  // No clutch is projected to begin after this day.
+  laying_ends: Day? = none,
+  pairs: Map<Int, Pair> = Map(),
+  // Journeys are kept apart from laying dates, so that a projected egg can be planned for, and
+  // keeps its plan when it's laid. An egg that has none stays with its parents.
+  journeys: Map<EggId, Journey> = Map(),
+}
+
+pub Season is Json
+
+pub fn Season.journey(self, id: EggId) -> Journey { @journeys.get(id) else Journey {} }
