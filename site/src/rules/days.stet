@@ -13,6 +13,8 @@ pub fn Span.size(self) -> Int { @last - @first + 1 }
 
 pub fn Span.has(self, day: Int) -> Bool { @first <= day <= @last }
 
+pub fn Span.nearest(self, day: Int) -> Int { day.clamp(@first, @last) }
+
 pub fn Span.days(self) -> List<Int> { List.filled_by(@size(), offset => @first + offset) }
 
 pub fn Span.covers(self, other: Span) -> Bool {

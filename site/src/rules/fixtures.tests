@@ -1,6 +1,9 @@
 // A small season for the rules' tests. Its eggs hatch at 29 to 32 days, come 3 days apart, and are
 // replaced 14 days after they're removed.
 import ./egg { EggId }
+import ./journey { Place }
+import ./moves { Move, moved }
+import ./projection { all_eggs }
 import ./season { LaidEgg, Laying, Pair, Season }
 import ./species { whooping_crane }
 
@@ -14,4 +17,33 @@ pub fn one_pair() -> Season {
   laying = Laying { eggs: [LaidEgg { laid: 100 }, LaidEgg { laid: 102 }] }
   season.pairs[1] = Pair { name: "Ash", layings: [laying] }
   season
+}
+
+type Choice = Int where 0 <= it <= 40
+pub type StepKind = cut | settle | shift | take_away
+
+const places: List<Place> = [:incubator(1), :foster(1), :foster(2), :incubator(2), :parents]
+
+// A generated move. Its numbers are read so that it always names a real egg and one of its days.
+pub data Step { kind: StepKind, egg: Choice, age: Choice, other: Choice }
+
+pub fn Step.in_season(self, season: Season) -> (EggId, Move) {
+  eggs = all_eggs(season)
+  egg = eggs[@egg % eggs.size]
+  spells = egg.spells()
+  (day, place) = (egg.life().nearest(egg.laid + @age), places[@other % places.size])
+  move: Move = match @kind {
+    :cut => :cut(day, place)
+    :settle => :settle(day, place)
+    :shift => :shift(spells[@other % spells.size].span.first, day)
+    :take_away => :take_away(day, place)
+  }
+
+  (egg.id, move)
+}
+
+// The same pair, with its eggs in incubator 1 from day 110, so that more are due on 124 and 127.
+pub fn one_pair_laying_again() -> Season {
+  season = moved(one_pair(), first_egg, :settle(110, :incubator(1)))
+  moved(season, second_egg, :settle(110, :incubator(1)))
 }

@@ -3,6 +3,7 @@ import ./clutch { Clutch }
 import ./days { Span }
 import ./egg { Egg, EggId }
 import ./season { LaidEgg, Laying, Season }
+import ./species { Species }
 
 // What a pair does after a clutch.
 pub type Outlook = lays_again(day: Int) | keeps_sitting | has_laid_enough | too_late
@@ -32,14 +33,30 @@ pub fn outlook(season: Season, clutch: Clutch) -> Outlook {
   :lays_again(first_egg)
 }
 
+spec fn is_dated_by(egg: Egg, entry: LaidEgg, species: Species) -> Bool {
+  egg.laid == entry.laid
+    and egg.due.first == entry.laid + species.shortest_incubation
+    and egg.due.last == entry.laid + species.longest_incubation
+}
+
+spec fn has_entries(clutch: Clutch, laying: Laying, species: Species) -> Bool {
+  laying.eggs.size <= clutch.eggs.size
+    and every i in 0..laying.eggs.size { is_dated_by(clutch.eggs[i], laying.eggs[i], species) }
+}
+
 pub fn clutches(season: Season, pair: Int) -> List<Clutch> {
   layings = season.pairs.get(pair)?.layings else return []
-  var found = List.filled_by(layings.size, number => {
+  entered = List.filled_by(layings.size, number => {
     entered_clutch(season, pair, number, layings[number])
   })
 
-  while found.last() is some(last) and outlook(season, last) is :lays_again(day) {
-    found.push(projected_clutch(season, pair, found.size, day))
+  entered + clutches_after(season, pair, entered.last() else return [])
+}
+
+fn clutches_after(season: Season, pair: Int, latest: Clutch) -> List<Clutch> {
+  var found = List<Clutch>()
+  while outlook(season, found.last() else latest) is :lays_again(day) {
+    found.push(projected_clutch(season, pair, latest.number + 1 + found.size, day))
   }
 
   found
@@ -54,10 +71,17 @@ pub fn find_clutch(season: Season, id: EggId) -> Clutch? {
 }
 
 pub fn find_egg(season: Season, id: EggId) -> Egg? {
+  // An entered egg's dates come from its entry and the species alone, wherever it has been moved.
+  claim if season.entry(id) is some(entry) {
+    result is some(egg) and is_dated_by(egg, entry, season.species)
+  }
+
   (try find_clutch(season, id)).eggs.get(id.number)
 }
 
 fn entered_clutch(season: Season, pair: Int, clutch: Size, laying: Laying) -> Clutch {
+  claim has_entries(result, laying, season.species)
+
   newest = laying.eggs.size - 1
   eggs = List.filled_by(laying.eggs.size + laying.awaited, number => {
     id = EggId { pair, clutch, number }

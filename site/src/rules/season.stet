@@ -26,3 +26,10 @@ pub data Season {
 pub Season is Json
 
 pub fn Season.journey(self, id: EggId) -> Journey { @journeys.get(id) else Journey {} }
+
+// What was entered for an egg, or none if it hasn't been laid.
+pub fn Season.entry(self, id: EggId) -> LaidEgg? {
+  pair = try @pairs.get(id.pair)
+  laying = try pair.layings.get(id.clutch)
+  laying.eggs.get(id.number)
+}

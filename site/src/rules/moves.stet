@@ -1,0 +1,76 @@
+// The ways to move an egg. They change only journeys, and `find_egg` claims that no journey affects
+// the dates of an egg that has been laid. So none of them can change its age.
+import ./days { Span }
+import ./egg { Egg, EggId }
+import ./journey { Journey, Place }
+import ./projection { find_clutch, find_egg }
+import ./season { Season }
+
+pub type Move =
+  // Cuts a spell on `day`, and spends the rest of that spell in `place`.
+  | cut(day: Int, place: Place)
+  // Goes to `place` on `day`, and stays until it hatches.
+  | settle(day: Int, place: Place)
+  // Makes the move that was on day `from` on day `to`, or as near as leaves both spells a day.
+  | shift(from: Int, to: Int)
+  // Leaves its parents on `day`, and doesn't go back.
+  | take_away(day: Int, place: Place)
+
+pub fn moved(season: Season, id: EggId, move: Move) -> Season {
+  claim identical(result, Season { ..season, journeys: result.journeys })
+  claim every other: EggId {
+    other == id or result.journey(other) == season.journey(other)
+  }
+
+  var after = copy season
+  if find_egg(season, id) is some(egg) { after.journeys[id] = journey_after(egg, move) }
+  after
+}
+
+// Takes every egg of a clutch from its parents. One that's laid after `day` goes as it's laid.
+pub fn with_clutch_removed(season: Season, member: EggId, day: Int, place: Place) -> Season {
+  claim identical(result, Season { ..season, journeys: result.journeys })
+
+  clutch = find_clutch(season, member) else return season
+  var after = season
+  for egg in clutch.eggs { after = moved(after, egg.id, :take_away(day, place)) }
+  after
+}
+
+// The days that the move on `day` can be shifted to, or none if the egg doesn't move that day.
+pub fn leeway(egg: Egg, day: Int) -> Span? {
+  spells = egg.spells()
+  before = try spells.first_where(spell => spell.span.last + 1 == day)
+  after = try spells.first_where(spell => spell.span.first == day)
+  Span { first: before.span.first + 1, last: after.span.last }
+}
+
+fn journey_after(egg: Egg, move: Move) -> Journey {
+  var journey = egg.journey
+  life = egg.life()
+  match move {
+    :cut(day, place) => {
+      spell = egg.spells().first_where(it => it.span.has(day)) else return journey
+      if spell.span.last == life.last {
+        journey.settle(place, egg.age_on(day))
+      } else {
+        journey.stay(place, egg.age_on(day), egg.age_on(spell.span.last) + 1)
+      }
+    }
+    :settle(day, place) => if life.has(day) { journey.settle(place, egg.age_on(day)) }
+    :shift(from, to) => {
+      allowed = leeway(egg, from) else return journey
+      (old_age, new_age) = (egg.age_on(from), egg.age_on(allowed.nearest(to)))
+      if new_age < old_age {
+        journey.stay(egg.journey.place_at(old_age), new_age, old_age)
+      } else if new_age > old_age {
+        journey.stay(egg.journey.place_at(old_age - 1), old_age, new_age)
+      }
+    }
+    :take_away(day, place) => if day <= life.last {
+      journey.redirect(:parents, place, egg.age_on(life.nearest(day)))
+    }
+  }
+
+  journey
+}
