@@ -1,19 +1,32 @@
 // A small season for the rules' tests. Its eggs hatch at 29 to 32 days, come 3 days apart, and are
 // replaced 14 days after they're removed.
 import ./egg { EggId }
+import ./foster { Foster }
 import ./journey { Place }
 import ./moves { Move, moved }
 import ./projection { all_eggs }
-import ./season { LaidEgg, Laying, Pair, Season }
+import ./season { Incubator, LaidEgg, Laying, Pair, Season }
 import ./species { whooping_crane }
 
 pub const first_egg = EggId { pair: 1, clutch: 0, number: 0 }
 pub const second_egg = EggId { pair: 1, clutch: 0, number: 1 }
 pub const next_clutchs_egg = EggId { pair: 1, clutch: 1, number: 0 }
 
-// One pair, whose two eggs were laid on days 100 and 102.
+// One pair, whose two eggs were laid on days 100 and 102. Everywhere else has room for one, and
+// both foster pairs sit from day 105 and are ready on days 125 to 140.
 pub fn one_pair() -> Season {
-  var season = Season { species: whooping_crane }
+  var season = Season { species: whooping_crane, pen_room: 1 }
+  for id in 1..=2 {
+    season.incubators[id] = Incubator { name: "Incubator {id}", room: 1 }
+    season.fosters[id] = Foster {
+      name: "Foster {id}",
+      began_sitting: 105,
+      ready_after: 20,
+      gives_up_after: 35,
+      room: 1,
+    }
+  }
+
   laying = Laying { eggs: [LaidEgg { laid: 100 }, LaidEgg { laid: 102 }] }
   season.pairs[1] = Pair { name: "Ash", layings: [laying] }
   season

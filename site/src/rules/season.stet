@@ -2,6 +2,7 @@
 import json { Json }
 import ./days { Day }
 import ./egg { EggId, Outcome }
+import ./foster { Foster }
 import ./journey { Journey }
 import ./species { Species }
 
@@ -13,11 +14,18 @@ pub data Laying { eggs: List<LaidEgg>, awaited: Size = 0 }
 
 pub data Pair { name: Text, layings: List<Laying> = [] }
 
+pub type Room = Int where 0 <= it <= 999, "Enter a number from 0 to 999."
+pub data Incubator { name: Text, room: Room }
+
 pub data Season {
   species: Species,
   // No clutch is projected to begin after this day.
   laying_ends: Day? = none,
   pairs: Map<Int, Pair> = Map(),
+  fosters: Map<Int, Foster> = Map(),
+  incubators: Map<Int, Incubator> = Map(),
+  // How many chicks the rearing pens hold in all.
+  pen_room: Room = 4,
   // Journeys are kept apart from laying dates, so that a projected egg can be planned for, and
   // keeps its plan when it's laid. An egg that has none stays with its parents.
   journeys: Map<EggId, Journey> = Map(),
