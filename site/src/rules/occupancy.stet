@@ -51,6 +51,13 @@ fn may_be_chick_in_pens(egg: Egg, days_in_pen: Size, day: Int) -> Bool {
   false
 }
 
+// From the first day to the last on which the egg's chick may be in the pens.
+pub fn time_in_pens(season: Season, egg: Egg) -> Span? {
+  window = try egg.hatching_window()
+  hatches = window.days().filter(day => egg.place_on(day) is some(:incubator(_)))
+  Span { first: try hatches.first(), last: (try hatches.last()) + season.species.days_in_pen - 1 }
+}
+
 pub fn load(season: Season, eggs: [Egg], site: Site, day: Int) -> Int {
   eggs.count(egg => takes_room(season, egg, site, day))
 }
@@ -61,13 +68,11 @@ pub fn loads(season: Season, eggs: [Egg], site: Site, span: Span) -> List<Run<In
 }
 
 pub fn capacity(season: Season, site: Site) -> Int {
-  room: Int? = match site {
-    :incubator(id) => season.incubators.get(id)?.room
-    :nest(id) => season.fosters.get(id)?.room
+  match site {
+    :incubator(id) => season.incubator(id).room
+    :nest(id) => season.foster(id).room
     :pens => season.pen_room
   }
-
-  room else panic("there's no such site")
 }
 
 pub data Overflow { site: Site, span: Span, peak: Int }

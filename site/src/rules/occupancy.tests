@@ -18,6 +18,12 @@ test "a pen is kept from the earliest hatch until 21 days after the latest" {
   expect busy_days(one_pair_laying_again(), :pens) == [(129, 130, 1), (131, 152, 2), (153, 154, 1)]
 }
 
+test "only a chick from an incubator has time in the pens" {
+  season = one_pair_laying_again()
+  expect all_eggs(season).map(egg => time_in_pens(season, egg))
+    == [some(Span { first: 129, last: 152 }), some(Span { first: 131, last: 154 }), none, none]
+}
+
 test "a fostered chick stays in the nest, and needs no pen" {
   season = moved(one_pair_laying_again(), first_egg, :settle(129, :foster(1)))
   expect busy_days(season, :nest(1)) == [(129, 200, 1)]

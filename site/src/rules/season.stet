@@ -41,3 +41,13 @@ pub fn Season.entry(self, id: EggId) -> LaidEgg? {
   laying = try pair.layings.get(id.clutch)
   laying.eggs.get(id.number)
 }
+
+pub fn Season.pair(self, id: Int) -> Pair { @pairs.get(id) else panic("there's no such pair") }
+
+pub fn Season.foster(self, id: Int) -> Foster {
+  @fosters.get(id) else panic("there's no such foster pair")
+}
+
+pub fn Season.incubator(self, id: Int) -> Incubator {
+  @incubators.get(id) else panic("there's no such incubator")
+}

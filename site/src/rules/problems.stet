@@ -1,0 +1,60 @@
+// What will go wrong if the season goes as it's planned.
+import ./days { Span, runs }
+import ./egg { Egg, EggId }
+import ./occupancy { Site, overflows, takes_room, time_in_pens }
+import ./season { Season }
+
+pub type Trouble =
+  | overflow(site: Site, peak: Int)
+  // The egg is in a foster nest while nobody is sitting there.
+  | cold_nest(foster: Int)
+  // The egg may hatch under a pair that hasn't sat long enough to accept a chick.
+  | early_hatch(foster: Int)
+
+pub data Problem { trouble: Trouble, span: Span, eggs: List<EggId> }
+
+// The earliest comes first.
+pub fn problems(season: Season, eggs: [Egg]) -> List<Problem> {
+  days = busy_days(season, eggs) else return []
+  var found = crowding(season, eggs, :pens, days)
+  for id, _ in season.incubators { found += crowding(season, eggs, :incubator(id), days) }
+  for id, foster in season.fosters { found += crowding(season, eggs, :nest(id), foster.sitting()) }
+  for egg in eggs { found += fostering_problems(season, egg) }
+  found.sorted_by(problem => problem.span.first)
+}
+
+// From the first egg or sitting to the end of the last, or of the last chick's time in the pens.
+pub fn busy_days(season: Season, eggs: [Egg]) -> Span? {
+  spans = eggs.map(egg => egg.life())
+    + eggs.filter_map(egg => time_in_pens(season, egg))
+    + season.fosters.values().map(foster => foster.sitting())
+
+  Span {
+    first: try spans.map(span => span.first).min(),
+    last: try spans.map(span => span.last).max(),
+  }
+}
+
+fn crowding(season: Season, eggs: [Egg], site: Site, days: Span) -> List<Problem> {
+  overflows(season, eggs, site, days).map(overflow => {
+    crowd = eggs.filter(egg => overflow.span.days().any(day => takes_room(season, egg, site, day)))
+    Problem {
+      trouble: :overflow(site, overflow.peak),
+      span: overflow.span,
+      eggs: crowd.map(egg => egg.id),
+    }
+  })
+}
+
+fn fostering_problems(season: Season, egg: Egg) -> List<Problem> {
+  troubles = runs(egg.laid, egg.life().days().map(day => trouble_on(season, egg, day)))
+  troubles.filter_map(run => Problem { trouble: try run.value, span: run.span, eggs: [egg.id] })
+}
+
+fn trouble_on(season: Season, egg: Egg, day: Int) -> Trouble? {
+  some(:foster(id)) = egg.place_on(day) else return none
+  foster = season.foster(id)
+  if not foster.sitting().has(day) { return :cold_nest(id) }
+  window = try egg.hatching_window()
+  if window.has(day) and not foster.readiness().has(day) { :early_hatch(id) } else { none }
+}

@@ -1,0 +1,36 @@
+import ./fixtures { first_egg, one_pair, one_pair_laying_again, second_egg }
+import ./moves { moved }
+import ./projection { all_eggs }
+
+fn outline(season: Season) -> List<(Trouble, Int, Int, List<EggId>)> {
+  found = problems(season, all_eggs(season))
+  found.map(problem => (problem.trouble, problem.span.first, problem.span.last, problem.eggs))
+}
+
+expect outline(one_pair()) == []
+
+test "overflows come in order, with the eggs that cause them" {
+  expect outline(one_pair_laying_again()) == [
+    (:overflow(:incubator(1), 2), 110, 132, [first_egg, second_egg]),
+    (:overflow(:pens, 2), 131, 152, [first_egg, second_egg]),
+  ]
+}
+
+test "two eggs overflow a nest for one, until the pair's sitting ends" {
+  one_there = moved(one_pair(), first_egg, :settle(110, :foster(1)))
+  expect outline(moved(one_there, second_egg, :settle(120, :foster(1))))
+    == [(:overflow(:nest(1), 2), 120, 140, [first_egg, second_egg])]
+}
+
+test "an egg is cold before its fosters begin, and after they give up" {
+  var season = moved(one_pair(), first_egg, :settle(103, :foster(1)))
+  if edit season.fosters.get(1) is some(foster) { foster.gives_up_after = 25 }
+  expect outline(season)
+    == [(:cold_nest(1), 103, 104, [first_egg]), (:cold_nest(1), 131, 132, [first_egg])]
+}
+
+test "a chick may come before its fosters are ready" {
+  var season = moved(one_pair(), first_egg, :settle(110, :foster(1)))
+  if edit season.fosters.get(1) is some(foster) { foster.ready_after = 26 }
+  expect outline(season) == [(:early_hatch(1), 129, 130, [first_egg])]
+}
