@@ -1,0 +1,30 @@
+import test_tabs { css }
+import ../driver { drawn, lane, open_page }
+
+with test_tabs
+
+test "an egg's spells are drawn end to end, from laying to the end of its window" {
+  tab = open_page()
+  egg = lane("Willow 1a")
+  expect tab.texts(css("{egg} .spell")) == ["Parents", "Incubator A", "Sedge"]
+  expect drawn(tab, "{egg} .spell") == ["Feb 7 – Feb 16", "Feb 17 – Mar 4", "Mar 5 – Mar 11"]
+  expect drawn(tab, "{egg} .window") == ["Mar 8 – Mar 11"]
+  expect drawn(tab, "{egg} .pen-time") == []
+  expect drawn(tab, "{lane("Willow 1b")} .pen-time") == ["Mar 11 – Apr 3"]
+}
+
+test "the dates along the top stand over their days" {
+  tab = open_page()
+  expect tab.texts(css(".month"))[1] == "February 2027"
+  expect drawn(tab, ".month")[1] == "Feb 1 – Feb 28"
+  expect tab.texts(css(".tick"))[..3] == ["18", "25", "1"]
+  expect drawn(tab, ".tick")[..3] == ["Jan 18", "Jan 25", "Feb 1"]
+}
+
+test "a removed clutch is followed by a projected one" {
+  tab = open_page()
+  expect tab.texts(css("[aria-label=Willow] .egg-lane small"))
+    == ["laid Feb 7", "laid Feb 10", "expected Mar 3", "expected Mar 6"]
+  expect drawn(tab, "[aria-label=Willow] .wait-to-lay") == ["Feb 17 – Mar 2"]
+  expect tab.count(css("[aria-label=Willow] .projected")) == 2
+}

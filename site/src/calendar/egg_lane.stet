@@ -1,0 +1,61 @@
+// One egg's bar.
+import icons { Icon }
+import ../rules/days { Span }
+import ../rules/egg { Egg, Spell }
+import ../rules/occupancy { time_in_pens }
+import ../state/planner
+import ../words
+import ./timeline { Stretch }
+
+pub view EggLane(egg: Egg, children: view()) {
+  live name = words.egg_name(planner.season, egg.id)
+
+  <div class="lane egg-lane" class.projected={egg.is_projected} data-egg={@name}>
+    <div class="lane-name">
+      <b>{words.egg_code(egg.id)}</b>
+      <small>"{if egg.is_projected { "expected" } else { "laid" }} {words.date(egg.laid)}"</small>
+    </div>
+    <div class="track">
+      children()
+      if time_in_pens(planner.season, egg) is some(span) {
+        <Stretch
+          span={span}
+          class="pen-time"
+          data-kind="pens"
+          data-tip="Rearing pens, {words.dates(span)}"
+        />
+      }
+      for i, spell in egg.spells() key i { <SpellBar spell={spell}/> }
+      if egg.hatching_window() is some(window) { <Stretch span={window} class="window"/> }
+      <Stretch span={Span.on(egg.laid)} class="laying"><i class="shell-mark"></i></Stretch>
+      <Ending egg={egg}/>
+    </div>
+  </div>
+}
+
+view SpellBar(spell: Spell) {
+  live place = words.place_name(planner.season, spell.value)
+
+  <Stretch
+    span={spell.span}
+    class="spell"
+    data-kind={words.place_kind(spell.value)}
+    data-tip="{@place}, {words.dates(spell.span)}"
+  >
+    if spell.span.size() > 3 { <span>{@place}</span> }
+  </Stretch>
+}
+
+view Ending(egg: Egg) {
+  live day_after = Span.on(egg.life().last + 1)
+
+  match egg.outcome {
+    :developing => {}
+    :hatched(_) => <Stretch span={@day_after} class="ending">
+      <Icon name={icons.bird}/>"Hatched"
+    </Stretch>
+    :failed(_) => <Stretch span={@day_after} class="ending">
+      <Icon name={icons.egg_off}/>"Failed"
+    </Stretch>
+  }
+}

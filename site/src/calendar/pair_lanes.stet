@@ -1,0 +1,33 @@
+// A breeding pair, with a lane for each egg that it has laid or is expected to.
+import ../rules/days { Span }
+import ../rules/projection { clutches }
+import ../rules/season { Pair }
+import ../state/planner
+import ../words
+import ./egg_lane { EggLane }
+import ./timeline { Stretch }
+
+pub view PairLanes(id: Int, pair: Pair) {
+  <section class="lanes" aria-label={pair.name}>
+    <header class="lane"><div class="lane-name"><h3>{pair.name}</h3></div></header>
+    for clutch in clutches(planner.season, id) {
+      <div class="clutch">
+        for egg in clutch.eggs {
+          <EggLane egg={egg}>
+            if clutch.is_projected and egg.id.number == 0 { <WaitToLay first_egg={egg.laid}/> }
+          </EggLane>
+        }
+      </div>
+    }
+  </section>
+}
+
+// A line from the removal of one clutch to the first egg of the next.
+view WaitToLay(first_egg: Int) {
+  live wait = planner.season.species.days_to_lay_again
+  live span = Span { first: first_egg - @wait, last: first_egg - 1 }
+
+  <Stretch span={@span} class="wait-to-lay" data-tip="Empty nest, {words.dates(@span)}">
+    <span>"lays again in {@wait} d"</span>
+  </Stretch>
+}

@@ -1,0 +1,42 @@
+// The parts that every row of the calendar is made of.
+import locale
+import time { Date }
+import ../rules/days { Span, runs }
+import ../state/planner
+
+// A box that's as wide as its days. The style sheet places it, from the calendar's first day.
+pub view Stretch(span: Span, children: view(), ...div) {
+  <div class="stretch" style.--from={span.first} style.--length={span.size()} ...>children()</div>
+}
+
+pub view Axis(days: Span) {
+  live months = runs(days.first, days.days().map(day => Date.from_day_number(day).with_day(1)))
+
+  <div class="lane axis">
+    <div class="lane-name"></div>
+    <div class="track">
+      for month in @months key month.span.first {
+        <Stretch span={month.span} class="month">
+          {locale.date(
+            month.value,
+            if month.span.size() < 12 { :short_month } else { :month_and_year },
+          )}
+        </Stretch>
+      }
+      for week in 0..days.size() / 7 {
+        monday = days.first + week * 7
+        <Stretch span={Span.on(monday)} class="tick">"{Date.from_day_number(monday).day}"</Stretch>
+      }
+      if days.has(planner.today) {
+        <Stretch span={Span.on(planner.today)} class="flag today"><span>"Today"</span></Stretch>
+      }
+    </div>
+  </div>
+}
+
+// Whole weeks, from a Monday, with a little space round the days that are in use.
+pub fn whole_weeks(busy: Span) -> Span {
+  Span { first: monday_of(busy.first - 2), last: monday_of(busy.last + 3) + 6 }
+}
+
+fn monday_of(day: Int) -> Int { Date.from_day_number(day).monday().day_number() }

@@ -1,0 +1,31 @@
+// Helpers for the page tests. Their clock starts on 1 March 2027, so the example is set around
+// that.
+import test_tabs { BrowserTab, css, open_blank_tab }
+import time { Date, month_names }
+
+pub fn open_page() -> BrowserTab {
+  tab = open_blank_tab()
+  tab.resize(1440, 1000)
+  tab.visit("/")
+  tab
+}
+
+// A selector for an egg's lane in the calendar.
+pub fn lane(egg: Str) -> Text { "[data-egg='{egg}']" }
+
+// The dates that each match is drawn across, measured from the mark for today, which is a day wide.
+pub fn drawn(tab: BrowserTab, selector: Str) -> List<Text> {
+  if tab.count(css(selector)) == 0 { return [] }
+  today = tab.bounding_box(css(".guide.today"))
+  tab.bounding_boxes(css(selector)).map(box => {
+    first = date_at((box.x - today.x) / today.width)
+    last = date_at((box.x + box.width - today.x) / today.width - 1.0)
+    if first == last { first } else { "{first} – {last}" }
+  })
+}
+
+fn date_at(days_from_today: F64) -> Text {
+  days = days_from_today.round().to_int() else panic("a day has no width")
+  date = Date.parse("2027-03-01")?.plus_days(days) else panic("that's off the calendar")
+  "{month_names[date.month - 1].first_bytes(3)} {date.day}"
+}

@@ -1,0 +1,33 @@
+// What the page calls eggs, places and days.
+import locale
+import time { Date }
+import ./rules/days { Span }
+import ./rules/egg { EggId }
+import ./rules/journey { Place }
+import ./rules/season { Season }
+
+// Such as "2a", for the first egg of a pair's second clutch.
+pub fn egg_code(id: EggId) -> Text { "{id.clutch + 1}{Char(u8(Int('a') + id.number))}" }
+
+pub fn egg_name(season: Season, id: EggId) -> Text { "{season.pair(id.pair).name} {egg_code(id)}" }
+
+pub fn place_name(season: Season, place: Place) -> Text {
+  match place {
+    :parents => "Parents"
+    :incubator(id) => season.incubator(id).name
+    :foster(id) => season.foster(id).name
+  }
+}
+
+// The style sheet gives each kind of place its color by this.
+pub table place_kind(place: Place) -> Str {
+  :parents      => "parents"
+  :incubator(_) => "incubator"
+  :foster(_)    => "foster"
+}
+
+pub fn date(day: Int) -> Text { locale.date(Date.from_day_number(day), :month_and_day) }
+
+pub fn dates(span: Span) -> Text {
+  if span.size() == 1 { date(span.first) } else { "{date(span.first)} – {date(span.last)}" }
+}

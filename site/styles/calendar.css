@@ -1,0 +1,138 @@
+/* The calendar sets --first and --days, and each stretch in it sets --from and --length. */
+
+.calendar-frame { flex: 1; min-height: 0; overflow: auto; isolation: isolate }
+
+.calendar {
+  --names: 10.5rem;
+  position: relative;
+  min-width: calc(var(--names) + var(--days) * 7px);
+  font-size: 0.8125rem;
+  user-select: none;
+}
+
+.stretch {
+  position: absolute;
+  left: calc((var(--from) - var(--first)) / var(--days) * 100%);
+  width: calc(var(--length) / var(--days) * 100%);
+  white-space: nowrap;
+}
+
+/* Lanes */
+
+.lanes { border-bottom: 1px solid var(--rule) }
+.lane { display: grid; grid-template-columns: var(--names) 1fr; min-height: 1.5rem }
+header.lane { min-height: 1.875rem }
+
+.lane-name {
+  position: sticky;
+  left: 0;
+  z-index: 3;
+  display: flex;
+  align-items: center;
+  gap: 0.5rem;
+  min-width: 0;
+  padding: 0 0.5rem 0 0.875rem;
+  border-right: 1px solid var(--rule);
+  background: var(--sheet);
+  white-space: nowrap;
+}
+
+.lane-name h3 { margin: 0; overflow: hidden; font: 600 0.95rem var(--font-heading); text-overflow: ellipsis }
+.lane-name b { overflow: hidden; font-weight: 600; text-overflow: ellipsis }
+.lane-name small { color: var(--muted-foreground); font-size: 0.75rem }
+
+.track { position: relative; overflow-x: clip }
+
+.lanes {
+  background: linear-gradient(to right, var(--week-rule) 1px, transparent 0) var(--names) 0 /
+    calc((100% - var(--names)) * 7 / var(--days)) 100%;
+}
+
+/* The dates along the top, and the lines that come down from them */
+
+.axis {
+  position: sticky;
+  top: 0;
+  z-index: 5;
+  height: 2.75rem;
+  border-bottom: 1px solid var(--rule);
+  background: var(--sheet);
+}
+
+.month {
+  overflow: hidden;
+  border-left: 1px solid var(--rule);
+  font: 600 0.85rem/1.6rem var(--font-heading);
+  text-indent: 0.35rem;
+}
+
+.tick { bottom: 0; color: var(--muted-foreground); font-size: 0.7rem }
+.flag { bottom: 1px; display: flex; justify-content: center }
+.flag span { padding: 0 0.45rem; border-radius: 1rem; background: var(--line); color: var(--sheet); font-size: 0.7rem; font-weight: 600 }
+
+.guides { position: absolute; inset: 0 0 0 var(--names); overflow: clip; pointer-events: none }
+.guide { inset-block: 0; background: linear-gradient(var(--line) 0 0) center / 1.5px 100% no-repeat }
+.today { --line: light-dark(#6b5b3e, #c9b995) }
+.guide.today { opacity: 0.55 }
+
+/* Eggs */
+
+.clutch > .lane:last-child { min-height: 1.875rem }
+.clutch > .lane:last-child > .lane-name { padding-bottom: 0.375rem }
+.egg-lane .track { height: 1.5rem }
+
+.spell, .window { inset-block: 2px }
+
+.spell {
+  display: flex;
+  align-items: center;
+  border-radius: 4px;
+  background: var(--fill);
+  box-shadow: 0 0 0 0.5px var(--sheet);
+  color: var(--ink);
+  font-size: 0.72rem;
+}
+
+.spell span {
+  z-index: 1;
+  overflow: hidden;
+  padding-left: 0.45rem;
+  text-overflow: ellipsis;
+  text-shadow: 0 0 2px var(--fill), 0 0 2px var(--fill), 0 0 3px var(--fill);
+}
+
+.projected .spell {
+  border: 1px dashed color-mix(in srgb, var(--ink) 55%, transparent);
+  background: color-mix(in srgb, var(--fill) 45%, var(--sheet));
+}
+
+.window {
+  --stripe: color-mix(in srgb, var(--foreground) 20%, transparent);
+  border: 1px solid color-mix(in srgb, var(--foreground) 55%, transparent);
+  border-radius: 4px;
+  background: repeating-linear-gradient(135deg, var(--stripe) 0 1.5px, transparent 0 5px);
+  pointer-events: none;
+}
+
+.laying { inset-block: 0; display: flex; align-items: center; pointer-events: none }
+.laying .shell-mark { margin-left: -0.92em; font-size: 16px }
+.projected .shell-mark { border-style: dashed; background: var(--sheet) }
+
+.pen-time { bottom: 1px; height: 5px; border-radius: 3px; background: var(--fill) }
+
+.ending { top: 1px; display: flex; align-items: center; gap: 0.2rem; padding-left: 0.25rem; font-size: 0.72rem }
+.ending svg { flex: none; width: 14px; max-width: none; height: 14px }
+
+.wait-to-lay {
+  top: -0.45rem;
+  height: 1.25rem;
+  border: solid var(--input);
+  border-width: 0 0 1px 1px;
+  border-style: dotted;
+  border-bottom-left-radius: 8px;
+  color: var(--muted-foreground);
+  font-size: 0.68rem;
+  font-style: italic;
+}
+
+.wait-to-lay span { display: block; overflow: hidden; margin: 0.25rem 1rem 0 0.3rem; text-overflow: ellipsis }
