@@ -13,6 +13,9 @@ pub fn open_page() -> BrowserTab {
 // A selector for an egg's lane in the calendar.
 pub fn lane(egg: Str) -> Text { "[data-egg='{egg}']" }
 
+// A selector for the lane of a foster pair, an incubator or the pens.
+pub fn site(name: Str) -> Text { "[data-site='{name}']" }
+
 // The dates that each match is drawn across, measured from the mark for today, which is a day wide.
 pub fn drawn(tab: BrowserTab, selector: Str) -> List<Text> {
   if tab.count(css(selector)) == 0 { return [] }

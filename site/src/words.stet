@@ -4,6 +4,7 @@ import time { Date }
 import ./rules/days { Span }
 import ./rules/egg { EggId }
 import ./rules/journey { Place }
+import ./rules/occupancy { Site }
 import ./rules/season { Season }
 
 // Such as "2a", for the first egg of a pair's second clutch.
@@ -16,6 +17,14 @@ pub fn place_name(season: Season, place: Place) -> Text {
     :parents => "Parents"
     :incubator(id) => season.incubator(id).name
     :foster(id) => season.foster(id).name
+  }
+}
+
+pub fn site_name(season: Season, site: Site) -> Text {
+  match site {
+    :incubator(id) => season.incubator(id).name
+    :nest(id) => "{season.foster(id).name}’s nest"
+    :pens => "Rearing pens"
   }
 }
 

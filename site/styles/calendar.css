@@ -136,3 +136,60 @@ header.lane { min-height: 1.875rem }
 }
 
 .wait-to-lay span { display: block; overflow: hidden; margin: 0.25rem 1rem 0 0.3rem; text-overflow: ellipsis }
+
+/* Foster pairs */
+
+.sitting { top: 9px; border-top: 2px solid var(--fill) }
+
+.ready {
+  top: 2px;
+  height: 16px;
+  overflow: hidden;
+  border: 1.5px solid var(--fill);
+  border-radius: 8px;
+  background: color-mix(in srgb, var(--fill) 30%, var(--sheet));
+  color: var(--ink);
+  font-size: 0.68rem;
+  line-height: 14px;
+  text-align: center;
+  text-overflow: ellipsis;
+}
+
+.held { top: 19px; height: 3px; background: color-mix(in srgb, var(--ink) 55%, var(--fill)) }
+.foster-lane:last-child { margin-bottom: 0.25rem }
+
+/* Incubators and pens */
+
+.room-lane { height: 2.875rem }
+.room-lane .track { margin-bottom: 4px; border-bottom: 1px solid var(--rule) }
+.load, .brim { bottom: 0; height: calc(var(--count) / var(--top) * 100%) }
+.brim { position: absolute; inset-inline: 0; border-top: 1px dashed var(--input); opacity: 0.6 }
+
+.load {
+  display: flex;
+  align-items: end;
+  justify-content: center;
+  background: var(--fill);
+  color: var(--ink);
+  font-size: 0.68rem;
+  font-weight: 600;
+  line-height: 1;
+}
+
+.over { --fill: var(--alarm); --ink: var(--on-alarm); background: var(--alarm) }
+
+/* The key */
+
+.legend {
+  display: flex;
+  flex-wrap: wrap;
+  gap: 0.1rem 1rem;
+  margin: 0;
+  padding: 0.4rem 0.875rem;
+  border-top: 1px solid var(--rule);
+  color: var(--muted-foreground);
+  font-size: 0.75rem;
+}
+
+.legend li { display: flex; align-items: center; gap: 0.35rem; margin: 0 }
+:where(.legend) i { width: 20px; height: 11px; max-height: 11px; border-radius: 3px; background: var(--fill) }

@@ -2,7 +2,9 @@
 import ../rules/days { Span }
 import ../rules/problems { busy_days }
 import ../state/planner
+import ./foster_lanes { FosterLanes }
 import ./pair_lanes { PairLanes }
+import ./room_lanes { RoomLanes }
 import ./timeline { Axis, Stretch, whole_weeks }
 
 pub view Calendar() {
@@ -12,11 +14,27 @@ pub view Calendar() {
     <div class="calendar" style.--first={@days.first} style.--days={@days.size()}>
       <Axis days={@days}/>
       for id, pair in planner.season.pairs key id { <PairLanes id={id} pair={pair}/> }
+      <FosterLanes/>
+      <RoomLanes days={@days}/>
       <div class="guides">
         <Stretch span={Span.on(planner.today)} class="guide today"/>
       </div>
     </div>
   </div>
+  <Legend/>
+}
+
+view Legend() {
+  <ul class="legend" aria-label="Key">
+    <li><i data-kind="parents"></i>"Parents"</li>
+    <li><i data-kind="incubator"></i>"Incubator"</li>
+    <li><i data-kind="foster"></i>"Foster nest"</li>
+    <li><i class="window"></i>"May hatch"</li>
+    <li><i class="pen-time" data-kind="pens"></i>"Chick in a pen"</li>
+    <li><i class="ready" data-kind="foster"></i>"Fosters ready"</li>
+    <li><i class="held" data-kind="foster"></i>"Nest in use"</li>
+    <li><i class="over"></i>"Overflow"</li>
+  </ul>
 }
 
 fn weeks_ahead(today: Int) -> Span { Span { first: today - 7, last: today + 56 } }

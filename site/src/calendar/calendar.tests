@@ -1,5 +1,5 @@
 import test_tabs { css }
-import ../driver { drawn, lane, open_page }
+import ../driver { drawn, lane, open_page, site }
 
 with test_tabs
 
@@ -27,4 +27,30 @@ test "a removed clutch is followed by a projected one" {
     == ["laid Feb 7", "laid Feb 10", "expected Mar 3", "expected Mar 6"]
   expect drawn(tab, "[aria-label=Willow] .wait-to-lay") == ["Feb 17 – Mar 2"]
   expect tab.count(css("[aria-label=Willow] .projected")) == 2
+}
+
+test "a foster pair's lane has its sitting, its readiness and the days that its nest is used" {
+  tab = open_page()
+  expect drawn(tab, "{site("Sedge")} .sitting") == ["Feb 9 – Mar 17"]
+  expect drawn(tab, "{site("Sedge")} .ready") == ["Mar 2 – Mar 17"]
+  expect tab.texts(css("{site("Sedge")} .ready")) == ["Mar 2 – Mar 17"]
+  expect drawn(tab, "{site("Sedge")} .held") == ["Mar 5 – Mar 17"]
+  expect drawn(tab, "{site("Tule")} .held") == []
+}
+
+test "the incubators and pens show their counts, and only days past their room overflow" {
+  tab = open_page()
+  expect tab.texts(css("{site("Incubator A")} .load")) == ["2", "1", "3", "2", "4", "3", "2", "1"]
+  expect drawn(tab, "{site("Incubator A")} .over") == ["Mar 2 – Mar 4"]
+  expect drawn(tab, "{site("Incubator B")} .load") == ["Feb 26 – Mar 18", "Mar 19 – Mar 21"]
+  expect drawn(tab, "{site("Incubator B")} .over") == []
+  expect tab.texts(css("{site("Rearing pens")} .load")) == ["1", "2", "3", "4", "3", "2", "1"]
+  expect drawn(tab, "{site("Rearing pens")} .over") == ["Mar 18 – Apr 3"]
+}
+
+test "a full incubator is drawn up to its brim" {
+  tab = open_page()
+  brim = tab.bounding_box(css("{site("Incubator B")} .brim"))
+  heights = tab.bounding_boxes(css("{site("Incubator B")} .load")).map(box => box.height)
+  expect heights.map(height => (height / brim.height).to_fixed(2)) == ["1.00", "0.50"]
 }

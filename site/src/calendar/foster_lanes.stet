@@ -1,0 +1,44 @@
+// When each foster pair sits, when it's ready for a chick, and what's in its nest.
+import ../rules/foster { Foster }
+import ../rules/occupancy { loads }
+import ../state/planner
+import ../words
+import ./timeline { Stretch }
+
+pub view FosterLanes() {
+  <section class="lanes" aria-label="Foster pairs" data-kind="foster">
+    <header class="lane"><div class="lane-name"><h3>"Foster pairs"</h3></div></header>
+    for id, foster in planner.season.fosters key id { <FosterLane id={id} foster={foster}/> }
+  </section>
+}
+
+view FosterLane(id: Int, foster: Foster) {
+  live held = loads(planner.season, planner.eggs, :nest(id), foster.sitting())
+
+  <div class="lane foster-lane" data-site={foster.name}>
+    <div class="lane-name"><b>{foster.name}</b><small>"holds {foster.room}"</small></div>
+    <div class="track">
+      <Stretch
+        span={foster.sitting()}
+        class="sitting"
+        data-tip="Sitting, {words.dates(foster.sitting())}"
+      />
+      <Stretch
+        span={foster.readiness()}
+        class="ready"
+        data-tip="Ready for a chick, {words.dates(foster.readiness())}"
+      >
+        {words.dates(foster.readiness())}
+      </Stretch>
+      for run in @held key run.span.first {
+        if run.value == 0 { continue }
+        <Stretch
+          span={run.span}
+          class="held"
+          class.over={run.value > foster.room}
+          data-tip="{run.value} in the nest, {words.dates(run.span)}"
+        />
+      }
+    </div>
+  </div>
+}

@@ -1,0 +1,43 @@
+// How full the incubators and the rearing pens are on each day.
+import ../rules/days { Span }
+import ../rules/occupancy { Site, capacity, loads }
+import ../state/planner
+import ../words
+import ./timeline { Stretch }
+
+pub view RoomLanes(days: Span) {
+  <section class="lanes" aria-label="Hatchery">
+    <header class="lane"><div class="lane-name"><h3>"Hatchery"</h3></div></header>
+    <div data-kind="incubator">
+      for id, _ in planner.season.incubators key id {
+        <RoomLane site={:incubator(id)} days={days}/>
+      }
+    </div>
+    <div data-kind="pens"><RoomLane site={:pens} days={days}/></div>
+  </section>
+}
+
+view RoomLane(site: Site, days: Span) {
+  live name = words.site_name(planner.season, site)
+  live room = capacity(planner.season, site)
+  live counts = loads(planner.season, planner.eggs, site, days).filter(run => run.value > 0)
+  live top = max(@room + 1, @counts.map(run => run.value).max() else 0)
+
+  <div class="lane room-lane" data-site={@name}>
+    <div class="lane-name"><b>{@name}</b><small>"holds {@room}"</small></div>
+    <div class="track" style.--top={@top}>
+      <div class="brim" style.--count={@room}></div>
+      for run in @counts key run.span.first {
+        <Stretch
+          span={run.span}
+          class="load"
+          class.over={run.value > @room}
+          style.--count={run.value}
+          data-tip="{run.value} of {@room}, {words.dates(run.span)}"
+        >
+          "{run.value}"
+        </Stretch>
+      }
+    </div>
+  </div>
+}
