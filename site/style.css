@@ -1,5 +1,6 @@
 @import "stet/look";
 @import "./styles/calendar.css";
+@import "./styles/panel.css";
 
 @palette { color: #1f6f6b; gray: warm }
 
@@ -24,7 +25,7 @@ body { background: var(--paper) }
 
 .app {
   display: grid;
-  grid-template: auto minmax(0, 1fr) / minmax(0, 1fr);
+  grid-template: auto minmax(0, 1fr) / minmax(0, 1fr) 20.5rem;
   gap: 0 1rem;
   height: 100dvh;
   padding: 0 1rem 1rem;

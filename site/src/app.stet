@@ -1,7 +1,8 @@
 // A breeding season calendar that matches rare birds' eggs with incubators and foster parents.
 import widgets/tooltips
 import ./calendar/calendar { Calendar }
-import ./state/planner
+import ./panel/inspector { Inspector }
+import ./state/selection
 
 view Page() {
   <div class="app">
@@ -10,6 +11,9 @@ view Page() {
       <h1>"Eggs and Foster Nests"</h1>
     </header>
     <main><Calendar/></main>
+    if selection.egg is some(egg) and selection.day is some(day) {
+      <Inspector egg={egg} day={day}/>
+    }
     <tooltips.Tooltips/>
   </div>
 }

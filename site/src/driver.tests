@@ -16,6 +16,18 @@ pub fn lane(egg: Str) -> Text { "[data-egg='{egg}']" }
 // A selector for the lane of a foster pair, an incubator or the pens.
 pub fn site(name: Str) -> Text { "[data-site='{name}']" }
 
+pub fn select(tab: BrowserTab, egg: Str, age: Int) {
+  tab.click(css("{lane(egg)} .lane-name button"))
+  tab.type("Age in days", "{age}")
+}
+
+// Moves the pointer along an egg's lane, to a number of days from the start of today.
+pub fn point_at_day(tab: BrowserTab, egg: Str, days_from_today: F64) {
+  track = css("{lane(egg)} .track")
+  today = tab.bounding_box(css(".guide.today"))
+  tab.point_at(track, today.x - tab.bounding_box(track).x + days_from_today * today.width, 12.0)
+}
+
 // The dates that each match is drawn across, measured from the mark for today, which is a day wide.
 pub fn drawn(tab: BrowserTab, selector: Str) -> List<Text> {
   if tab.count(css(selector)) == 0 { return [] }

@@ -2,7 +2,7 @@
 import locale
 import time { Date }
 import ./rules/days { Span }
-import ./rules/egg { EggId }
+import ./rules/egg { Egg, EggId }
 import ./rules/journey { Place }
 import ./rules/occupancy { Site }
 import ./rules/season { Season }
@@ -39,4 +39,20 @@ pub fn date(day: Int) -> Text { locale.date(Date.from_day_number(day), :month_an
 
 pub fn dates(span: Span) -> Text {
   if span.size() == 1 { date(span.first) } else { "{date(span.first)} – {date(span.last)}" }
+}
+
+pub fn weekday_and_date(day: Int) -> Text {
+  "{locale.date(Date.from_day_number(day), :weekday)}, {date(day)}"
+}
+
+pub fn laying(egg: Egg) -> Text {
+  "{if egg.is_projected { "expected" } else { "laid" }} {date(egg.laid)}"
+}
+
+pub fn hatching(egg: Egg) -> Text {
+  match egg.outcome {
+    :developing => "due {dates(egg.due)}"
+    :hatched(age) => "hatched {date(egg.laid + age)}"
+    :failed(age) => "failed {date(egg.laid + age)}"
+  }
 }

@@ -37,6 +37,8 @@ header.lane { min-height: 1.875rem }
   white-space: nowrap;
 }
 
+.lane-name .plain { display: flex; flex: 1; align-items: baseline; gap: 0.5rem; min-width: 0; white-space: nowrap }
+.lane-name .plain:hover b { text-decoration: underline }
 .lane-name h3 { margin: 0; overflow: hidden; font: 600 0.95rem var(--font-heading); text-overflow: ellipsis }
 .lane-name b { overflow: hidden; font-weight: 600; text-overflow: ellipsis }
 .lane-name small { color: var(--muted-foreground); font-size: 0.75rem }
@@ -73,13 +75,23 @@ header.lane { min-height: 1.875rem }
 .guides { position: absolute; inset: 0 0 0 var(--names); overflow: clip; pointer-events: none }
 .guide { inset-block: 0; background: linear-gradient(var(--line) 0 0) center / 1.5px 100% no-repeat }
 .today { --line: light-dark(#6b5b3e, #c9b995) }
-.guide.today { opacity: 0.55 }
+.chosen { --line: var(--primary-text) }
+.pointed { --line: var(--foreground) }
+.guide:is(.today, .pointed) { opacity: 0.4 }
+
+.band {
+  inset-block: 0;
+  border-inline: 1px dashed color-mix(in srgb, var(--primary-text) 60%, transparent);
+  background: color-mix(in srgb, var(--primary-text) 9%, transparent);
+}
 
 /* Eggs */
 
 .clutch > .lane:last-child { min-height: 1.875rem }
 .clutch > .lane:last-child > .lane-name { padding-bottom: 0.375rem }
-.egg-lane .track { height: 1.5rem }
+.egg-lane .track { height: 1.5rem; cursor: pointer }
+.egg-lane.selected .track { background: color-mix(in srgb, var(--primary-text) 11%, transparent) }
+.egg-lane.selected .lane-name { box-shadow: inset 3px 0 var(--primary-text); color: var(--primary-text) }
 
 .spell, .window { inset-block: 2px }
 
@@ -155,6 +167,7 @@ header.lane { min-height: 1.875rem }
   text-overflow: ellipsis;
 }
 
+.suggested .ready { border-color: var(--primary); background: var(--primary); color: var(--primary-foreground) }
 .held { top: 19px; height: 3px; background: color-mix(in srgb, var(--ink) 55%, var(--fill)) }
 .foster-lane:last-child { margin-bottom: 0.25rem }
 

@@ -2,6 +2,7 @@
 import ../rules/days { Span }
 import ../rules/problems { busy_days }
 import ../state/planner
+import ../state/selection
 import ./foster_lanes { FosterLanes }
 import ./pair_lanes { PairLanes }
 import ./room_lanes { RoomLanes }
@@ -13,15 +14,23 @@ pub view Calendar() {
   <div class="calendar-frame" id="calendar">
     <div class="calendar" style.--first={@days.first} style.--days={@days.size()}>
       <Axis days={@days}/>
-      for id, pair in planner.season.pairs key id { <PairLanes id={id} pair={pair}/> }
+      for id, pair in planner.season.pairs key id { <PairLanes id={id} pair={pair} days={@days}/> }
       <FosterLanes/>
       <RoomLanes days={@days}/>
-      <div class="guides">
-        <Stretch span={Span.on(planner.today)} class="guide today"/>
-      </div>
+      <Guides/>
     </div>
   </div>
   <Legend/>
+}
+
+// The selected egg's window runs down through every lane, to hold against the fosters' readiness.
+view Guides() {
+  <div class="guides">
+    if selection.egg?.hatching_window() is some(window) { <Stretch span={window} class="band"/> }
+    <Stretch span={Span.on(planner.today)} class="guide today"/>
+    if selection.day is some(day) { <Stretch span={Span.on(day)} class="guide chosen"/> }
+    if selection.pointed_day is some(day) { <Stretch span={Span.on(day)} class="guide pointed"/> }
+  </div>
 }
 
 view Legend() {

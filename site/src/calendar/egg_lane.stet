@@ -4,18 +4,42 @@ import ../rules/days { Span }
 import ../rules/egg { Egg, Spell }
 import ../rules/occupancy { time_in_pens }
 import ../state/planner
+import ../state/selection
 import ../words
-import ./timeline { Stretch }
+import ./timeline { Stretch, day_under }
 
-pub view EggLane(egg: Egg, children: view()) {
+// `days` are those of the whole calendar.
+pub view EggLane(egg: Egg, days: Span, children: view()) {
   live name = words.egg_name(planner.season, egg.id)
+  live is_selected = selection.egg?.id == egg.id
 
-  <div class="lane egg-lane" class.projected={egg.is_projected} data-egg={@name}>
+  fn point_at(day: Int) {
+    selection.point_at(if egg.life().has(day) { day } else { none })
+  }
+
+  <div
+    class="lane egg-lane"
+    class.projected={egg.is_projected}
+    class.selected={@is_selected}
+    data-egg={@name}
+  >
     <div class="lane-name">
-      <b>{words.egg_code(egg.id)}</b>
-      <small>"{if egg.is_projected { "expected" } else { "laid" }} {words.date(egg.laid)}"</small>
+      <button
+        class="plain"
+        aria-label={@name}
+        aria-pressed={@is_selected}
+        on.click={selection.select(egg, planner.today)}
+      >
+        <b>{words.egg_code(egg.id)}</b>
+        <small>{words.laying(egg)}</small>
+      </button>
     </div>
-    <div class="track">
+    <div
+      class="track"
+      on.click={selection.select(egg, day_under(event, days))}
+      on.pointermove={point_at(day_under(event, days))}
+      on.pointerleave={selection.point_at(none)}
+    >
       children()
       if time_in_pens(planner.season, egg) is some(span) {
         <Stretch

@@ -2,6 +2,7 @@
 import ../rules/foster { Foster }
 import ../rules/occupancy { loads }
 import ../state/planner
+import ../state/selection
 import ../words
 import ./timeline { Stretch }
 
@@ -15,7 +16,11 @@ pub view FosterLanes() {
 view FosterLane(id: Int, foster: Foster) {
   live held = loads(planner.season, planner.eggs, :nest(id), foster.sitting())
 
-  <div class="lane foster-lane" data-site={foster.name}>
+  <div
+    class="lane foster-lane"
+    class.suggested={selection.suggested.has(id)}
+    data-site={foster.name}
+  >
     <div class="lane-name"><b>{foster.name}</b><small>"holds {foster.room}"</small></div>
     <div class="track">
       <Stretch

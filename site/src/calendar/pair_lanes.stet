@@ -7,13 +7,13 @@ import ../words
 import ./egg_lane { EggLane }
 import ./timeline { Stretch }
 
-pub view PairLanes(id: Int, pair: Pair) {
+pub view PairLanes(id: Int, pair: Pair, days: Span) {
   <section class="lanes" aria-label={pair.name}>
     <header class="lane"><div class="lane-name"><h3>{pair.name}</h3></div></header>
     for clutch in clutches(planner.season, id) {
       <div class="clutch">
         for egg in clutch.eggs {
-          <EggLane egg={egg}>
+          <EggLane egg={egg} days={days}>
             if clutch.is_projected and egg.id.number == 0 { <WaitToLay first_egg={egg.laid}/> }
           </EggLane>
         }

@@ -3,6 +3,8 @@ import locale
 import time { Date }
 import ../rules/days { Span, runs }
 import ../state/planner
+import ../state/selection
+import ../words
 
 // A box that's as wide as its days. The style sheet places it, from the calendar's first day.
 pub view Stretch(span: Span, children: view(), ...div) {
@@ -27,11 +29,21 @@ pub view Axis(days: Span) {
         monday = days.first + week * 7
         <Stretch span={Span.on(monday)} class="tick">"{Date.from_day_number(monday).day}"</Stretch>
       }
-      if days.has(planner.today) {
-        <Stretch span={Span.on(planner.today)} class="flag today"><span>"Today"</span></Stretch>
+      <Stretch span={Span.on(planner.today)} class="flag today"><span>"Today"</span></Stretch>
+      if selection.day is some(day) {
+        <Stretch span={Span.on(day)} class="flag chosen"><span>{words.date(day)}</span></Stretch>
+      }
+      if selection.pointed_day is some(day) {
+        <Stretch span={Span.on(day)} class="flag pointed"><span>{words.date(day)}</span></Stretch>
       }
     </div>
   </div>
+}
+
+// The event has to come from a handler on a track, which is exactly as wide as `days`.
+pub fn day_under(event: PointerEvent, days: Span) -> Int {
+  offset = event.x / max(event.width, 1.0) * F64(days.size())
+  days.first + offset.floor().to_int_clamped(0, days.size() - 1)
 }
 
 // Whole weeks, from a Monday, with a little space round the days that are in use.
