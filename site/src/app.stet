@@ -1,15 +1,13 @@
 // A breeding season calendar that matches rare birds' eggs with incubators and foster parents.
 import widgets/tooltips
 import ./calendar/calendar { Calendar }
+import ./masthead { Masthead }
 import ./panel/inspector { Inspector }
 import ./state/selection
 
 view Page() {
   <div class="app">
-    <header class="masthead">
-      <i class="shell-mark"></i>
-      <h1>"Eggs and Foster Nests"</h1>
-    </header>
+    <Masthead/>
     <main><Calendar/></main>
     if selection.egg is some(egg) and selection.day is some(day) {
       <Inspector egg={egg} day={day}/>

@@ -21,6 +21,11 @@ pub fn select(tab: BrowserTab, egg: Str, age: Int) {
   tab.type("Age in days", "{age}")
 }
 
+pub fn move_to(tab: BrowserTab, place: Str) { tab.click(css(".destination b", text: place)) }
+
+// The places that are named along an egg's bar.
+pub fn places(tab: BrowserTab, egg: Str) -> List<Text> { tab.texts(css("{lane(egg)} .spell")) }
+
 // Moves the pointer along an egg's lane, to a number of days from the start of today.
 pub fn point_at_day(tab: BrowserTab, egg: Str, days_from_today: F64) {
   track = css("{lane(egg)} .track")

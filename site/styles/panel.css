@@ -37,3 +37,35 @@
 
 .day-picker output { display: grid; text-align: center; line-height: 1.3 }
 .day-picker input { grid-column: 1 / -1; width: 100%; margin: 0 }
+
+.destination {
+  display: flex;
+  align-items: baseline;
+  justify-content: space-between;
+  gap: 0.5rem;
+  width: 100%;
+  padding: 0.35rem 0.6rem;
+  border: 1px solid var(--fill);
+  border-left-width: 6px;
+  border-radius: 7px;
+}
+
+.destination:hover, .destination[aria-pressed="true"] { background: color-mix(in srgb, var(--fill) 40%, var(--sheet)) }
+.destination[aria-pressed="true"] b::after { content: " ✓" / "" }
+.destination b { font-weight: 600; overflow-wrap: anywhere }
+.destination small { flex: none }
+.unsuitable .destination { --fill: var(--rule) }
+
+.panel details { margin: 0; padding: 0; border: 0 }
+.panel summary { padding: 0.15rem 0; color: var(--muted-foreground); font-size: 0.78rem; font-weight: 400 }
+
+.spells li {
+  display: grid;
+  grid-template-columns: 1fr 7.75rem;
+  align-items: center;
+  padding-left: 0.5rem;
+  border-left: 6px solid var(--fill);
+  font-size: 0.8125rem;
+}
+
+.spells select { min-width: 0; height: 1.75rem; min-height: 0; padding-block: 0; font-size: inherit }

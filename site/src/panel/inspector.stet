@@ -4,6 +4,8 @@ import ../rules/egg { Egg }
 import ../state/planner
 import ../state/selection
 import ../words
+import ./destinations { CutChoices, FosterChoices }
+import ./spell_list { SpellList }
 
 pub view Inspector(egg: Egg, day: Int) {
   <aside class="panel inspector" aria-label="Selected egg" tabindex="-1" id="inspector">
@@ -18,6 +20,9 @@ pub view Inspector(egg: Egg, day: Int) {
       </button>
     </header>
     <DayPicker egg={egg} day={day}/>
+    <CutChoices egg={egg} day={day}/>
+    if egg.outcome is :developing { <FosterChoices egg={egg} day={day}/> }
+    <SpellList egg={egg}/>
   </aside>
 }
 

@@ -22,8 +22,13 @@ pub fn moved(season: Season, id: EggId, move: Move) -> Season {
     other == id or result.journey(other) == season.journey(other)
   }
 
+  egg = find_egg(season, id) else return season
+  journey = journey_after(egg, move)
+
+  // A move that changes nothing leaves the season equal, so that it isn't a step to undo.
+  if (Egg { ..egg, journey }).spells() == egg.spells() { return season }
   var after = copy season
-  if find_egg(season, id) is some(egg) { after.journeys[id] = journey_after(egg, move) }
+  after.journeys[id] = journey
   after
 }
 

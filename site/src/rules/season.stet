@@ -3,7 +3,7 @@ import json { Json }
 import ./days { Day }
 import ./egg { EggId, Outcome }
 import ./foster { Foster }
-import ./journey { Journey }
+import ./journey { Journey, Place }
 import ./species { Species }
 
 pub data LaidEgg { laid: Day, outcome: Outcome = :developing }
@@ -50,4 +50,11 @@ pub fn Season.foster(self, id: Int) -> Foster {
 
 pub fn Season.incubator(self, id: Int) -> Incubator {
   @incubators.get(id) else panic("there's no such incubator")
+}
+
+pub fn Season.places(self) -> List<Place> {
+  var places: List<Place> = [:parents]
+  for id, _ in @incubators { places.push(:incubator(id)) }
+  for id, _ in @fosters { places.push(:foster(id)) }
+  places
 }

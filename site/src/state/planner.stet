@@ -1,12 +1,32 @@
 // The season that's on the screen, and all that follows from it.
 import locale
+import extra/undo { History }
+import ../rules/egg { EggId }
 import ../rules/example { example_season }
+import ../rules/moves { Move, moved }
 import ../rules/projection { all_eggs }
+import ../rules/season { Season }
 
 pub var today = local_day()
 
-pub live season = example_season(@today)
+pub var season = example_season(local_day())
+var history = History<Season>.new(max_steps: 200)
+
 pub live eggs = all_eggs(@season)
+pub live can_undo = @history.can_undo()
+pub live can_redo = @history.can_redo()
+
+pub fn move(egg: EggId, how: Move) { keep(moved(@season, egg, how)) }
+
+pub fn undo_change() { @history.undo(edit @season) }
+
+pub fn redo_change() { @history.redo(edit @season) }
+
+fn keep(changed: Season) {
+  if changed == @season { return }
+  @history.record(@season)
+  @season = changed
+}
 
 // The page may be left open in a hatchery for weeks.
 task follow_the_date {
