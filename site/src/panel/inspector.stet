@@ -4,6 +4,7 @@ import ../rules/egg { Egg }
 import ../state/planner
 import ../state/selection
 import ../words
+import ./clutch_outlook { ClutchOutlook }
 import ./destinations { CutChoices, FosterChoices }
 import ./spell_list { SpellList }
 
@@ -22,6 +23,7 @@ pub view Inspector(egg: Egg, day: Int) {
     <DayPicker egg={egg} day={day}/>
     <CutChoices egg={egg} day={day}/>
     if egg.outcome is :developing { <FosterChoices egg={egg} day={day}/> }
+    <ClutchOutlook egg={egg} day={day}/>
     <SpellList egg={egg}/>
   </aside>
 }

@@ -3,7 +3,8 @@ import locale
 import extra/undo { History }
 import ../rules/egg { EggId }
 import ../rules/example { example_season }
-import ../rules/moves { Move, moved }
+import ../rules/journey { Place }
+import ../rules/moves { Move, moved, with_clutch_removed }
 import ../rules/projection { all_eggs }
 import ../rules/season { Season }
 
@@ -17,6 +18,10 @@ pub live can_undo = @history.can_undo()
 pub live can_redo = @history.can_redo()
 
 pub fn move(egg: EggId, how: Move) { keep(moved(@season, egg, how)) }
+
+pub fn remove_clutch(member: EggId, day: Int, place: Place) {
+  keep(with_clutch_removed(@season, member, day, place))
+}
 
 pub fn undo_change() { @history.undo(edit @season) }
 
