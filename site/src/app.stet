@@ -3,6 +3,7 @@ import widgets/tooltips
 import ./calendar/calendar { Calendar }
 import ./masthead { Masthead }
 import ./panel/inspector { Inspector }
+import ./panel/overview { Overview }
 import ./state/selection
 
 view Page() {
@@ -11,6 +12,8 @@ view Page() {
     <main><Calendar/></main>
     if selection.egg is some(egg) and selection.day is some(day) {
       <Inspector egg={egg} day={day}/>
+    } else {
+      <Overview/>
     }
     <tooltips.Tooltips/>
   </div>

@@ -132,6 +132,16 @@ header.lane { min-height: 1.875rem }
 
 .pen-time { bottom: 1px; height: 5px; border-radius: 3px; background: var(--fill) }
 
+.trouble { bottom: 1px; height: 3px; border-radius: 2px; background: var(--alarm); pointer-events: none }
+
+#chosen-day {
+  inset-block: 0;
+  border: 2px solid var(--primary-text);
+  border-radius: 3px;
+  pointer-events: none;
+  scroll-margin: 4rem 3rem 1rem calc(var(--names) + 3rem);
+}
+
 .ending { top: 1px; display: flex; align-items: center; gap: 0.2rem; padding-left: 0.25rem; font-size: 0.72rem }
 .ending svg { flex: none; width: 14px; max-width: none; height: 14px }
 

@@ -69,3 +69,28 @@
 }
 
 .spells select { min-width: 0; height: 1.75rem; min-height: 0; padding-block: 0; font-size: inherit }
+
+.totals { display: grid; grid-template-columns: repeat(4, 1fr); padding: 0.6rem 0; border-radius: 10px; background: var(--paper) }
+.totals div { display: flex; flex-direction: column-reverse; align-items: center }
+.totals dt { color: var(--muted-foreground); font-size: 0.75rem }
+.totals dd { margin: 0; font: 600 1.6rem/1.15 var(--font-heading) }
+
+.problems li {
+  display: grid;
+  gap: 0.15rem;
+  padding: 0.5rem 0.65rem;
+  border-left: 4px solid var(--alarm);
+  border-radius: 7px;
+  background: color-mix(in srgb, var(--alarm) 8%, var(--sheet));
+  font-size: 0.8125rem;
+  overflow-wrap: anywhere;
+}
+
+.problems b { color: var(--alarm) }
+.problems div { display: flex; flex-wrap: wrap; gap: 0.25rem; margin-top: 0.15rem }
+
+.egg-chip { width: auto; padding: 0.1rem 0.5rem; border: 1px solid var(--rule); border-radius: 1rem; background: var(--sheet); font-size: 0.78rem }
+.egg-chip:hover { border-color: var(--primary-text); color: var(--primary-text) }
+
+.all-clear { display: flex; gap: 0.5rem; color: var(--success); font-size: 0.8125rem }
+.all-clear svg { flex: none; margin-top: 0.15rem }

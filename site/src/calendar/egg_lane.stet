@@ -12,6 +12,7 @@ import ./timeline { Stretch, day_under }
 pub view EggLane(egg: Egg, days: Span, children: view()) {
   live name = words.egg_name(planner.season, egg.id)
   live is_selected = selection.egg?.id == egg.id
+  live problems = planner.problems.filter(problem => problem.eggs.has(egg.id))
 
   fn point_at(day: Int) {
     selection.point_at(if egg.life().has(day) { day } else { none })
@@ -53,6 +54,10 @@ pub view EggLane(egg: Egg, days: Span, children: view()) {
       if egg.hatching_window() is some(window) { <Stretch span={window} class="window"/> }
       <Stretch span={Span.on(egg.laid)} class="laying"><i class="shell-mark"></i></Stretch>
       <Ending egg={egg}/>
+      for i, problem in @problems key i { <Stretch span={problem.span} class="trouble"/> }
+      if @is_selected and selection.day is some(day) {
+        <Stretch span={Span.on(day)} id="chosen-day"/>
+      }
     </div>
   </div>
 }

@@ -14,7 +14,7 @@ pub type Trouble =
 pub data Problem { trouble: Trouble, span: Span, eggs: List<EggId> }
 
 // The earliest comes first.
-pub fn problems(season: Season, eggs: [Egg]) -> List<Problem> {
+pub fn find_problems(season: Season, eggs: [Egg]) -> List<Problem> {
   days = busy_days(season, eggs) else return []
   var found = crowding(season, eggs, :pens, days)
   for id, _ in season.incubators { found += crowding(season, eggs, :incubator(id), days) }

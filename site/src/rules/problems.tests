@@ -3,7 +3,7 @@ import ./moves { moved }
 import ./projection { all_eggs }
 
 fn outline(season: Season) -> List<(Trouble, Int, Int, List<EggId>)> {
-  found = problems(season, all_eggs(season))
+  found = find_problems(season, all_eggs(season))
   found.map(problem => (problem.trouble, problem.span.first, problem.span.last, problem.eggs))
 }
 

@@ -5,6 +5,7 @@ import ../rules/egg { EggId }
 import ../rules/example { example_season }
 import ../rules/journey { Place }
 import ../rules/moves { Move, moved, with_clutch_removed }
+import ../rules/problems { find_problems }
 import ../rules/projection { all_eggs }
 import ../rules/season { Season }
 
@@ -14,6 +15,7 @@ pub var season = example_season(local_day())
 var history = History<Season>.new(max_steps: 200)
 
 pub live eggs = all_eggs(@season)
+pub live problems = find_problems(@season, @eggs)
 pub live can_undo = @history.can_undo()
 pub live can_redo = @history.can_redo()
 

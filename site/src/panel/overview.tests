@@ -1,0 +1,44 @@
+import test_tabs { css }
+import ../driver { drawn, lane, move_to, open_page, select }
+
+with test_tabs
+
+test "the overview counts the eggs, and lists each overflow with its eggs" {
+  tab = open_page()
+  expect tab.texts(css(".totals dd")) == ["8", "6", "2", "0"]
+  expect tab.texts(css(".problems b")) == ["Mar 2 – Mar 4", "Mar 18 – Apr 3"]
+  expect tab.texts(css(".problems p")) == [
+    "Incubator A may hold 4 eggs, with room for 3.",
+    "Rearing pens may hold 4 chicks, with room for 3.",
+  ]
+  expect tab.texts(css(".problems li:first-child button"))
+    == ["Juniper 2a", "Juniper 2b", "Willow 1a", "Willow 1b"]
+}
+
+test "both of the example's problems can be solved from their buttons" {
+  tab = open_page()
+  for (egg, foster) in [("Willow 1a", "Sedge"), ("Sorrel 1b", "Bulrush")] {
+    tab.click(css(".problems button", text: egg))
+    move_to(tab, foster)
+    tab.click("Close")
+  }
+
+  expect tab.count(css(".problems li")) == 0
+  expect tab.is_visible(css(".all-clear"))
+}
+
+test "an unsuitable foster can be chosen, and is then a problem" {
+  tab = open_page()
+  select(tab, "Sorrel 1b", 8)
+  tab.click("3 pairs that don’t suit")
+  move_to(tab, "Cattail")
+  tab.click("Close")
+  expect tab.texts(css(".problems p")) == [
+    "Cattail won’t be sitting, so the egg would go cold.",
+    "Incubator A may hold 4 eggs, with room for 3.",
+    "Cattail’s nest may hold 2 eggs or chicks, with room for 1.",
+    "The egg may hatch before Cattail is ready for a chick.",
+  ]
+  expect drawn(tab, "{lane("Sorrel 1b")} .trouble")
+    == ["Feb 25 – Feb 26", "Mar 16 – Apr 4", "Mar 18 – Mar 19"]
+}

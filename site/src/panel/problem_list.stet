@@ -1,0 +1,41 @@
+// Problems in words, each with buttons that lead to the eggs it's about.
+import ../rules/occupancy { capacity }
+import ../rules/problems { Problem, Trouble }
+import ../rules/season { Season }
+import ../state/planner
+import ../state/selection
+import ../words
+
+pub view ProblemList(problems: [Problem]) {
+  <ul class="problems">
+    for i, problem in problems key i {
+      <li>
+        <b>{words.dates(problem.span)}</b>
+        <p>{describe(planner.season, problem.trouble)}</p>
+        <div>
+          for id in problem.eggs key id {
+            <button class="plain egg-chip" on.click={selection.go_to(id, problem.span.first)}>
+              {words.egg_name(planner.season, id)}
+            </button>
+          }
+        </div>
+      </li>
+    }
+  </ul>
+}
+
+fn describe(season: Season, trouble: Trouble) -> Text {
+  match trouble {
+    :overflow(site, peak) => {
+      load = match site {
+        :incubator(_) => peak.with_noun("egg", "eggs")
+        :nest(_) => "{peak} eggs or chicks"
+        :pens => peak.with_noun("chick", "chicks")
+      }
+
+      "{words.site_name(season, site)} may hold {load}, with room for {capacity(season, site)}."
+    }
+    :cold_nest(id) => "{season.foster(id).name} won’t be sitting, so the egg would go cold."
+    :early_hatch(id) => "The egg may hatch before {season.foster(id).name} is ready for a chick."
+  }
+}
