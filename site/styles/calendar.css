@@ -21,7 +21,7 @@
 
 .lanes { border-bottom: 1px solid var(--rule) }
 .lane { display: grid; grid-template-columns: var(--names) 1fr; min-height: 1.5rem }
-header.lane { min-height: 1.875rem }
+header.lane { min-height: 1.75rem }
 
 .lane-name {
   position: sticky;
@@ -37,7 +37,7 @@ header.lane { min-height: 1.875rem }
   white-space: nowrap;
 }
 
-.lane-name .plain { display: flex; flex: 1; align-items: baseline; gap: 0.5rem; min-width: 0; white-space: nowrap }
+.lane-name .plain { display: flex; flex: 1; align-items: baseline; justify-content: start; gap: 0.5rem; min-width: 0; white-space: nowrap }
 .lane-name .plain:hover b { text-decoration: underline }
 .lane-name h3 { margin: 0; overflow: hidden; font: 600 0.95rem var(--font-heading); text-overflow: ellipsis }
 .lane-name b { overflow: hidden; font-weight: 600; text-overflow: ellipsis }
@@ -72,7 +72,7 @@ header.lane { min-height: 1.875rem }
 .flag { bottom: 1px; display: flex; justify-content: center }
 .flag span { padding: 0 0.45rem; border-radius: 1rem; background: var(--line); color: var(--sheet); font-size: 0.7rem; font-weight: 600 }
 
-.guides { position: absolute; inset: 0 0 0 var(--names); overflow: clip; pointer-events: none }
+.guides { position: absolute; z-index: 1; inset: 0 0 0 var(--names); overflow: clip; pointer-events: none }
 .guide { inset-block: 0; background: linear-gradient(var(--line) 0 0) center / 1.5px 100% no-repeat }
 .today { --line: light-dark(#6b5b3e, #c9b995) }
 .chosen { --line: var(--primary-text) }
@@ -179,11 +179,18 @@ header.lane { min-height: 1.875rem }
 
 .suggested .ready { border-color: var(--primary); background: var(--primary); color: var(--primary-foreground) }
 .held { top: 19px; height: 3px; background: color-mix(in srgb, var(--ink) 55%, var(--fill)) }
-.foster-lane:last-child { margin-bottom: 0.25rem }
+.foster-lane:last-child { min-height: 1.75rem }
 
 /* Incubators and pens */
 
-.room-lane { height: 2.875rem }
+/* They stay in sight while eggs are moved, unless there are so many that they'd hide the eggs. */
+@media screen and (min-width: 60rem) and (min-height: 44rem) {
+  .hatchery:not(:has(.room-lane:nth-child(4))) { position: sticky; bottom: 0; z-index: 4 }
+  .guides { z-index: 4 }
+}
+
+.hatchery { border-bottom: 0; background-color: var(--sheet); box-shadow: 0 -1px var(--rule) }
+.room-lane { height: 2.5rem }
 .room-lane .track { margin-bottom: 4px; border-bottom: 1px solid var(--rule) }
 .load, .brim { bottom: 0; height: calc(var(--count) / var(--top) * 100%) }
 .brim { position: absolute; inset-inline: 0; border-top: 1px dashed var(--input); opacity: 0.6 }

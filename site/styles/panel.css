@@ -17,7 +17,7 @@
 .panel :is(ul, ol) { display: grid; grid-template-columns: minmax(0, 1fr); gap: 0.3rem; padding: 0; list-style: none }
 .panel li { margin: 0 }
 .panel section { display: grid; grid-template-columns: minmax(0, 1fr); gap: 0.4rem }
-.panel h2 { font-size: 1.25rem; overflow-wrap: anywhere }
+.panel h2 { font: 600 1.3rem var(--font-heading); overflow-wrap: anywhere }
 .panel h3 { font: 600 0.95rem var(--font-heading) }
 .panel :is(small, hgroup p, .note) { color: var(--muted-foreground); font-size: 0.78rem; font-weight: 400 }
 

@@ -12,7 +12,7 @@ import ./timeline { Stretch, day_under }
 pub view EggLane(egg: Egg, days: Span, children: view()) {
   live name = words.egg_name(planner.season, egg.id)
   live is_selected = selection.egg?.id == egg.id
-  live problems = planner.problems.filter(problem => problem.eggs.has(egg.id))
+  live troubles = planner.problems.flat_map(problem => problem.eggs.filter(it => it.id == egg.id))
 
   fn point_at(day: Int) {
     selection.point_at(if egg.life().has(day) { day } else { none })
@@ -54,7 +54,7 @@ pub view EggLane(egg: Egg, days: Span, children: view()) {
       if egg.hatching_window() is some(window) { <Stretch span={window} class="window"/> }
       <Stretch span={Span.on(egg.laid)} class="laying"><i class="shell-mark"></i></Stretch>
       <Ending egg={egg}/>
-      for i, problem in @problems key i { <Stretch span={problem.span} class="trouble"/> }
+      for i, trouble in @troubles key i { <Stretch span={trouble.span} class="trouble"/> }
       if @is_selected and selection.day is some(day) {
         <Stretch span={Span.on(day)} id="chosen-day"/>
       }

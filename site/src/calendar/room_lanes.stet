@@ -6,7 +6,7 @@ import ../words
 import ./timeline { Stretch }
 
 pub view RoomLanes(days: Span) {
-  <section class="lanes" aria-label="Hatchery">
+  <section class="lanes hatchery" aria-label="Hatchery">
     <header class="lane"><div class="lane-name"><h3>"Hatchery"</h3></div></header>
     <div data-kind="incubator">
       for id, _ in planner.season.incubators key id {

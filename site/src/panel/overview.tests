@@ -42,3 +42,9 @@ test "an unsuitable foster can be chosen, and is then a problem" {
   expect drawn(tab, "{lane("Sorrel 1b")} .trouble")
     == ["Feb 25 – Feb 26", "Mar 16 – Apr 4", "Mar 18 – Mar 19"]
 }
+
+test "an egg is underlined only for the days of an overflow that it's part of" {
+  tab = open_page()
+  expect drawn(tab, "{lane("Juniper 1b")} .trouble") == ["Mar 18 – Mar 20"]
+  expect drawn(tab, "{lane("Juniper 2a")} .trouble") == ["Mar 2 – Mar 4", "Mar 21 – Apr 3"]
+}

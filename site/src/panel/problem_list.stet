@@ -13,9 +13,9 @@ pub view ProblemList(problems: [Problem]) {
         <b>{words.dates(problem.span)}</b>
         <p>{describe(planner.season, problem.trouble)}</p>
         <div>
-          for id in problem.eggs key id {
-            <button class="plain egg-chip" on.click={selection.go_to(id, problem.span.first)}>
-              {words.egg_name(planner.season, id)}
+          for egg in problem.eggs {
+            <button class="plain egg-chip" on.click={selection.go_to(egg.id, egg.span.first)}>
+              {words.egg_name(planner.season, egg.id)}
             </button>
           }
         </div>

@@ -11,7 +11,10 @@ pub type Trouble =
   // The egg may hatch under a pair that hasn't sat long enough to accept a chick.
   | early_hatch(foster: Int)
 
-pub data Problem { trouble: Trouble, span: Span, eggs: List<EggId> }
+// One of the eggs that a problem is about, and the part of the problem's days that it's there for.
+pub data Involved { key id: EggId, span: Span }
+
+pub data Problem { trouble: Trouble, span: Span, eggs: List<Involved> }
 
 // The earliest comes first.
 pub fn find_problems(season: Season, eggs: [Egg]) -> List<Problem> {
@@ -37,18 +40,22 @@ pub fn busy_days(season: Season, eggs: [Egg]) -> Span? {
 
 fn crowding(season: Season, eggs: [Egg], site: Site, days: Span) -> List<Problem> {
   overflows(season, eggs, site, days).map(overflow => {
-    crowd = eggs.filter(egg => overflow.span.days().any(day => takes_room(season, egg, site, day)))
-    Problem {
-      trouble: :overflow(site, overflow.peak),
-      span: overflow.span,
-      eggs: crowd.map(egg => egg.id),
-    }
+    crowd = eggs.filter_map(egg => {
+      there = overflow.span.days().filter(day => takes_room(season, egg, site, day))
+      Involved { id: egg.id, span: Span { first: try there.first(), last: try there.last() } }
+    })
+
+    Problem { trouble: :overflow(site, overflow.peak), span: overflow.span, eggs: crowd }
   })
 }
 
 fn fostering_problems(season: Season, egg: Egg) -> List<Problem> {
   troubles = runs(egg.laid, egg.life().days().map(day => trouble_on(season, egg, day)))
-  troubles.filter_map(run => Problem { trouble: try run.value, span: run.span, eggs: [egg.id] })
+  troubles.filter_map(run => Problem {
+    trouble: try run.value,
+    span: run.span,
+    eggs: [Involved { id: egg.id, span: run.span }],
+  })
 }
 
 fn trouble_on(season: Season, egg: Egg, day: Int) -> Trouble? {

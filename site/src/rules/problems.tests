@@ -4,7 +4,14 @@ import ./projection { all_eggs }
 
 fn outline(season: Season) -> List<(Trouble, Int, Int, List<EggId>)> {
   found = find_problems(season, all_eggs(season))
-  found.map(problem => (problem.trouble, problem.span.first, problem.span.last, problem.eggs))
+  found.map(
+    problem => (
+      problem.trouble,
+      problem.span.first,
+      problem.span.last,
+      problem.eggs.map(egg => egg.id),
+    )
+  )
 }
 
 expect outline(one_pair()) == []
