@@ -1,13 +1,20 @@
 // A breeding season calendar that matches rare birds' eggs with incubators and foster parents.
+import widgets/shortcuts
 import widgets/tooltips
 import ./calendar/calendar { Calendar }
 import ./masthead { Masthead }
 import ./panel/inspector { Inspector }
 import ./panel/overview { Overview }
+import ./state/commands
 import ./state/selection
 
 view Page() {
-  <div class="app">
+  var keys = shortcuts.Listener()
+
+  <div
+    class="app"
+    on.keydown={if @keys.press(event, commands.available) is some(id) { commands.run(id) }}
+  >
     <Masthead/>
     <main><Calendar/></main>
     if selection.egg is some(egg) and selection.day is some(day) {

@@ -132,6 +132,24 @@ header.lane { min-height: 1.75rem }
 
 .pen-time { bottom: 1px; height: 5px; border-radius: 3px; background: var(--fill) }
 
+.cut { inset-block: 0; z-index: 2; width: 12px; margin-left: -6px; border-radius: 4px; cursor: ew-resize; touch-action: none }
+
+.cut::after {
+  content: "";
+  position: absolute;
+  inset: 5px calc(50% - 2.5px);
+  border: 1px solid var(--input);
+  border-radius: 3px;
+  background: var(--sheet);
+  transition: inset 0.1s;
+}
+
+.cut:is(:hover, :focus)::after { inset-block: 1px; border-color: var(--primary-text); background: var(--primary-text) }
+
+@media (pointer: coarse) {
+  .cut { width: 24px; margin-left: -12px }
+}
+
 .trouble { bottom: 1px; height: 3px; border-radius: 2px; background: var(--alarm); pointer-events: none }
 
 #chosen-day {

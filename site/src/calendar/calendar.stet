@@ -1,6 +1,7 @@
 // The season as one picture, with the days running from left to right.
 import ../rules/days { Span }
 import ../rules/problems { busy_days }
+import ../rules/projection { all_eggs }
 import ../state/planner
 import ../state/selection
 import ./foster_lanes { FosterLanes }
@@ -9,7 +10,9 @@ import ./room_lanes { RoomLanes }
 import ./timeline { Axis, Stretch, whole_weeks }
 
 pub view Calendar() {
-  live days = whole_weeks(busy_days(planner.season, planner.eggs) else weeks_ahead(planner.today))
+  // The scale follows the saved season, so that it holds still during a drag.
+  live busy = busy_days(planner.saved, all_eggs(planner.saved))
+  live days = whole_weeks(@busy else weeks_ahead(planner.today))
 
   <div class="calendar-frame" id="calendar">
     <div class="calendar" style.--first={@days.first} style.--days={@days.size()}>

@@ -6,7 +6,8 @@ import ../rules/occupancy { time_in_pens }
 import ../state/planner
 import ../state/selection
 import ../words
-import ./timeline { Stretch, day_under }
+import ./cut_handle { CutHandle }
+import ./timeline { Stretch, day_under, nearest_dawn }
 
 // `days` are those of the whole calendar.
 pub view EggLane(egg: Egg, days: Span, children: view()) {
@@ -14,8 +15,14 @@ pub view EggLane(egg: Egg, days: Span, children: view()) {
   live is_selected = selection.egg?.id == egg.id
   live troubles = planner.problems.flat_map(problem => problem.eggs.filter(it => it.id == egg.id))
 
-  fn point_at(day: Int) {
-    selection.point_at(if egg.life().has(day) { day } else { none })
+  fn follow(event: PointerEvent) {
+    if planner.drag?.egg == egg.id {
+      planner.drag_to(nearest_dawn(event, days))
+      selection.point_at(planner.drag?.to)
+    } else {
+      day = day_under(event, days)
+      selection.point_at(if egg.life().has(day) { day } else { none })
+    }
   }
 
   <div
@@ -38,7 +45,7 @@ pub view EggLane(egg: Egg, days: Span, children: view()) {
     <div
       class="track"
       on.click={selection.select(egg, day_under(event, days))}
-      on.pointermove={point_at(day_under(event, days))}
+      on.pointermove={follow(event)}
       on.pointerleave={selection.point_at(none)}
     >
       children()
@@ -54,6 +61,7 @@ pub view EggLane(egg: Egg, days: Span, children: view()) {
       if egg.hatching_window() is some(window) { <Stretch span={window} class="window"/> }
       <Stretch span={Span.on(egg.laid)} class="laying"><i class="shell-mark"></i></Stretch>
       <Ending egg={egg}/>
+      for i, spell in egg.spells()[1..] key i { <CutHandle egg={egg} spell={spell}/> }
       for i, trouble in @troubles key i { <Stretch span={trouble.span} class="trouble"/> }
       if @is_selected and selection.day is some(day) {
         <Stretch span={Span.on(day)} id="chosen-day"/>

@@ -40,10 +40,18 @@ pub view Axis(days: Span) {
   </div>
 }
 
-// The event has to come from a handler on a track, which is exactly as wide as `days`.
 pub fn day_under(event: PointerEvent, days: Span) -> Int {
-  offset = event.x / max(event.width, 1.0) * F64(days.size())
-  days.first + offset.floor().to_int_clamped(0, days.size() - 1)
+  days.first + days_across(event, days).floor().to_int_clamped(0, days.size() - 1)
+}
+
+// The day whose left edge is nearest to the pointer.
+pub fn nearest_dawn(event: PointerEvent, days: Span) -> Int {
+  days.first + days_across(event, days).round().to_int_clamped(0, days.size() - 1)
+}
+
+// The event has to come from a handler on a track, which is exactly as wide as `days`.
+fn days_across(event: PointerEvent, days: Span) -> F64 {
+  event.x / max(event.width, 1.0) * F64(days.size())
 }
 
 // Whole weeks, from a Monday, with a little space round the days that are in use.

@@ -1,6 +1,7 @@
 // The season that's on the screen, and all that follows from it.
 import locale
 import extra/undo { History }
+import ../rules/days { Span }
 import ../rules/egg { EggId }
 import ../rules/example { example_season }
 import ../rules/journey { Place }
@@ -11,28 +12,69 @@ import ../rules/season { Season }
 
 pub var today = local_day()
 
-pub var season = example_season(local_day())
+pub var saved = example_season(local_day())
 var history = History<Season>.new(max_steps: 200)
+
+// A cut that's being dragged from one day to another. It's only saved when it's dropped.
+pub data Drag { egg: EggId, from: Int, to: Int, allowed: Span }
+pub var drag: Drag? = none
+
+pub live season = match @drag {
+  some(held) => moved(@saved, held.egg, :shift(held.from, held.to))
+  none => @saved
+}
 
 pub live eggs = all_eggs(@season)
 pub live problems = find_problems(@season, @eggs)
 pub live can_undo = @history.can_undo()
 pub live can_redo = @history.can_redo()
 
-pub fn move(egg: EggId, how: Move) { keep(moved(@season, egg, how)) }
+pub fn move(egg: EggId, how: Move) { keep(moved(@saved, egg, how)) }
 
 pub fn remove_clutch(member: EggId, day: Int, place: Place) {
-  keep(with_clutch_removed(@season, member, day, place))
+  keep(with_clutch_removed(@saved, member, day, place))
 }
 
-pub fn undo_change() { @history.undo(edit @season) }
+pub fn grab(egg: EggId, day: Int, allowed: Span) {
+  @drag = Drag { egg, from: day, to: day, allowed }
+}
 
-pub fn redo_change() { @history.redo(edit @season) }
+pub fn drag_to(day: Int) {
+  if edit @drag is some(held) { held.to = held.allowed.nearest(day) }
+}
 
+pub fn drop() { keep(@season) }
+
+pub fn cancel_drag() { @drag = none }
+
+pub fn undo_change() {
+  var earlier = copy @saved
+  if @history.undo(edit earlier) { save(earlier) }
+}
+
+pub fn redo_change() {
+  var later = copy @saved
+  if @history.redo(edit later) { save(later) }
+}
+
+// Makes a change as one step that can be undone.
 fn keep(changed: Season) {
-  if changed == @season { return }
-  @history.record(@season)
-  @season = changed
+  if changed == @saved { return cancel_drag() }
+  @history.record(@saved)
+  save(changed)
+}
+
+fn save(changed: Season) {
+  @saved = changed
+  cancel_drag()
+}
+
+// A button that's let go in another window is never reported.
+task cancel_drag_on_leaving {
+  loop {
+    await Window.wait_for(["blur"])
+    cancel_drag()
+  }
 }
 
 // The page may be left open in a hatchery for weeks.

@@ -1,0 +1,71 @@
+import test_tabs { BrowserTab, css, open_blank_tab }
+import ../driver { drawn, lane, open_page, point_at_day, select, site }
+
+with test_tabs
+
+const removal = "Day that Juniper 2a goes to Incubator A"
+
+fn day_of(tab: BrowserTab, handle: Str) -> Text? { tab.attribute(handle, "aria-valuetext") }
+
+// Picks up Juniper 2a's move on March 2, and holds it this many days after today.
+fn hold_removal_at(tab: BrowserTab, days: F64) {
+  point_at_day(tab, "Juniper 2a", 1.0)
+  tab.pointer_down()
+  point_at_day(tab, "Juniper 2a", 2.0)
+  point_at_day(tab, "Juniper 2a", days)
+}
+
+test "the next clutch and the overflow follow a drag, which is one step to undo" {
+  tab = open_page()
+  hold_removal_at(tab, 3.7)
+  expect day_of(tab, removal) == "Mar 5"
+  expect tab.texts(css("{lane("Juniper 3a")} small")) == ["expected Mar 19"]
+  expect drawn(tab, "{site("Incubator A")} .over") == []
+
+  tab.pointer_up()
+  expect drawn(tab, "{lane("Juniper 2a")} .spell") == ["Feb 20 – Mar 4", "Mar 5 – Mar 24"]
+  expect drawn(tab, "{lane("Juniper 2a")} .window") == ["Mar 21 – Mar 24"]
+  tab.press("ctrl+z")
+  expect day_of(tab, removal) == "Mar 2" and tab.is_disabled("Undo")
+}
+
+test "a cut can't be dragged off its bar" {
+  tab = open_page()
+  hold_removal_at(tab, -30.0)
+  tab.pointer_up()
+  expect drawn(tab, "{lane("Juniper 2a")} .spell") == ["Feb 20", "Feb 21 – Mar 24"]
+}
+
+test "Escape puts a dragged cut back, and letting go then does nothing" {
+  tab = open_page()
+  hold_removal_at(tab, 6.0)
+  tab.press("escape")
+  point_at_day(tab, "Juniper 2a", 8.0)
+  tab.pointer_up()
+  expect day_of(tab, removal) == "Mar 2" and tab.is_disabled("Undo")
+}
+
+test "a touch that the browser cancels changes nothing" {
+  tab = open_blank_tab()
+  tab.add_touch_screen()
+  tab.resize(1440, 1000)
+  tab.visit("/")
+  tab.finger_down(removal, 6.0, 10.0)
+  tab.finger_move(removal, 60.0, 10.0)
+  expect day_of(tab, removal) != "Mar 2"
+  tab.cancel_touch()
+  expect day_of(tab, removal) == "Mar 2" and tab.is_disabled("Undo")
+}
+
+test "the arrows move a cut that has the focus, and otherwise the chosen day" {
+  tab = open_page()
+  tab.click(css("{lane("Juniper 2a")} button"))
+  tab.press("right")
+  tab.press("right")
+  tab.press_in(removal, "left")
+  tab.press("left")
+  expect day_of(tab, removal) == "Feb 28"
+  expect tab.texts(css(".flag.chosen")) == ["Mar 3"]
+  tab.press("escape")
+  expect tab.count(css(".flag.chosen")) == 0
+}
