@@ -52,6 +52,7 @@ body { background: var(--paper) }
 
 .masthead h1 { margin: 0; font-size: 1.35rem; font-weight: 600 }
 .masthead .tools { display: flex; flex-wrap: wrap; align-items: center; gap: 0.35rem; margin-left: auto }
+.masthead .alert { flex-basis: 100%; margin: 0 }
 .masthead .shell-mark { font-size: 28px; rotate: 14deg }
 
 /* A speckled egg, one em tall. */

@@ -26,5 +26,12 @@ pub view Masthead() {
         <Icon name={icons.redo_2}/>
       </button>
     </div>
+    if planner.has_save_failed {
+      <p class="alert danger" role="alert">"This browser couldn’t save your changes."</p>
+    } else if planner.is_unreadable {
+      <p class="alert danger" role="alert">
+        "The season that was saved here can’t be read, so this is the example."
+      </p>
+    }
   </header>
 }

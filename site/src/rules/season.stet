@@ -14,6 +14,10 @@ pub data Laying { eggs: List<LaidEgg>, awaited: Size = 0 }
 
 pub data Pair { name: Text, layings: List<Laying> = [] }
 
+pub fn Pair.laying_days(self) -> List<Day> {
+  @layings.flat_map(laying => laying.eggs.map(egg => egg.laid))
+}
+
 pub type Room = Int where 0 <= it <= 999, "Enter a number from 0 to 999."
 pub data Incubator { name: Text, room: Room }
 
@@ -57,4 +61,12 @@ pub fn Season.places(self) -> List<Place> {
   for id, _ in @incubators { places.push(:incubator(id)) }
   for id, _ in @fosters { places.push(:foster(id)) }
   places
+}
+
+pub fn Season.has_place(self, place: Place) -> Bool {
+  match place {
+    :parents => true
+    :incubator(id) => @incubators.has(id)
+    :foster(id) => @fosters.has(id)
+  }
 }

@@ -1,5 +1,6 @@
 // The season that's on the screen, and all that follows from it.
 import locale
+import storage
 import extra/undo { History }
 import ../rules/days { Span }
 import ../rules/egg { EggId }
@@ -9,10 +10,25 @@ import ../rules/moves { Move, moved, with_clutch_removed }
 import ../rules/problems { find_problems }
 import ../rules/projection { all_eggs }
 import ../rules/season { Season }
+import ../rules/soundness { read_season }
 
 pub var today = local_day()
 
-pub var saved = example_season(local_day())
+var example = example_season(local_day())
+
+live store = storage.slot(
+  "season",
+  @example,
+  from_text: read_season,
+  area: :unsent,
+  shows_notice: false,
+  on.outside_change: forget_own_changes(),
+)
+
+pub live saved = @store.value
+pub live has_save_failed = @store.has_failed
+pub live is_unreadable = @store.is_unreadable
+
 var history = History<Season>.new(max_steps: 200)
 
 // A cut that's being dragged from one day to another. It's only saved when it's dropped.
@@ -65,7 +81,13 @@ fn keep(changed: Season) {
 }
 
 fn save(changed: Season) {
-  @saved = changed
+  @store.set(changed)
+  cancel_drag()
+}
+
+// Undoing past another tab's change would erase it.
+fn forget_own_changes() {
+  @history.clear()
   cancel_drag()
 }
 

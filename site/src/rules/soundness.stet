@@ -1,0 +1,56 @@
+// What has to be true of a season before it's saved or opened, beyond what its types say.
+import json
+import unicode
+import ./season { Season }
+
+// This catches a mistyped year, which would stretch the calendar until nothing could be read.
+const longest_season = 366
+
+pub type Refusal = unknown_place | over_a_year | out_of_order | same_name(name: Text)
+
+pub fn verify(season: Season) {
+  // Wherever an egg is planned to be, that place is part of the season.
+  claim if succeeds {
+    every _, journey in season.journeys {
+      every age: Int { season.has_place(journey.place_at(age)) }
+    }
+  }
+
+  if not has_every_place(season) { fail Refusal.unknown_place }
+  if not fits_in_a_year(season) { fail Refusal.over_a_year }
+  for _, pair in season.pairs {
+    if pair.laying_days() != pair.laying_days().sorted() { fail Refusal.out_of_order }
+  }
+
+  verify_distinct(season.pairs.values().map(pair => pair.name))
+  verify_distinct(
+    season.fosters.values().map(it => it.name) + season.incubators.values().map(it => it.name)
+  )
+}
+
+fn has_every_place(season: Season) -> Bool {
+  season.journeys.all((_, journey) => {
+    season.has_place(journey.afterward) and journey.days.all(place => season.has_place(place))
+  })
+}
+
+fn fits_in_a_year(season: Season) -> Bool {
+  days = season.pairs.values().flat_map(pair => pair.laying_days())
+    + season.fosters.values().map(foster => foster.began_sitting)
+  (days.max() else return true) - (days.min() else return true) <= longest_season
+}
+
+fn verify_distinct(names: [Text]) {
+  var seen = Set<Text>()
+  for name in names {
+    if seen.has(unicode.name_key(name)) { fail Refusal.same_name(name) }
+    seen.add(unicode.name_key(name))
+  }
+}
+
+// Reads a saved season, or gives none if it's damaged or unsound.
+pub fn read_season(text: Str) -> Season? {
+  season = try json.try_decode<Season>(text)
+  verify(season) catch _ { return none }
+  season
+}
