@@ -1,12 +1,22 @@
 // What has to be true of a season before it's saved or opened, beyond what its types say.
 import json
 import unicode
+import ./egg { EggId }
 import ./season { Season }
 
 // This catches a mistyped year, which would stretch the calendar until nothing could be read.
 const longest_season = 366
 
-pub type Refusal = unknown_place | over_a_year | out_of_order | same_name(name: Text)
+pub type Refusal =
+  | unknown_place
+  | over_a_year
+  | out_of_order
+  | same_name(name: Text)
+  | in_use(by: EggId)
+  // The egg would have hatched or failed before it was laid, or impossibly long after.
+  | outcome_out_of_reach
+  // What was being changed has been changed in another tab.
+  | gone
 
 pub fn verify(season: Season) {
   // Wherever an egg is planned to be, that place is part of the season.

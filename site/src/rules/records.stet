@@ -1,0 +1,79 @@
+// Changes to what the keeper has entered about birds, eggs and places.
+import ./days { Day }
+import ./egg { Age, EggId, Outcome }
+import ./journey { Place }
+import ./projection { all_eggs }
+import ./season { LaidEgg, Laying, Season }
+import ./soundness { Refusal }
+import ./species { ClutchSize }
+
+pub fn unused_id<T>(taken: Map<Int, T>) -> Int {
+  claim not taken.has(result)
+
+  var id = 1
+  while taken.has(id) { id += 1 }
+  id
+}
+
+// Enters the pair's next clutch, or corrects an earlier one. `days` has those laid so far.
+pub fn enter_clutch(edit season: Season, pair: Int, clutch: Size, days: [Day], size: ClutchSize) {
+  require 1 <= days.size <= size
+
+  edit birds = season.pairs.get(pair) else fail Refusal.gone
+  if clutch > birds.layings.size { fail Refusal.gone }
+  var eggs = days.map(laid => LaidEgg { laid })
+  for number, before in birds.layings.get(clutch)?.eggs else [] {
+    if number < eggs.size { eggs[number] = redated(before, days[number]) }
+  }
+
+  laying = Laying { eggs, awaited: size - days.size }
+  if clutch == birds.layings.size {
+    birds.layings.push(laying)
+  } else {
+    birds.layings[clutch] = laying
+  }
+
+  season.journeys.retain(
+    (id, _) => not (id.pair == pair and id.clutch == clutch and id.number >= size)
+  )
+}
+
+// A hatch or a failure was seen on a certain day, and stays there when the laying date is mended.
+fn redated(egg: LaidEgg, laid: Day) -> LaidEgg {
+  outcome: Outcome = match egg.outcome {
+    :developing => :developing
+    :hatched(age) => :hatched(Age.of(egg.laid + age - laid) else fail Refusal.outcome_out_of_reach)
+    :failed(age) => :failed(Age.of(egg.laid + age - laid) else fail Refusal.outcome_out_of_reach)
+  }
+
+  LaidEgg { laid, outcome }
+}
+
+pub fn enter_outcome(edit season: Season, id: EggId, outcome: Outcome) {
+  if season.entry(id) is none { fail Refusal.gone }
+  edit pair = season.pairs.get(id.pair) else fail Refusal.gone
+  pair.layings[id.clutch].eggs[id.number].outcome = outcome
+}
+
+// Only the latest can be deleted, so that no egg is ever renumbered.
+pub fn delete_clutch(edit season: Season, pair: Int, clutch: Size) {
+  edit birds = season.pairs.get(pair) else fail Refusal.gone
+  if clutch + 1 != birds.layings.size { fail Refusal.gone }
+  birds.layings.truncate(clutch)
+  season.journeys.retain((id, _) => id.pair != pair or id.clutch < clutch)
+}
+
+pub fn delete_pair(edit season: Season, pair: Int) {
+  season.pairs.retain((id, _) => id != pair)
+  season.journeys.retain((id, _) => id.pair != pair)
+}
+
+pub fn delete_place(edit season: Season, place: Place) {
+  user = all_eggs(season).first_where(egg => egg.spells().any(spell => spell.value == place))
+  if user is some(egg) { fail Refusal.in_use(egg.id) }
+
+  // A plan that's out of sight, as for a clutch that's no longer projected, may still name it.
+  for _, edit journey in season.journeys { journey.redirect(place, :parents, 0) }
+  season.incubators.retain((id, _) => place != :incubator(id))
+  season.fosters.retain((id, _) => place != :foster(id))
+}
