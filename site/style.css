@@ -1,5 +1,6 @@
 @import "stet/look";
 @import "./styles/calendar.css";
+@import "./styles/forms.css";
 @import "./styles/panel.css";
 
 @palette { color: #1f6f6b; gray: warm }

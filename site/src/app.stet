@@ -2,6 +2,7 @@
 import widgets/shortcuts
 import widgets/tooltips
 import ./calendar/calendar { Calendar }
+import ./forms/open_form { OpenForm }
 import ./masthead { Masthead }
 import ./panel/inspector { Inspector }
 import ./panel/overview { Overview }
@@ -22,6 +23,7 @@ view Page() {
     } else {
       <Overview/>
     }
+    <OpenForm/>
     <tooltips.Tooltips/>
   </div>
 }

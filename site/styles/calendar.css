@@ -39,6 +39,8 @@ header.lane { min-height: 1.75rem }
 
 .lane-name .plain { display: flex; flex: 1; align-items: baseline; justify-content: start; gap: 0.5rem; min-width: 0; white-space: nowrap }
 .lane-name .plain:hover b { text-decoration: underline }
+.lane-name .add { flex: none; margin-left: auto; padding: 2px; border: 1px solid var(--rule); border-radius: 50%; color: var(--primary-text) }
+.lane-name .add:hover { background: var(--selected) }
 .lane-name h3 { margin: 0; overflow: hidden; font: 600 0.95rem var(--font-heading); text-overflow: ellipsis }
 .lane-name b { overflow: hidden; font-weight: 600; text-overflow: ellipsis }
 .lane-name small { color: var(--muted-foreground); font-size: 0.75rem }

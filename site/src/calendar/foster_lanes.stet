@@ -4,11 +4,17 @@ import ../rules/occupancy { loads }
 import ../state/planner
 import ../state/selection
 import ../words
+import ./buttons { AddButton, EditButton }
 import ./timeline { Stretch }
 
 pub view FosterLanes() {
   <section class="lanes" aria-label="Foster pairs" data-kind="foster">
-    <header class="lane"><div class="lane-name"><h3>"Foster pairs"</h3></div></header>
+    <header class="lane">
+      <div class="lane-name">
+        <h3>"Foster pairs"</h3>
+        <AddButton label="Add a foster pair" opens={:foster(none)}/>
+      </div>
+    </header>
     for id, foster in planner.season.fosters key id { <FosterLane id={id} foster={foster}/> }
   </section>
 }
@@ -21,7 +27,11 @@ view FosterLane(id: Int, foster: Foster) {
     class.suggested={selection.suggested.has(id)}
     data-site={foster.name}
   >
-    <div class="lane-name"><b>{foster.name}</b><small>"holds {foster.room}"</small></div>
+    <div class="lane-name">
+      <EditButton name={foster.name} opens={:foster(id)}>
+        <small>"holds {foster.room}"</small>
+      </EditButton>
+    </div>
     <div class="track">
       <Stretch
         span={foster.sitting()}

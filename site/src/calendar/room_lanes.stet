@@ -1,30 +1,39 @@
 // How full the incubators and the rearing pens are on each day.
 import ../rules/days { Span }
 import ../rules/occupancy { Site, capacity, loads }
+import ../state/editor { Form }
 import ../state/planner
 import ../words
+import ./buttons { AddButton, EditButton }
 import ./timeline { Stretch }
 
 pub view RoomLanes(days: Span) {
   <section class="lanes hatchery" aria-label="Hatchery">
-    <header class="lane"><div class="lane-name"><h3>"Hatchery"</h3></div></header>
+    <header class="lane">
+      <div class="lane-name">
+        <h3>"Hatchery"</h3>
+        <AddButton label="Add an incubator" opens={:incubator(none)}/>
+      </div>
+    </header>
     <div data-kind="incubator">
       for id, _ in planner.season.incubators key id {
-        <RoomLane site={:incubator(id)} days={days}/>
+        <RoomLane site={:incubator(id)} opens={:incubator(id)} days={days}/>
       }
     </div>
-    <div data-kind="pens"><RoomLane site={:pens} days={days}/></div>
+    <div data-kind="pens"><RoomLane site={:pens} opens={:pens} days={days}/></div>
   </section>
 }
 
-view RoomLane(site: Site, days: Span) {
+view RoomLane(site: Site, opens: Form, days: Span) {
   live name = words.site_name(planner.season, site)
   live room = capacity(planner.season, site)
   live counts = loads(planner.season, planner.eggs, site, days).filter(run => run.value > 0)
   live top = max(@room + 1, @counts.map(run => run.value).max() else 0)
 
   <div class="lane room-lane" data-site={@name}>
-    <div class="lane-name"><b>{@name}</b><small>"holds {@room}"</small></div>
+    <div class="lane-name">
+      <EditButton name={@name} opens={opens}><small>"holds {@room}"</small></EditButton>
+    </div>
     <div class="track" style.--top={@top}>
       <div class="brim" style.--count={@room}></div>
       for run in @counts key run.span.first {

@@ -69,8 +69,9 @@ pub fn delete_pair(edit season: Season, pair: Int) {
 }
 
 pub fn delete_place(edit season: Season, place: Place) {
-  user = all_eggs(season).first_where(egg => egg.spells().any(spell => spell.value == place))
-  if user is some(egg) { fail Refusal.in_use(egg.id) }
+  for egg in all_eggs(season) {
+    if egg.spells().any(spell => spell.value == place) { fail Refusal.in_use(egg.id) }
+  }
 
   // A plan that's out of sight, as for a clutch that's no longer projected, may still name it.
   for _, edit journey in season.journeys { journey.redirect(place, :parents, 0) }

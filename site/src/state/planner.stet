@@ -10,7 +10,7 @@ import ../rules/moves { Move, moved, with_clutch_removed }
 import ../rules/problems { find_problems }
 import ../rules/projection { all_eggs }
 import ../rules/season { Season }
-import ../rules/soundness { read_season }
+import ../rules/soundness { read_season, verify }
 
 pub var today = local_day()
 
@@ -44,6 +44,12 @@ pub live eggs = all_eggs(@season)
 pub live problems = find_problems(@season, @eggs)
 pub live can_undo = @history.can_undo()
 pub live can_redo = @history.can_redo()
+
+// Takes a season whose records have been changed, and fails if it's unsound.
+pub fn enter(changed: Season) {
+  verify(changed)
+  keep(changed)
+}
 
 pub fn move(egg: EggId, how: Move) { keep(moved(@saved, egg, how)) }
 

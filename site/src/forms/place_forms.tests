@@ -1,0 +1,76 @@
+import test_tabs { css }
+import ../driver { open_page, select, site }
+
+with test_tabs
+
+test "a new foster pair is drawn, and suggested for an egg that it suits" {
+  tab = open_page()
+  select(tab, "Willow 2a", 10)
+  expect tab.is_visible("No foster pair suits this egg from that day.")
+  tab.click("Add a foster pair")
+  tab.type("Name", " Iris ")
+  tab.type("Began sitting", "2027-03-05")
+  tab.type("Stops sitting after day", "30")
+  tab.click("Save")
+  expect tab.texts(css("{site("Iris")} .ready")) == ["Mar 26 – Apr 4"]
+  expect tab.texts(css(".suggestions b")) == ["Iris"]
+}
+
+test "a foster's form says what's wrong, and stays open until it's right" {
+  tab = open_page()
+  tab.click("Add a foster pair")
+  for (field, wrong, right, message) in [
+    ("Name", " ", "Iris", "Enter a name."),
+    ("Name", "tule", "Iris", "The name “tule” is already in use."),
+    ("Began sitting", "0027-03-05", "2027-03-05", "Enter the year in full."),
+    ("Began sitting", "1927-03-05", "2027-03-05", "Enter a year from 1970 to 2199."),
+    ("Began sitting", "2072-03-05", "2027-03-05", "Is the year right?"),
+    ("Stops sitting after day", "20", "21", "They can’t stop sitting before they’re ready."),
+    ("Eggs the nest holds", "0", "2", "Enter a number of eggs from 1 to 20."),
+  ] {
+    tab.type(field, wrong)
+    tab.click("Save")
+    expect tab.has_text(css("dialog"), message)
+    tab.type(field, right)
+  }
+
+  expect tab.count(css(".foster-lane")) == 5
+  tab.click("Save")
+  expect tab.count(css(".foster-lane")) == 6
+}
+
+test "a form that's abandoned changes nothing, and starts afresh" {
+  tab = open_page()
+  tab.click("Edit Tule")
+  tab.type("Name", "Reed")
+  tab.click("Save")
+  tab.press("escape")
+  expect tab.is_disabled("Undo")
+  tab.click("Edit Sedge")
+  expect tab.value("Name") == "Sedge" and tab.count(css("dialog .alert")) == 0
+}
+
+test "more room ends an overflow" {
+  tab = open_page()
+  tab.click("Edit Incubator A")
+  tab.type("Eggs it holds", "4")
+  tab.click("Save")
+  expect tab.texts(css(".problems b")) == ["Mar 18 – Apr 3"]
+  tab.click("Edit Rearing pens")
+  tab.type("Chicks they hold in all", "4")
+  tab.click("Save")
+  expect tab.count(css(".problems li")) == 0
+}
+
+test "only a place that no egg uses can be deleted" {
+  tab = open_page()
+  tab.click("Edit Incubator B")
+  tab.click("Delete")
+  expect tab.is_visible("Sorrel 1a has a spell here. Move it first.")
+  tab.click("Cancel")
+  select(tab, "Sorrel 1a", 20)
+  tab.click("Edit Tule")
+  tab.click("Delete")
+  expect tab.texts(css(".foster-lane b")) == ["Reed", "Sedge", "Bulrush", "Cattail"]
+  expect tab.texts(css(".suggestions b")) == ["Bulrush"]
+}
