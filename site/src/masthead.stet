@@ -1,5 +1,7 @@
 // The bar along the top of the page.
 import icons { Icon }
+import widgets/menus { Menu, MenuItem }
+import ./state/editor
 import ./state/planner
 
 pub view Masthead() {
@@ -25,6 +27,7 @@ pub view Masthead() {
       >
         <Icon name={icons.redo_2}/>
       </button>
+      <AddMenu/>
     </div>
     if planner.has_save_failed {
       <p class="alert danger" role="alert">"This browser couldn’t save your changes."</p>
@@ -34,4 +37,18 @@ pub view Masthead() {
       </p>
     }
   </header>
+}
+
+view AddMenu() {
+  <Menu class="primary">
+    view label() { <Icon name={icons.plus}/>"Add" }
+    for id, pair in planner.season.pairs key id {
+      <MenuItem on.click={editor.open(:clutch(id, pair.layings.size))}>
+        "A clutch from {pair.name}"
+      </MenuItem>
+    }
+    <MenuItem on.click={editor.open(:pair(none))}>"A breeding pair"</MenuItem>
+    <MenuItem on.click={editor.open(:foster(none))}>"A foster pair"</MenuItem>
+    <MenuItem on.click={editor.open(:incubator(none))}>"An incubator"</MenuItem>
+  </Menu>
 }

@@ -41,10 +41,12 @@ header.lane { min-height: 1.75rem }
 .lane-name .plain:hover b { text-decoration: underline }
 .lane-name .add { flex: none; margin-left: auto; padding: 2px; border: 1px solid var(--rule); border-radius: 50%; color: var(--primary-text) }
 .lane-name .add:hover { background: var(--selected) }
-.lane-name h3 { margin: 0; overflow: hidden; font: 600 0.95rem var(--font-heading); text-overflow: ellipsis }
+.lane-name h3 { min-width: 0; margin: 0; font: 600 0.95rem var(--font-heading) }
+.lane-name h3 .plain { max-width: 100%; font: inherit }
 .lane-name b { overflow: hidden; font-weight: 600; text-overflow: ellipsis }
 .lane-name small { color: var(--muted-foreground); font-size: 0.75rem }
 
+.hint { align-self: center; margin: 0 0.75rem; color: var(--muted-foreground); font-style: italic }
 .track { position: relative; overflow-x: clip }
 
 .lanes {

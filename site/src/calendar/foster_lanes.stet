@@ -14,6 +14,9 @@ pub view FosterLanes() {
         <h3>"Foster pairs"</h3>
         <AddButton label="Add a foster pair" opens={:foster(none)}/>
       </div>
+      if planner.season.fosters.is_empty() {
+        <p class="hint">"Press + when a foster pair begins to sit."</p>
+      }
     </header>
     for id, foster in planner.season.fosters key id { <FosterLane id={id} foster={foster}/> }
   </section>

@@ -4,12 +4,19 @@ import ../rules/projection { clutches }
 import ../rules/season { Pair }
 import ../state/planner
 import ../words
+import ./buttons { AddButton, EditButton }
 import ./egg_lane { EggLane }
 import ./timeline { Stretch }
 
 pub view PairLanes(id: Int, pair: Pair, days: Span) {
   <section class="lanes" aria-label={pair.name}>
-    <header class="lane"><div class="lane-name"><h3>{pair.name}</h3></div></header>
+    <header class="lane">
+      <div class="lane-name">
+        <h3><EditButton name={pair.name} opens={:pair(id)}/></h3>
+        <AddButton label="Enter {pair.name}’s next clutch" opens={:clutch(id, pair.layings.size)}/>
+      </div>
+      if pair.layings.is_empty() { <p class="hint">"Press + when the first egg is laid."</p> }
+    </header>
     for clutch in clutches(planner.season, id) {
       <div class="clutch">
         for egg in clutch.eggs {

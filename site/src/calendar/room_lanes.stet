@@ -14,6 +14,7 @@ pub view RoomLanes(days: Span) {
         <h3>"Hatchery"</h3>
         <AddButton label="Add an incubator" opens={:incubator(none)}/>
       </div>
+      if planner.season.incubators.is_empty() { <p class="hint">"Press + to add an incubator."</p> }
     </header>
     <div data-kind="incubator">
       for id, _ in planner.season.incubators key id {

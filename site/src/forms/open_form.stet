@@ -1,11 +1,14 @@
 // Draws whichever form is open.
 import ../state/editor
+import ./pair_forms { ClutchForm, PairForm }
 import ./place_forms { FosterForm, IncubatorForm, PensForm }
 
 pub view OpenForm() {
   current = editor.current else return
 
   match current {
+    :pair(id) => <PairForm id={id}/>
+    :clutch(pair, number) => <ClutchForm pair={pair} clutch={number}/>
     :foster(id) => <FosterForm id={id}/>
     :incubator(id) => <IncubatorForm id={id}/>
     :pens => <PensForm/>

@@ -1,6 +1,7 @@
 // The side panel for the selected egg.
 import icons { Icon }
 import ../rules/egg { Egg }
+import ../state/editor
 import ../state/planner
 import ../state/selection
 import ../words
@@ -25,6 +26,7 @@ pub view Inspector(egg: Egg, day: Int) {
     if egg.outcome is :developing { <FosterChoices egg={egg} day={day}/> }
     <ClutchOutlook egg={egg} day={day}/>
     <SpellList egg={egg}/>
+    <Records egg={egg}/>
   </aside>
 }
 
@@ -53,5 +55,19 @@ view DayPicker(egg: Egg, day: Int) {
       value={@age}
       on.input={selection.select(egg, egg.laid + value)}
     />
+  </div>
+}
+
+view Records(egg: Egg) {
+  pair = planner.season.pairs.get(egg.id.pair) else return
+
+  <div class="row">
+    // A clutch can't be entered before the one that it follows.
+    if egg.id.clutch <= pair.layings.size {
+      <button class="small" on.click={editor.open(:clutch(egg.id.pair, egg.id.clutch))}>
+        <Icon name={icons.egg}/>
+        if egg.is_projected { "It’s been laid" } else { "Laying dates" }
+      </button>
+    }
   </div>
 }

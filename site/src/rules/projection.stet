@@ -83,7 +83,7 @@ fn entered_clutch(season: Season, pair: Int, clutch: Size, laying: Laying) -> Cl
   claim has_entries(result, laying, season.species)
 
   newest = laying.eggs.size - 1
-  eggs = List.filled_by(laying.eggs.size + laying.awaited, number => {
+  eggs = List.filled_by(laying.size(), number => {
     id = EggId { pair, clutch, number }
     if laying.eggs.get(number) is some(entry) {
       Egg { ..projected_egg(season, id, entry.laid), is_projected: false, outcome: entry.outcome }

@@ -4,13 +4,15 @@ import ./days { Day }
 import ./egg { EggId, Outcome }
 import ./foster { Foster }
 import ./journey { Journey, Place }
-import ./species { Species }
+import ./species { ClutchSize, Species, largest_clutch }
 
 pub data LaidEgg { laid: Day, outcome: Outcome = :developing }
 
 // A clutch that the pair has begun. `awaited` is how many of its eggs are still to come.
 pub data Laying { eggs: List<LaidEgg>, awaited: Size = 0 }
-  where eggs.size > 0 and eggs.size + awaited <= 20
+  where eggs.size > 0 and eggs.size + awaited <= largest_clutch
+
+pub fn Laying.size(self) -> ClutchSize { @eggs.size + @awaited }
 
 pub data Pair { name: Text, layings: List<Laying> = [] }
 

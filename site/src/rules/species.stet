@@ -1,7 +1,9 @@
 // The timings that the whole calendar is worked out from.
 
+pub const largest_clutch = 20
+
 pub type Days = Int where 1 <= it <= 120, "Enter a number of days from 1 to 120."
-pub type ClutchSize = Int where 1 <= it <= 20, "Enter a number of eggs from 1 to 20."
+pub type ClutchSize = Int where 1 <= it <= largest_clutch, "Enter a number of eggs from 1 to 20."
 pub type Clutches = Int where 1 <= it <= 8, "Enter a number of clutches from 1 to 8."
 pub type LayingGap = Int where 1 <= it <= 45, "Enter a number of days from 1 to 45."
 

@@ -5,7 +5,12 @@ import ../words
 import ./planner
 
 // A form that has no id adds a new record.
-pub type Form = foster(id: Int?) | incubator(id: Int?) | pens
+pub type Form =
+  | pair(id: Int?)
+  | clutch(pair: Int, number: Size)
+  | foster(id: Int?)
+  | incubator(id: Int?)
+  | pens
 
 pub var current: Form? = none
 pub var objection: Text? = none

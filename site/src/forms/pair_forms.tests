@@ -1,0 +1,80 @@
+import test_tabs { BrowserTab, css }
+import ../driver { move_to, open_page, select }
+
+with test_tabs
+
+fn layings(tab: BrowserTab, pair: Str) -> List<Text> {
+  tab.texts(css("[aria-label={pair}] .egg-lane small"))
+}
+
+test "a new pair's first egg is today's, and the rest of the clutch is projected" {
+  tab = open_page()
+  tab.click("Add")
+  tab.click("A breeding pair")
+  tab.type("Name", "Alder")
+  tab.click("Save")
+  tab.click("Enter Alder’s next clutch")
+  tab.type("Eggs in the full clutch", "3")
+  tab.click("Save")
+  expect layings(tab, "Alder") == ["laid Mar 1", "expected Mar 4", "expected Mar 7"]
+}
+
+test "a projected egg keeps its plan when it's laid a day early" {
+  tab = open_page()
+  select(tab, "Willow 2a", 7)
+  move_to(tab, "Incubator B")
+  tab.click("It’s been laid")
+  tab.type("Egg 2a was laid", "2027-03-02")
+  tab.click("Save")
+  expect layings(tab, "Willow")[2..] == ["laid Mar 2", "expected Mar 5"]
+  expect tab.texts(css(".spells li > span")) == ["Mar 2 – Mar 8 7 d", "Mar 9 – Apr 3 26 d"]
+}
+
+test "a clutch's dates have to start with its first egg, and be in order" {
+  tab = open_page()
+  tab.click("Enter Willow’s next clutch")
+  for (first, second, message) in [
+    ("", "", "Enter the day that the first egg was laid."),
+    ("", "2027-03-04", "Only the last eggs can be left blank."),
+    ("2027-03-05", "2027-03-04", "in the order that they were laid"),
+    ("2027-02-09", "", "in the order that they were laid"),
+    ("2029-03-01", "", "Is the year right?"),
+  ] {
+    tab.type("Egg 2a was laid", first)
+    tab.type("Egg 2b was laid", second)
+    tab.click("Save")
+    expect tab.has_text(css("dialog .alert"), message)
+  }
+
+  tab.type("Egg 2a was laid", "2027-03-01")
+  tab.type("Egg 2b was laid", "1927-03-04")
+  tab.click("Save")
+  tab.click("Cancel")
+  expect tab.is_disabled("Undo")
+}
+
+test "only a pair's latest clutch can be deleted, and it's then projected again" {
+  tab = open_page()
+  select(tab, "Juniper 1a", 0)
+  tab.click("Laying dates")
+  expect not tab.is_visible("Delete")
+  tab.click("Cancel")
+  select(tab, "Juniper 2a", 0)
+  tab.click("Laying dates")
+  tab.click("Delete")
+  expect layings(tab, "Juniper")[2..] == ["expected Feb 19", "expected Feb 22"]
+}
+
+test "a renamed pair keeps its eggs, and a deleted one takes its selected egg with it" {
+  tab = open_page()
+  select(tab, "Willow 1a", 0)
+  tab.click("Edit Willow")
+  tab.type("Name", "Osier")
+  tab.click("Save")
+  expect tab.texts(css(".inspector h2")) == ["Osier 1a"]
+  tab.click("Edit Osier")
+  tab.click("Delete")
+  expect tab.texts(css(".totals dd")) == ["6", "4", "2", "0"]
+  tab.click("Undo")
+  expect layings(tab, "Osier").size == 4
+}
