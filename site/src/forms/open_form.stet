@@ -1,5 +1,6 @@
 // Draws whichever form is open.
 import ../state/editor
+import ./outcome_form { OutcomeForm }
 import ./pair_forms { ClutchForm, PairForm }
 import ./place_forms { FosterForm, IncubatorForm, PensForm }
 
@@ -9,6 +10,7 @@ pub view OpenForm() {
   match current {
     :pair(id) => <PairForm id={id}/>
     :clutch(pair, number) => <ClutchForm pair={pair} clutch={number}/>
+    :outcome(egg) => <OutcomeForm egg={egg} key={egg.id}/>
     :foster(id) => <FosterForm id={id}/>
     :incubator(id) => <IncubatorForm id={id}/>
     :pens => <PensForm/>

@@ -69,5 +69,10 @@ view Records(egg: Egg) {
         if egg.is_projected { "It’s been laid" } else { "Laying dates" }
       </button>
     }
+    if not egg.is_projected {
+      <button class="small" on.click={editor.open(:outcome(egg))}>
+        <Icon name={icons.bird}/>"Hatched or failed"
+      </button>
+    }
   </div>
 }

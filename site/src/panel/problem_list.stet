@@ -37,5 +37,6 @@ fn describe(season: Season, trouble: Trouble) -> Text {
     }
     :cold_nest(id) => "{season.foster(id).name} won’t be sitting, so the egg would go cold."
     :early_hatch(id) => "The egg may hatch before {season.foster(id).name} is ready for a chick."
+    :overdue => "The egg is overdue. Enter whether it hatched or failed."
   }
 }

@@ -10,6 +10,8 @@ pub type Trouble =
   | cold_nest(foster: Int)
   // The egg may hatch under a pair that hasn't sat long enough to accept a chick.
   | early_hatch(foster: Int)
+  // The egg's window is over, so the calendar counts it as hatched, but nobody has said that it is.
+  | overdue
 
 // One of the eggs that a problem is about, and the part of the problem's days that it's there for.
 pub data Involved { key id: EggId, span: Span }
@@ -17,12 +19,15 @@ pub data Involved { key id: EggId, span: Span }
 pub data Problem { trouble: Trouble, span: Span, eggs: List<Involved> }
 
 // The earliest comes first.
-pub fn find_problems(season: Season, eggs: [Egg]) -> List<Problem> {
+pub fn find_problems(season: Season, eggs: [Egg], today: Int) -> List<Problem> {
   days = busy_days(season, eggs) else return []
   var found = crowding(season, eggs, :pens, days)
   for id, _ in season.incubators { found += crowding(season, eggs, :incubator(id), days) }
   for id, foster in season.fosters { found += crowding(season, eggs, :nest(id), foster.sitting()) }
   for egg in eggs { found += fostering_problems(season, egg) }
+  found += eggs
+    .filter(egg => egg.outcome is :developing and egg.due.last < today)
+    .map(egg => problem_of(egg, :overdue, egg.due))
   found.sorted_by(problem => problem.span.first)
 }
 
@@ -51,11 +56,11 @@ fn crowding(season: Season, eggs: [Egg], site: Site, days: Span) -> List<Problem
 
 fn fostering_problems(season: Season, egg: Egg) -> List<Problem> {
   troubles = runs(egg.laid, egg.life().days().map(day => trouble_on(season, egg, day)))
-  troubles.filter_map(run => Problem {
-    trouble: try run.value,
-    span: run.span,
-    eggs: [Involved { id: egg.id, span: run.span }],
-  })
+  troubles.filter_map(run => problem_of(egg, try run.value, run.span))
+}
+
+fn problem_of(egg: Egg, trouble: Trouble, span: Span) -> Problem {
+  Problem { trouble, span, eggs: [Involved { id: egg.id, span }] }
 }
 
 fn trouble_on(season: Season, egg: Egg, day: Int) -> Trouble? {

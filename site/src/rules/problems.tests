@@ -3,7 +3,7 @@ import ./moves { moved }
 import ./projection { all_eggs }
 
 fn outline(season: Season) -> List<(Trouble, Int, Int, List<EggId>)> {
-  found = find_problems(season, all_eggs(season))
+  found = find_problems(season, all_eggs(season), 100)
   found.map(
     problem => (
       problem.trouble,
@@ -40,4 +40,10 @@ test "a chick may come before its fosters are ready" {
   var season = moved(one_pair(), first_egg, :settle(110, :foster(1)))
   if edit season.fosters.get(1) is some(foster) { foster.ready_after = 26 }
   expect outline(season) == [(:early_hatch(1), 129, 130, [first_egg])]
+}
+
+test "an egg is overdue the day after its window" {
+  eggs = all_eggs(one_pair())
+  expect find_problems(one_pair(), eggs, 132) == []
+  expect find_problems(one_pair(), eggs, 133).map(problem => problem.trouble) == [:overdue]
 }

@@ -1,4 +1,5 @@
 // Which form is open, and why it was last refused.
+import ../rules/egg { Egg }
 import ../rules/season { Season }
 import ../rules/soundness { Refusal }
 import ../words
@@ -8,6 +9,7 @@ import ./planner
 pub type Form =
   | pair(id: Int?)
   | clutch(pair: Int, number: Size)
+  | outcome(egg: Egg)
   | foster(id: Int?)
   | incubator(id: Int?)
   | pens

@@ -41,7 +41,7 @@ pub live season = match @drag {
 }
 
 pub live eggs = all_eggs(@season)
-pub live problems = find_problems(@season, @eggs)
+pub live problems = find_problems(@season, @eggs, @today)
 pub live can_undo = @history.can_undo()
 pub live can_redo = @history.can_redo()
 
