@@ -27,6 +27,10 @@ pub view Masthead() {
       >
         <Icon name={icons.redo_2}/>
       </button>
+      <button class="ghost" on.click={editor.open(:species)}>
+        <Icon name={icons.hourglass}/>"Timings"
+      </button>
+      <SeasonMenu/>
       <AddMenu/>
     </div>
     if planner.has_save_failed {
@@ -37,6 +41,13 @@ pub view Masthead() {
       </p>
     }
   </header>
+}
+
+view SeasonMenu() {
+  <Menu class="ghost">
+    view label() { <Icon name={icons.folder}/>"Season" }
+    <MenuItem on.click={editor.open(:new_season)}>"Start a new season"</MenuItem>
+  </Menu>
 }
 
 view AddMenu() {

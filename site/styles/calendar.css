@@ -91,6 +91,23 @@ header.lane { min-height: 1.75rem }
 
 /* Eggs */
 
+.no-pairs {
+  position: sticky;
+  left: 0;
+  z-index: 5;
+  display: grid;
+  justify-items: center;
+  gap: 0.75rem;
+  max-width: calc(100vw - 1rem);
+  padding: 3rem 1rem;
+  background: var(--sheet);
+  font-size: 0.9rem;
+  text-align: center;
+}
+
+.no-pairs .shell-mark { font-size: 56px }
+.no-pairs p { margin: 0 }
+
 .clutch > .lane:last-child { min-height: 1.875rem }
 .clutch > .lane:last-child > .lane-name { padding-bottom: 0.375rem }
 .egg-lane .track { height: 1.5rem; cursor: pointer }

@@ -94,3 +94,5 @@
 
 .all-clear { display: flex; gap: 0.5rem; color: var(--success); font-size: 0.8125rem }
 .all-clear svg { flex: none; margin-top: 0.15rem }
+
+.welcome { font-size: 0.85rem; line-height: 1.5 }

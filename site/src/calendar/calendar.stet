@@ -2,6 +2,7 @@
 import ../rules/days { Span }
 import ../rules/problems { busy_days }
 import ../rules/projection { all_eggs }
+import ../state/editor
 import ../state/planner
 import ../state/selection
 import ./foster_lanes { FosterLanes }
@@ -18,12 +19,23 @@ pub view Calendar() {
     <div class="calendar" style.--first={@days.first} style.--days={@days.size()}>
       <Axis days={@days}/>
       for id, pair in planner.season.pairs key id { <PairLanes id={id} pair={pair} days={@days}/> }
+      if planner.season.pairs.is_empty() { <NoPairs/> }
       <FosterLanes/>
       <RoomLanes days={@days}/>
       <Guides/>
     </div>
   </div>
   <Legend/>
+}
+
+view NoPairs() {
+  <div class="lanes">
+    <div class="no-pairs">
+      <i class="shell-mark"></i>
+      <p>"Begin with a breeding pair, and then enter the days that its eggs are laid."</p>
+      <button on.click={editor.open(:pair(none))}>"Add a breeding pair"</button>
+    </div>
+  </div>
 }
 
 // The selected egg's window runs down through every lane, to hold against the fosters' readiness.

@@ -3,6 +3,7 @@ import ../state/editor
 import ./outcome_form { OutcomeForm }
 import ./pair_forms { ClutchForm, PairForm }
 import ./place_forms { FosterForm, IncubatorForm, PensForm }
+import ./species_form { SpeciesForm }
 
 pub view OpenForm() {
   current = editor.current else return
@@ -14,5 +15,7 @@ pub view OpenForm() {
     :foster(id) => <FosterForm id={id}/>
     :incubator(id) => <IncubatorForm id={id}/>
     :pens => <PensForm/>
+    :species => <SpeciesForm is_new_season={false}/>
+    :new_season => <SpeciesForm is_new_season={true}/>
   }
 }

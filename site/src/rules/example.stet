@@ -28,7 +28,7 @@ const plan: List<(Int, Size, Size, Int, Place)> = [
 ]
 
 pub fn example_season(today: Int) -> Season {
-  var season = Season { species: whooping_crane, pen_room: 3 }
+  var season = Season { species: whooping_crane, is_example: true, pen_room: 3 }
   season.incubators[1] = Incubator { name: "Incubator A", room: 3 }
   season.incubators[2] = Incubator { name: "Incubator B", room: 2 }
   season.pairs[1] = Pair {

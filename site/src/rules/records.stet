@@ -3,7 +3,7 @@ import ./days { Day }
 import ./egg { Age, EggId, Outcome }
 import ./journey { Place }
 import ./projection { all_eggs }
-import ./season { LaidEgg, Laying, Season }
+import ./season { LaidEgg, Laying, Pair, Season }
 import ./soundness { Refusal }
 import ./species { ClutchSize }
 
@@ -77,4 +77,11 @@ pub fn delete_place(edit season: Season, place: Place) {
   for _, edit journey in season.journeys { journey.redirect(place, :parents, 0) }
   season.incubators.retain((id, _) => place != :incubator(id))
   season.fosters.retain((id, _) => place != :foster(id))
+}
+
+// A season with no eggs. Foster pairs are never kept, since each one stands for a single sitting.
+pub fn next_season(last: Season, keeps_pairs: Bool) -> Season {
+  if not keeps_pairs { return Season { species: last.species } }
+  pairs = Map.of(last.pairs.keys(), id => (id, Pair { name: last.pair(id).name }))
+  Season { species: last.species, pairs, incubators: last.incubators, pen_room: last.pen_room }
 }

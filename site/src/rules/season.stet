@@ -25,6 +25,7 @@ pub data Incubator { name: Text, room: Room }
 
 pub data Season {
   species: Species,
+  is_example: Bool = false,
   // No clutch is projected to begin after this day.
   laying_ends: Day? = none,
   pairs: Map<Int, Pair> = Map(),

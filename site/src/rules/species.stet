@@ -18,7 +18,9 @@ pub data Species {
   days_to_lay_again: Days,
   most_clutches: Clutches,
   days_in_pen: Days,
-} where shortest_incubation <= longest_incubation
+}
+  where shortest_incubation <= longest_incubation,
+    "The shortest incubation can’t be more than the longest."
 
 // These are rough figures to start from. A program has better ones for its own birds.
 pub const whooping_crane = Species {
@@ -31,3 +33,47 @@ pub const whooping_crane = Species {
   most_clutches: 3,
   days_in_pen: 21,
 }
+
+pub const presets: List<Species> = [
+  whooping_crane,
+  Species {
+    name: "Black robin",
+    shortest_incubation: 17,
+    longest_incubation: 19,
+    clutch_size: 2,
+    days_between_eggs: 1,
+    days_to_lay_again: 10,
+    most_clutches: 3,
+    days_in_pen: 25,
+  },
+  Species {
+    name: "Black stilt (kakī)",
+    shortest_incubation: 24,
+    longest_incubation: 26,
+    clutch_size: 4,
+    days_between_eggs: 1,
+    days_to_lay_again: 10,
+    most_clutches: 4,
+    days_in_pen: 35,
+  },
+  Species {
+    name: "California condor",
+    shortest_incubation: 54,
+    longest_incubation: 58,
+    clutch_size: 1,
+    days_between_eggs: 1,
+    days_to_lay_again: 30,
+    most_clutches: 3,
+    days_in_pen: 30,
+  },
+  Species {
+    name: "Peregrine falcon",
+    shortest_incubation: 31,
+    longest_incubation: 35,
+    clutch_size: 4,
+    days_between_eggs: 2,
+    days_to_lay_again: 14,
+    most_clutches: 2,
+    days_in_pen: 21,
+  },
+]

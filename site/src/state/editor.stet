@@ -13,6 +13,8 @@ pub type Form =
   | foster(id: Int?)
   | incubator(id: Int?)
   | pens
+  | species
+  | new_season
 
 pub var current: Form? = none
 pub var objection: Text? = none
