@@ -1,5 +1,7 @@
 // A breeding season calendar that matches rare birds' eggs with incubators and foster parents.
+import widgets/dialog
 import widgets/shortcuts
+import widgets/toasts
 import widgets/tooltips
 import ./calendar/calendar { Calendar }
 import ./forms/open_form { OpenForm }
@@ -24,6 +26,8 @@ view Page() {
       <Overview/>
     }
     <OpenForm/>
+    <dialog.ConfirmDialog/>
+    <toasts.ToastList/>
     <tooltips.Tooltips/>
   </div>
 }

@@ -1,8 +1,10 @@
 // The bar along the top of the page.
 import icons { Icon }
+import uploads { FileButton }
 import widgets/menus { Menu, MenuItem }
 import ./state/editor
 import ./state/planner
+import ./state/season_files
 
 pub view Masthead() {
   <header class="masthead">
@@ -31,6 +33,14 @@ pub view Masthead() {
         <Icon name={icons.hourglass}/>"Timings"
       </button>
       <SeasonMenu/>
+      <FileButton
+        class="ghost"
+        accept=".json"
+        multiple={false}
+        on.files={for file in value { season_files.open(file) }}
+      >
+        <Icon name={icons.folder_open}/>"Open"
+      </FileButton>
       <AddMenu/>
     </div>
     if planner.has_save_failed {
@@ -45,8 +55,10 @@ pub view Masthead() {
 
 view SeasonMenu() {
   <Menu class="ghost">
-    view label() { <Icon name={icons.folder}/>"Season" }
+    view label() { <Icon name={icons.calendar_range}/>"Season" }
     <MenuItem on.click={editor.open(:new_season)}>"Start a new season"</MenuItem>
+    <MenuItem on.click={season_files.download()}>"Download this season"</MenuItem>
+    <MenuItem on.click={season_files.open_example()}>"Open the example"</MenuItem>
   </Menu>
 }
 

@@ -26,6 +26,7 @@ live store = storage.slot(
 )
 
 pub live saved = @store.value
+pub live is_untouched = @saved == @example
 pub live has_save_failed = @store.has_failed
 pub live is_unreadable = @store.is_unreadable
 
