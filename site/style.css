@@ -1,6 +1,7 @@
 @import "stet/look";
 @import "./styles/calendar.css";
 @import "./styles/forms.css";
+@import "./styles/lists.css";
 @import "./styles/panel.css";
 
 @palette { color: #1f6f6b; gray: warm }
@@ -42,6 +43,8 @@ body { background: var(--paper) }
   background: var(--sheet);
 }
 
+main > [role="tabpanel"] { display: contents }
+
 .masthead {
   grid-column: 1 / -1;
   display: flex;
@@ -53,6 +56,7 @@ body { background: var(--paper) }
 
 .masthead h1 { margin: 0; font-size: 1.35rem; font-weight: 600 }
 .masthead .tools { display: flex; flex-wrap: wrap; align-items: center; gap: 0.35rem; margin-left: auto }
+.masthead [role="tablist"] { margin: 0 0 0 1.25rem; border: 0; box-shadow: none }
 .masthead .alert { flex-basis: 100%; margin: 0 }
 .masthead .shell-mark { font-size: 28px; rotate: 14deg }
 

@@ -6,10 +6,11 @@ import ./state/editor
 import ./state/planner
 import ./state/season_files
 
-pub view Masthead() {
+pub view Masthead(children: view()) {
   <header class="masthead">
     <i class="shell-mark"></i>
     <h1>"Eggs and Foster Nests"</h1>
+    children()
     <div class="tools">
       <button
         class="ghost icon"

@@ -87,10 +87,6 @@
 }
 
 .problems b { color: var(--alarm) }
-.problems div { display: flex; flex-wrap: wrap; gap: 0.25rem; margin-top: 0.15rem }
-
-.egg-chip { width: auto; padding: 0.1rem 0.5rem; border: 1px solid var(--rule); border-radius: 1rem; background: var(--sheet); font-size: 0.78rem }
-.egg-chip:hover { border-color: var(--primary-text); color: var(--primary-text) }
 
 .all-clear { display: flex; gap: 0.5rem; color: var(--success); font-size: 0.8125rem }
 .all-clear svg { flex: none; margin-top: 0.15rem }

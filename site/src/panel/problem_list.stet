@@ -1,9 +1,9 @@
 // Problems in words, each with buttons that lead to the eggs it's about.
+import ../chips { EggChip }
 import ../rules/occupancy { capacity }
 import ../rules/problems { Problem, Trouble }
 import ../rules/season { Season }
 import ../state/planner
-import ../state/selection
 import ../words
 
 pub view ProblemList(problems: [Problem]) {
@@ -12,11 +12,9 @@ pub view ProblemList(problems: [Problem]) {
       <li>
         <b>{words.dates(problem.span)}</b>
         <p>{describe(planner.season, problem.trouble)}</p>
-        <div>
+        <div class="chips">
           for egg in problem.eggs {
-            <button class="plain egg-chip" on.click={selection.go_to(egg.id, egg.span.first)}>
-              {words.egg_name(planner.season, egg.id)}
-            </button>
+            <EggChip id={egg.id} day={egg.span.first}/>
           }
         </div>
       </li>

@@ -3,7 +3,7 @@ import locale
 import storage
 import extra/undo { History }
 import ../rules/days { Span }
-import ../rules/egg { EggId }
+import ../rules/egg { Egg, EggId }
 import ../rules/example { example_season }
 import ../rules/journey { Place }
 import ../rules/moves { Move, moved, with_clutch_removed }
@@ -45,6 +45,8 @@ pub live eggs = all_eggs(@season)
 pub live problems = find_problems(@season, @eggs, @today)
 pub live can_undo = @history.can_undo()
 pub live can_redo = @history.can_redo()
+
+pub fn egg_by_id(id: EggId) -> Egg? { @eggs.first_where(it => it.id == id) }
 
 // Takes a season whose records have been changed, and fails if it's unsound.
 pub fn enter(changed: Season) {

@@ -29,7 +29,7 @@ pub fn select(egg: Egg, day: Int) { @chosen = (egg.id, egg.age_on(egg.life().nea
 
 // Selects an egg from somewhere other than its lane, which may be scrolled out of sight.
 pub fn go_to(id: EggId, day: Int) {
-  select(planner.eggs.first_where(it => it.id == id) else return, day)
+  select(planner.egg_by_id(id) else return, day)
   Window.scroll_into_view("chosen-day")
   Window.focus("inspector")
 }

@@ -1,0 +1,84 @@
+// The eggs that are still to hatch, and the fosters that will be ready for each.
+import fields
+import time { Date }
+import extra/data_table
+import ../chips { EggChip, PlaceChip }
+import ../rules/egg { Egg, EggId }
+import ../rules/matching { suggested_fosters }
+import ../state/planner
+import ../words
+
+data Row { id: EggId, name: Text, laid: Date, due: Date }
+pub Row is fields.Fields
+
+pub view HatchList() {
+  live rows = planner.eggs.filter(egg => egg.outcome is :developing).map(egg => Row {
+    id: egg.id,
+    name: words.egg_name(planner.season, egg.id),
+    laid: Date.from_day_number(egg.laid),
+    due: Date.from_day_number(egg.due.first),
+  })
+
+  live columns = [
+    data_table.column("name", "Egg"),
+    data_table.column("laid", "Laid"),
+    data_table.column("due", "Due"),
+    data_table.column("place", "Planned to hatch", has_data: false),
+    data_table.column("fosters", "Fosters that suit", cell_class: "wrap", has_data: false),
+  ]
+
+  live table = data_table.table(@rows, row => row.name, @columns, default_sort: "due")
+
+  <div class="sheet hatch-list">
+    <h2>"Who will be ready at hatching"</h2>
+    <p class="note">
+      "A foster pair suits an egg if it’s ready for the whole window, and its nest has room. "
+      "Press one to move the egg there as its window opens, or today if it’s open already."
+    </p>
+    <data_table.Table table={@table} label="Eggs to hatch" empty="No eggs are waiting to hatch.">
+      view cell(row, field) {
+        if planner.egg_by_id(row.id) is some(egg) { <Cell egg={egg} field={field}/> }
+      }
+    </data_table.Table>
+    if @rows.size > (data_table.Query {}).page_size { <data_table.Footer table={@table}/> }
+  </div>
+}
+
+view Cell(egg: Egg, field: Str) {
+  live arrival = egg.due.nearest(planner.today)
+
+  match field {
+    "name" => <EggChip id={egg.id} day={@arrival}/>
+    "laid" => "{words.laying(egg)}"
+    "due" => "{words.dates(egg.due)}"
+    "place" => <HatchingPlaces egg={egg}/>
+    else => <ReadyFosters egg={egg} arrival={@arrival}/>
+  }
+}
+
+view HatchingPlaces(egg: Egg) {
+  <span class="chips">
+    for spell in egg.spells() key spell.span.first {
+      if spell.span.last >= egg.due.first { <PlaceChip place={spell.value}/> }
+    }
+  </span>
+}
+
+view ReadyFosters(egg: Egg, arrival: Int) {
+  live fosters = suggested_fosters(planner.season, egg, arrival)
+
+  <span class="chips ready-fosters">
+    for id in @fosters {
+      name = planner.season.foster(id).name
+      <button
+        class="plain chip"
+        data-kind="foster"
+        aria-label="Give {words.egg_name(planner.season, egg.id)} to {name}"
+        on.click={planner.move(egg.id, :settle(arrival, :foster(id)))}
+      >
+        {name}
+      </button>
+    }
+    if @fosters.is_empty() { <span class="muted">"None"</span> }
+  </span>
+}

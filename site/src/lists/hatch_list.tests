@@ -1,0 +1,31 @@
+import test_tabs { BrowserTab, css }
+import ../driver { open_page }
+
+with test_tabs
+
+fn fosters_in_row(tab: BrowserTab, row: Int) -> List<Text> {
+  tab.texts(css("tbody tr:nth-of-type({row}) .ready-fosters > *"))
+}
+
+test "unhatched eggs are listed as they fall due, with the fosters that suit each" {
+  tab = open_page()
+  tab.click("Hatching")
+  names = tab.texts(css("tbody td:nth-child(1)"))
+  expect names.size == 12
+  expect names[..6]
+    == ["Willow 1a", "Willow 1b", "Sorrel 1a", "Sorrel 1b", "Juniper 2a", "Juniper 2b"]
+  expect tab.texts(css("tbody td:nth-child(3)"))[..2] == ["Mar 8 – Mar 11", "Mar 11 – Mar 14"]
+  expect tab.texts(css("tbody td:nth-child(4)"))[..3] == ["Sedge", "Incubator A", "Incubator B"]
+  expect List.filled_by(7, row => fosters_in_row(tab, row + 1).join(", ")) == [
+    "Sedge, Tule", "Tule", "Tule, Bulrush", "Tule, Bulrush", "Bulrush", "Bulrush, Cattail", "None",
+  ]
+}
+
+test "a foster that's given an egg has it for the whole window, and is offered for no other" {
+  tab = open_page()
+  tab.click("Hatching")
+  tab.click("Give Willow 1b to Tule")
+  expect tab.count(css(".ready-fosters button", text: "Tule")) == 1
+  tab.click(css("td button", text: "Willow 1b"))
+  expect tab.texts(css(".spells li > span")).last() == "Mar 11 – Mar 14 4 d"
+}
