@@ -6,6 +6,7 @@ import widgets/toasts
 import widgets/tooltips
 import ./calendar/calendar { Calendar }
 import ./forms/open_form { OpenForm }
+import ./lists/diary { Diary }
 import ./lists/hatch_list { HatchList }
 import ./masthead { Masthead }
 import ./panel/inspector { Inspector }
@@ -16,6 +17,7 @@ import ./state/selection
 table View | title: Str {
   calendar | "Calendar"
   hatching | "Hatching"
+  diary    | "Diary"
 }
 
 view Page() {
@@ -42,6 +44,7 @@ view Page() {
         match @shown {
           :calendar => <Calendar/>
           :hatching => <HatchList/>
+          :diary => <Diary/>
         }
       </tabs.Panel>
     </main>

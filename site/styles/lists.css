@@ -7,6 +7,7 @@
 .chips { display: inline-flex; flex-wrap: wrap; align-items: center; gap: 0.25rem }
 
 .chip {
+  display: inline-block;
   width: auto;
   height: auto;
   padding: 0.1rem 0.55rem;
@@ -20,3 +21,23 @@
 
 button.chip { background: var(--sheet) }
 button.chip:hover { border-color: var(--primary-text); color: var(--primary-text) }
+
+.diary > header { margin-bottom: 0.75rem }
+
+.diary section {
+  display: flex;
+  flex-wrap: wrap;
+  align-items: baseline;
+  gap: 0.3rem 1rem;
+  padding: 0.55rem 0;
+  border-top: 1px solid var(--rule);
+  break-inside: avoid;
+}
+
+.diary h3 { width: 10.5rem; margin: 0; font: 600 1rem var(--font-heading) }
+.diary .is-today h3 { color: var(--primary-text) }
+.diary ul { display: grid; flex: 1 1 20rem; gap: 0.3rem; margin: 0; padding: 0; list-style: none }
+.diary li { margin: 0 }
+
+.next-moves { font-size: 0.8125rem }
+.next-moves b { display: inline-block; min-width: 3.25rem; white-space: pre }

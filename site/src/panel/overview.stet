@@ -1,5 +1,6 @@
 // The side panel while no egg is selected: the season's totals, and what needs attention.
 import icons { Icon }
+import ../lists/diary { NextMoves }
 import ../state/editor
 import ../state/planner
 import ./problem_list { ProblemList }
@@ -24,6 +25,7 @@ pub view Overview() {
       }
       <ProblemList problems={planner.problems}/>
     </section>
+    <NextMoves/>
   </aside>
 }
 
