@@ -79,6 +79,7 @@ header.lane { min-height: 1.75rem }
 .guides { position: absolute; z-index: 1; inset: 0 0 0 var(--names); overflow: clip; pointer-events: none }
 .guide { inset-block: 0; background: linear-gradient(var(--line) 0 0) center / 1.5px 100% no-repeat }
 .today { --line: light-dark(#6b5b3e, #c9b995) }
+#today { scroll-margin-right: 40vw }
 .chosen { --line: var(--primary-text) }
 .pointed { --line: var(--foreground) }
 .guide:is(.today, .pointed) { opacity: 0.4 }

@@ -15,7 +15,12 @@ pub view Calendar() {
   live busy = busy_days(planner.saved, all_eggs(planner.saved))
   live days = whole_weeks(@busy else weeks_ahead(planner.today))
 
-  <div class="calendar-frame" id="calendar">
+  task show_today {
+    _ = await Window.next_frame()
+    Window.scroll_into_view("today")
+  }
+
+  <div class="calendar-frame">
     <div class="calendar" style.--first={@days.first} style.--days={@days.size()}>
       <Axis days={@days}/>
       for id, pair in planner.season.pairs key id { <PairLanes id={id} pair={pair} days={@days}/> }

@@ -29,7 +29,7 @@ pub view Axis(days: Span) {
         monday = days.first + week * 7
         <Stretch span={Span.on(monday)} class="tick">"{Date.from_day_number(monday).day}"</Stretch>
       }
-      <Stretch span={Span.on(planner.today)} class="flag today"><span>"Today"</span></Stretch>
+      <Stretch span={Span.on(planner.today)} class="flag today" id="today"><span>"Today"</span></Stretch>
       if selection.day is some(day) {
         <Stretch span={Span.on(day)} class="flag chosen"><span>{words.date(day)}</span></Stretch>
       }

@@ -25,12 +25,14 @@ pub live suggested: List<Int> = if @egg is some(egg)
 // The day under the pointer, while that's over an egg's bar.
 pub var pointed_day: Int? = none
 
-pub fn select(egg: Egg, day: Int) { @chosen = (egg.id, egg.age_on(egg.life().nearest(day))) }
+pub fn select(egg: Egg, day: Int) {
+  @chosen = (egg.id, egg.age_on(egg.life().nearest(day)))
+  Window.scroll_into_view("chosen-day")
+}
 
-// Selects an egg from somewhere other than its lane, which may be scrolled out of sight.
+// Selects an egg from a list, whose button may be about to make way for the egg's panel.
 pub fn go_to(id: EggId, day: Int) {
   select(planner.egg_by_id(id) else return, day)
-  Window.scroll_into_view("chosen-day")
   Window.focus("inspector")
 }
 
