@@ -9,7 +9,7 @@ test "on a phone, the calendar opens at today and nothing runs off the side" {
   tab.resize(390, 800)
   tab.visit("/")
   wait(100ms)
-  expect 130.0 < tab.bounding_box(css(".guide.today")).x < 390.0
+  expect 130.0 < tab.bounding_box(css("#today")).x < 390.0
   select(tab, "Sorrel 1b", 12)
   wait(100ms)
   expect tab.bounding_box(css("#chosen-day")).overlaps(tab.bounding_box(css(".calendar-frame")))

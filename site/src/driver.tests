@@ -29,14 +29,14 @@ pub fn places(tab: BrowserTab, egg: Str) -> List<Text> { tab.texts(css("{lane(eg
 // Moves the pointer along an egg's lane, to a number of days from the start of today.
 pub fn point_at_day(tab: BrowserTab, egg: Str, days_from_today: F64) {
   track = css("{lane(egg)} .track")
-  today = tab.bounding_box(css(".guide.today"))
+  today = tab.bounding_box(css("#today"))
   tab.point_at(track, today.x - tab.bounding_box(track).x + days_from_today * today.width, 12.0)
 }
 
 // The dates that each match is drawn across, measured from the mark for today, which is a day wide.
 pub fn drawn(tab: BrowserTab, selector: Str) -> List<Text> {
   if tab.count(css(selector)) == 0 { return [] }
-  today = tab.bounding_box(css(".guide.today"))
+  today = tab.bounding_box(css("#today"))
   tab.bounding_boxes(css(selector)).map(box => {
     first = date_at((box.x - today.x) / today.width)
     last = date_at((box.x + box.width - today.x) / today.width - 1.0)

@@ -20,7 +20,7 @@
 /* Lanes */
 
 .lanes { border-bottom: 1px solid var(--rule) }
-.lane { display: grid; grid-template-columns: var(--names) 1fr; min-height: 1.5rem }
+.lane { display: grid; grid-template-columns: var(--names) 1fr; min-height: 1.4375rem }
 header.lane { min-height: 1.75rem }
 
 .lane-name {
@@ -39,7 +39,7 @@ header.lane { min-height: 1.75rem }
 
 .lane-name .plain { display: flex; flex: 1; align-items: baseline; justify-content: start; gap: 0.5rem; min-width: 0; white-space: nowrap }
 .lane-name .plain:hover b { text-decoration: underline }
-.lane-name .add { flex: none; margin-left: auto; padding: 2px; border: 1px solid var(--rule); border-radius: 50%; color: var(--primary-text) }
+.lane-name .add { flex: none; align-items: center; justify-content: center; width: 1.375rem; height: 1.375rem; margin-left: auto; border: 1px solid var(--rule); border-radius: 50%; color: var(--primary-text) }
 .lane-name .add:hover { background: var(--selected) }
 .lane-name h3 { min-width: 0; margin: 0; font: 600 0.95rem var(--font-heading) }
 .lane-name h3 .plain { max-width: 100%; font: inherit }
@@ -95,7 +95,7 @@ header.lane { min-height: 1.75rem }
 .no-pairs {
   position: sticky;
   left: 0;
-  z-index: 5;
+  z-index: 2;
   display: grid;
   justify-items: center;
   gap: 0.75rem;
@@ -109,9 +109,9 @@ header.lane { min-height: 1.75rem }
 .no-pairs .shell-mark { font-size: 56px }
 .no-pairs p { margin: 0 }
 
-.clutch > .lane:last-child { min-height: 1.875rem }
-.clutch > .lane:last-child > .lane-name { padding-bottom: 0.375rem }
-.egg-lane .track { height: 1.5rem; cursor: pointer }
+.clutch > .lane:last-child { min-height: 1.75rem }
+.clutch > .lane:last-child > .lane-name { padding-bottom: 0.3125rem }
+.egg-lane .track { height: 1.4375rem; cursor: pointer }
 .egg-lane.selected .track { background: color-mix(in srgb, var(--primary-text) 11%, transparent) }
 .egg-lane.selected .lane-name { box-shadow: inset 3px 0 var(--primary-text); color: var(--primary-text) }
 
@@ -134,6 +134,8 @@ header.lane { min-height: 1.75rem }
   text-overflow: ellipsis;
   text-shadow: 0 0 2px var(--fill), 0 0 2px var(--fill), 0 0 3px var(--fill);
 }
+
+.projected .spell span { text-shadow: none }
 
 .projected .spell {
   border: 1px dashed color-mix(in srgb, var(--ink) 55%, transparent);
@@ -162,7 +164,7 @@ header.lane { min-height: 1.75rem }
   inset: 5px calc(50% - 2.5px);
   border: 1px solid var(--input);
   border-radius: 3px;
-  background: var(--sheet);
+  background: light-dark(#fff, #d9d2c2);
   transition: inset 0.1s;
 }
 
@@ -226,10 +228,16 @@ header.lane { min-height: 1.75rem }
 /* They stay in sight while eggs are moved, unless there are so many that they'd hide the eggs. */
 @media screen and (min-width: 60rem) and (min-height: 44rem) {
   .hatchery:not(:has(.room-lane:nth-child(4))) { position: sticky; bottom: 0; z-index: 4 }
-  .guides { z-index: 4 }
+  .calendar-frame { scroll-padding-bottom: 11rem }
 }
 
-.hatchery { border-bottom: 0; background-color: var(--sheet); box-shadow: 0 -1px var(--rule) }
+.hatchery {
+  --sheet: light-dark(#fbf7ec, #262420);
+  border-bottom: 0;
+  background-color: var(--sheet);
+  box-shadow: 0 -1px var(--rule), 0 -6px 10px -4px light-dark(#5b47201f, #0008);
+}
+
 .room-lane { height: 2.5rem }
 .room-lane .track { margin-bottom: 4px; border-bottom: 1px solid var(--rule) }
 .load, .brim { bottom: 0; height: calc(var(--count) / var(--top) * 100%) }

@@ -1,6 +1,6 @@
 /* The views that take the calendar's place. */
 
-.sheet { flex: 1; min-height: 0; padding: 1.25rem 1.5rem; overflow: auto }
+.sheet { --background: var(--sheet); flex: 1; min-height: 0; padding: 1.25rem 1.5rem; overflow: auto }
 .sheet h2 { margin: 0; font: 600 1.3rem var(--font-heading) }
 .sheet .note { max-width: 44rem; margin: 0.25rem 0 1rem; color: var(--muted-foreground) }
 

@@ -92,3 +92,4 @@
 .all-clear svg { flex: none; margin-top: 0.15rem }
 
 .welcome { font-size: 0.85rem; line-height: 1.5 }
+.panel .keys { margin-top: auto; font-size: 0.8125rem }

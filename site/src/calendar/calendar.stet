@@ -4,11 +4,10 @@ import ../rules/problems { busy_days }
 import ../rules/projection { all_eggs }
 import ../state/editor
 import ../state/planner
-import ../state/selection
 import ./foster_lanes { FosterLanes }
 import ./pair_lanes { PairLanes }
 import ./room_lanes { RoomLanes }
-import ./timeline { Axis, Stretch, whole_weeks }
+import ./timeline { Axis, Guides, whole_weeks }
 
 pub view Calendar() {
   // The scale follows the saved season, so that it holds still during a drag.
@@ -40,16 +39,6 @@ view NoPairs() {
       <p>"Begin with a breeding pair, and then enter the days that its eggs are laid."</p>
       <button on.click={editor.open(:pair(none))}>"Add a breeding pair"</button>
     </div>
-  </div>
-}
-
-// The selected egg's window runs down through every lane, to hold against the fosters' readiness.
-view Guides() {
-  <div class="guides">
-    if selection.egg?.hatching_window() is some(window) { <Stretch span={window} class="band"/> }
-    <Stretch span={Span.on(planner.today)} class="guide today"/>
-    if selection.day is some(day) { <Stretch span={Span.on(day)} class="guide chosen"/> }
-    if selection.pointed_day is some(day) { <Stretch span={Span.on(day)} class="guide pointed"/> }
   </div>
 }
 

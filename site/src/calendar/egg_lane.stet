@@ -44,6 +44,7 @@ pub view EggLane(egg: Egg, days: Span, children: view()) {
     </div>
     <div
       class="track"
+      role="presentation"
       on.click={selection.select(egg, day_under(event, days))}
       on.pointermove={follow(event)}
       on.pointerleave={selection.point_at(none)}

@@ -35,6 +35,6 @@ view WaitToLay(first_egg: Int) {
   live span = Span { first: first_egg - @wait, last: first_egg - 1 }
 
   <Stretch span={@span} class="wait-to-lay" data-tip="Empty nest, {words.dates(@span)}">
-    <span>"lays again in {@wait} d"</span>
+    <span>"lays again"</span>
   </Stretch>
 }

@@ -5,7 +5,7 @@ import ../state/editor { Form }
 import ../state/planner
 import ../words
 import ./buttons { AddButton, EditButton }
-import ./timeline { Stretch }
+import ./timeline { Guides, Stretch }
 
 pub view RoomLanes(days: Span) {
   <section class="lanes hatchery" aria-label="Hatchery">
@@ -22,6 +22,8 @@ pub view RoomLanes(days: Span) {
       }
     </div>
     <div data-kind="pens"><RoomLane site={:pens} opens={:pens} days={days}/></div>
+    // These lanes float over the others, and so need guides of their own.
+    <Guides/>
   </section>
 }
 

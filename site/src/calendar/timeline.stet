@@ -18,10 +18,11 @@ pub view Axis(days: Span) {
     <div class="lane-name"></div>
     <div class="track">
       for month in @months key month.span.first {
+        if month.span.size() < 5 { continue }
         <Stretch span={month.span} class="month">
           {locale.date(
             month.value,
-            if month.span.size() < 12 { :short_month } else { :month_and_year },
+            if month.span.size() < 14 { :short_month } else { :month_and_year },
           )}
         </Stretch>
       }
@@ -29,7 +30,9 @@ pub view Axis(days: Span) {
         monday = days.first + week * 7
         <Stretch span={Span.on(monday)} class="tick">"{Date.from_day_number(monday).day}"</Stretch>
       }
-      <Stretch span={Span.on(planner.today)} class="flag today" id="today"><span>"Today"</span></Stretch>
+      <Stretch span={Span.on(planner.today)} class="flag today" id="today">
+        <span>"Today"</span>
+      </Stretch>
       if selection.day is some(day) {
         <Stretch span={Span.on(day)} class="flag chosen"><span>{words.date(day)}</span></Stretch>
       }
@@ -37,6 +40,16 @@ pub view Axis(days: Span) {
         <Stretch span={Span.on(day)} class="flag pointed"><span>{words.date(day)}</span></Stretch>
       }
     </div>
+  </div>
+}
+
+// The selected egg's window runs down through every lane, to hold against the fosters' readiness.
+pub view Guides() {
+  <div class="guides">
+    if selection.egg?.hatching_window() is some(window) { <Stretch span={window} class="band"/> }
+    <Stretch span={Span.on(planner.today)} class="guide today"/>
+    if selection.day is some(day) { <Stretch span={Span.on(day)} class="guide chosen"/> }
+    if selection.pointed_day is some(day) { <Stretch span={Span.on(day)} class="guide pointed"/> }
   </div>
 }
 

@@ -21,7 +21,7 @@ pub view HatchList() {
 
   live columns = [
     data_table.column("name", "Egg"),
-    data_table.column("laid", "Laid"),
+    data_table.column("laid", "Laying"),
     data_table.column("due", "Due"),
     data_table.column("place", "Planned to hatch", has_data: false),
     data_table.column("fosters", "Fosters that suit", cell_class: "wrap", has_data: false),

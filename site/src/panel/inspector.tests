@@ -12,8 +12,8 @@ test "a click on a bar selects that egg, on the day under the pointer" {
   expect tab.texts(css(".inspector hgroup > *"))
     == ["Sorrel 1b", "laid Feb 17 · due Mar 18 – Mar 21"]
   expect tab.texts(css(".day-picker output > *")) == ["Friday, Mar 5", "16 days old · Incubator B"]
-  expect drawn(tab, ".guide.chosen") == ["Mar 5"]
-  expect drawn(tab, ".band") == ["Mar 18 – Mar 21"]
+  expect drawn(tab, ".calendar > .guides .chosen") == ["Mar 5"]
+  expect drawn(tab, ".calendar > .guides .band") == ["Mar 18 – Mar 21"]
 }
 
 test "the chosen day stays inside the egg's life" {

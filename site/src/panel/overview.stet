@@ -1,6 +1,8 @@
 // The side panel while no egg is selected: the season's totals, and what needs attention.
 import icons { Icon }
+import widgets/shortcuts
 import ../lists/diary { NextMoves }
+import ../state/commands
 import ../state/editor
 import ../state/planner
 import ./problem_list { ProblemList }
@@ -26,6 +28,10 @@ pub view Overview() {
       <ProblemList problems={planner.problems}/>
     </section>
     <NextMoves/>
+    <details class="keys">
+      <summary>"Keyboard"</summary>
+      <shortcuts.Sheet commands={commands.all}/>
+    </details>
   </aside>
 }
 

@@ -83,5 +83,5 @@ pub fn delete_place(edit season: Season, place: Place) {
 pub fn next_season(last: Season, keeps_pairs: Bool) -> Season {
   if not keeps_pairs { return Season { species: last.species } }
   pairs = Map.of(last.pairs.keys(), id => (id, Pair { name: last.pair(id).name }))
-  Season { species: last.species, pairs, incubators: last.incubators, pen_room: last.pen_room }
+  Season { species: last.species, pairs, incubators: copy last.incubators, pen_room: last.pen_room }
 }
