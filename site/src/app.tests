@@ -1,5 +1,11 @@
+import json
 import test_tabs { css, open_blank_tab, wait }
-import ./driver { open_page, select }
+import ./driver { open_page, point_at_day, select }
+import ./rules/egg { EggId }
+import ./rules/foster { Foster, typical_foster }
+import ./rules/journey { Journey }
+import ./rules/season { Incubator, LaidEgg, Laying, Pair, Season }
+import ./rules/species { Species, whooping_crane }
 
 with test_tabs
 
@@ -22,4 +28,48 @@ test "on a phone, the calendar opens at today and nothing runs off the side" {
 test "random clicking and typing never breaks the page" {
   set_time_limit(120s)
   open_page().run_random_steps(150)
+}
+
+// Twelve pairs each lay three clutches of four, from 22 February 2027 on.
+fn large_season() -> Season {
+  var season = Season { species: Species { ..whooping_crane, clutch_size: 4 }, pen_room: 40 }
+  for id in 0..6 {
+    season.incubators[id] = Incubator { name: "Incubator {id}", room: 12 }
+  }
+
+  for id in 0..30 {
+    season.fosters[id] = Foster {
+      ..typical_foster(whooping_crane),
+      name: "Foster {id}",
+      began_sitting: 20_871 + id * 3,
+    }
+  }
+
+  for pair in 0..12 {
+    laying = Laying { eggs: [LaidEgg { laid: 20_871 + pair * 2 }], awaited: 3 }
+    season.pairs[pair] = Pair { name: "Pair {pair}", layings: [laying] }
+    for egg in 0..12 {
+      season.journeys[EggId { pair, clutch: egg / 4, number: egg % 4 }] = Journey {
+        days: List.filled(7, :parents),
+        afterward: :incubator(pair % 6),
+      }
+    }
+  }
+
+  season
+}
+
+test "a season of 144 eggs can be worked on" {
+  set_time_limit(120s)
+  tab = open_page()
+  tab.store(:unsent, "season", json.encode(large_season()))
+  expect tab.texts(css(".totals dd")) == ["12", "132", "0", "0"]
+  point_at_day(tab, "Pair 0 1d", 9.0)
+  tab.pointer_down()
+  point_at_day(tab, "Pair 0 1d", 12.0)
+  tab.pointer_up()
+  select(tab, "Pair 0 2a", 20)
+  expect tab.is_visible("expected Mar 27 · due Apr 25 – Apr 28")
+  tab.click("Hatching")
+  expect tab.count(css("tbody tr")) == 25
 }

@@ -1,9 +1,16 @@
 /* The calendar sets --first and --days, and each stretch in it sets --from and --length. */
 
-.calendar-frame { flex: 1; min-height: 0; overflow: auto; isolation: isolate }
+/* The padding stops whatever is scrolled to from ending up under the dates or the names. */
+.calendar-frame {
+  --names: 10.5rem;
+  flex: 1;
+  min-height: 0;
+  overflow: auto;
+  isolation: isolate;
+  scroll-padding: 2.75rem 0 0 var(--names);
+}
 
 .calendar {
-  --names: 10.5rem;
   position: relative;
   min-width: calc(var(--names) + var(--days) * 7px);
   font-size: 0.8125rem;
@@ -181,7 +188,7 @@ header.lane { min-height: 1.75rem }
   border: 2px solid var(--primary-text);
   border-radius: 3px;
   pointer-events: none;
-  scroll-margin: 4rem 3rem 1rem calc(var(--names) + 3rem);
+  scroll-margin: 1rem 3rem;
 }
 
 .ending { top: 1px; display: flex; align-items: center; gap: 0.2rem; padding-left: 0.25rem; font-size: 0.72rem }

@@ -13,7 +13,7 @@
   .masthead [role="tablist"] { order: 1; flex-basis: 100%; margin: 0 }
   .masthead .tools { flex-basis: 100%; justify-content: space-between; gap: 0 }
   .masthead .tools .ghost:not(.icon) svg { display: none }
-  .calendar { --names: 7.75rem }
+  .calendar-frame { --names: 7.75rem }
   .lane-name { gap: 0.2rem; padding-inline: 0.5rem 0.25rem }
   .lane-name .plain { gap: 0.3rem }
   .room-lane small { display: none }

@@ -61,3 +61,10 @@ test "a spell that's given its neighbor's place joins it" {
   tab.type("Place from Mar 2", "Cattail")
   expect places(tab, "Juniper 2b") == ["Parents", "Cattail"]
 }
+
+test "a double click makes one move, though another place comes under the pointer" {
+  tab = open_page()
+  select(tab, "Sorrel 1b", 20)
+  tab.double_click(css("[aria-label=Move] .destination:first-of-type"))
+  expect places(tab, "Sorrel 1b") == ["Parents", "Incubator B", "Parents"]
+}

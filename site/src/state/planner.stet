@@ -65,7 +65,9 @@ pub fn grab(egg: EggId, day: Int, allowed: Span) {
 }
 
 pub fn drag_to(day: Int) {
-  if edit @drag is some(held) { held.to = held.allowed.nearest(day) }
+  held = @drag else return
+  to = held.allowed.nearest(day)
+  if to != held.to { @drag = Drag { ..held, to } }
 }
 
 pub fn drop() { keep(@season) }
