@@ -44,6 +44,7 @@ pub fn Egg.life(self) -> Span {
 }
 
 pub fn Egg.place_on(self, day: Int) -> Place? {
+  // Every egg has a place on every day until it hatches.
   claim if @hatching_window() is some(window) {
     (result is not none) == (@laid <= day <= window.last)
   }
@@ -71,6 +72,14 @@ pub fn Egg.spells(self) -> List<Spell> {
 
 // Whether it's in `place` on any day on which it may hatch.
 pub fn Egg.may_hatch_in(self, place: Place) -> Bool {
+  claim result
+    == (@hatching_window() is some(span)
+      and any day in span.first..=span.last { @place_on(day) == place })
+
   window = @hatching_window() else return false
-  window.days().any(day => @place_on(day) == place)
+  for day in window.first..=window.last {
+    if @place_on(day) == place { return true }
+  }
+
+  false
 }
