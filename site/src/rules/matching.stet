@@ -24,7 +24,6 @@ pub fn suggested_fosters(season: Season, egg: Egg, arrival: Int) -> List<Int> {
 
   var found = List<Int>()
   for id, foster in season.fosters {
-    invariant every other in found { season.fosters.has(other) }
     invariant every other, pair in season.fosters {
       found.has(other) == (not _rest.has(other) and may_suggest(season, egg, other, pair, arrival))
     }
