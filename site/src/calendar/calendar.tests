@@ -8,6 +8,7 @@ test "an egg's spells are drawn end to end, from laying to the end of its window
   egg = lane("Willow 1a")
   expect tab.texts(css("{egg} .spell")) == ["Parents", "Incubator A", "Sedge"]
   expect drawn(tab, "{egg} .spell") == ["Feb 7 – Feb 16", "Feb 17 – Mar 4", "Mar 5 – Mar 11"]
+  expect drawn(tab, "{egg} .laying") == ["Feb 7"]
   expect drawn(tab, "{egg} .window") == ["Mar 8 – Mar 11"]
   expect drawn(tab, "{egg} .pen-time") == []
   expect drawn(tab, "{lane("Willow 1b")} .pen-time") == ["Mar 11 – Apr 3"]

@@ -1,5 +1,5 @@
 import test_tabs { BrowserTab, css, open_blank_tab }
-import ../driver { drawn, lane, open_page, point_at_day, select, site }
+import ../driver { drawn, lane, open_page, point_at_day, site }
 
 with test_tabs
 
@@ -68,4 +68,10 @@ test "the arrows move a cut that has the focus, and otherwise the chosen day" {
   expect tab.texts(css(".flag.chosen")) == ["Mar 3"]
   tab.press("escape")
   expect tab.count(css(".flag.chosen")) == 0
+}
+
+test "a click on a cut selects its day, and moves nothing" {
+  tab = open_page()
+  tab.click(removal)
+  expect tab.texts(css(".flag.chosen")) == ["Mar 2"] and tab.is_disabled("Undo")
 }

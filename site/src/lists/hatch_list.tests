@@ -1,5 +1,5 @@
 import test_tabs { BrowserTab, css }
-import ../driver { open_page }
+import ../driver { open_page, select }
 
 with test_tabs
 
@@ -28,4 +28,26 @@ test "a foster that's given an egg has it for the whole window, and is offered f
   expect tab.count(css(".ready-fosters button", text: "Tule")) == 1
   tab.click(css("td button", text: "Willow 1b"))
   expect tab.texts(css(".spells li > span")).last() == "Mar 11 – Mar 14 4 d"
+}
+
+// Makes Willow 1a older, so that its window has opened by today, and adds a foster that suits it.
+fn with_willow_laid_on(day: Str) -> BrowserTab {
+  tab = open_page()
+  select(tab, "Willow 1a", 0)
+  tab.click("Laying dates")
+  tab.type("Egg 1a was laid", day)
+  tab.click("Save")
+  tab.click("Add a foster pair")
+  tab.type("Name", "Iris")
+  tab.type("Began sitting", day)
+  tab.click("Save")
+  tab.click("Hatching")
+  tab
+}
+
+test "an egg whose window opened yesterday moves today, and may hatch in either place" {
+  tab = with_willow_laid_on("2027-01-30")
+  tab.click("Give Willow 1a to Iris")
+  expect tab.texts(css(".spells li > span")).last() == "Mar 1 – Mar 3 3 d"
+  expect tab.texts(css("tbody tr:first-of-type td:nth-child(4) .chip")) == ["Sedge", "Iris"]
 }

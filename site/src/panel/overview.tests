@@ -39,6 +39,7 @@ test "an unsuitable foster can be chosen, and is then a problem" {
     "Cattail’s nest may hold 2 eggs or chicks, with room for 1.",
     "The egg may hatch before Cattail is ready for a chick.",
   ]
+  expect drawn(tab, ".held.over") == ["Mar 16 – Apr 4"]
   expect drawn(tab, "{lane("Sorrel 1b")} .trouble")
     == ["Feb 25 – Feb 26", "Mar 16 – Apr 4", "Mar 18 – Mar 19"]
 }
@@ -47,4 +48,13 @@ test "an egg is underlined only for the days of an overflow that it's part of" {
   tab = open_page()
   expect drawn(tab, "{lane("Juniper 1b")} .trouble") == ["Mar 18 – Mar 20"]
   expect drawn(tab, "{lane("Juniper 2a")} .trouble") == ["Mar 2 – Mar 4", "Mar 21 – Apr 3"]
+}
+
+test "an overflow that rises and falls is one problem, with its highest count" {
+  tab = open_page()
+  select(tab, "Sorrel 1b", 14)
+  move_to(tab, "Incubator A")
+  tab.click("Close")
+  expect tab.texts(css(".problems li:first-child > :is(b, p)"))
+    == ["Mar 2 – Mar 14", "Incubator A may hold 5 eggs, with room for 3."]
 }
