@@ -52,6 +52,7 @@ view Cell(egg: Egg, field: Str) {
     "laid" => "{words.laying(egg)}"
     "due" => "{words.dates(egg.due)}"
     "place" => <HatchingPlaces egg={egg}/>
+    "fosters" if egg.due.last < planner.today => <span class="danger">"Overdue"</span>
     else => <ReadyFosters egg={egg} arrival={@arrival}/>
   }
 }

@@ -51,3 +51,8 @@ test "an egg whose window opened yesterday moves today, and may hatch in either 
   expect tab.texts(css(".spells li > span")).last() == "Mar 1 – Mar 3 3 d"
   expect tab.texts(css("tbody tr:first-of-type td:nth-child(4) .chip")) == ["Sedge", "Iris"]
 }
+
+test "an overdue egg is offered no move in the past" {
+  tab = with_willow_laid_on("2027-01-27")
+  expect tab.texts(css("tbody tr:first-of-type td:nth-child(5)")) == ["Overdue"]
+}
