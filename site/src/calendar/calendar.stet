@@ -11,7 +11,7 @@ import ./timeline { Axis, Guides, whole_weeks }
 
 pub view Calendar() {
   // The scale follows the saved season, so that it holds still during a drag.
-  live busy = busy_days(planner.saved, all_eggs(planner.saved))
+  live busy = busy_days(planner.saved, all_eggs(planner.saved, planner.today))
   live days = whole_weeks(@busy else weeks_ahead(planner.today))
 
   task show_today {

@@ -17,7 +17,7 @@ pub view PairLanes(id: Int, pair: Pair, days: Span) {
       </div>
       if pair.layings.is_empty() { <p class="hint">"Press + when the first egg is laid."</p> }
     </header>
-    for clutch in clutches(planner.season, id) {
+    for clutch in clutches(planner.season, id, planner.today) {
       <div class="clutch">
         for egg in clutch.eggs {
           <EggLane egg={egg} days={days}>

@@ -61,7 +61,7 @@ pub view FosterForm(id: Int?) {
         can_delete={id is not none}
         on.delete={
           if id is some(foster) {
-            editor.submit(season => delete_place(edit season, :foster(foster)))
+            editor.submit(season => delete_place(edit season, :foster(foster), planner.today))
           }
         }
       />
@@ -96,7 +96,7 @@ pub view IncubatorForm(id: Int?) {
         can_delete={id is not none}
         on.delete={
           if id is some(known) {
-            editor.submit(season => delete_place(edit season, :incubator(known)))
+            editor.submit(season => delete_place(edit season, :incubator(known), planner.today))
           }
         }
       />

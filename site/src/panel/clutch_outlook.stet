@@ -8,7 +8,7 @@ import ../state/planner
 import ../words
 
 pub view ClutchOutlook(egg: Egg, day: Int) {
-  clutch = find_clutch(planner.season, egg.id) else return
+  clutch = find_clutch(planner.season, egg.id, planner.today) else return
 
   <section aria-label="Clutch">
     <h3>"Clutch {clutch.number + 1}"</h3>

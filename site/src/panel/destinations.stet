@@ -35,8 +35,8 @@ pub view CutChoices(egg: Egg, day: Int) {
 
 fn room_note(season: Season, egg: Egg, place: Place, stay: Span) -> Text {
   :incubator(id) = place else return ""
-  after = moved(season, egg.id, :cut(stay.first, place))
-  match overflows(after, all_eggs(after), :incubator(id), stay).first() {
+  after = moved(season, egg.id, :cut(stay.first, place), egg.today)
+  match overflows(after, all_eggs(after, egg.today), :incubator(id), stay).first() {
     some(overflow) => "overflows on {words.date(overflow.span.first)}"
     none => "has room"
   }

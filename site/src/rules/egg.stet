@@ -18,6 +18,8 @@ pub data Egg {
   due: Span,
   journey: Journey,
   outcome: Outcome,
+  // The day for which the calendar was worked out.
+  today: Int,
 } where laid < due.first
 
 pub type Spell = Run<Place>

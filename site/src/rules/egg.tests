@@ -6,6 +6,7 @@ fn egg_laid_on_100() -> Egg {
     due: Span { first: 129, last: 132 },
     journey: Journey {},
     outcome: :developing,
+    today: 100,
   }
 }
 

@@ -49,7 +49,7 @@ pub fn example_season(today: Int) -> Season {
   }
 
   for (pair, clutch, number, day, place) in plan {
-    season = moved(season, EggId { pair, clutch, number }, :settle(today + day, place))
+    season = moved(season, EggId { pair, clutch, number }, :settle(today + day, place), today)
   }
 
   season

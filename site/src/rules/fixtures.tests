@@ -8,6 +8,9 @@ import ./projection { all_eggs }
 import ./season { Incubator, LaidEgg, Laying, Pair, Season }
 import ./species { whooping_crane }
 
+// No egg is due yet on this day.
+pub const today = 100
+
 pub const first_egg = EggId { pair: 1, clutch: 0, number: 0 }
 pub const second_egg = EggId { pair: 1, clutch: 0, number: 1 }
 pub const next_clutchs_egg = EggId { pair: 1, clutch: 1, number: 0 }
@@ -41,7 +44,7 @@ const places: List<Place> = [:incubator(1), :foster(1), :foster(2), :incubator(2
 pub data Step { kind: StepKind, egg: Choice, age: Choice, other: Choice }
 
 pub fn Step.in_season(self, season: Season) -> (EggId, Move) {
-  eggs = all_eggs(season)
+  eggs = all_eggs(season, today)
   egg = eggs[@egg % eggs.size]
   spells = egg.spells()
   (day, place) = (egg.life().nearest(egg.laid + @age), places[@other % places.size])
@@ -57,6 +60,6 @@ pub fn Step.in_season(self, season: Season) -> (EggId, Move) {
 
 // The same pair, with its eggs in incubator 1 from day 110, so that more are due on 124 and 127.
 pub fn one_pair_laying_again() -> Season {
-  season = moved(one_pair(), first_egg, :settle(110, :incubator(1)))
-  moved(season, second_egg, :settle(110, :incubator(1)))
+  season = moved(one_pair(), first_egg, :settle(110, :incubator(1)), today)
+  moved(season, second_egg, :settle(110, :incubator(1)), today)
 }

@@ -69,6 +69,6 @@ pub fn fit(season: Season, egg: Egg, id: Int, foster: Foster, arrival: Int) -> F
 
 // The other eggs as they'd be after the move, which may empty a nest and so shift projected ones.
 fn other_eggs(season: Season, egg: Egg, foster: Int, arrival: Int) -> List<Egg> {
-  after = moved(season, egg.id, :settle(arrival, :foster(foster)))
-  all_eggs(after).filter(other => other.id != egg.id)
+  after = moved(season, egg.id, :settle(arrival, :foster(foster)), egg.today)
+  all_eggs(after, egg.today).filter(other => other.id != egg.id)
 }

@@ -1,8 +1,12 @@
-import ./fixtures { Step, first_egg, next_clutchs_egg, one_pair, one_pair_laying_again, second_egg }
+import ./fixtures {
+  Step, first_egg, next_clutchs_egg, one_pair, one_pair_laying_again, second_egg, today,
+}
 import ./egg { EggId }
 import ./projection { find_egg }
 
-fn egg_in(season: Season, id: EggId) -> Egg { find_egg(season, id) else panic("no such egg") }
+fn egg_in(season: Season, id: EggId) -> Egg {
+  find_egg(season, id, today) else panic("no such egg")
+}
 
 // The first egg is due on days 129 to 132.
 fn fit_when_ready(first: Int, last: Int) -> Fit {
@@ -30,28 +34,28 @@ test "an egg can't go to a pair that hasn't begun to sit" {
 }
 
 test "a full nest isn't suggested, except for the egg that fills it" {
-  season = moved(one_pair(), first_egg, :settle(120, :foster(1)))
+  season = moved(one_pair(), first_egg, :settle(120, :foster(1)), today)
   expect suggested_fosters(season, egg_in(season, second_egg), 120) == [2]
   expect suggested_fosters(season, egg_in(season, first_egg), 120) == [1, 2]
 }
 
 test "a chick fills a nest, whichever egg is planned first" {
-  early = moved(one_pair(), first_egg, :settle(120, :foster(1)))
+  early = moved(one_pair(), first_egg, :settle(120, :foster(1)), today)
   expect suggested_fosters(early, egg_in(early, second_egg), 134) == [2]
-  late = moved(one_pair(), second_egg, :settle(134, :foster(1)))
+  late = moved(one_pair(), second_egg, :settle(134, :foster(1)), today)
   expect suggested_fosters(late, egg_in(late, first_egg), 120) == [2]
 }
 
 test "a nest has room again once an egg that was only kept warm has left" {
-  warmed = moved(one_pair(), first_egg, :settle(106, :foster(1)))
-  season = moved(warmed, first_egg, :settle(120, :incubator(1)))
+  warmed = moved(one_pair(), first_egg, :settle(106, :foster(1)), today)
+  season = moved(warmed, first_egg, :settle(120, :incubator(1)), today)
   expect suggested_fosters(season, egg_in(season, second_egg), 119) == [2]
   expect suggested_fosters(season, egg_in(season, second_egg), 120) == [1, 2]
 }
 
 test "an egg that the move itself would bring about is counted" {
-  planned = moved(one_pair_laying_again(), next_clutchs_egg, :settle(125, :foster(1)))
-  season = moved(planned, first_egg, :settle(100, :parents))
+  planned = moved(one_pair_laying_again(), next_clutchs_egg, :settle(125, :foster(1)), today)
+  season = moved(planned, first_egg, :settle(100, :parents), today)
   expect suggested_fosters(season, egg_in(season, first_egg), 110) == [2]
 }
 
@@ -59,15 +63,15 @@ test "following a suggestion never overfills the nest" (steps: List<Step>, choic
   var season = one_pair_laying_again()
   for step in steps {
     (id, move) = step.in_season(season)
-    season = moved(season, id, move)
+    season = moved(season, id, move, today)
   }
 
-  eggs = all_eggs(season)
+  eggs = all_eggs(season, today)
   egg = eggs[choice % eggs.size]
   arrival = egg.laid + age % 33
   for foster in suggested_fosters(season, egg, arrival) {
-    after = moved(season, egg.id, :settle(arrival, :foster(foster)))
-    eggs_after = all_eggs(after)
+    after = moved(season, egg.id, :settle(arrival, :foster(foster)), today)
+    eggs_after = all_eggs(after, today)
     for day in arrival..=140 { expect load(after, eggs_after, :nest(foster), day) == 1 }
   }
 }

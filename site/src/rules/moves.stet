@@ -16,13 +16,13 @@ pub type Move =
   // Leaves its parents on `day`, and doesn't go back.
   | take_away(day: Int, place: Place)
 
-pub fn moved(season: Season, id: EggId, move: Move) -> Season {
+pub fn moved(season: Season, id: EggId, move: Move, today: Int) -> Season {
   claim identical(result, Season { ..season, journeys: result.journeys })
   claim every other: EggId {
     other == id or result.journey(other) == season.journey(other)
   }
 
-  egg = find_egg(season, id) else return season
+  egg = find_egg(season, id, today) else return season
   journey = journey_after(egg, move)
 
   // A move that changes nothing leaves the season equal, so that it isn't a step to undo.
@@ -33,12 +33,18 @@ pub fn moved(season: Season, id: EggId, move: Move) -> Season {
 }
 
 // Takes every egg of a clutch from its parents. One that's laid after `day` goes as it's laid.
-pub fn with_clutch_removed(season: Season, member: EggId, day: Int, place: Place) -> Season {
+pub fn with_clutch_removed(
+  season: Season,
+  member: EggId,
+  day: Int,
+  place: Place,
+  today: Int,
+) -> Season {
   claim identical(result, Season { ..season, journeys: result.journeys })
 
-  clutch = find_clutch(season, member) else return season
+  clutch = find_clutch(season, member, today) else return season
   var after = season
-  for egg in clutch.eggs { after = moved(after, egg.id, :take_away(day, place)) }
+  for egg in clutch.eggs { after = moved(after, egg.id, :take_away(day, place), today) }
   after
 }
 

@@ -1,11 +1,11 @@
-import ./fixtures { first_egg, one_pair_laying_again }
+import ./fixtures { first_egg, one_pair_laying_again, today }
 import ./moves { moved }
 import ./projection { all_eggs }
 
 const spring = Span { first: 90, last: 200 }
 
 fn busy_days(season: Season, site: Site) -> List<(Int, Int, Int)> {
-  found = loads(season, all_eggs(season), site, spring).filter(run => run.value > 0)
+  found = loads(season, all_eggs(season, today), site, spring).filter(run => run.value > 0)
   found.map(run => (run.span.first, run.span.last, run.value))
 }
 
@@ -20,12 +20,12 @@ test "a pen is kept from the earliest hatch until 21 days after the latest" {
 
 test "only a chick from an incubator has time in the pens" {
   season = one_pair_laying_again()
-  expect all_eggs(season).map(egg => time_in_pens(season, egg))
+  expect all_eggs(season, today).map(egg => time_in_pens(season, egg))
     == [some(Span { first: 129, last: 152 }), some(Span { first: 131, last: 154 }), none, none]
 }
 
 test "a fostered chick stays in the nest, and needs no pen" {
-  season = moved(one_pair_laying_again(), first_egg, :settle(129, :foster(1)))
+  season = moved(one_pair_laying_again(), first_egg, :settle(129, :foster(1)), today)
   expect busy_days(season, :nest(1)) == [(129, 200, 1)]
   expect busy_days(season, :pens) == [(131, 154, 1)]
 }
@@ -43,6 +43,6 @@ test "a known hatch frees the incubator, and a failed egg needs no pen" {
 
 test "a site that's exactly full doesn't overflow" {
   season = one_pair_laying_again()
-  expect overflows(season, all_eggs(season), :pens, spring)
+  expect overflows(season, all_eggs(season, today), :pens, spring)
     == [Overflow { site: :pens, span: Span { first: 131, last: 152 }, peak: 2 }]
 }

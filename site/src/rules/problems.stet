@@ -19,14 +19,14 @@ pub data Involved { key id: EggId, span: Span }
 pub data Problem { trouble: Trouble, span: Span, eggs: List<Involved> }
 
 // The earliest comes first.
-pub fn find_problems(season: Season, eggs: [Egg], today: Int) -> List<Problem> {
+pub fn find_problems(season: Season, eggs: [Egg]) -> List<Problem> {
   days = busy_days(season, eggs) else return []
   var found = crowding(season, eggs, :pens, days)
   for id, _ in season.incubators { found += crowding(season, eggs, :incubator(id), days) }
   for id, foster in season.fosters { found += crowding(season, eggs, :nest(id), foster.sitting()) }
   for egg in eggs { found += fostering_problems(season, egg) }
   found += eggs
-    .filter(egg => egg.outcome is :developing and egg.due.last < today)
+    .filter(egg => egg.outcome is :developing and egg.due.last < egg.today)
     .map(egg => problem_of(egg, :overdue, egg.due))
   found.sorted_by(problem => problem.span.first)
 }

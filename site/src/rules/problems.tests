@@ -1,9 +1,9 @@
-import ./fixtures { first_egg, one_pair, one_pair_laying_again, second_egg }
+import ./fixtures { first_egg, one_pair, one_pair_laying_again, second_egg, today }
 import ./moves { moved }
 import ./projection { all_eggs }
 
 fn outline(season: Season) -> List<(Trouble, Int, Int, List<EggId>)> {
-  found = find_problems(season, all_eggs(season), 100)
+  found = find_problems(season, all_eggs(season, today))
   found.map(
     problem => (
       problem.trouble,
@@ -24,26 +24,26 @@ test "overflows come in order, with the eggs that cause them" {
 }
 
 test "two eggs overflow a nest for one, until the pair's sitting ends" {
-  one_there = moved(one_pair(), first_egg, :settle(110, :foster(1)))
-  expect outline(moved(one_there, second_egg, :settle(120, :foster(1))))
+  one_there = moved(one_pair(), first_egg, :settle(110, :foster(1)), today)
+  expect outline(moved(one_there, second_egg, :settle(120, :foster(1)), today))
     == [(:overflow(:nest(1), 2), 120, 140, [first_egg, second_egg])]
 }
 
 test "an egg is cold before its fosters begin, and after they give up" {
-  var season = moved(one_pair(), first_egg, :settle(103, :foster(1)))
+  var season = moved(one_pair(), first_egg, :settle(103, :foster(1)), today)
   if edit season.fosters.get(1) is some(foster) { foster.gives_up_after = 25 }
   expect outline(season)
     == [(:cold_nest(1), 103, 104, [first_egg]), (:cold_nest(1), 131, 132, [first_egg])]
 }
 
 test "a chick may come before its fosters are ready" {
-  var season = moved(one_pair(), first_egg, :settle(110, :foster(1)))
+  var season = moved(one_pair(), first_egg, :settle(110, :foster(1)), today)
   if edit season.fosters.get(1) is some(foster) { foster.ready_after = 26 }
   expect outline(season) == [(:early_hatch(1), 129, 130, [first_egg])]
 }
 
 test "an egg is overdue the day after its window" {
-  eggs = all_eggs(one_pair())
-  expect find_problems(one_pair(), eggs, 132) == []
-  expect find_problems(one_pair(), eggs, 133).map(problem => problem.trouble) == [:overdue]
+  expect find_problems(one_pair(), all_eggs(one_pair(), 132)) == []
+  expect find_problems(one_pair(), all_eggs(one_pair(), 133)).map(problem => problem.trouble)
+    == [:overdue]
 }

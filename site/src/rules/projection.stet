@@ -44,72 +44,85 @@ spec fn has_entries(clutch: Clutch, laying: Laying, species: Species) -> Bool {
     and every i in 0..laying.eggs.size { is_dated_by(clutch.eggs[i], laying.eggs[i], species) }
 }
 
-pub fn clutches(season: Season, pair: Int) -> List<Clutch> {
+pub fn clutches(season: Season, pair: Int, today: Int) -> List<Clutch> {
   layings = season.pairs.get(pair)?.layings else return []
   entered = List.filled_by(layings.size, number => {
-    entered_clutch(season, pair, number, layings[number])
+    entered_clutch(season, pair, number, layings[number], today)
   })
 
-  entered + clutches_after(season, pair, entered.last() else return [])
+  entered + clutches_after(season, pair, entered.last() else return [], today)
 }
 
-fn clutches_after(season: Season, pair: Int, latest: Clutch) -> List<Clutch> {
+fn clutches_after(season: Season, pair: Int, latest: Clutch, today: Int) -> List<Clutch> {
   var found = List<Clutch>()
   while outlook(season, found.last() else latest) is :lays_again(day) {
-    found.push(projected_clutch(season, pair, latest.number + 1 + found.size, day))
+    found.push(projected_clutch(season, pair, latest.number + 1 + found.size, day, today))
   }
 
   found
 }
 
-pub fn all_eggs(season: Season) -> List<Egg> {
-  season.pairs.keys().flat_map(pair => clutches(season, pair).flat_map(clutch => clutch.eggs))
+pub fn all_eggs(season: Season, today: Int) -> List<Egg> {
+  season.pairs.keys()
+    .flat_map(pair => clutches(season, pair, today).flat_map(clutch => clutch.eggs))
 }
 
-pub fn find_clutch(season: Season, id: EggId) -> Clutch? {
-  clutches(season, id.pair).get(id.clutch)
+pub fn find_clutch(season: Season, id: EggId, today: Int) -> Clutch? {
+  clutches(season, id.pair, today).get(id.clutch)
 }
 
-pub fn find_egg(season: Season, id: EggId) -> Egg? {
+pub fn find_egg(season: Season, id: EggId, today: Int) -> Egg? {
   // An entered egg's dates come from its entry and the species alone, wherever it has been moved.
   claim if season.entry(id) is some(entry) {
     result is some(egg) and is_dated_by(egg, entry, season.species)
   }
 
-  (try find_clutch(season, id)).eggs.get(id.number)
+  (try find_clutch(season, id, today)).eggs.get(id.number)
 }
 
-fn entered_clutch(season: Season, pair: Int, clutch: Size, laying: Laying) -> Clutch {
+fn entered_clutch(season: Season, pair: Int, clutch: Size, laying: Laying, today: Int) -> Clutch {
   claim has_entries(result, laying, season.species)
 
   newest = laying.eggs.size - 1
   eggs = List.filled_by(laying.size(), number => {
     id = EggId { pair, clutch, number }
     if laying.eggs.get(number) is some(entry) {
-      Egg { ..projected_egg(season, id, entry.laid), is_projected: false, outcome: entry.outcome }
+      Egg {
+        ..projected_egg(season, id, entry.laid, today),
+        is_projected: false,
+        outcome: entry.outcome,
+      }
     } else {
       wait = (number - newest) * season.species.days_between_eggs
-      projected_egg(season, id, laying.eggs[newest].laid + wait)
+      projected_egg(season, id, laying.eggs[newest].laid + wait, today)
     }
   })
 
   Clutch { number: clutch, is_projected: false, eggs }
 }
 
-fn projected_clutch(season: Season, pair: Int, clutch: Size, first_egg: Int) -> Clutch {
+fn projected_clutch(season: Season, pair: Int, clutch: Size, first_egg: Int, today: Int) -> Clutch {
   eggs = List.filled_by(season.species.clutch_size, number => {
     laid = first_egg + number * season.species.days_between_eggs
-    projected_egg(season, EggId { pair, clutch, number }, laid)
+    projected_egg(season, EggId { pair, clutch, number }, laid, today)
   })
 
   Clutch { number: clutch, is_projected: true, eggs }
 }
 
-fn projected_egg(season: Season, id: EggId, laid: Size) -> Egg {
+fn projected_egg(season: Season, id: EggId, laid: Size, today: Int) -> Egg {
   due = Span {
     first: laid + season.species.shortest_incubation,
     last: laid + season.species.longest_incubation,
   }
 
-  Egg { id, laid, is_projected: true, due, journey: season.journey(id), outcome: :developing }
+  Egg {
+    id,
+    laid,
+    is_projected: true,
+    due,
+    journey: season.journey(id),
+    outcome: :developing,
+    today,
+  }
 }

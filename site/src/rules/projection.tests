@@ -1,4 +1,4 @@
-import ./fixtures { first_egg, next_clutchs_egg, one_pair, second_egg }
+import ./fixtures { first_egg, next_clutchs_egg, one_pair, second_egg, today }
 import ./journey { Journey }
 
 fn taken_at(age: Size) -> Journey {
@@ -12,7 +12,7 @@ fn removed_on_110() -> Season {
   season
 }
 
-fn laying_days(season: Season) -> List<Int> { all_eggs(season).map(egg => egg.laid) }
+fn laying_days(season: Season) -> List<Int> { all_eggs(season, today).map(egg => egg.laid) }
 
 test "nothing is projected while one egg stays with the parents" {
   var season = one_pair()
@@ -49,13 +49,14 @@ test "removing a projected clutch projects another, up to the species' limit" {
 }
 
 test "a clutch may begin on the last day of laying, but no later" {
-  expect find_egg(Season { ..removed_on_110(), laying_ends: 124 }, next_clutchs_egg) is not none
-  expect find_egg(Season { ..removed_on_110(), laying_ends: 123 }, next_clutchs_egg) is none
+  expect find_egg(Season { ..removed_on_110(), laying_ends: 124 }, next_clutchs_egg, today)
+    is not none
+  expect find_egg(Season { ..removed_on_110(), laying_ends: 123 }, next_clutchs_egg, today) is none
 }
 
 test "the rest of a half-laid clutch follows its newest egg" {
   var season = one_pair()
   if edit season.pairs.get(1) is some(pair) { pair.layings[0].awaited = 2 }
   expect laying_days(season) == [100, 102, 105, 108]
-  expect all_eggs(season).map(egg => egg.is_projected) == [false, false, true, true]
+  expect all_eggs(season, today).map(egg => egg.is_projected) == [false, false, true, true]
 }

@@ -68,8 +68,8 @@ pub fn delete_pair(edit season: Season, pair: Int) {
   season.journeys.retain((id, _) => id.pair != pair)
 }
 
-pub fn delete_place(edit season: Season, place: Place) {
-  for egg in all_eggs(season) {
+pub fn delete_place(edit season: Season, place: Place, today: Int) {
+  for egg in all_eggs(season, today) {
     if egg.spells().any(spell => spell.value == place) { fail Refusal.in_use(egg.id) }
   }
 

@@ -37,12 +37,12 @@ pub data Drag { egg: EggId, from: Int, to: Int, allowed: Span }
 pub var drag: Drag? = none
 
 pub live season = match @drag {
-  some(held) => moved(@saved, held.egg, :shift(held.from, held.to))
+  some(held) => moved(@saved, held.egg, :shift(held.from, held.to), @today)
   none => @saved
 }
 
-pub live eggs = all_eggs(@season)
-pub live problems = find_problems(@season, @eggs, @today)
+pub live eggs = all_eggs(@season, @today)
+pub live problems = find_problems(@season, @eggs)
 pub live can_undo = @history.can_undo()
 pub live can_redo = @history.can_redo()
 
@@ -54,10 +54,10 @@ pub fn enter(changed: Season) {
   keep(changed)
 }
 
-pub fn move(egg: EggId, how: Move) { keep(moved(@saved, egg, how)) }
+pub fn move(egg: EggId, how: Move) { keep(moved(@saved, egg, how, @today)) }
 
 pub fn remove_clutch(member: EggId, day: Int, place: Place) {
-  keep(with_clutch_removed(@saved, member, day, place))
+  keep(with_clutch_removed(@saved, member, day, place, @today))
 }
 
 pub fn grab(egg: EggId, day: Int, allowed: Span) {
