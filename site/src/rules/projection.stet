@@ -44,7 +44,37 @@ spec fn has_entries(clutch: Clutch, laying: Laying, species: Species) -> Bool {
     and every i in 0..laying.eggs.size { is_dated_by(clutch.eggs[i], laying.eggs[i], species) }
 }
 
+// An egg is in its shell until its hatch or failure. If neither has been entered, that's through
+// its due dates, and through today until it's 150 days old.
+spec fn is_in_shell(entry: LaidEgg, species: Species, today: Int, day: Int) -> Bool {
+  spec age = day - entry.laid
+  age >= 0 and match entry.outcome {
+    :hatched(end) | :failed(end) => age <= end
+    :developing => age <= species.longest_incubation or (day <= today and age <= 150)
+  }
+}
+
+// The egg has a place on just the days that it's in its shell, and it's the one that was planned.
+spec fn is_placed(egg: Egg, season: Season, today: Int) -> Bool {
+  season.entry(egg.id) is some(entry) and every day: Int {
+    if is_in_shell(entry, season.species, today, day) {
+      egg.place_on(day) == season.journey(egg.id).place_at(day - entry.laid)
+    } else {
+      egg.place_on(day) is none
+    }
+  }
+}
+
 pub fn clutches(season: Season, pair: Int, today: Int) -> List<Clutch> {
+  claim every id: EggId {
+    if id.pair == pair and season.entry(id) is not none {
+      result.get(id.clutch) is some(clutch)
+        and clutch.eggs.get(id.number) is some(egg)
+        and egg.id == id
+        and is_placed(egg, season, today)
+    }
+  }
+
   layings = season.pairs.get(pair)?.layings else return []
   entered = List.filled_by(layings.size, number => {
     entered_clutch(season, pair, number, layings[number], today)
@@ -63,6 +93,13 @@ fn clutches_after(season: Season, pair: Int, latest: Clutch, today: Int) -> List
 }
 
 pub fn all_eggs(season: Season, today: Int) -> List<Egg> {
+  // The counts are made from this list, so every laid egg counts for as long as it lies somewhere.
+  claim every id: EggId {
+    if season.entry(id) is not none {
+      any egg in result { egg.id == id and is_placed(egg, season, today) }
+    }
+  }
+
   season.pairs.keys()
     .flat_map(pair => clutches(season, pair, today).flat_map(clutch => clutch.eggs))
 }
