@@ -2,12 +2,15 @@
 import json
 import test_tabs { BrowserTab, css, wait }
 import time { Date }
-import ./driver { drawn, lane, move_to, open_page, select, site }
-import ./rules/days { Day }
+import ./driver { drawn, lane, move_to, open_page, point_at_day, select, site }
+import ./rules/days { Day, Run, Span }
 import ./rules/egg { EggId }
+import ./rules/foster { Foster }
 import ./rules/journey { Journey, Place }
+import ./rules/occupancy { loads }
+import ./rules/projection { all_eggs }
 import ./rules/season { Incubator, LaidEgg, Laying, Pair, Season }
-import ./rules/species { Species, whooping_crane }
+import ./rules/species { Days, Species, whooping_crane }
 
 with test_tabs
 
@@ -35,6 +38,10 @@ fn with_ash_in(place: Place) -> Season {
   season
 }
 
+fn foster(name: Str, began: Str, gives_up_after: Days) -> Foster {
+  Foster { name, began_sitting: day(began), ready_after: 21, gives_up_after, room: 1 }
+}
+
 fn open_season(season: Season) -> BrowserTab {
   tab = open_page()
   tab.store(:unsent, "season", json.encode(season))
@@ -42,6 +49,8 @@ fn open_season(season: Season) -> BrowserTab {
 }
 
 fn problems(tab: BrowserTab) -> List<Text> { tab.texts(css(".problems :is(b, p, button)")) }
+
+fn spells(tab: BrowserTab) -> List<Text> { tab.texts(css(".spells li > span")) }
 
 fn destinations(tab: BrowserTab) -> List<Text> { tab.texts(css("[aria-label=Move] .destination")) }
 
@@ -74,4 +83,98 @@ test "a late egg fills its incubator, for a day more each day" {
   expect problems(tab) == ash_is_overdue + ["Mar 1"] + crowd
   wait(24h)
   expect problems(tab) == ash_is_overdue + ["Mar 1 – Mar 2"] + crowd
+}
+
+test "a late egg can be moved today, and stays in its new place" {
+  tab = open_season(with_ash_in(:incubator(1)))
+  select(tab, "Ash 1a", 34)
+  move_to(tab, "Incubator B")
+  expect drawn(tab, "{site("Incubator A")} .load") == ["Feb 5 – Feb 28"]
+  expect drawn(tab, "{site("Incubator B")} .load") == ["Mar 1"]
+  tab.click("Diary")
+  expect tab.texts(css(".diary .is-today :is(h3, li)"))
+    == ["Monday, Mar 1", "Ash 1a moves from Incubator A to Incubator B at 34 days old"]
+}
+
+test "a move on a late day is saved, and its spell grows overnight" {
+  tab = open_season(with_ash_in(:incubator(1)))
+  select(tab, "Ash 1a", 34)
+  move_to(tab, "Incubator B")
+  tab.reload()
+  select(tab, "Ash 1a", 0)
+  wait(24h)
+  expect spells(tab) == ["Jan 26 – Feb 4 10 d", "Feb 5 – Feb 28 24 d", "Mar 1 – Mar 2 2 d"]
+  expect tab.texts(css(".load")) == ["1", "1", "1"]
+}
+
+test "a cut can be dragged through the late days, as far as today" {
+  tab = open_season(with_ash_in(:incubator(1)))
+  point_at_day(tab, "Ash 1a", -24.0)
+  tab.pointer_down()
+  point_at_day(tab, "Ash 1a", -1.0)
+  expect drawn(tab, "{lane("Ash 1a")} .spell") == ["Jan 26 – Feb 27", "Feb 28 – Mar 1"]
+  point_at_day(tab, "Ash 1a", 5.0)
+  tab.pointer_up()
+  expect drawn(tab, "{lane("Ash 1a")} .spell") == ["Jan 26 – Feb 28", "Mar 1"]
+}
+
+test "a late egg goes cold once its fosters stop sitting" {
+  var season = with_ash_in(:foster(1))
+  season.fosters[1] = foster("Reed", "2027-01-24", 35)
+  expect problems(open_season(season))
+    == ash_is_overdue + ["Mar 1", "Reed won’t be sitting, so the egg would go cold.", "Ash 1a"]
+}
+
+test "a pair lays again only after its late egg is taken" {
+  tab = open_season(with_ash_in(:parents))
+  ash_lays = css("[aria-label=Ash] .egg-lane small")
+  expect tab.texts(ash_lays) == ["laid Jan 26"]
+  select(tab, "Ash 1a", 34)
+  move_to(tab, "Incubator A")
+  expect tab.texts(ash_lays) == ["laid Jan 26", "expected Mar 15"]
+
+  tab.click("Undo")
+  tab.click("Remove the clutch on Mar 1")
+  tab.click("To Incubator B")
+  expect tab.texts(ash_lays) == ["laid Jan 26", "expected Mar 15"]
+}
+
+test "entering a late egg's hatch ends its bar that day, and frees its incubator" {
+  tab = open_season(with_ash_in(:incubator(1)))
+  select(tab, "Ash 1a", 0)
+  tab.click("Hatched or failed")
+  expect tab.value("Day") == "2027-03-01"
+  tab.type("Day", "2027-02-26")
+  tab.click("Save")
+  expect drawn(tab, "{lane("Ash 1a")} .spell") == ["Jan 26 – Feb 4", "Feb 5 – Feb 26"]
+  expect drawn(tab, "{site("Rearing pens")} .load") == ["Feb 26 – Mar 18"]
+  expect tab.texts(css("{site("Rearing pens")} .load")) == ["1"]
+  select(tab, "Birch 1a", 10)
+  expect destinations(tab) == ["Incubator A has room", "Incubator B has room"]
+}
+
+test "an incubator can't be deleted from under a late egg" {
+  tab = open_season(with_ash_in(:incubator(1)))
+  select(tab, "Ash 1a", 34)
+  move_to(tab, "Incubator B")
+  tab.click("Edit Incubator B")
+  tab.click("Delete")
+  expect tab.is_visible("Ash 1a has a spell here. Move it first.")
+}
+
+// A page's clock can't be set back, so this asks the rules.
+test "on its last due date, an egg isn't late" {
+  season = with_ash_in(:incubator(1))
+  eggs = all_eggs(season, day("2027-02-27"))
+  expect eggs[0].life().last == day("2027-02-27")
+  year = Span { first: day("2027-01-01"), last: day("2027-12-31") }
+  expect loads(season, eggs, :pens, year).filter(run => run.value > 0)
+    == [Run { span: Span { first: day("2027-02-24"), last: day("2027-03-19") }, value: 1 }]
+}
+
+test "by December, a late egg's bar has stopped at 150 days old" {
+  wait(24h * (day("2027-12-01") - day("2027-03-01")))
+  tab = open_season(with_ash_in(:incubator(1)))
+  select(tab, "Ash 1a", 0)
+  expect spells(tab) == ["Jan 26 – Feb 4 10 d", "Feb 5 – Jun 25 141 d"]
 }

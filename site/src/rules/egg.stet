@@ -26,18 +26,27 @@ pub type Spell = Run<Place>
 
 pub fn Egg.age_on(self, day: Int) -> Int { day - @laid }
 
-// The days on which it may hatch, or the day on which it did. A failed egg has none.
+// It has been laid, and its due dates have passed with no hatch or failure entered.
+pub fn Egg.is_late(self) -> Bool {
+  not @is_projected and @outcome is :developing and @due.last < @today
+}
+
+// The days on which it may hatch, or the day on which it did. A failed egg has none, and a late one
+// is taken not to have hatched before the last day of its bar.
 pub fn Egg.hatching_window(self) -> Span? {
   match @outcome {
+    :developing if @is_late() => Span.on(@life().last)
     :developing => @due
     :hatched(age) => Span.on(@laid + age)
     :failed(_) => none
   }
 }
 
-// The days on which it needs a place. Until it's known to have hatched, it may take the longest.
+// The days on which it needs a place. Until it's known to have hatched, it may take the longest,
+// and a late egg is still there today.
 pub fn Egg.life(self) -> Span {
   last = match @outcome {
+    :developing if @is_late() => min(@today, @laid + oldest_age)
     :developing => @due.last
     :hatched(age) | :failed(age) => @laid + age
   }

@@ -46,3 +46,20 @@ test "a failed egg's bar ends that day, and it hatches nowhere" {
   expect outline(egg) == [(100, 107, :parents)]
   expect not egg.may_hatch_in(:parents)
 }
+
+test "an egg is late from the day after its due dates, and its bar stops at 150 days old" {
+  for (today, last) in [(132, 132), (133, 133), (249, 249), (250, 250), (251, 250), (409, 250)] {
+    egg = Egg { ..egg_laid_on_100(), today }
+    expect outline(egg) == [(100, last, :parents)]
+    expect egg.is_late() == (today > 132)
+    expect egg.hatching_window() == if today > 132 { Span.on(last) } else { egg.due }
+  }
+}
+
+test "a projected egg is never late, and nor is one that has hatched or failed" {
+  egg = Egg { ..egg_laid_on_100(), today: 140 }
+  expect outline(Egg { ..egg, is_projected: true }) == [(100, 132, :parents)]
+  expect (Egg { ..egg, is_projected: true }).hatching_window() == egg.due
+  expect outline(Egg { ..egg, outcome: :hatched(35) }) == [(100, 135, :parents)]
+  expect outline(Egg { ..egg, outcome: :failed(7) }) == [(100, 107, :parents)]
+}

@@ -43,8 +43,8 @@ const places: List<Place> = [:incubator(1), :foster(1), :foster(2), :incubator(2
 // A generated move. Its numbers are read so that it always names a real egg and one of its days.
 pub data Step { kind: StepKind, egg: Choice, age: Choice, other: Choice }
 
-pub fn Step.in_season(self, season: Season) -> (EggId, Move) {
-  eggs = all_eggs(season, today)
+pub fn Step.in_season(self, season: Season, on: Int = today) -> (EggId, Move) {
+  eggs = all_eggs(season, on)
   egg = eggs[@egg % eggs.size]
   spells = egg.spells()
   (day, place) = (egg.life().nearest(egg.laid + @age), places[@other % places.size])

@@ -55,3 +55,21 @@ test "no move changes the age of the egg that's moved, even a projected one" (st
     expect after.spells().sum(spell => spell.span.size()) == 33
   }
 }
+
+type LateDay = Int where 133 <= it <= 260
+
+test "no move changes a late egg's age or its days, and a cut puts it where it's sent" (
+  steps: List<Step>,
+  now: LateDay,
+) {
+  var season = one_pair_laying_again()
+  for step in steps {
+    (id, move) = step.in_season(season, on: now)
+    before = find_egg(season, id, now) else panic("the step names no egg")
+    season = moved(season, id, move, now)
+    after = find_egg(season, id, now) else panic("the egg has gone")
+    expect after == Egg { ..before, journey: after.journey }
+    if move is :cut(day, place) { expect after.place_on(day) == place }
+    if id == first_egg { expect after.spells().last()?.span.last == min(now, 250) }
+  }
+}

@@ -10,7 +10,7 @@ pub type Trouble =
   | cold_nest(foster: Int)
   // The egg may hatch under a pair that hasn't sat long enough to accept a chick.
   | early_hatch(foster: Int)
-  // The egg's window is over, so the calendar counts it as hatched, but nobody has said that it is.
+  // The egg's due dates are over, and nobody has said that it hatched or failed.
   | overdue
 
 // One of the eggs that a problem is about, and the part of the problem's days that it's there for.

@@ -47,3 +47,16 @@ test "an egg is overdue the day after its window" {
   expect find_problems(one_pair(), all_eggs(one_pair(), 133)).map(problem => problem.trouble)
     == [:overdue]
 }
+
+test "a late egg crowds a nest, and comes too early only if its fosters aren't ready today" {
+  var season = moved(one_pair(), first_egg, :settle(110, :foster(1)), today)
+  season = moved(season, second_egg, :settle(136, :foster(1)), 136)
+  if edit season.fosters.get(1) is some(foster) { foster.ready_after = 31 }
+  found = find_problems(season, all_eggs(season, 136))
+  expect found.map(problem => (problem.trouble, problem.span.first, problem.span.last))
+    == [(:overdue, 129, 132), (:overdue, 131, 134), (:overflow(:nest(1), 2), 136, 140)]
+  expect find_problems(season, all_eggs(season, 135))
+      .filter(problem => problem.trouble is :early_hatch(_))
+      .map(problem => problem.span)
+    == [Span.on(135)]
+}
