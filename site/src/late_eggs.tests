@@ -125,6 +125,26 @@ test "a late egg goes cold once its fosters stop sitting" {
     == ash_is_overdue + ["Mar 1", "Reed won’t be sitting, so the egg would go cold.", "Ash 1a"]
 }
 
+test "no foster is suggested for a late egg on any day, but one can be chosen by hand" {
+  var season = with_ash_in(:incubator(1))
+  season.fosters[1] = foster("Reed", "2027-01-24", 35)
+  season.fosters[2] = foster("Sedge", "2027-02-01", 36)
+  tab = open_season(season)
+  select(tab, "Ash 1a", 0)
+  for age in 0..=34 {
+    tab.type("Age in days", "{age}")
+    expect tab.count(css(".suggestions li, .foster-lane.suggested")) == 0
+  }
+
+  tab.click("2 pairs that don’t suit")
+  expect tab.texts(css(".unsuitable li"))
+    == ["Reed stops sitting after Feb 28", "Sedge the egg is overdue"]
+  move_to(tab, "Sedge")
+  expect drawn(tab, "{lane("Ash 1a")} .spell") == ["Jan 26 – Feb 4", "Feb 5 – Feb 28", "Mar 1"]
+  expect drawn(tab, "{site("Sedge")} .held") == ["Mar 1 – Mar 9"]
+  expect drawn(tab, "{site("Rearing pens")} .load") == []
+}
+
 test "a pair lays again only after its late egg is taken" {
   tab = open_season(with_ash_in(:parents))
   ash_lays = css("[aria-label=Ash] .egg-lane small")

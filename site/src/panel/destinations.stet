@@ -90,6 +90,7 @@ fn explain(verdict: Fit, foster: Foster) -> Text {
     :gives_up_after(day) => "stops sitting after {words.date(day)}"
     :not_sitting_until(day) => "not sitting until {words.date(day)}"
     :full_on(day) => "nest is full on {words.date(day)}"
+    :late => "the egg is overdue"
   }
 }
 

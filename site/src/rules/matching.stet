@@ -14,6 +14,7 @@ pub type Fit =
   | gives_up_after(day: Int)
   | not_sitting_until(day: Int)
   | full_on(day: Int)
+  | late
 
 // The pairs to suggest for an egg that would go to them on `arrival`, and stay to hatch.
 pub fn suggested_fosters(season: Season, egg: Egg, arrival: Int) -> List<Int> {
@@ -35,7 +36,8 @@ pub fn suggested_fosters(season: Season, egg: Egg, arrival: Int) -> List<Int> {
 }
 
 spec fn may_suggest(season: Season, egg: Egg, id: Int, foster: Foster, arrival: Int) -> Bool {
-  is_ready_throughout(foster, egg)
+  not egg.is_late()
+    and is_ready_throughout(foster, egg)
     and foster.began_sitting <= arrival
     and every day in arrival..=foster.began_sitting + foster.gives_up_after {
       load(season, other_eggs(season, egg, id, arrival), :nest(id), day) < foster.room
@@ -64,7 +66,9 @@ pub fn fit(season: Season, egg: Egg, id: Int, foster: Foster, arrival: Int) -> F
     if load(season, others, :nest(id), day) >= foster.room { return :full_on(day) }
   }
 
-  :suits
+  // This comes last, so that a keeper who chooses by hand still sees what else is wrong with a
+  // pair.
+  if egg.is_late() { :late } else { :suits }
 }
 
 // The other eggs as they'd be after the move, which may empty a nest and so shift projected ones.

@@ -75,3 +75,16 @@ test "following a suggestion never overfills the nest" (steps: List<Step>, choic
     for day in arrival..=140 { expect load(after, eggs_after, :nest(foster), day) == 1 }
   }
 }
+
+test "a late egg is suggested no foster, though a projected one that's past its dates still is" {
+  due = Egg { ..egg_in(one_pair(), first_egg), today: 132 }
+  expect suggested_fosters(one_pair(), due, 120) == [1, 2]
+  expect suggested_fosters(one_pair(), Egg { ..due, today: 133 }, 120) == []
+  expect suggested_fosters(one_pair(), Egg { ..due, today: 133, is_projected: true }, 120) == [1, 2]
+}
+
+test "a late egg fills the nest that it's moved to" {
+  season = moved(one_pair(), first_egg, :settle(133, :foster(1)), 133)
+  second = find_egg(season, second_egg, 133) else panic("no such egg")
+  expect suggested_fosters(season, second, 133) == [2]
+}

@@ -114,6 +114,11 @@ pub fn find_egg(season: Season, id: EggId, today: Int) -> Egg? {
     result is some(egg) and is_dated_by(egg, entry, season.species)
   }
 
+  // It's late exactly when those dates have passed with no hatch or failure entered.
+  claim if season.entry(id) is some(entry) and result is some(egg) {
+    egg.is_late() == (entry.outcome is :developing and egg.due.last < today)
+  }
+
   (try find_clutch(season, id, today)).eggs.get(id.number)
 }
 
