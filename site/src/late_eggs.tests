@@ -145,6 +145,19 @@ test "no foster is suggested for a late egg on any day, but one can be chosen by
   expect drawn(tab, "{site("Rearing pens")} .load") == []
 }
 
+test "the hatching list has a late egg only where it lies today, and opens it on today" {
+  var season = with_ash_in(:incubator(1))
+  season.fosters[1] = foster("Sedge", "2027-02-01", 36)
+  tab = open_season(season)
+  select(tab, "Ash 1a", 33)
+  move_to(tab, "Incubator B")
+  tab.click("Hatching")
+  expect tab.texts(css("tbody tr:first-of-type td"))
+    == ["Ash 1a", "laid Jan 26", "Feb 24 – Feb 27", "Incubator B", "Overdue"]
+  tab.click(css("td button", text: "Ash 1a"))
+  expect tab.texts(css(".day-picker output > *")) == ["Monday, Mar 1", "34 days old · Incubator B"]
+}
+
 test "a pair lays again only after its late egg is taken" {
   tab = open_season(with_ash_in(:parents))
   ash_lays = css("[aria-label=Ash] .egg-lane small")

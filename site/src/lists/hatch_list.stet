@@ -3,6 +3,7 @@ import fields
 import time { Date }
 import extra/data_table
 import ../chips { EggChip, PlaceChip }
+import ../rules/days { Span }
 import ../rules/egg { Egg, EggId }
 import ../rules/matching { suggested_fosters }
 import ../state/planner
@@ -45,22 +46,23 @@ pub view HatchList() {
 }
 
 view Cell(egg: Egg, field: Str) {
-  live arrival = egg.due.nearest(planner.today)
+  window = egg.hatching_window() else return
+  arrival = window.nearest(planner.today)
 
   match field {
-    "name" => <EggChip id={egg.id} day={@arrival}/>
+    "name" => <EggChip id={egg.id} day={arrival}/>
     "laid" => "{words.laying(egg)}"
     "due" => "{words.dates(egg.due)}"
-    "place" => <HatchingPlaces egg={egg}/>
+    "place" => <HatchingPlaces egg={egg} window={window}/>
     "fosters" if egg.due.last < planner.today => <span class="danger">"Overdue"</span>
-    else => <ReadyFosters egg={egg} arrival={@arrival}/>
+    else => <ReadyFosters egg={egg} arrival={arrival}/>
   }
 }
 
-view HatchingPlaces(egg: Egg) {
+view HatchingPlaces(egg: Egg, window: Span) {
   <span class="chips">
     for spell in egg.spells() key spell.span.first {
-      if spell.span.last >= egg.due.first { <PlaceChip place={spell.value}/> }
+      if spell.span.last >= window.first { <PlaceChip place={spell.value}/> }
     }
   </span>
 }
