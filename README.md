@@ -21,6 +21,15 @@ The first visit shows a made-up season with two problems to solve. **Season** st
 
 The last 200 changes can be undone, until the page is reloaded, or another tab changes the season.
 
+## Late eggs
+
+An egg is late when its laying is entered, no hatch or failure is, and its due dates ended before today. It keeps those due dates, and is listed as overdue. A projected egg is never late.
+
+- Its bar runs through today, and grows as the date changes. **It stops at 150 days old.**
+- On those days it's in its last planned place, counts there, and can be moved as on any other day. If a move was planned for an age past its due dates, as can happen when the timings are shortened, it's made when the bar reaches that age.
+- It's taken to be unhatched, so its hatching window is its bar's last day alone. The pens, the nests, the warnings and the removal of its clutch go by that. It holds no room in an incubator for tomorrow.
+- No foster pair is suggested for it, but one can be chosen by hand.
+
 ## How the brief was read
 
 These are choices that the brief left open, and a keeper should check them.
@@ -30,7 +39,6 @@ These are choices that the brief left open, and a keeper should check them.
 - **Readiness** is a range of days of a foster pair's own sitting. Each entry is one sitting.
 - **Room** in a nest means room on every day from the move to the end of that sitting. A chick stays, and counts. The fosters' own eggs don't.
 - **Counts allow for the worst.** An egg keeps its place to the end of its window, and its chick is counted from the start of it. Only a chick from an incubator needs a pen.
-- **A late egg's** bar ends with its window. The page then calls it overdue, and draws the bar on to the day that you enter for its hatch or failure.
 - **The keeper decides.** An unsuitable foster or a full incubator can still be chosen, and is listed as a problem.
 - A season's laying and sitting dates have to be within a year of each other, which catches a mistyped year.
 
@@ -38,15 +46,15 @@ These are choices that the brief left open, and a keeper should check them.
 
 The rules are in site/src/rules, which knows nothing of the page.
 
-**Every egg has exactly one place on every day until it hatches.** It's proved that an egg has one place on each day from its laying to its hatch or the end of its window, and that its spells cover those days with no gap or overlap (egg.stet). That each place still exists is checked whenever a season is opened or a form is saved.
+**Every egg has exactly one place on every day until it hatches.** It's proved that every laid egg is on the calendar, in its planned place, on each day until its hatch or failure. If neither is entered, that's through its due dates, and through today up to 150 days old (projection.stet). A projected egg is proved to have a place to the end of its window, and any egg's spells to cover its days with no gap or overlap (egg.stet). That the page gives the rules today's date is only tested. That each place still exists is checked whenever a season is opened or a form is saved.
 
-**Moving an egg never changes its age.** It's proved that a move changes nothing in the season but that egg's journey (moves.stet), and that an entered egg's laying and due dates come from its entry and the species alone (projection.stet). That a projected egg keeps its dates when it's moved is only tested. Those dates do follow the removal of the clutch before it. That each move puts the egg where it was sent is only tested too.
+**Moving an egg never changes its age.** It's proved that a move changes nothing in the season but that egg's journey (moves.stet), and that an entered egg's laying and due dates come from its entry and the species alone, even if it's late (projection.stet). That a projected egg keeps its dates when it's moved is only tested. Those dates do follow the removal of the clutch before it. That each move puts the egg where it was sent is only tested too.
 
-**A foster pair is suggested only if its readiness covers the whole hatching window and its nest has room.** It's proved that a pair is suggested exactly when it's ready on every day of the window, has begun to sit by the move, and has room beside the other eggs and chicks (matching.stet). Listing those other eggs, as they'd be after the move, is only tested.
+**A foster pair is suggested only if its readiness covers the whole hatching window and its nest has room.** It's proved that a pair is suggested exactly when the egg isn't late, and the pair is ready on every day of the window, has begun to sit by the move, and has room beside the other eggs and chicks (matching.stet). Listing those other eggs, as they'd be after the move, is only tested.
 
 **Removing a clutch projects the next.** The day of removal is proved, as are whether and when a pair lays again, and that this is never while an egg of that clutch is still to be under it (clutch.stet, projection.stet). Laying out the projected eggs from that day is only tested.
 
-**Overflows.** It's proved which eggs and chicks count in an incubator, a nest or the pens, and that a day is part of an overflow exactly when the count is over the room (occupancy.stet). Choosing the days to search, and each overflow's peak, are only tested.
+**Overflows.** It's proved which eggs and chicks count in an incubator, a nest or the pens, with a late egg counting where it lies, and that a day is part of an overflow exactly when the count is over the room (occupancy.stet). Choosing the days to search, each overflow's peak, and that a late egg can't hatch before its bar's last day are only tested.
 
 Everything else is only tested: the other warnings, the diary, the forms, saving, and all that's drawn. The calendar's tests measure its bars in Chromium, and compare them with dates that were worked out by hand.
 
