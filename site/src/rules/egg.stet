@@ -34,6 +34,10 @@ pub fn Egg.is_late(self) -> Bool {
 // The days on which it may hatch, or the day on which it did. A failed egg has none, and a late one
 // is taken not to have hatched before the last day of its bar.
 pub fn Egg.hatching_window(self) -> Span? {
+  claim (result is none) == (@outcome is :failed(_))
+  claim if result is some(window) { @laid <= window.first and window.last == @life().last }
+  claim if @is_late() { result == Span.on(@life().last) }
+
   match @outcome {
     :developing if @is_late() => Span.on(@life().last)
     :developing => @due

@@ -54,6 +54,26 @@ spec fn is_in_shell(entry: LaidEgg, species: Species, today: Int, day: Int) -> B
   }
 }
 
+// An egg hatches on its due dates. Once they're over it's still whole, and can only hatch today, or
+// at 150 days old if it's older than that.
+spec fn may_hatch(entry: LaidEgg, species: Species, today: Int, day: Int) -> Bool {
+  spec (age, age_today) = (day - entry.laid, today - entry.laid)
+  match entry.outcome {
+    :hatched(end) => age == end
+    :failed(_) => false
+    :developing if age_today > species.longest_incubation => age == min(age_today, 150)
+    :developing => species.shortest_incubation <= age <= species.longest_incubation
+  }
+}
+
+// The egg's hatching window is just the days on which it may hatch.
+spec fn has_its_window(egg: Egg, season: Season, today: Int) -> Bool {
+  season.entry(egg.id) is some(entry) and every day: Int {
+    (egg.hatching_window() is some(window) and window.has(day))
+      == may_hatch(entry, season.species, today, day)
+  }
+}
+
 // The egg has a place on just the days that it's in its shell, and it's the one that was planned.
 spec fn is_placed(egg: Egg, season: Season, today: Int) -> Bool {
   season.entry(egg.id) is some(entry) and every day: Int {
@@ -72,6 +92,7 @@ pub fn clutches(season: Season, pair: Int, today: Int) -> List<Clutch> {
         and clutch.eggs.get(id.number) is some(egg)
         and egg.id == id
         and is_placed(egg, season, today)
+        and has_its_window(egg, season, today)
     }
   }
 
@@ -96,7 +117,9 @@ pub fn all_eggs(season: Season, today: Int) -> List<Egg> {
   // The counts are made from this list, so every laid egg counts for as long as it lies somewhere.
   claim every id: EggId {
     if season.entry(id) is not none {
-      any egg in result { egg.id == id and is_placed(egg, season, today) }
+      any egg in result {
+        egg.id == id and is_placed(egg, season, today) and has_its_window(egg, season, today)
+      }
     }
   }
 
