@@ -39,11 +39,6 @@ spec fn is_dated_by(egg: Egg, entry: LaidEgg, species: Species) -> Bool {
     and egg.due.last == entry.laid + species.longest_incubation
 }
 
-spec fn has_entries(clutch: Clutch, laying: Laying, species: Species) -> Bool {
-  laying.eggs.size <= clutch.eggs.size
-    and every i in 0..laying.eggs.size { is_dated_by(clutch.eggs[i], laying.eggs[i], species) }
-}
-
 // An egg is in its shell until its hatch or failure. If neither has been entered, that's through
 // its due dates, and through today until it's 150 days old.
 spec fn is_in_shell(entry: LaidEgg, species: Species, today: Int, day: Int) -> Bool {
@@ -85,7 +80,66 @@ spec fn is_placed(egg: Egg, season: Season, today: Int) -> Bool {
   }
 }
 
+// The egg is expected on `day`, and is due by the species' timings.
+spec fn is_expected_on(egg: Egg, day: Int, species: Species) -> Bool {
+  egg.is_projected
+    and egg.outcome is :developing
+    and egg.laid == day
+    and egg.due.first == day + species.shortest_incubation
+    and egg.due.last == day + species.longest_incubation
+}
+
+// The entered eggs come first, and the awaited ones follow the newest at the species' pace.
+spec fn is_as_entered(clutch: Clutch, laying: Laying, species: Species) -> Bool {
+  spec newest = laying.eggs.size - 1
+  not clutch.is_projected
+    and clutch.eggs.size == laying.eggs.size + laying.awaited
+    and every number, egg in clutch.eggs {
+      if laying.eggs.get(number) is some(entry) {
+        is_dated_by(egg, entry, species) and not egg.is_projected and egg.outcome == entry.outcome
+      } else {
+        spec wait = (number - newest) * species.days_between_eggs
+        is_expected_on(egg, laying.eggs[newest].laid + wait, species)
+      }
+    }
+}
+
+// A full clutch, whose first egg comes on the day that the pair lays again after `previous`.
+spec fn is_projected_after(clutch: Clutch, previous: Clutch, season: Season) -> Bool {
+  outlook(season, previous) is :lays_again(day)
+    and clutch.is_projected
+    and clutch.eggs.size == season.species.clutch_size
+    and every number, egg in clutch.eggs {
+      is_expected_on(egg, day + number * season.species.days_between_eggs, season.species)
+    }
+}
+
+// The clutch and its eggs are named by their positions, and each egg has the plan for its name.
+spec fn is_numbered(clutch: Clutch, season: Season, pair: Int, position: Int, today: Int) -> Bool {
+  clutch.number == position and every number, egg in clutch.eggs {
+    (egg.id.pair, egg.id.clutch, egg.id.number) == (pair, position, number)
+      and egg.journey == season.journey(egg.id)
+      and egg.today == today
+  }
+}
+
+spec fn layings_of(season: Season, pair: Int) -> [Laying] {
+  if season.pairs.get(pair) is some(birds) { birds.layings } else { [] }
+}
+
 pub fn clutches(season: Season, pair: Int, today: Int) -> List<Clutch> {
+  spec entries = layings_of(season, pair)
+
+  // There's a clutch for each one that was entered, and then one after each removal, until the pair
+  // doesn't lay again. A pair that hasn't laid has none.
+  claim result.size >= entries.size and result.is_empty() == entries.is_empty()
+  claim every i, clutch in result { is_numbered(clutch, season, pair, i, today) }
+  claim every i, laying in entries { is_as_entered(result[i], laying, season.species) }
+  claim every i in entries.size..result.size {
+    is_projected_after(result[i], result[i - 1], season)
+  }
+
+  claim if result.last() is some(last) { outlook(season, last) is not :lays_again(_) }
   claim every id: EggId {
     if id.pair == pair and season.entry(id) is not none {
       result.get(id.clutch) is some(clutch)
@@ -105,6 +159,13 @@ pub fn clutches(season: Season, pair: Int, today: Int) -> List<Clutch> {
 }
 
 fn clutches_after(season: Season, pair: Int, latest: Clutch, today: Int) -> List<Clutch> {
+  claim every i, clutch in result {
+    is_numbered(clutch, season, pair, latest.number + 1 + i, today)
+      and is_projected_after(clutch, result.get(i - 1) else latest, season)
+  }
+
+  claim outlook(season, result.last() else latest) is not :lays_again(_)
+
   var found = List<Clutch>()
   while outlook(season, found.last() else latest) is :lays_again(day) {
     found.push(projected_clutch(season, pair, latest.number + 1 + found.size, day, today))
@@ -146,7 +207,8 @@ pub fn find_egg(season: Season, id: EggId, today: Int) -> Egg? {
 }
 
 fn entered_clutch(season: Season, pair: Int, clutch: Size, laying: Laying, today: Int) -> Clutch {
-  claim has_entries(result, laying, season.species)
+  claim is_as_entered(result, laying, season.species)
+  claim is_numbered(result, season, pair, clutch, today)
 
   newest = laying.eggs.size - 1
   eggs = List.filled_by(laying.size(), number => {
