@@ -18,12 +18,18 @@ pub fn Clutch.removed_on(self) -> Int? {
     any egg in @eggs { egg.laid == removed or egg.place_on(removed - 1) == :parents }
   }
 
+  // A nest doesn't stay empty until the last egg has been laid, even if each goes as it comes.
+  claim if result is some(removed) {
+    every egg in @eggs { egg.laid <= removed }
+  }
+
   if @eggs.any(egg => egg.may_hatch_in(:parents)) { return none }
   @eggs.map(leaves_parents_on).max()
 }
 
 fn leaves_parents_on(egg: Egg) -> Int {
   claim every day: Int { day < result or egg.place_on(day) != :parents }
+  claim egg.laid <= result
   claim result == egg.laid or egg.place_on(result - 1) == :parents
 
   for day in reverse egg.laid..=egg.life().last {

@@ -26,6 +26,11 @@ pub fn outlook(season: Season, clutch: Clutch) -> Outlook {
     }
   }
 
+  // Nor does it begin a clutch before it has finished this one.
+  claim if result is :lays_again(next) {
+    every egg in clutch.eggs { egg.laid < next }
+  }
+
   removed = clutch.removed_on() else return :keeps_sitting
   if clutch.number + 1 >= season.species.most_clutches { return :has_laid_enough }
   first_egg = removed + season.species.days_to_lay_again
@@ -158,7 +163,13 @@ pub fn clutches(season: Season, pair: Int, today: Int) -> List<Clutch> {
   entered + clutches_after(season, pair, entered.last() else return [], today)
 }
 
+// This loose bound is only to show that no date overflows.
+spec fn is_due_by(clutch: Clutch, day: Int) -> Bool {
+  every egg in clutch.eggs { egg.due.last <= day }
+}
+
 fn clutches_after(season: Season, pair: Int, latest: Clutch, today: Int) -> List<Clutch> {
+  proved require is_due_by(latest, 100_000)
   claim every i, clutch in result {
     is_numbered(clutch, season, pair, latest.number + 1 + i, today)
       and is_projected_after(clutch, result.get(i - 1) else latest, season)
@@ -168,10 +179,20 @@ fn clutches_after(season: Season, pair: Int, latest: Clutch, today: Int) -> List
 
   var found = List<Clutch>()
   while outlook(season, found.last() else latest) is :lays_again(day) {
+    invariant found.size <= 8 and is_due_by(found.last() else latest, 100_000 + 2000 * found.size)
+
+    prove (found.last() else latest).eggs[0].laid < day
+
     found.push(projected_clutch(season, pair, latest.number + 1 + found.size, day, today))
   }
 
   found
+}
+
+pub spec fn has_no_repeats(eggs: [Egg]) -> Bool {
+  every later in 0..eggs.size {
+    every earlier in 0..later { eggs[earlier].id != eggs[later].id }
+  }
 }
 
 pub fn all_eggs(season: Season, today: Int) -> List<Egg> {
@@ -184,8 +205,49 @@ pub fn all_eggs(season: Season, today: Int) -> List<Egg> {
     }
   }
 
-  season.pairs.keys()
-    .flat_map(pair => clutches(season, pair, today).flat_map(clutch => clutch.eggs))
+  // The list has just the eggs that are on the calendar, laid or projected, and has each one once.
+  claim every egg in result { find_egg(season, egg.id, today) == egg }
+  claim every id: EggId {
+    if find_egg(season, id, today) is some(egg) { result.has(egg) }
+  }
+
+  claim has_no_repeats(result)
+
+  pairs = season.pairs.keys()
+  eggs = pairs.flat_map(pair => eggs_of(season, pair, today))
+  proof joining_repeats_nothing(pairs, pair => eggs_of(season, pair, today))
+  eggs
+}
+
+fn eggs_of(season: Season, pair: Int, today: Int) -> List<Egg> {
+  claim has_no_repeats(result)
+  claim every egg in result {
+    egg.id.pair == pair and find_egg(season, egg.id, today) == egg
+  }
+
+  claim every id: EggId {
+    if id.pair == pair and find_egg(season, id, today) is some(egg) { result.has(egg) }
+  }
+
+  found = clutches(season, pair, today)
+  proof joining_repeats_nothing(found, clutch => clutch.eggs)
+  found.flat_map(clutch => clutch.eggs)
+}
+
+// Joining groups of eggs repeats none, if no group does and no two groups share an egg.
+proof fn joining_repeats_nothing<T: Exact>(groups: [T], eggs_in: fn(T) -> List<Egg>) {
+  require every group in groups { has_no_repeats(eggs_in(group)) }
+  require every later in 0..groups.size {
+    every earlier in 0..later {
+      every a in eggs_in(groups[earlier]) {
+        every b in eggs_in(groups[later]) { a.id != b.id }
+      }
+    }
+  }
+
+  claim has_no_repeats(groups.flat_map(eggs_in))
+
+  if groups.size > 0 { joining_repeats_nothing(groups[..groups.size - 1], eggs_in) }
 }
 
 pub fn find_clutch(season: Season, id: EggId, today: Int) -> Clutch? {
@@ -202,6 +264,19 @@ pub fn find_egg(season: Season, id: EggId, today: Int) -> Egg? {
   claim if season.entry(id) is some(entry) and result is some(egg) {
     egg.is_late() == (entry.outcome is :developing and egg.due.last < today)
   }
+
+  claim if season.entry(id) is not none and result is some(egg) {
+    is_placed(egg, season, today) and has_its_window(egg, season, today)
+  }
+
+  // Any egg, laid or projected, is the one that was asked for, and follows its own plan.
+  claim if result is some(egg) {
+    egg.id == id and egg.journey == season.journey(id) and egg.today == today
+  }
+
+  // A pair's clutches can be worked out for any season, so the claims that use this leave none out.
+  claim never panics
+  claim terminates
 
   (try find_clutch(season, id, today)).eggs.get(id.number)
 }
@@ -229,6 +304,8 @@ fn entered_clutch(season: Season, pair: Int, clutch: Size, laying: Laying, today
 }
 
 fn projected_clutch(season: Season, pair: Int, clutch: Size, first_egg: Int, today: Int) -> Clutch {
+  proved require 0 <= first_egg <= 200_000
+
   eggs = List.filled_by(season.species.clutch_size, number => {
     laid = first_egg + number * season.species.days_between_eggs
     projected_egg(season, EggId { pair, clutch, number }, laid, today)
