@@ -1,9 +1,8 @@
-// The ways to move an egg. They change only journeys, and `find_egg` claims that no journey affects
-// the dates of an egg that has been laid. So none of them can change its age.
+// The ways to move an egg. They change only journeys, and so none of them can change its age.
 import ./days { Span }
 import ./egg { Egg, EggId }
 import ./journey { Journey, Place }
-import ./projection { find_clutch, find_egg }
+import ./projection { dates_follow_earlier_clutches, find_clutch, find_egg }
 import ./season { Season }
 
 pub type Move =
@@ -30,6 +29,34 @@ pub fn moved(season: Season, id: EggId, move: Move, today: Int) -> Season {
   var after = copy season
   after.journeys[id] = journey
   after
+}
+
+pub proof fn moving_changes_no_age(
+  season: Season,
+  id: EggId,
+  move: Move,
+  today: Int,
+  other: EggId,
+) {
+  // The egg keeps its laying date, and so its age, and its due dates, even if it's only projected.
+  claim if moved(season, id, move, today) returns after
+      and find_egg(season, id, today) is some(egg) {
+    find_egg(after, id, today) == Egg { ..egg, journey: after.journey(id) }
+  }
+
+  // No other egg changes at all, unless it's in a later clutch of the same pair.
+  claim if moved(season, id, move, today) returns after
+      and other != id
+      and (other.pair != id.pair or other.clutch <= id.clutch) {
+    find_egg(after, other, today) == find_egg(season, other, today)
+  }
+
+  if moved(season, id, move, today) returns after {
+    dates_follow_earlier_clutches(season, after, id, today)
+    if other.pair != id.pair or other.clutch <= id.clutch {
+      dates_follow_earlier_clutches(season, after, other, today)
+    }
+  }
 }
 
 // Takes every egg of a clutch from its parents. One that's laid after `day` goes as it's laid.

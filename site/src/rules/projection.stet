@@ -145,6 +145,10 @@ pub fn clutches(season: Season, pair: Int, today: Int) -> List<Clutch> {
   }
 
   claim if result.last() is some(last) { outlook(season, last) is not :lays_again(_) }
+  claim result.size <= max(entries.size, season.species.most_clutches)
+
+  claim never panics
+  claim terminates
   claim every id: EggId {
     if id.pair == pair and season.entry(id) is not none {
       result.get(id.clutch) is some(clutch)
@@ -176,6 +180,7 @@ fn clutches_after(season: Season, pair: Int, latest: Clutch, today: Int) -> List
   }
 
   claim outlook(season, result.last() else latest) is not :lays_again(_)
+  claim result.is_empty() or latest.number + result.size < season.species.most_clutches
 
   var found = List<Clutch>()
   while outlook(season, found.last() else latest) is :lays_again(day) {
@@ -274,11 +279,40 @@ pub fn find_egg(season: Season, id: EggId, today: Int) -> Egg? {
     egg.id == id and egg.journey == season.journey(id) and egg.today == today
   }
 
-  // A pair's clutches can be worked out for any season, so the claims that use this leave none out.
-  claim never panics
-  claim terminates
-
   (try find_clutch(season, id, today)).eggs.get(id.number)
+}
+
+// The same clutch, with the same eggs and dates, which now follow the plans in `season`.
+pub spec fn is_replanned(after: Clutch, before: Clutch, season: Season) -> Bool {
+  after.number == before.number
+    and after.is_projected == before.is_projected
+    and after.eggs.size == before.eggs.size
+    and every i, egg in before.eggs {
+      after.eggs[i] == Egg { ..egg, journey: season.journey(egg.id) }
+    }
+}
+
+// The only plans that a clutch's dates depend on are those for its own pair's earlier clutches.
+pub proof fn dates_follow_earlier_clutches(before: Season, after: Season, id: EggId, today: Int) {
+  require identical(after, Season { ..before, journeys: after.journeys })
+  require every other: EggId {
+    if other.pair == id.pair and other.clutch < id.clutch {
+      after.journey(other) == before.journey(other)
+    }
+  }
+
+  claim match find_clutch(before, id, today) {
+    none => find_clutch(after, id, today) is none
+    some(was) => find_clutch(after, id, today) is some(now) and is_replanned(now, was, after)
+  }
+
+  decreases id.clutch
+
+  if id.clutch > 0 {
+    previous = EggId { ..id, clutch: id.clutch - 1 }
+    dates_follow_earlier_clutches(before, after, previous, today)
+    prove find_clutch(after, previous, today) == find_clutch(before, previous, today)
+  }
 }
 
 fn entered_clutch(season: Season, pair: Int, clutch: Size, laying: Laying, today: Int) -> Clutch {
