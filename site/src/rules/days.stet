@@ -43,6 +43,11 @@ pub fn runs<T: Equal + Copy + Owned>(first: Int, values: [T]) -> List<Run<T>> {
       and every day in run.span.first..=run.span.last { values[day - first] == run.value }
   }
 
+  // A run goes on for as long as its value does.
+  claim every i in 1..result.size {
+    result[i - 1].span.last + 1 == result[i].span.first and result[i - 1].value != result[i].value
+  }
+
   var found = List<Run<T>>()
   for offset, value in values {
     day = first + offset

@@ -82,6 +82,11 @@ pub fn Egg.spells(self) -> List<Spell> {
     every day in spell.span.first..=spell.span.last { @place_on(day) == spell.value }
   }
 
+  // A spell ends only where the egg moves, or at an end of its bar.
+  claim every spell in result {
+    @place_on(spell.span.first - 1) != spell.value and @place_on(spell.span.last + 1) != spell.value
+  }
+
   runs(@laid, List.filled_by(@life().size(), age => @journey.place_at(age)))
 }
 

@@ -15,10 +15,53 @@ pub type Move =
   // Leaves its parents on `day`, and doesn't go back.
   | take_away(day: Int, place: Place)
 
+// The egg doesn't move between these two days.
+spec fn stays_put(egg: Egg, first: Int, last: Int) -> Bool {
+  every day in first..=last { egg.place_on(day) == egg.place_on(first) }
+}
+
+// Where a move sends the egg on one day of its bar, or none if it leaves that day alone.
+spec fn sent_to(egg: Egg, move: Move, day: Int) -> Place? {
+  match move {
+    :cut(from, place) if from <= day and stays_put(egg, from, day) => place
+    :settle(from, place) if egg.laid <= from <= day => place
+    :take_away(from, place) if from <= day and egg.place_on(day) == :parents => place
+    // The spell that gives up this day has to keep another.
+    :shift(from, to) if to <= day < from and stays_put(egg, day - 1, from - 1) => egg.place_on(from)
+    :shift(from, to) if from <= day < to and stays_put(egg, from, day + 1) => egg.place_on(from - 1)
+    else => none
+  }
+}
+
+// On each day of its bar, `journey` has the egg where it was sent, or else where it already was.
+spec fn carries_out(journey: Journey, egg: Egg, move: Move) -> Bool {
+  every day in egg.life().first..=egg.life().last {
+    spec age = day - egg.laid
+    journey.place_at(age) == (sent_to(egg, move, day) else egg.journey.place_at(age))
+  }
+}
+
+// Nothing is planned past the end of the egg's bar, so if it turns out late, it stays where it is.
+spec fn ends_with_bar(journey: Journey, egg: Egg) -> Bool {
+  spec last_age = egg.life().last - egg.laid
+  every age: Size {
+    age < last_age or journey.place_at(age) == journey.place_at(last_age)
+  }
+}
+
 pub fn moved(season: Season, id: EggId, move: Move, today: Int) -> Season {
   claim identical(result, Season { ..season, journeys: result.journeys })
   claim every other: EggId {
     other == id or result.journey(other) == season.journey(other)
+  }
+
+  claim match find_egg(season, id, today) {
+    some(egg) => carries_out(result.journey(id), egg, move)
+    none => identical(result, season)
+  }
+
+  claim if find_egg(season, id, today) is some(egg) and ends_with_bar(egg.journey, egg) {
+    ends_with_bar(result.journey(id), egg)
   }
 
   egg = find_egg(season, id, today) else return season
@@ -77,6 +120,16 @@ pub fn with_clutch_removed(
 
 // The days that the move on `day` can be shifted to, or none if the egg doesn't move that day.
 pub fn leeway(egg: Egg, day: Int) -> Span? {
+  claim (result is not none)
+    == (egg.laid < day <= egg.life().last and egg.place_on(day - 1) != egg.place_on(day))
+  claim if result is some(allowed) {
+    allowed.has(day)
+      and stays_put(egg, allowed.first - 1, day - 1)
+      and egg.place_on(allowed.first - 2) != egg.place_on(day - 1)
+      and stays_put(egg, day, allowed.last)
+      and egg.place_on(allowed.last + 1) != egg.place_on(day)
+  }
+
   spells = egg.spells()
   before = try spells.first_where(spell => spell.span.last + 1 == day)
   after = try spells.first_where(spell => spell.span.first == day)
@@ -84,6 +137,9 @@ pub fn leeway(egg: Egg, day: Int) -> Span? {
 }
 
 fn journey_after(egg: Egg, move: Move) -> Journey {
+  claim carries_out(result, egg, move)
+  claim if ends_with_bar(egg.journey, egg) { ends_with_bar(result, egg) }
+
   var journey = egg.journey
   life = egg.life()
   match move {
