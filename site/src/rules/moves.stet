@@ -2,7 +2,7 @@
 import ./days { Span }
 import ./egg { Egg, EggId }
 import ./journey { Journey, Place }
-import ./projection { dates_follow_earlier_clutches, find_clutch, find_egg }
+import ./projection { dates_follow_earlier_clutches, find_clutch, find_egg, is_replanned }
 import ./season { Season }
 
 pub type Move =
@@ -112,10 +112,75 @@ pub fn with_clutch_removed(
 ) -> Season {
   claim identical(result, Season { ..season, journeys: result.journeys })
 
+  claim every other: EggId {
+    (other.pair == member.pair and other.clutch == member.clutch)
+      or result.journey(other) == season.journey(other)
+  }
+
+  claim match find_clutch(season, member, today) {
+    some(clutch) => every egg in clutch.eggs {
+      carries_out(result.journey(egg.id), egg, :take_away(day, place))
+    }
+    none => identical(result, season)
+  }
+
   clutch = find_clutch(season, member, today) else return season
   var after = season
-  for egg in clutch.eggs { after = moved(after, egg.id, :take_away(day, place), today) }
+  for done, egg in clutch.eggs {
+    invariant identical(after, Season { ..season, journeys: after.journeys })
+    invariant every other: EggId {
+      (other.pair == member.pair and other.clutch == member.clutch and other.number < done)
+        or after.journey(other) == season.journey(other)
+    }
+
+    invariant every taken in clutch.eggs[..done] {
+      carries_out(after.journey(taken.id), taken, :take_away(day, place))
+    }
+
+    proof dates_follow_earlier_clutches(season, after, egg.id, today)
+    prove if find_egg(after, egg.id, today) returns found { found == egg }
+    after = moved(after, egg.id, :take_away(day, place), today)
+  }
+
   after
+}
+
+// A clutch that's taken before any of it can hatch counts as removed, so the next is projected if
+// the pair may lay again.
+pub proof fn taking_a_clutch_removes_it(
+  season: Season,
+  member: EggId,
+  day: Int,
+  place: Place,
+  today: Int,
+) {
+  require place != :parents
+
+  claim if find_clutch(season, member, today) is some(before)
+      and (every egg in before.eggs {
+        if egg.hatching_window() is some(window) { day <= window.first }
+      })
+      and with_clutch_removed(season, member, day, place, today) returns after {
+    find_clutch(after, member, today) is some(clutch)
+      and is_replanned(clutch, before, after)
+      and clutch.removed_on() is some(removed)
+      and (removed <= day or any egg in before.eggs { egg.laid == removed })
+  }
+
+  if with_clutch_removed(season, member, day, place, today) returns after {
+    dates_follow_earlier_clutches(season, after, member, today)
+    if find_clutch(season, member, today) is some(before)
+        and find_clutch(after, member, today) is some(clutch) {
+      prove every i, egg in clutch.eggs {
+        egg.hatching_window() == before.eggs[i].hatching_window()
+          and egg.laid == before.eggs[i].laid
+      }
+
+      prove every egg in clutch.eggs {
+        every later: Int { later < day or egg.place_on(later) != :parents }
+      }
+    }
+  }
 }
 
 // The days that the move on `day` can be shifted to, or none if the egg doesn't move that day.
