@@ -1,9 +1,9 @@
 // Which foster pairs could hatch an egg.
-import ./egg { Egg }
+import ./egg { Egg, EggId }
 import ./foster { Foster }
-import ./moves { moved }
-import ./occupancy { load }
-import ./projection { all_eggs }
+import ./moves { moved, moving_changes_no_age }
+import ./occupancy { load, takes_room }
+import ./projection { all_eggs, find_egg, has_no_repeats }
 import ./season { Season }
 
 // Whether a pair suits an egg, or else the first reason that it doesn't.
@@ -73,6 +73,79 @@ pub fn fit(season: Season, egg: Egg, id: Int, foster: Foster, arrival: Int) -> F
 
 // The other eggs as they'd be after the move, which may empty a nest and so shift projected ones.
 fn other_eggs(season: Season, egg: Egg, foster: Int, arrival: Int) -> List<Egg> {
+  spec planned = moved(season, egg.id, :settle(arrival, :foster(foster)), egg.today)
+  claim every id: EggId {
+    if id != egg.id and find_egg(planned, id, egg.today) is some(other) { result.has(other) }
+  }
+
+  claim every other in result {
+    other.id != egg.id and find_egg(planned, other.id, egg.today) == other
+  }
+
+  claim has_no_repeats(result)
+
   after = moved(season, egg.id, :settle(arrival, :foster(foster)), egg.today)
   all_eggs(after, egg.today).filter(other => other.id != egg.id)
+}
+
+// These two are worded from the calendar that the keeper sees after following a suggestion. In the
+// first, the nest is never over its room, from the move to the end of the sitting.
+pub proof fn suggestion_overfills_no_nest(
+  season: Season,
+  egg: Egg,
+  id: Int,
+  arrival: Int,
+  day: Int,
+) {
+  claim if season.fosters.get(id) is some(foster)
+      and suggested_fosters(season, egg, arrival) returns suggested
+      and suggested.has(id)
+      and arrival <= day <= foster.began_sitting + foster.gives_up_after
+      and moved(season, egg.id, :settle(arrival, :foster(id)), egg.today) returns after
+      and all_eggs(after, egg.today) returns eggs {
+    eggs.count(it => takes_room(after, it, :nest(id), day)) <= foster.room
+  }
+
+  if moved(season, egg.id, :settle(arrival, :foster(id)), egg.today) returns after
+      and all_eggs(after, egg.today) returns eggs
+      and other_eggs(season, egg, id, arrival) returns others {
+    prove others == eggs.filter(it => it.id != egg.id)
+    one_egg_adds_at_most_one(eggs, egg.id, it => takes_room(season, it, :nest(id), day))
+    count_same(
+      eggs,
+      it => takes_room(season, it, :nest(id), day),
+      it => takes_room(after, it, :nest(id), day),
+    )
+    prove eggs.count(it => takes_room(after, it, :nest(id), day))
+      <= load(season, others, :nest(id), day) + 1
+  }
+}
+
+// From the move on, the egg is under that pair and they're sitting, and they're ready on any day
+// that it may hatch.
+pub proof fn suggestion_abandons_no_egg(season: Season, egg: Egg, id: Int, arrival: Int, day: Int) {
+  require egg.laid <= arrival <= day <= egg.life().last
+
+  claim if find_egg(season, egg.id, egg.today) == egg
+      and season.fosters.get(id) is some(foster)
+      and suggested_fosters(season, egg, arrival) returns suggested
+      and suggested.has(id)
+      and moved(season, egg.id, :settle(arrival, :foster(id)), egg.today) returns after {
+    spec days_sat = day - foster.began_sitting
+    find_egg(after, egg.id, egg.today) is some(fostered)
+      and fostered.place_on(day) == :foster(id)
+      and 0 <= days_sat <= foster.gives_up_after
+      and fostered.hatching_window() is some(window)
+      and (day < window.first or days_sat >= foster.ready_after)
+  }
+
+  moving_changes_no_age(season, egg.id, :settle(arrival, :foster(id)), egg.today, egg.id)
+}
+
+proof fn one_egg_adds_at_most_one(eggs: [Egg], id: EggId, counts: fn(Egg) -> Bool) {
+  require has_no_repeats(eggs)
+  claim eggs.count(counts)
+    <= eggs.filter(it => it.id != id).count(counts) + Int(eggs.any(it => it.id == id))
+
+  if eggs.size > 0 { one_egg_adds_at_most_one(eggs[..eggs.size - 1], id, counts) }
 }

@@ -1,8 +1,6 @@
 import ./fixtures {
   Step, first_egg, next_clutchs_egg, one_pair, one_pair_laying_again, second_egg, today,
 }
-import ./egg { EggId }
-import ./projection { find_egg }
 
 fn egg_in(season: Season, id: EggId) -> Egg {
   find_egg(season, id, today) else panic("no such egg")
