@@ -15,7 +15,11 @@ pub fn Span.has(self, day: Int) -> Bool { @first <= day <= @last }
 
 pub fn Span.nearest(self, day: Int) -> Int { day.clamp(@first, @last) }
 
-pub fn Span.days(self) -> List<Int> { List.filled_by(@size(), offset => @first + offset) }
+pub fn Span.days(self) -> List<Int> {
+  claim every day in @first..=@last { result[day - @first] == day }
+
+  List.filled_by(@size(), offset => @first + offset)
+}
 
 pub fn Span.covers(self, other: Span) -> Bool {
   claim result == every day in other.first..=other.last { @has(day) }

@@ -53,8 +53,18 @@ fn may_be_chick_in_pens(egg: Egg, days_in_pen: Size, day: Int) -> Bool {
 
 // From the first day to the last on which the egg's chick may be in the pens.
 pub fn time_in_pens(season: Season, egg: Egg) -> Span? {
+  claim every day: Int {
+    if takes_room(season, egg, :pens, day) { result is some(span) and span.has(day) }
+  }
+
   window = try egg.hatching_window()
   hatches = window.days().filter(day => egg.place_on(day) is some(:incubator(_)))
+  prove every day in window.first..=window.last {
+    if egg.place_on(day) is some(:incubator(_)) {
+      hatches.has(day) and hatches[0] <= day <= hatches[hatches.size - 1]
+    }
+  }
+
   Span { first: try hatches.first(), last: (try hatches.last()) + season.species.days_in_pen - 1 }
 }
 
@@ -69,7 +79,18 @@ pub fn loads(season: Season, eggs: [Egg], site: Site, span: Span) -> List<Run<In
   runs(span.first, span.days().map(day => load(season, eggs, site, day)))
 }
 
+// The room that the keeper entered, or none if the season has no such site.
+pub spec fn room_in(season: Season, site: Site) -> Int? {
+  match site {
+    :incubator(id) => season.incubators.get(id)?.room
+    :nest(id) => season.fosters.get(id)?.room
+    :pens => season.pen_room
+  }
+}
+
 pub fn capacity(season: Season, site: Site) -> Int {
+  claim room_in(season, site) == result
+
   match site {
     :incubator(id) => season.incubator(id).room
     :nest(id) => season.foster(id).room
@@ -79,11 +100,24 @@ pub fn capacity(season: Season, site: Site) -> Int {
 
 pub data Overflow { site: Site, span: Span, peak: Int }
 
+// The load reaches `peak` on a day of `span`, and never passes it.
+pub spec fn is_peak(season: Season, eggs: [Egg], site: Site, span: Span, peak: Int) -> Bool {
+  (every day in span.first..=span.last { load(season, eggs, site, day) <= peak })
+    and any day in span.first..=span.last { load(season, eggs, site, day) == peak }
+}
+
 // Each stretch of `span` on which the site holds more than it has room for.
 pub fn overflows(season: Season, eggs: [Egg], site: Site, span: Span) -> List<Overflow> {
   claim every day in span.first..=span.last {
     (load(season, eggs, site, day) > capacity(season, site))
       == any overflow in result { overflow.span.has(day) }
+  }
+
+  claim every overflow in result {
+    overflow.site == site
+      and span.first <= overflow.span.first
+      and overflow.span.last <= span.last
+      and is_peak(season, eggs, site, overflow.span, overflow.peak)
   }
 
   room = capacity(season, site)

@@ -1,7 +1,7 @@
 // What will go wrong if the season goes as it's planned.
 import ./days { Span, runs }
 import ./egg { Egg, EggId }
-import ./occupancy { Site, overflows, takes_room, time_in_pens }
+import ./occupancy { Site, is_peak, load, overflows, room_in, takes_room, time_in_pens }
 import ./season { Season }
 
 pub type Trouble =
@@ -18,21 +18,101 @@ pub data Involved { key id: EggId, span: Span }
 
 pub data Problem { trouble: Trouble, span: Span, eggs: List<Involved> }
 
+// A nest counts only while its pair sits. On other days, an egg there is going cold.
+spec fn is_overfull(season: Season, eggs: [Egg], site: Site, day: Int) -> Bool {
+  room_in(season, site) is some(room)
+    and load(season, eggs, site, day) > room
+    and if site is :nest(id) { is_sitting(season, id, day) }
+}
+
+spec fn is_sitting(season: Season, id: Int, day: Int) -> Bool {
+  season.fosters.get(id) is some(foster)
+    and 0 <= day - foster.began_sitting <= foster.gives_up_after
+}
+
+spec fn lists_overflow(problems: [Problem], site: Site, day: Int) -> Bool {
+  any problem in problems {
+    problem.trouble is :overflow(crowded, _) and crowded == site and problem.span.has(day)
+  }
+}
+
+spec fn lists_every_overflow(problems: [Problem], season: Season, eggs: [Egg]) -> Bool {
+  every site: Site {
+    every day: Int {
+      if is_overfull(season, eggs, site, day) { lists_overflow(problems, site, day) }
+    }
+  }
+}
+
+spec fn is_real_overflow(problem: Problem, season: Season, eggs: [Egg]) -> Bool {
+  problem.trouble is :overflow(site, peak)
+    and is_peak(season, eggs, site, problem.span, peak)
+    and every day in problem.span.first..=problem.span.last { is_overfull(season, eggs, site, day) }
+}
+
 // The earliest comes first.
 pub fn find_problems(season: Season, eggs: [Egg]) -> List<Problem> {
-  days = busy_days(season, eggs) else return []
-  var found = crowding(season, eggs, :pens, days)
-  for id, _ in season.incubators { found += crowding(season, eggs, :incubator(id), days) }
-  for id, foster in season.fosters { found += crowding(season, eggs, :nest(id), foster.sitting()) }
-  for egg in eggs { found += fostering_problems(season, egg) }
-  found += eggs
-    .filter(egg => egg.outcome is :developing and egg.due.last < egg.today)
-    .map(egg => problem_of(egg, :overdue, egg.due))
+  // Every overflow is listed, on whatever day and at whatever site, and no other is.
+  claim lists_every_overflow(result, season, eggs)
+  claim every problem in result {
+    if problem.trouble is :overflow(_, _) { is_real_overflow(problem, season, eggs) }
+  }
+
+  found = overflow_problems(season, eggs) + egg_problems(season, eggs)
   found.sorted_by(problem => problem.span.first)
+}
+
+fn overflow_problems(season: Season, eggs: [Egg]) -> List<Problem> {
+  claim lists_every_overflow(result, season, eggs)
+  claim every problem in result { is_real_overflow(problem, season, eggs) }
+
+  days = busy_days(season, eggs) else return []
+  pens = crowding(season, eggs, :pens, days)
+  incubators = season.incubators.keys().flat_map(id => crowding(season, eggs, :incubator(id), days))
+  nests = season.fosters.keys()
+    .flat_map(id => crowding(season, eggs, :nest(id), season.foster(id).sitting()))
+
+  prove every day: Int {
+    if is_overfull(season, eggs, :pens, day) { days.has(day) and lists_overflow(pens, :pens, day) }
+  }
+
+  prove every id, _ in season.incubators {
+    every day: Int {
+      if is_overfull(season, eggs, :incubator(id), day) {
+        days.has(day) and lists_overflow(incubators, :incubator(id), day)
+      }
+    }
+  }
+
+  prove every id, _ in season.fosters {
+    every day: Int {
+      if is_overfull(season, eggs, :nest(id), day) { lists_overflow(nests, :nest(id), day) }
+    }
+  }
+
+  pens + incubators + nests
+}
+
+fn egg_problems(season: Season, eggs: [Egg]) -> List<Problem> {
+  claim every problem in result { problem.trouble is not :overflow(_, _) }
+
+  overdue = eggs.filter(egg => egg.outcome is :developing and egg.due.last < egg.today)
+  eggs.flat_map(egg => fostering_problems(season, egg))
+    + overdue.map(egg => problem_of(egg, :overdue, egg.due))
 }
 
 // From the first egg or sitting to the end of the last, or of the last chick's time in the pens.
 pub fn busy_days(season: Season, eggs: [Egg]) -> Span? {
+  claim every egg in eggs {
+    every day: Int {
+      if egg.place_on(day) is not none or takes_room(season, egg, :pens, day) {
+        result is some(busy) and busy.has(day)
+      }
+    }
+  }
+
+  claim (result is none) == (eggs.is_empty() and season.fosters.is_empty())
+
   spans = eggs.map(egg => egg.life())
     + eggs.filter_map(egg => time_in_pens(season, egg))
     + season.fosters.values().map(foster => foster.sitting())
@@ -44,6 +124,15 @@ pub fn busy_days(season: Season, eggs: [Egg]) -> Span? {
 }
 
 fn crowding(season: Season, eggs: [Egg], site: Site, days: Span) -> List<Problem> {
+  proved require if site is :nest(id) {
+    is_sitting(season, id, days.first) and is_sitting(season, id, days.last)
+  }
+
+  claim every problem in result { is_real_overflow(problem, season, eggs) }
+  claim every day in days.first..=days.last {
+    if is_overfull(season, eggs, site, day) { lists_overflow(result, site, day) }
+  }
+
   overflows(season, eggs, site, days).map(overflow => {
     crowd = eggs.filter_map(egg => {
       there = overflow.span.days().filter(day => takes_room(season, egg, site, day))
@@ -55,6 +144,8 @@ fn crowding(season: Season, eggs: [Egg], site: Site, days: Span) -> List<Problem
 }
 
 fn fostering_problems(season: Season, egg: Egg) -> List<Problem> {
+  claim every problem in result { problem.trouble is not :overflow(_, _) }
+
   troubles = runs(egg.laid, egg.life().days().map(day => trouble_on(season, egg, day)))
   troubles.filter_map(run => problem_of(egg, try run.value, run.span))
 }
