@@ -29,7 +29,7 @@ pub fn takes_room(season: Season, egg: Egg, site: Site, day: Int) -> Bool {
   }
 }
 
-spec fn may_hatch_on(egg: Egg, day: Int) -> Bool {
+pub spec fn may_hatch_on(egg: Egg, day: Int) -> Bool {
   egg.hatching_window() is some(window) and window.first <= day <= window.last
 }
 

@@ -1,7 +1,9 @@
 // What will go wrong if the season goes as it's planned.
 import ./days { Span, runs }
 import ./egg { Egg, EggId }
-import ./occupancy { Site, is_peak, load, overflows, room_in, takes_room, time_in_pens }
+import ./occupancy {
+  Site, is_peak, load, may_hatch_on, overflows, room_in, takes_room, time_in_pens,
+}
 import ./season { Season }
 
 pub type Trouble =
@@ -50,12 +52,53 @@ spec fn is_real_overflow(problem: Problem, season: Season, eggs: [Egg]) -> Bool 
     and every day in problem.span.first..=problem.span.last { is_overfull(season, eggs, site, day) }
 }
 
+// The troubles that one egg can have by itself.
+spec fn has_trouble(season: Season, egg: Egg, trouble: Trouble, day: Int) -> Bool {
+  match trouble {
+    :overflow(_, _) => false
+    :cold_nest(id) => egg.place_on(day) == :foster(id) and not is_sitting(season, id, day)
+    :early_hatch(id) => egg.place_on(day) == :foster(id)
+      and may_hatch_on(egg, day)
+      and season.fosters.get(id) is some(foster)
+      and 0 <= day - foster.began_sitting < foster.ready_after
+    :overdue => egg.outcome is :developing and egg.due.first <= day <= egg.due.last < egg.today
+  }
+}
+
+spec fn is_about(problem: Problem, egg: Egg) -> Bool {
+  problem.eggs == [Involved { id: egg.id, span: problem.span }]
+}
+
+spec fn lists_trouble(problems: [Problem], egg: Egg, trouble: Trouble, day: Int) -> Bool {
+  any problem in problems {
+    problem.trouble == trouble and problem.span.has(day) and is_about(problem, egg)
+  }
+}
+
+spec fn lists_every_trouble(problems: [Problem], season: Season, eggs: [Egg]) -> Bool {
+  every egg in eggs {
+    every trouble: Trouble {
+      every day: Int {
+        if has_trouble(season, egg, trouble, day) { lists_trouble(problems, egg, trouble, day) }
+      }
+    }
+  }
+}
+
+spec fn is_real_trouble(problem: Problem, season: Season, egg: Egg) -> Bool {
+  is_about(problem, egg) and every day in problem.span.first..=problem.span.last {
+    has_trouble(season, egg, problem.trouble, day)
+  }
+}
+
 // The earliest comes first.
 pub fn find_problems(season: Season, eggs: [Egg]) -> List<Problem> {
-  // Every overflow is listed, on whatever day and at whatever site, and no other is.
+  // Every problem is listed, on whatever day and at whatever site, and no other is.
   claim lists_every_overflow(result, season, eggs)
+  claim lists_every_trouble(result, season, eggs)
   claim every problem in result {
-    if problem.trouble is :overflow(_, _) { is_real_overflow(problem, season, eggs) }
+    is_real_overflow(problem, season, eggs)
+      or any egg in eggs { is_real_trouble(problem, season, egg) }
   }
 
   found = overflow_problems(season, eggs) + egg_problems(season, eggs)
@@ -94,7 +137,10 @@ fn overflow_problems(season: Season, eggs: [Egg]) -> List<Problem> {
 }
 
 fn egg_problems(season: Season, eggs: [Egg]) -> List<Problem> {
-  claim every problem in result { problem.trouble is not :overflow(_, _) }
+  claim lists_every_trouble(result, season, eggs)
+  claim every problem in result {
+    any egg in eggs { is_real_trouble(problem, season, egg) }
+  }
 
   overdue = eggs.filter(egg => egg.outcome is :developing and egg.due.last < egg.today)
   eggs.flat_map(egg => fostering_problems(season, egg))
@@ -144,7 +190,14 @@ fn crowding(season: Season, eggs: [Egg], site: Site, days: Span) -> List<Problem
 }
 
 fn fostering_problems(season: Season, egg: Egg) -> List<Problem> {
-  claim every problem in result { problem.trouble is not :overflow(_, _) }
+  claim every problem in result { is_real_trouble(problem, season, egg) }
+  claim every trouble: Trouble {
+    every day: Int {
+      if trouble != :overdue and has_trouble(season, egg, trouble, day) {
+        lists_trouble(result, egg, trouble, day)
+      }
+    }
+  }
 
   troubles = runs(egg.laid, egg.life().days().map(day => trouble_on(season, egg, day)))
   troubles.filter_map(run => problem_of(egg, try run.value, run.span))
@@ -155,6 +208,10 @@ fn problem_of(egg: Egg, trouble: Trouble, span: Span) -> Problem {
 }
 
 fn trouble_on(season: Season, egg: Egg, day: Int) -> Trouble? {
+  claim every trouble: Trouble {
+    (result == trouble) == (trouble != :overdue and has_trouble(season, egg, trouble, day))
+  }
+
   some(:foster(id)) = egg.place_on(day) else return none
   foster = season.foster(id)
   if not foster.sitting().has(day) { return :cold_nest(id) }
