@@ -54,6 +54,22 @@ spec fn is_ready_throughout(foster: Foster, egg: Egg) -> Bool {
 pub fn fit(season: Season, egg: Egg, id: Int, foster: Foster, arrival: Int) -> Fit {
   claim (result is :suits) == may_suggest(season, egg, id, foster, arrival)
 
+  // The reason that's given is true, and so is its day.
+  claim match result {
+    :suits => true
+    :wont_hatch => egg.outcome is :failed(_)
+    :not_ready_until(day) => day == foster.began_sitting + foster.ready_after
+      and egg.hatching_window() is some(window)
+      and window.first < day
+    :gives_up_after(day) => day == foster.began_sitting + foster.gives_up_after
+      and egg.hatching_window() is some(window)
+      and day < window.last
+    :not_sitting_until(day) => arrival < day and day == foster.began_sitting
+    :full_on(day) => arrival <= day <= foster.began_sitting + foster.gives_up_after
+      and load(season, other_eggs(season, egg, id, arrival), :nest(id), day) >= foster.room
+    :late => egg.is_late()
+  }
+
   window = egg.hatching_window() else return :wont_hatch
   ready = foster.readiness()
   if window.first < ready.first { return :not_ready_until(ready.first) }

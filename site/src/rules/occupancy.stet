@@ -57,6 +57,10 @@ pub fn time_in_pens(season: Season, egg: Egg) -> Span? {
     if takes_room(season, egg, :pens, day) { result is some(span) and span.has(day) }
   }
 
+  claim if result is some(span) {
+    takes_room(season, egg, :pens, span.first) and takes_room(season, egg, :pens, span.last)
+  }
+
   window = try egg.hatching_window()
   hatches = window.days().filter(day => egg.place_on(day) is some(:incubator(_)))
   prove every day in window.first..=window.last {
@@ -76,6 +80,14 @@ pub fn load(season: Season, eggs: [Egg], site: Site, day: Int) -> Int {
 
 // The load on each day of `span`, with equal days joined.
 pub fn loads(season: Season, eggs: [Egg], site: Site, span: Span) -> List<Run<Int>> {
+  claim every day in span.first..=span.last {
+    any run in result { run.span.has(day) }
+  }
+
+  claim every run in result {
+    every day in run.span.first..=run.span.last { run.value == load(season, eggs, site, day) }
+  }
+
   runs(span.first, span.days().map(day => load(season, eggs, site, day)))
 }
 
