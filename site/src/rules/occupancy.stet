@@ -73,8 +73,6 @@ pub fn time_in_pens(season: Season, egg: Egg) -> Span? {
 }
 
 pub fn load(season: Season, eggs: [Egg], site: Site, day: Int) -> Int {
-  claim result == eggs.count(egg => takes_room(season, egg, site, day))
-
   eggs.count(egg => takes_room(season, egg, site, day))
 }
 

@@ -1,9 +1,7 @@
 // What will go wrong if the season goes as it's planned.
 import ./days { Span, runs }
 import ./egg { Egg, EggId }
-import ./occupancy {
-  Site, is_peak, load, may_hatch_on, overflows, room_in, takes_room, time_in_pens,
-}
+import ./occupancy { Site, is_peak, may_hatch_on, overflows, room_in, takes_room, time_in_pens }
 import ./season { Season }
 
 pub type Trouble =
@@ -23,7 +21,7 @@ pub data Problem { trouble: Trouble, span: Span, eggs: List<Involved> }
 // A nest counts only while its pair sits. On other days, an egg there is going cold.
 spec fn is_overfull(season: Season, eggs: [Egg], site: Site, day: Int) -> Bool {
   room_in(season, site) is some(room)
-    and load(season, eggs, site, day) > room
+    and eggs.count(egg => takes_room(season, egg, site, day)) > room
     and if site is :nest(id) { is_sitting(season, id, day) }
 }
 
