@@ -15,9 +15,43 @@ pub fn unused_id<T>(taken: Map<Int, T>) -> Int {
   id
 }
 
+spec fn has_same_ending(a: LaidEgg, b: LaidEgg) -> Bool {
+  match (a.outcome, b.outcome) {
+    (:developing, :developing) => true
+    (:hatched(x), :hatched(y)) | (:failed(x), :failed(y)) => a.laid + x == b.laid + y
+    else => false
+  }
+}
+
 // Enters the pair's next clutch, or corrects an earlier one. `days` has those laid so far.
 pub fn enter_clutch(edit season: Season, pair: Int, clutch: Size, days: [Day], size: ClutchSize) {
   require 1 <= days.size <= size
+
+  // The clutch has the days and the size that were entered, and no other egg's entry changes.
+  claim if succeeds {
+    season.pairs.get(pair)?.layings is some(layings)
+      and layings.get(clutch) is some(laying)
+      and laying.eggs.size == days.size
+      and laying.eggs.size + laying.awaited == size
+      and every number, day in days { laying.eggs[number].laid == day }
+  }
+
+  claim every id: EggId {
+    (id.pair == pair and id.clutch == clutch) or season.entry(id) == (old season).entry(id)
+  }
+
+  // A hatch or a failure that was entered stays on its day.
+  claim every id: EggId {
+    if (old season).entry(id) is some(before) and season.entry(id) is some(after) {
+      has_same_ending(before, after)
+    }
+  }
+
+  // An egg keeps its plan, unless the clutch no longer has that egg.
+  claim every id: EggId {
+    (id.pair == pair and id.clutch == clutch and id.number >= size)
+      or season.journey(id) == (old season).journey(id)
+  }
 
   edit birds = season.pairs.get(pair) else fail Refusal.gone
   if clutch > birds.layings.size { fail Refusal.gone }
@@ -50,6 +84,17 @@ fn redated(egg: LaidEgg, laid: Day) -> LaidEgg {
 }
 
 pub fn enter_outcome(edit season: Season, id: EggId, outcome: Outcome) {
+  claim succeeds == (old season.entry(id) is not none)
+  claim if old season.entry(id) is some(before) {
+    season.entry(id) == LaidEgg { ..before, outcome }
+  }
+
+  claim every other: EggId {
+    other == id or season.entry(other) == (old season).entry(other)
+  }
+
+  claim identical(season, Season { ..old season, pairs: season.pairs })
+
   if season.entry(id) is none { fail Refusal.gone }
   edit pair = season.pairs.get(id.pair) else fail Refusal.gone
   pair.layings[id.clutch].eggs[id.number].outcome = outcome
@@ -69,7 +114,33 @@ pub fn delete_pair(edit season: Season, pair: Int) {
 }
 
 pub fn delete_place(edit season: Season, place: Place, today: Int) {
+  // It's refused exactly when an egg on the calendar has a day there, and moves none of them.
+  spec eggs = all_eggs(old season, today)
+  claim fails == any egg in eggs {
+    any day in egg.life().first..=egg.life().last { egg.place_on(day) == place }
+  }
+
+  claim every egg in eggs {
+    every day in egg.life().first..=egg.life().last {
+      egg.place_on(day) == season.journey(egg.id).place_at(day - egg.laid)
+    }
+  }
+
+  // Just that place goes, and no plan is left naming it.
+  claim if succeeds and place != :parents {
+    (every other: Place {
+      season.has_place(other) == (other != place and (old season).has_place(other))
+    })
+      and every _, journey in season.journeys {
+        every age: Size { journey.place_at(age) != place }
+      }
+  }
+
   for egg in all_eggs(season, today) {
+    prove every spell in egg.spells() {
+      egg.life().has(spell.span.first) and egg.place_on(spell.span.first) == spell.value
+    }
+
     if egg.spells().any(spell => spell.value == place) { fail Refusal.in_use(egg.id) }
   }
 
