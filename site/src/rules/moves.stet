@@ -49,6 +49,17 @@ spec fn ends_with_bar(journey: Journey, egg: Egg) -> Bool {
   }
 }
 
+spec fn has_real_places(journey: Journey, season: Season) -> Bool {
+  every age: Size { season.has_place(journey.place_at(age)) }
+}
+
+spec fn names_a_real_place(move: Move, season: Season) -> Bool {
+  match move {
+    :cut(_, place) | :settle(_, place) | :take_away(_, place) => season.has_place(place)
+    :shift(_, _) => true
+  }
+}
+
 pub fn moved(season: Season, id: EggId, move: Move, today: Int) -> Season {
   claim identical(result, Season { ..season, journeys: result.journeys })
   claim every other: EggId {
@@ -62,6 +73,11 @@ pub fn moved(season: Season, id: EggId, move: Move, today: Int) -> Season {
 
   claim if find_egg(season, id, today) is some(egg) and ends_with_bar(egg.journey, egg) {
     ends_with_bar(result.journey(id), egg)
+  }
+
+  // A move is saved without `verify`, so it mustn't make up a place.
+  claim if has_real_places(season.journey(id), season) and names_a_real_place(move, season) {
+    has_real_places(result.journey(id), season)
   }
 
   egg = find_egg(season, id, today) else return season
@@ -204,6 +220,11 @@ pub fn leeway(egg: Egg, day: Int) -> Span? {
 fn journey_after(egg: Egg, move: Move) -> Journey {
   claim carries_out(result, egg, move)
   claim if ends_with_bar(egg.journey, egg) { ends_with_bar(result, egg) }
+  claim every season: Season {
+    if has_real_places(egg.journey, season) and names_a_real_place(move, season) {
+      has_real_places(result, season)
+    }
+  }
 
   var journey = egg.journey
   life = egg.life()

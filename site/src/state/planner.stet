@@ -1,4 +1,5 @@
 // The season that's on the screen, and all that follows from it.
+import json
 import locale
 import storage
 import extra/undo { History }
@@ -26,6 +27,10 @@ live store = storage.slot(
 )
 
 pub live saved = @store.value
+
+// Whatever a handler has saved will open again after a reload. Only a sound season does.
+tested claim read_season(json.encode(@saved)) == @saved
+
 pub live is_untouched = @saved == @example
 pub live has_save_failed = @store.has_failed
 pub live is_unreadable = @store.is_unreadable
