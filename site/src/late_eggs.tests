@@ -48,6 +48,12 @@ fn open_season(season: Season) -> BrowserTab {
   tab
 }
 
+// The test browser counts a wait twice if no tab has been opened yet.
+fn skip_to(date: Str) {
+  open_page().close()
+  wait(24h * (day(date) - day("2027-03-01")))
+}
+
 fn problems(tab: BrowserTab) -> List<Text> { tab.texts(css(".problems :is(b, p, button)")) }
 
 fn spells(tab: BrowserTab) -> List<Text> { tab.texts(css(".spells li > span")) }
@@ -83,6 +89,14 @@ test "a late egg fills its incubator, for a day more each day" {
   expect problems(tab) == ash_is_overdue + ["Mar 1"] + crowd
   wait(24h)
   expect problems(tab) == ash_is_overdue + ["Mar 1 – Mar 2"] + crowd
+}
+
+test "a late egg is told that another's incubator is full" {
+  tab = open_season(with_ash_in(:incubator(1)))
+  select(tab, "Birch 1a", 10)
+  move_to(tab, "Incubator B")
+  select(tab, "Ash 1a", 34)
+  expect destinations(tab) == ["Parents", "Incubator B overflows on Mar 1"]
 }
 
 test "a late egg can be moved today, and stays in its new place" {
@@ -195,6 +209,25 @@ test "an incubator can't be deleted from under a late egg" {
   expect tab.is_visible("Ash 1a has a spell here. Move it first.")
 }
 
+test "a foster pair can't be deleted from under a late egg" {
+  var season = with_ash_in(:incubator(1))
+  season.fosters[1] = foster("Sedge", "2027-02-01", 36)
+  tab = open_season(season)
+  select(tab, "Ash 1a", 34)
+  tab.click("1 pair that doesn’t suit")
+  move_to(tab, "Sedge")
+  tab.click("Edit Sedge")
+  tab.click("Delete")
+  expect tab.is_visible("Ash 1a has a spell here. Move it first.")
+}
+
+test "the calendar grows to hold a late egg's count, and its chick's" {
+  skip_to("2027-05-01")
+  tab = open_season(with_ash_in(:incubator(1)))
+  expect tab.attribute(css("{site("Incubator A")} .load"), "data-tip") == "1 of 1, Feb 5 – May 1"
+  expect tab.attribute(css("{site("Rearing pens")} .load"), "data-tip") == "1 of 4, May 1 – May 21"
+}
+
 // A page's clock can't be set back, so this asks the rules.
 test "on its last due date, an egg isn't late" {
   season = with_ash_in(:incubator(1))
@@ -206,7 +239,7 @@ test "on its last due date, an egg isn't late" {
 }
 
 test "by December, a late egg's bar has stopped at 150 days old" {
-  wait(24h * (day("2027-12-01") - day("2027-03-01")))
+  skip_to("2027-12-01")
   tab = open_season(with_ash_in(:incubator(1)))
   select(tab, "Ash 1a", 0)
   expect spells(tab) == ["Jan 26 – Feb 4 10 d", "Feb 5 – Jun 25 141 d"]

@@ -21,6 +21,7 @@ test "the next clutch and the overflow follow a drag, which is one step to undo"
   expect day_of(tab, removal) == "Mar 5"
   expect tab.texts(css("{lane("Juniper 3a")} small")) == ["expected Mar 19"]
   expect drawn(tab, "{site("Incubator A")} .over") == []
+  expect tab.texts(css(".problems b")) == ["Mar 18 – Apr 3"]
 
   tab.pointer_up()
   expect drawn(tab, "{lane("Juniper 2a")} .spell") == ["Feb 20 – Mar 4", "Mar 5 – Mar 24"]

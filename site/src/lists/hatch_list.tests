@@ -1,5 +1,5 @@
 import test_tabs { BrowserTab, css }
-import ../driver { open_page, select }
+import ../driver { move_to, open_page, select }
 
 with test_tabs
 
@@ -30,6 +30,29 @@ test "a foster that's given an egg has it for the whole window, and is offered f
   expect tab.texts(css(".spells li > span")).last() == "Mar 11 – Mar 14 4 d"
 }
 
+test "giving an egg to a foster replaces a move that was planned inside its window" {
+  tab = open_page()
+  select(tab, "Willow 1b", 31)
+  move_to(tab, "Incubator B")
+  tab.click("Hatching")
+  tab.click("Give Willow 1b to Tule")
+  expect tab.texts(css("tbody tr:nth-of-type(2) td:nth-child(4) .chip")) == ["Tule"]
+}
+
+test "a nest that's full on just the first day of the window isn't offered" {
+  // Willow 1b is due from March 11, which is when Sorrel 1b is 22 days old.
+  for (leaves_at, offered) in [(22, "Tule"), (23, "None")] {
+    tab = open_page()
+    select(tab, "Sorrel 1b", 20)
+    move_to(tab, "Tule")
+    select(tab, "Sorrel 1b", leaves_at)
+    move_to(tab, "Incubator B")
+    tab.click("Hatching")
+    expect fosters_in_row(tab, 2) == [offered]
+    tab.close()
+  }
+}
+
 // Makes Willow 1a older, so that its window has opened by today, and adds a foster that suits it.
 fn with_willow_laid_on(day: Str) -> BrowserTab {
   tab = open_page()
@@ -50,6 +73,11 @@ test "an egg whose window opened yesterday moves today, and may hatch in either 
   tab.click("Give Willow 1a to Iris")
   expect tab.texts(css(".spells li > span")).last() == "Mar 1 – Mar 3 3 d"
   expect tab.texts(css("tbody tr:first-of-type td:nth-child(4) .chip")) == ["Sedge", "Iris"]
+}
+
+test "an egg can still be fostered on its last due date" {
+  tab = with_willow_laid_on("2027-01-28")
+  expect fosters_in_row(tab, 1) == ["Iris"]
 }
 
 test "an overdue egg is offered no move in the past" {

@@ -22,6 +22,13 @@ test "an incubator says whether the move would overflow it" {
   expect tab.texts(css("[aria-label=Move] .destination")) == ["Parents", "Incubator A has room"]
 }
 
+test "an incubator that has room on the day of the move says when it would overflow later" {
+  tab = open_page()
+  select(tab, "Sorrel 1b", 12)
+  expect tab.texts(css("[aria-label=Move] .destination"))
+    == ["Parents", "Incubator A overflows on Mar 2"]
+}
+
 test "fosters are suggested or given a reason, and a nest that's been filled is no longer suggested" {
   tab = open_page()
   select(tab, "Sorrel 1b", 20)
@@ -60,6 +67,13 @@ test "a spell that's given its neighbor's place joins it" {
   select(tab, "Juniper 2b", 0)
   tab.type("Place from Mar 2", "Cattail")
   expect places(tab, "Juniper 2b") == ["Parents", "Cattail"]
+}
+
+test "giving a spell another place keeps the spells after it" {
+  tab = open_page()
+  select(tab, "Juniper 2b", 0)
+  tab.type("Place from Mar 2", "Incubator B")
+  expect places(tab, "Juniper 2b") == ["Parents", "Incubator B", "Cattail"]
 }
 
 test "a double click makes one move, though another place comes under the pointer" {

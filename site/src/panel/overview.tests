@@ -18,6 +18,7 @@ test "the overview counts the eggs, and lists each overflow with its eggs" {
 test "both of the example's problems can be solved from their buttons" {
   tab = open_page()
   for (egg, foster) in [("Willow 1a", "Sedge"), ("Sorrel 1b", "Bulrush")] {
+    expect not tab.is_visible(css(".all-clear"))
     tab.click(css(".problems button", text: egg))
     move_to(tab, foster)
     tab.click("Close")

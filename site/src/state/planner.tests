@@ -1,4 +1,4 @@
-import test_tabs { BrowserTab, css, wait }
+import test_tabs { BrowserTab, css, open_blank_tab, wait }
 import ../driver { lane, move_to, open_page, places, select }
 
 with test_tabs
@@ -45,4 +45,16 @@ test "today moves on overnight, and the eggs don't" {
   wait(24h)
   tab.click(css("{lane("Sorrel 1b")} button"))
   expect tab.texts(css(".day-picker output > *")) == ["Tuesday, Mar 2", "13 days old · Incubator B"]
+}
+
+test "today is the keeper's own date, and turns at their midnight" {
+  // It's 09:00 on March 1 in UTC, and an hour before midnight in Hawaii.
+  tab = open_blank_tab()
+  tab.set_time_zone("Pacific/Honolulu")
+  tab.visit("/")
+  for date in ["Sunday, Feb 28", "Monday, Mar 1"] {
+    tab.click(css("{lane("Sorrel 1b")} button"))
+    expect tab.texts(css(".day-picker output > b")) == [date]
+    wait(62m)
+  }
 }
