@@ -20,18 +20,26 @@ spec fn move_on(egg: Egg, day: Int) -> Happening? {
   if from == to { none } else { :moves(from, to) }
 }
 
-spec fn lists_every_move(items: [Item], egg: Egg) -> Bool {
-  every day in egg.life().first..=egg.life().last {
-    if move_on(egg, day) is some(move) {
-      any it in items { it.day == day and it.egg == egg.id and it.happening == move }
-    }
+spec fn lists_move_on(items: [Item], egg: Egg, day: Int) -> Bool {
+  if move_on(egg, day) is some(move) {
+    any it in items { it.day == day and it.egg == egg.id and it.happening == move }
   }
 }
 
+spec fn lists_every_move(items: [Item], egg: Egg) -> Bool {
+  every day in egg.life().first..=egg.life().last { lists_move_on(items, egg, day) }
+}
+
 spec fn is_true_of(it: Item, egg: Egg) -> Bool {
-  it.egg == egg.id
-    and it.age == it.day - egg.laid
-    and if it.happening is :moves(_, _) { move_on(egg, it.day) == it.happening }
+  it.egg == egg.id and it.age == it.day - egg.laid and match it.happening {
+    :laid => it.age == 0 and not egg.is_projected
+    :expected => it.age == 0 and egg.is_projected
+    :moves(_, _) => move_on(egg, it.day) == it.happening
+    :falls_due(until) =>
+      egg.outcome is :developing and it.day == egg.due.first and until == egg.due.last
+    :hatched => egg.outcome is :hatched(age) and it.age == age
+    :failed => egg.outcome is :failed(age) and it.age == age
+  }
 }
 
 pub fn agenda_for(eggs: [Egg]) -> List<Item> {
@@ -54,7 +62,15 @@ fn items_for(egg: Egg) -> List<Item> {
 
   // Every egg is laid in its parents' nest, so a first spell elsewhere takes a move too.
   var place = Place.parents
-  for spell in egg.spells() {
+  spells = egg.spells()
+  for done, spell in spells {
+    invariant place == (spells.get(done - 1)?.value else :parents)
+    invariant every it in items { is_true_of(it, egg) }
+    invariant every past in spells[..done] { lists_move_on(items, egg, past.span.first) }
+
+    prove egg.place_on(spell.span.first) == spell.value
+    prove place == (egg.place_on(spell.span.first - 1) else :parents)
+
     if spell.value != place {
       items.push(item(egg, spell.span.first, :moves(place, spell.value)))
     }
@@ -62,6 +78,11 @@ fn items_for(egg: Egg) -> List<Item> {
     place = spell.value
   }
 
+  prove every spell in spells {
+    every day in spell.span.first + 1..=spell.span.last { move_on(egg, day) is none }
+  }
+
+  prove lists_every_move(items, egg)
   items.push(match egg.outcome {
     :developing => item(egg, egg.due.first, :falls_due(egg.due.last))
     :hatched(_) => item(egg, egg.life().last, :hatched)

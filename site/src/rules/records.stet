@@ -100,8 +100,21 @@ pub fn enter_outcome(edit season: Season, id: EggId, outcome: Outcome) {
   pair.layings[id.clutch].eggs[id.number].outcome = outcome
 }
 
+spec fn is_untouched(id: EggId, after: Season, before: Season) -> Bool {
+  after.entry(id) == before.entry(id) and after.journey(id) == before.journey(id)
+}
+
 // Only the latest can be deleted, so that no egg is ever renumbered.
 pub fn delete_clutch(edit season: Season, pair: Int, clutch: Size) {
+  // It goes with its plans, and with those for the clutches that were projected from it.
+  claim every id: EggId {
+    if succeeds and id.pair == pair and id.clutch >= clutch {
+      season.entry(id) is none and not season.journeys.has(id)
+    } else {
+      is_untouched(id, season, old season)
+    }
+  }
+
   edit birds = season.pairs.get(pair) else fail Refusal.gone
   if clutch + 1 != birds.layings.size { fail Refusal.gone }
   birds.layings.truncate(clutch)
@@ -109,6 +122,14 @@ pub fn delete_clutch(edit season: Season, pair: Int, clutch: Size) {
 }
 
 pub fn delete_pair(edit season: Season, pair: Int) {
+  claim every id: EggId {
+    if id.pair == pair {
+      season.entry(id) is none and not season.journeys.has(id)
+    } else {
+      is_untouched(id, season, old season)
+    }
+  }
+
   season.pairs.retain((id, _) => id != pair)
   season.journeys.retain((id, _) => id.pair != pair)
 }
