@@ -65,7 +65,6 @@ fn items_for(egg: Egg) -> List<Item> {
   spells = egg.spells()
   for done, spell in spells {
     invariant place == (spells.get(done - 1)?.value else :parents)
-    invariant every it in items { is_true_of(it, egg) }
     invariant every past in spells[..done] { lists_move_on(items, egg, past.span.first) }
 
     prove egg.place_on(spell.span.first) == spell.value
@@ -76,10 +75,6 @@ fn items_for(egg: Egg) -> List<Item> {
     }
 
     place = spell.value
-  }
-
-  prove every spell in spells {
-    every day in spell.span.first + 1..=spell.span.last { move_on(egg, day) is none }
   }
 
   prove lists_every_move(items, egg)

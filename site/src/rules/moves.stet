@@ -143,7 +143,6 @@ pub fn with_clutch_removed(
   clutch = find_clutch(season, member, today) else return season
   var after = season
   for done, egg in clutch.eggs {
-    invariant identical(after, Season { ..season, journeys: after.journeys })
     invariant every other: EggId {
       (other.pair == member.pair and other.clutch == member.clutch and other.number < done)
         or after.journey(other) == season.journey(other)

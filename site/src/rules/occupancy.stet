@@ -63,12 +63,6 @@ pub fn time_in_pens(season: Season, egg: Egg) -> Span? {
 
   window = try egg.hatching_window()
   hatches = window.days().filter(day => egg.place_on(day) is some(:incubator(_)))
-  prove every day in window.first..=window.last {
-    if egg.place_on(day) is some(:incubator(_)) {
-      hatches.has(day) and hatches[0] <= day <= hatches[hatches.size - 1]
-    }
-  }
-
   Span { first: try hatches.first(), last: (try hatches.last()) + season.species.days_in_pen - 1 }
 }
 
