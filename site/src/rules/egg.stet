@@ -37,6 +37,7 @@ pub fn Egg.hatching_window(self) -> Span? {
   claim (result is none) == (@outcome is :failed(_))
   claim if result is some(window) { @laid <= window.first and window.last == @life().last }
   claim if @is_late() { result == Span.on(@life().last) }
+  claim if @is_projected and @outcome is :developing { result == @due }
 
   match @outcome {
     :developing if @is_late() => Span.on(@life().last)
@@ -63,6 +64,8 @@ pub fn Egg.place_on(self, day: Int) -> Place? {
   claim if @hatching_window() is some(window) {
     (result is not none) == (@laid <= day <= window.last)
   }
+
+  claim if result is some(place) { place == @journey.place_at(day - @laid) }
 
   if @life().has(day) { @journey.place_at(@age_on(day)) } else { none }
 }

@@ -149,6 +149,7 @@ pub fn clutches(season: Season, pair: Int, today: Int) -> List<Clutch> {
 
   claim never panics
   claim terminates
+
   claim every id: EggId {
     if id.pair == pair and season.entry(id) is not none {
       result.get(id.clutch) is some(clutch)
@@ -216,6 +217,12 @@ pub fn all_eggs(season: Season, today: Int) -> List<Egg> {
     if find_egg(season, id, today) is some(egg) { result.has(egg) }
   }
 
+  claim every pair, _ in season.pairs {
+    every clutch in clutches(season, pair, today) {
+      every egg in clutch.eggs { result.has(egg) }
+    }
+  }
+
   claim has_no_repeats(result)
 
   pairs = season.pairs.keys()
@@ -232,6 +239,10 @@ fn eggs_of(season: Season, pair: Int, today: Int) -> List<Egg> {
 
   claim every id: EggId {
     if id.pair == pair and find_egg(season, id, today) is some(egg) { result.has(egg) }
+  }
+
+  claim every clutch in clutches(season, pair, today) {
+    every egg in clutch.eggs { result.has(egg) }
   }
 
   found = clutches(season, pair, today)
