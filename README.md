@@ -23,7 +23,7 @@ The last 200 changes can be undone, until the page is reloaded, or another tab c
 
 ## Late eggs
 
-An egg is late when its laying is entered, no hatch or failure is, and its due dates ended before today. It keeps those due dates, and is listed as overdue. A projected egg is never late.
+An egg is late when its laying is entered, no hatch or failure is, and its due dates ended before today. It keeps those due dates, and is listed as overdue. A projected egg is never late, though it too is listed as overdue once its due dates have passed.
 
 - Its bar runs through today, and grows as the date changes. **It stops at 150 days old.**
 - On those days it's in its last planned place, counts there, and can be moved as on any other day. If a move was planned for an age past its due dates, as can happen when the timings are shortened, it's made when the bar reaches that age.
@@ -44,19 +44,46 @@ These are choices that the brief left open, and a keeper should check them.
 
 ## The rules, and what's proved
 
-The rules are in site/src/rules, which knows nothing of the page.
+The rules are in site/src/rules, which knows nothing of the page. **The proofs stop there:** that the page gives them the right season, egg, day and date, and draws their answers, is only tested. A proof says nothing of a call that panics. Working out a pair's clutches is proved never to panic or loop forever, and the other rules aren't.
 
-**Every egg has exactly one place on every day until it hatches.** It's proved that every laid egg is on the calendar, in its planned place, on each day until its hatch or failure. If neither is entered, that's through its due dates, and through today up to 150 days old (projection.stet). A projected egg is proved to have a place to the end of its window, and any egg's spells to cover its days with no gap or overlap (egg.stet). That the page gives the rules today's date is only tested. That each place still exists is checked whenever a season is opened or a form is saved.
+**Every egg has exactly one place on every day until it hatches.** It's proved that:
 
-**Moving an egg never changes its age.** It's proved that a move changes nothing in the season but that egg's journey (moves.stet), and that an entered egg's laying and due dates come from its entry and the species alone, even if it's late (projection.stet). That a projected egg keeps its dates when it's moved is only tested. Those dates do follow the removal of the clutch before it. That each move puts the egg where it was sent is only tested too.
+- A laid egg is in its planned place on each day until its hatch or failure. If neither is entered, that's through its due dates, and through today up to 150 days old. It may hatch only on its due dates or, once it's late, on its bar's last day (projection.stet).
+- A projected egg is in its planned place to the end of its due dates. Any egg's spells cover its days with no gap or overlap, and end only where it moves or its bar does (egg.stet).
+- The list that all the counts are made from has each laid and projected egg once, and no other (projection.stet).
+- A move to a place that exists leaves the egg only in places that exist, if it was before (moves.stet). A place can be deleted exactly when no egg's bar has a day there, and then no plan names it (records.stet).
 
-**A foster pair is suggested only if its readiness covers the whole hatching window and its nest has room.** It's proved that a pair is suggested exactly when the egg isn't late, and the pair is ready on every day of the window, has begun to sit by the move, and has room beside the other eggs and chicks (matching.stet). Listing those other eggs, as they'd be after the move, is only tested.
+That each place exists is also checked at run time, whenever a season is opened or a form is saved. After every event in a page test, the season has to be one that would open again.
 
-**Removing a clutch projects the next.** The day of removal is proved, as are whether and when a pair lays again, and that this is never while an egg of that clutch is still to be under it (clutch.stet, projection.stet). Laying out the projected eggs from that day is only tested.
+**Moving an egg never changes its age.** It's proved that (moves.stet):
 
-**Overflows.** It's proved which eggs and chicks count in an incubator, a nest or the pens, with a late egg counting where it lies, and that a day is part of an overflow exactly when the count is over the room (occupancy.stet). Choosing the days to search, each overflow's peak, and that a late egg can't hatch before its bar's last day are only tested.
+- The egg keeps its laying and due dates, even if it's projected or late. No other egg changes, except those in its pair's later projected clutches, whose dates follow the removal.
+- A cut, a fostering, a dragged cut and a removal each put the egg where it was sent, on just the days that they cover. Every other day of its bar stays as it was.
+- If nothing was planned past the end of its bar, nothing is afterwards, so an egg that turns out late stays where it is. What a move does to a plan that was already out there isn't proved.
 
-Everything else is only tested: the other warnings, the diary, the forms, saving, and all that's drawn. The calendar's tests measure its bars in Chromium, and compare them with dates that were worked out by hand.
+**A foster pair is suggested only if its readiness covers the whole hatching window and its nest has room.** It's proved that (matching.stet):
+
+- A pair is suggested exactly when the egg isn't late, and the pair is ready on every day of the window, has begun to sit by the move, and has room beside every other egg and chick, as they'd be after the move.
+- Once a suggestion is followed, that nest is within its room from the move to the end of the sitting. From the move on, the egg is under a pair that's sitting, and that's ready on any day that it may hatch. The move can still shift a projected clutch and so crowd somewhere else, which is then listed as a problem.
+- The reason that's given against a pair is true. Which of several reasons is given isn't proved.
+
+**Removing a clutch projects the next.** It's proved that (clutch.stet, projection.stet, moves.stet):
+
+- Removing a clutch takes each of its eggs from the parents from that day on. If that's no later than the first day on which one may hatch, the clutch counts as removed.
+- The day of removal, and whether and when the pair lays again, are as given above and by the timings. That's never while an egg of the clutch is still to be laid, or to be under the pair.
+- A full clutch is projected from that day, with its eggs spaced and due by the timings, and so on until the pair doesn't lay again. The awaited eggs of a half-laid clutch follow its newest.
+
+**Overflows and other problems.** It's proved that (occupancy.stet, problems.stet):
+
+- An egg counts where it lies, and a chick in its foster nest or the pens. The count for each day of a lane is right.
+- A day is listed as an overflow exactly when an incubator or the pens are over their room, or a nest is while its pair sits. Each overflow's peak is right.
+- Each cold nest, early hatch and overdue egg is listed, on just its days.
+
+The order of the problems, that days in a row make one problem, and which eggs an overflow names are only tested.
+
+**Records and the diary.** It's proved that entering a clutch or a hatch records it and changes no other clutch's entries, that correcting a laying date leaves a hatch or failure on its day, and that deleting a clutch or a pair touches no other's entries or plans, but for the clutches projected from it (records.stet). The diary's list is proved to be in order, to have every move, and to have nothing that's untrue (agenda.stet). That it has each laying and hatch is only tested.
+
+Everything else is only tested: the forms, the checks on names and dates, starting a new season, undo, saving, and all that's drawn. The calendar's tests measure its bars in Chromium, and compare them with dates that were worked out by hand.
 
 ## Stet's parts
 
