@@ -1,9 +1,15 @@
 // Forms that are left open while another tab changes the season.
+import json
 import test_tabs { css }
 import ../driver { open_page, select }
+import ../rules/egg { EggId }
+import ../rules/example { example_season }
+import ../rules/records { delete_pair, delete_place, enter_clutch, enter_outcome }
+import ../rules/soundness { read_season }
 
 with test_tabs
 
+const today = 20_878  // March 1, 2027
 const refusal = "This has been changed in another tab."
 
 test "a form that was left open doesn't replace the clutch that another tab entered" {
@@ -49,4 +55,77 @@ test "a form for a deleted pair doesn't delete the pair that was added in its pl
   one.click("Delete")
   expect other.is_visible("Edit Alder")
   expect one.has_text(css("dialog .alert"), refusal)
+}
+
+// Each form that shows what's saved, and the button that opens it while Juniper 1b is selected.
+table Record | button: Str {
+  pair       | "Edit Juniper"
+  clutch     | "Laying dates"
+  outcome    | "Hatched or failed"
+  foster     | "Edit Tule"
+  incubator  | "Edit Incubator A"
+  pens       | "Edit Rearing pens"
+  species    | "Timings"
+}
+
+type Change =
+  | rename_pair
+  | delete_pair
+  | mend_laying_date
+  | mend_hatch
+  | enter_later_hatch
+  | widen_nest
+  | delete_foster
+  | delete_other_foster
+  | widen_incubator
+  | widen_pens
+  | mend_timings
+  | end_laying
+
+table touches(change: Change, record: Record) -> Bool {
+  :rename_pair or :delete_pair     | :pair or :clutch or :outcome => true
+  :mend_laying_date or :mend_hatch | :clutch or :outcome          => true
+  :widen_nest or :delete_foster    | :foster                      => true
+  :widen_incubator                 | :incubator                   => true
+  :widen_pens                      | :pens                        => true
+  :mend_timings or :end_laying     | :species                     => true
+  _                                | _                            => false
+}
+
+fn example_after(change: Change) -> Season {
+  var season = example_season(today)
+  match change {
+    :rename_pair => if edit season.pairs.get(1) is some(pair) { pair.name = "Osier" }
+    :delete_pair => delete_pair(edit season, 1)
+    :mend_laying_date => enter_clutch(edit season, 1, 0, [today - 34, today - 32], 2)
+    :mend_hatch => enter_outcome(edit season, EggId { pair: 1, clutch: 0, number: 1 }, :failed(20))
+    :enter_later_hatch =>
+      enter_outcome(edit season, EggId { pair: 1, clutch: 1, number: 1 }, :hatched(30))
+    :widen_nest => if edit season.fosters.get(3) is some(foster) { foster.room = 2 }
+    :delete_foster => delete_place(edit season, :foster(3), today)
+    :delete_other_foster => delete_place(edit season, :foster(4), today)
+    :widen_incubator => if edit season.incubators.get(1) is some(incubator) { incubator.room = 9 }
+    :widen_pens => season.pen_room = 9
+    :mend_timings => season.species.days_in_pen = 9
+    :end_laying => season.laying_ends = today + 30
+  }
+
+  season
+}
+
+test "no form undoes another tab's change, and each is refused only if its own record changed" {
+  set_time_limit(120s)
+  tab = open_page()
+  for record in Record.all {
+    for change in Change.all {
+      tab.store(:unsent, "season", json.encode(example_season(today)))
+      select(tab, "Juniper 1b", 0)
+      tab.click(record.button)
+      tab.store(:unsent, "season", json.encode(example_after(change)))
+      tab.click("Save")
+      expect read_season(tab.stored(:unsent, "season") else "") == example_after(change)
+      expect tab.has_text(css("body"), refusal) == touches(change, record)
+      if tab.is_visible("Cancel") { tab.click("Cancel") }
+    }
+  }
 }
