@@ -19,7 +19,7 @@ The first visit shows a made-up season with two problems to solve. **Season** st
 4. **Drag a cut** to change its day, or focus it and use the arrows. The projected clutches and the counts follow as you drag.
 5. Enter each hatch or failure. **Hatching** lists the fosters that will be ready for each egg, and **Diary** prints the work day by day.
 
-The last 200 changes can be undone, until the page is reloaded, or another tab changes the season.
+The last 200 changes can be undone, until the page is reloaded, or another tab changes the season. A form that's left open can't be saved once another tab has changed what it shows.
 
 ## Late eggs
 

@@ -19,7 +19,12 @@ pub type Form =
 pub var current: Form? = none
 pub var objection: Text? = none
 
-pub fn open(form: Form) { (@current, @objection) = (form, none) }
+// The season that the form's fields were filled in from.
+var opened_on = planner.saved
+
+pub fn open(form: Form) {
+  (@current, @objection, @opened_on) = (form, none, planner.saved)
+}
 
 pub fn close() { @current = none }
 
@@ -29,12 +34,34 @@ pub fn object(reason: Str) { @objection = reason }
 pub fn submit(change: fn(edit Season) fails Refusal) {
   var season = copy planner.saved
   {
+    if @current is some(form) and is_outdated(form, @opened_on, season) { fail Refusal.gone }
     change(edit season)
     planner.enter(season)
     close()
   } catch refusal {
     object(explain(refusal))
   }
+}
+
+// Whether the form's own record has changed, so that saving it would undo another tab's work. An
+// id can be used again, so a pair is known by its name too.
+fn is_outdated(form: Form, then: Season, now: Season) -> Bool {
+  match form {
+    :pair(some(id)) => is_other_pair(id, then, now)
+    :clutch(id, number) => is_other_pair(id, then, now)
+      or now.pair(id).layings.get(number) != then.pair(id).layings.get(number)
+    :outcome(egg) =>
+      is_other_pair(egg.id.pair, then, now) or now.entry(egg.id) != then.entry(egg.id)
+    :foster(some(id)) => now.fosters.get(id) != then.fosters.get(id)
+    :incubator(some(id)) => now.incubators.get(id) != then.incubators.get(id)
+    :pens => now.pen_room != then.pen_room
+    :species => now.species != then.species or now.laying_ends != then.laying_ends
+    :pair(none) | :foster(none) | :incubator(none) | :new_season => false
+  }
+}
+
+fn is_other_pair(id: Int, then: Season, now: Season) -> Bool {
+  now.pairs.get(id)?.name != then.pair(id).name
 }
 
 fn explain(refusal: Refusal) -> Text {
@@ -44,6 +71,6 @@ fn explain(refusal: Refusal) -> Text {
     :same_name(name) => "The name “{name}” is already in use."
     :in_use(egg) => "{words.egg_name(planner.saved, egg)} has a spell here. Move it first."
     :outcome_out_of_reach => "That doesn’t fit the day on which the egg hatched or failed."
-    :gone | :unknown_place => "This has been changed in another tab."
+    :gone | :unknown_place => "This has been changed in another tab. Cancel, and start again."
   }
 }
