@@ -1,5 +1,5 @@
 import test_tabs { css }
-import ../driver { open_page, places, select }
+import ../driver { lane, move_to, open_page, places, select }
 
 with test_tabs
 
@@ -33,4 +33,29 @@ test "a clutch that was really followed by another gives the real date" {
   tab = open_page()
   select(tab, "Juniper 1a", 5)
   expect tab.is_visible("Juniper laid again on Feb 20.")
+}
+
+test "a pair that's given back an older egg doesn't lay again while it has it" {
+  tab = open_page()
+  tab.click("Enter Willow’s next clutch")
+  tab.type("Eggs in the full clutch", "1")
+  tab.click("Save")
+  select(tab, "Willow 2a", 5)
+  move_to(tab, "Incubator B")
+  expect tab.is_visible("With the nest emptied, Willow should lay again on Mar 20.")
+
+  // On March 6, as 2a is taken, they get 1b to hatch.
+  select(tab, "Willow 1b", 24)
+  move_to(tab, "Parents")
+  select(tab, "Willow 2a", 5)
+  expect tab.texts(css("[aria-label=Willow] .egg-lane small"))
+    == ["laid Feb 7", "laid Feb 10", "laid Mar 1"]
+  expect tab.is_visible("Willow lays again only if every egg leaves the nest before it can hatch.")
+
+  // They have it only until March 9.
+  select(tab, "Willow 1b", 27)
+  move_to(tab, "Incubator A")
+  select(tab, "Willow 2a", 5)
+  expect tab.is_visible("With the nest emptied, Willow should lay again on Mar 23.")
+  expect tab.texts(css("{lane("Willow 3a")} small")) == ["expected Mar 23"]
 }
