@@ -128,6 +128,18 @@ spec fn is_numbered(clutch: Clutch, season: Season, pair: Int, position: Int, to
   }
 }
 
+// None of the clutch's eggs is under the parents on `day` or later.
+spec fn is_away_from(clutch: Clutch, day: Int) -> Bool {
+  every egg in clutch.eggs {
+    every later: Int { later < day or egg.place_on(later) != :parents }
+  }
+}
+
+// None of the clutch's eggs that last until `day` may hatch under the parents.
+spec fn gives_no_chick_from(clutch: Clutch, day: Int) -> Bool {
+  every egg in clutch.eggs { egg.life().last < day or not egg.may_hatch_in(:parents) }
+}
+
 spec fn layings_of(season: Season, pair: Int) -> [Laying] {
   if season.pairs.get(pair) is some(birds) { birds.layings } else { [] }
 }
@@ -146,6 +158,15 @@ pub fn clutches(season: Season, pair: Int, today: Int) -> List<Clutch> {
 
   claim if result.last() is some(last) { outlook(season, last) is not :lays_again(_) }
   claim result.size <= max(entries.size, season.species.most_clutches)
+
+  // Whichever clutch an egg is from, the pair isn't expected to lay while it has that egg to sit
+  // on, nor once it may have hatched it, unless they've been seen to lay since.
+  claim every i in entries.size..result.size {
+    every earlier in result[..i] {
+      is_away_from(earlier, result[i].eggs[0].laid - season.species.days_to_lay_again)
+        and gives_no_chick_from(earlier, entries[entries.size - 1].eggs[0].laid)
+    }
+  }
 
   claim never panics
   claim terminates
