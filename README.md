@@ -35,7 +35,7 @@ An egg is late when its laying is entered, no hatch or failure is, and its due d
 These are choices that the brief left open, and a keeper should check them.
 
 - **Age.** An egg is 0 days old on the day it's laid. It spends the day of a move in its new place. Moves are planned by age, so they shift with a projected or corrected laying date.
-- **Removal.** A clutch is removed from the day that its parents' nest stays empty, whether its eggs were moved or failed. If one may hatch there, nothing is projected. Projected eggs can be planned for, and count everywhere.
+- **Removal.** A clutch is removed from the day that its parents' nest stays empty, whether its eggs were moved or failed. If one may hatch there, nothing is projected. That goes for an egg of an earlier clutch too, unless its bar ended before this clutch began. Projected eggs can be planned for, and count everywhere.
 - **Readiness** is a range of days of a foster pair's own sitting. Each entry is one sitting.
 - **Room** in a nest means room on every day from the move to the end of that sitting. A chick stays, and counts. The fosters' own eggs don't.
 - **Counts allow for the worst.** An egg keeps its place to the end of its window, and its chick is counted from the start of it. Only a chick from an incubator needs a pen.
@@ -69,8 +69,8 @@ That each place exists is also checked at run time, whenever a season is opened 
 
 **Removing a clutch projects the next.** It's proved that (clutch.stet, projection.stet, moves.stet):
 
-- Removing a clutch takes each of its eggs from the parents from that day on. If that's no later than the first day on which one may hatch, the clutch counts as removed.
-- The day of removal, and whether and when the pair lays again, are as given above and by the timings. That's never while an egg of the clutch is still to be laid, or to be under the pair.
+- Removing a clutch takes each of its eggs from the parents from that day on. If that's no later than the first day on which one may hatch, the clutch counts as removed, once any older egg has left the nest too.
+- The day of removal, and whether and when the pair lays again, are as given above and by the timings. That's never while an egg of the clutch is still to be laid, or an egg of any of their clutches is still to be under them.
 - A full clutch is projected from that day, with its eggs spaced and due by the timings, and so on until the pair doesn't lay again. The awaited eggs of a half-laid clutch follow its newest.
 
 **Overflows and other problems.** It's proved that (occupancy.stet, problems.stet):

@@ -9,7 +9,7 @@ import ./species { Species }
 pub type Outlook = lays_again(day: Int) | keeps_sitting | has_laid_enough | too_late
 
 pub fn outlook(season: Season, clutch: Clutch) -> Outlook {
-  claim match clutch.removed_on() {
+  claim match emptied_on(season, clutch) {
     none => result is :keeps_sitting
     some(removed) => {
       spec next = removed + season.species.days_to_lay_again
@@ -31,11 +31,54 @@ pub fn outlook(season: Season, clutch: Clutch) -> Outlook {
     every egg in clutch.eggs { egg.laid < next }
   }
 
-  removed = clutch.removed_on() else return :keeps_sitting
+  removed = emptied_on(season, clutch) else return :keeps_sitting
   if clutch.number + 1 >= season.species.most_clutches { return :has_laid_enough }
   first_egg = removed + season.species.days_to_lay_again
   if season.laying_ends is some(end) and first_egg > end { return :too_late }
   :lays_again(first_egg)
+}
+
+// None of the clutch's eggs is under the parents on `day` or later.
+spec fn is_away_from(clutch: Clutch, day: Int) -> Bool {
+  every egg in clutch.eggs {
+    every later: Int { later < day or egg.place_on(later) != :parents }
+  }
+}
+
+// None of the clutch's eggs that last until `day` may hatch under the parents.
+spec fn gives_no_chick_from(clutch: Clutch, day: Int) -> Bool {
+  every egg in clutch.eggs { egg.life().last < day or not egg.may_hatch_in(:parents) }
+}
+
+// The day from which the parents' nest stays empty. An egg of an earlier clutch can be given back
+// to them, so one that's still in its shell when this clutch begins has to be gone too.
+inline fn emptied_on(season: Season, clutch: Clutch) -> Int? {
+  spec begun = clutch.eggs[0]
+  spec before = entered_clutches(season, begun.id.pair, clutch.number, begun.today)
+  claim (result is not none)
+    == (clutch.removed_on() is not none
+      and every earlier in before { gives_no_chick_from(earlier, begun.laid) })
+
+  // It's the first day, from the clutch's own removal on, on which the older eggs are gone too.
+  claim if result is some(day) {
+    clutch.removed_on() is some(removed)
+      and removed <= day
+      and (every earlier in before { is_away_from(earlier, day) })
+      and (day == removed or any earlier in before {
+        any egg in earlier.eggs { egg.laid == day or egg.place_on(day - 1) == :parents }
+      })
+  }
+
+  // An older egg never puts it off far enough for a date to overflow.
+  claim if result is some(day) {
+    day <= 100_000 or any egg in clutch.eggs { day <= egg.due.last + 151 }
+  }
+
+  first = clutch.eggs[0]
+  own = try clutch.removed_on()
+  older = entered_clutches(season, first.id.pair, clutch.number, first.today)
+  if older.any(earlier => earlier.may_hatch_at_home_from(first.laid)) { return none }
+  max(own, older.map(earlier => earlier.gone_on()).max() else own)
 }
 
 spec fn is_dated_by(egg: Egg, entry: LaidEgg, species: Species) -> Bool {
@@ -128,18 +171,6 @@ spec fn is_numbered(clutch: Clutch, season: Season, pair: Int, position: Int, to
   }
 }
 
-// None of the clutch's eggs is under the parents on `day` or later.
-spec fn is_away_from(clutch: Clutch, day: Int) -> Bool {
-  every egg in clutch.eggs {
-    every later: Int { later < day or egg.place_on(later) != :parents }
-  }
-}
-
-// None of the clutch's eggs that last until `day` may hatch under the parents.
-spec fn gives_no_chick_from(clutch: Clutch, day: Int) -> Bool {
-  every egg in clutch.eggs { egg.life().last < day or not egg.may_hatch_in(:parents) }
-}
-
 spec fn layings_of(season: Season, pair: Int) -> [Laying] {
   if season.pairs.get(pair) is some(birds) { birds.layings } else { [] }
 }
@@ -159,15 +190,6 @@ pub fn clutches(season: Season, pair: Int, today: Int) -> List<Clutch> {
   claim if result.last() is some(last) { outlook(season, last) is not :lays_again(_) }
   claim result.size <= max(entries.size, season.species.most_clutches)
 
-  // Whichever clutch an egg is from, the pair isn't expected to lay while it has that egg to sit
-  // on, nor once it may have hatched it, unless they've been seen to lay since.
-  claim every i in entries.size..result.size {
-    every earlier in result[..i] {
-      is_away_from(earlier, result[i].eggs[0].laid - season.species.days_to_lay_again)
-        and gives_no_chick_from(earlier, entries[entries.size - 1].eggs[0].laid)
-    }
-  }
-
   claim never panics
   claim terminates
 
@@ -182,11 +204,45 @@ pub fn clutches(season: Season, pair: Int, today: Int) -> List<Clutch> {
   }
 
   layings = season.pairs.get(pair)?.layings else return []
-  entered = List.filled_by(layings.size, number => {
-    entered_clutch(season, pair, number, layings[number], today)
-  })
-
+  entered = entered_clutches(season, pair, layings.size, today)
   entered + clutches_after(season, pair, entered.last() else return [], today)
+}
+
+// Whichever clutch an egg is from, the pair isn't expected to lay while it has that egg to sit on,
+// nor once it may have hatched it, unless it has been seen to lay since.
+pub proof fn no_pair_lays_while_sitting(season: Season, pair: Int, today: Int, position: Size) {
+  spec (all, entries) = (clutches(season, pair, today), layings_of(season, pair))
+  claim if entries.size <= position < all.size {
+    every earlier in all[..position] {
+      is_away_from(earlier, all[position].eggs[0].laid - season.species.days_to_lay_again)
+        and gives_no_chick_from(earlier, entries[entries.size - 1].eggs[0].laid)
+    }
+  }
+
+  decreases position
+
+  if 0 < entries.size <= position and position < all.size {
+    spec latest = all[position - 1]
+    spec emptied = all[position].eggs[0].laid - season.species.days_to_lay_again
+    spec begun = entries[entries.size - 1].eggs[0].laid
+    prove is_projected_after(all[position], latest, season)
+    prove emptied_on(season, latest) == emptied
+    prove is_away_from(latest, emptied) and gives_no_chick_from(latest, begun)
+    if entries.size == position {
+      prove is_numbered(latest, season, pair, position - 1, today)
+      prove latest.eggs[0].laid == begun
+      prove all[..position - 1] == entered_clutches(season, pair, position - 1, today)
+      prove every earlier in all[..position - 1] {
+        is_away_from(earlier, emptied) and gives_no_chick_from(earlier, begun)
+      }
+    } else {
+      no_pair_lays_while_sitting(season, pair, today, position - 1)
+      prove latest.eggs[0].laid <= emptied
+      prove every earlier in all[..position - 1] {
+        is_away_from(earlier, emptied) and gives_no_chick_from(earlier, begun)
+      }
+    }
+  }
 }
 
 // This loose bound is only to show that no date overflows.
@@ -344,7 +400,37 @@ pub proof fn dates_follow_earlier_clutches(before: Season, after: Season, id: Eg
     previous = EggId { ..id, clutch: id.clutch - 1 }
     dates_follow_earlier_clutches(before, after, previous, today)
     prove find_clutch(after, previous, today) == find_clutch(before, previous, today)
+    prove entered_clutches(after, id.pair, previous.clutch, today)
+      == entered_clutches(before, id.pair, previous.clutch, today)
+    prove if find_clutch(before, previous, today) is some(clutch) {
+      outlook(after, clutch) == outlook(before, clutch)
+    }
+
+    spec (was, now) = (clutches(before, id.pair, today), clutches(after, id.pair, today))
+    prove layings_of(after, id.pair) == layings_of(before, id.pair)
+    if layings_of(before, id.pair).size <= id.clutch {
+      prove if id.clutch < was.size {
+        is_projected_after(was[id.clutch], was[previous.clutch], before)
+      }
+
+      prove if id.clutch < now.size {
+        is_projected_after(now[id.clutch], now[previous.clutch], after)
+      }
+
+      prove (id.clutch < was.size) == (id.clutch < now.size)
+      prove if id.clutch < was.size { is_replanned(now[id.clutch], was[id.clutch], after) }
+    } else {
+      prove is_replanned(now[id.clutch], was[id.clutch], after)
+    }
   }
+}
+
+// The pair's first `count` clutches, or as many of them as have been entered.
+fn entered_clutches(season: Season, pair: Int, count: Size, today: Int) -> List<Clutch> {
+  layings = season.pairs.get(pair)?.layings else return []
+  List.filled_by(min(count, layings.size), number => {
+    entered_clutch(season, pair, number, layings[number], today)
+  })
 }
 
 fn entered_clutch(season: Season, pair: Int, clutch: Size, laying: Laying, today: Int) -> Clutch {
