@@ -244,3 +244,25 @@ test "by December, a late egg's bar has stopped at 150 days old" {
   select(tab, "Ash 1a", 0)
   expect spells(tab) == ["Jan 26 – Feb 4 10 d", "Feb 5 – Jun 25 141 d"]
 }
+
+// Ash 1a is to go to `place` at 33 days old, which is a day past its due dates, as if the timings
+// had been shortened since. It's 30 days old today, and in `meanwhile`.
+fn with_a_move_out_of_sight(meanwhile: Place, place: Place) -> Season {
+  var season = with_ash_in(meanwhile)
+  season.pairs[1] = pair_laying_on("Ash", "2027-01-30")
+  season.fosters[1] = foster("Sedge", "2027-02-01", 36)
+  edit journey = season.journeys.get_or_insert(EggId { pair: 1, clutch: 0, number: 0 }, Journey {})
+  journey.settle(place, 33)
+  season
+}
+
+test "an egg that was to go to a deleted place stays where it is, if it turns out late" {
+  tab = open_season(with_a_move_out_of_sight(:incubator(1), :foster(1)))
+  tab.click("Edit Sedge")
+  tab.click("Delete")
+  wait(72h)
+  select(tab, "Ash 1a", 33)
+  expect tab.texts(css(".day-picker output > *"))
+    == ["Thursday, Mar 4", "33 days old · Incubator A"]
+  expect tab.texts(css("[aria-label=Ash] .egg-lane small")) == ["laid Jan 30", "expected Feb 23"]
+}
