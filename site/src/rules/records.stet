@@ -147,6 +147,24 @@ pub fn delete_place(edit season: Season, place: Place, today: Int) {
     }
   }
 
+  // It makes up no move, even in a plan that's out of sight. An egg that was to go there stays
+  // where it is, and on its other days it's where it was going to be.
+  claim if succeeds {
+    every id: EggId {
+      spec (before, after) = ((old season).journey(id), season.journey(id))
+      every age: Size {
+        after.place_at(age)
+          == if before.place_at(age) != place {
+            before.place_at(age)
+          } else if age > 0 {
+            after.place_at(age - 1)
+          } else {
+            :parents
+          }
+      }
+    }
+  }
+
   // Just that place goes, and no plan is left naming it.
   claim if succeeds and place != :parents {
     (every other: Place {
