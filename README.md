@@ -51,7 +51,7 @@ The rules are in site/src/rules, which knows nothing of the page. **The proofs s
 - A laid egg is in its planned place on each day until its hatch or failure. If neither is entered, that's through its due dates, and through today up to 150 days old. It may hatch only on its due dates or, once it's late, on its bar's last day (projection.stet).
 - A projected egg is in its planned place to the end of its due dates. Any egg's spells cover its days with no gap or overlap, and end only where it moves or its bar does (egg.stet).
 - The list that all the counts are made from has each laid and projected egg once, and no other (projection.stet).
-- A move to a place that exists leaves the egg only in places that exist, if it was before (moves.stet). A place can be deleted exactly when no egg's bar has a day there, and then no plan names it (records.stet).
+- A move to a place that exists leaves the egg only in places that exist, if it was before (moves.stet). A place can be deleted exactly when no egg's bar has a day there, and then no plan names it. An egg that was to go there on a day that's out of sight stays where it is (records.stet).
 
 That each place exists is also checked at run time, whenever a season is opened or a form is saved. After every event in a page test, the season has to be one that would open again.
 

@@ -46,3 +46,27 @@ pub fn Journey.redirect(edit self, left: Place, place: Place, from: Size) {
 
   if @afterward == left { @afterward = place }
 }
+
+// The egg never goes to `dropped`, and spends those days wherever it was the day before.
+pub fn Journey.skip(edit self, dropped: Place) {
+  claim every age: Size {
+    @place_at(age)
+      == if (old self).place_at(age) != dropped {
+        (old self).place_at(age)
+      } else if age > 0 {
+        @place_at(age - 1)
+      } else {
+        :parents
+      }
+  }
+
+  claim dropped == :parents or every age: Size { @place_at(age) != dropped }
+
+  var kept = List<Place>()
+  for place in @days {
+    kept.push(if place == dropped { kept.last() else :parents } else { place })
+  }
+
+  if @afterward == dropped { @afterward = kept.last() else :parents }
+  @days = kept
+}

@@ -181,10 +181,11 @@ pub fn delete_place(edit season: Season, place: Place, today: Int) {
     }
 
     if egg.spells().any(spell => spell.value == place) { fail Refusal.in_use(egg.id) }
+    prove every day in egg.life().first..=egg.life().last { egg.place_on(day) != place }
   }
 
   // A plan that's out of sight, as for a clutch that's no longer projected, may still name it.
-  for _, edit journey in season.journeys { journey.redirect(place, :parents, 0) }
+  for _, edit journey in season.journeys { journey.skip(place) }
   season.incubators.retain((id, _) => place != :incubator(id))
   season.fosters.retain((id, _) => place != :foster(id))
 }
