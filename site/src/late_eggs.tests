@@ -266,3 +266,13 @@ test "an egg that was to go to a deleted place stays where it is, if it turns ou
     == ["Thursday, Mar 4", "33 days old · Incubator A"]
   expect tab.texts(css("[aria-label=Ash] .egg-lane small")) == ["laid Jan 30", "expected Feb 23"]
 }
+
+test "an egg that's fostered until it hatches stays there, even if its bar looked so already" {
+  tab = open_season(with_a_move_out_of_sight(:foster(1), :incubator(2)))
+  select(tab, "Ash 1a", 30)
+  expect tab.is_visible("Foster it from Mar 1 until it hatches")
+  move_to(tab, "Sedge")
+  wait(72h)
+  select(tab, "Ash 1a", 33)
+  expect tab.texts(css(".day-picker output > *")) == ["Thursday, Mar 4", "33 days old · Sedge"]
+}
