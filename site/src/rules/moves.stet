@@ -41,6 +41,24 @@ spec fn carries_out(journey: Journey, egg: Egg, move: Move) -> Bool {
   }
 }
 
+// Where a move sends the egg at an age past the end of its bar, which it reaches if it's late.
+spec fn sent_when_late(egg: Egg, move: Move, age: Int) -> Place? {
+  spec last = egg.life().last
+  match move {
+    :cut(from, place) if from <= last and stays_put(egg, from, last) => place
+    :settle(from, place) if egg.laid <= from <= last => place
+    :take_away(from, place) if from <= last and egg.journey.place_at(age) == :parents => place
+    else => none
+  }
+}
+
+spec fn carries_out_when_late(journey: Journey, egg: Egg, move: Move) -> Bool {
+  every age: Size {
+    egg.laid + age <= egg.life().last
+      or journey.place_at(age) == (sent_when_late(egg, move, age) else egg.journey.place_at(age))
+  }
+}
+
 // Nothing is planned past the end of the egg's bar, so if it turns out late, it stays where it is.
 spec fn ends_with_bar(journey: Journey, egg: Egg) -> Bool {
   spec last_age = egg.life().last - egg.laid
@@ -69,6 +87,10 @@ pub fn moved(season: Season, id: EggId, move: Move, today: Int) -> Season {
   claim match find_egg(season, id, today) {
     some(egg) => carries_out(result.journey(id), egg, move)
     none => identical(result, season)
+  }
+
+  claim if find_egg(season, id, today) is some(egg) {
+    carries_out_when_late(result.journey(id), egg, move)
   }
 
   claim if find_egg(season, id, today) is some(egg) and ends_with_bar(egg.journey, egg) {
