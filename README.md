@@ -59,7 +59,7 @@ That each place exists is also checked at run time, whenever a season is opened 
 
 - The egg keeps its laying and due dates, even if it's projected or late. No other egg changes, except those in its pair's later projected clutches, whose dates follow the removal.
 - A cut, a fostering, a dragged cut and a removal each put the egg where it was sent, on just the days that they cover. Every other day of its bar stays as it was.
-- If nothing was planned past the end of its bar, nothing is afterwards, so an egg that turns out late stays where it is. What a move does to a plan that was already out there isn't proved.
+- If nothing was planned past the end of its bar, nothing is afterwards, so an egg that turns out late stays where it is. A plan that was already out there is replaced by a fostering, or by a cut in the last spell. A removal replaces its days under the parents, and nothing else changes it.
 
 **A foster pair is suggested only if its readiness covers the whole hatching window and its nest has room.** It's proved that (matching.stet):
 

@@ -8,6 +8,17 @@ pub data Journey { days: List<Place> = [], afterward: Place = :parents }
 
 pub fn Journey.place_at(self, age: Int) -> Place { @days.get(age) else @afterward }
 
+// One plan can be written in several ways, since `days` may end with some of the days afterward.
+pub fn Journey.is_same_as(self, other: Journey) -> Bool {
+  claim result == every age: Size { @place_at(age) == other.place_at(age) }
+
+  for age in 0..=max(@days.size, other.days.size) {
+    if @place_at(age) != other.place_at(age) { return false }
+  }
+
+  true
+}
+
 // Puts the egg in `place` from age `from` up to, but not including, age `until`.
 pub fn Journey.stay(edit self, place: Place, from: Int, until: Size) {
   claim every age: Size {

@@ -106,7 +106,7 @@ pub fn moved(season: Season, id: EggId, move: Move, today: Int) -> Season {
   journey = journey_after(egg, move)
 
   // A move that changes nothing leaves the season equal, so that it isn't a step to undo.
-  if (Egg { ..egg, journey }).spells() == egg.spells() { return season }
+  if journey.is_same_as(egg.journey) { return season }
   var after = copy season
   after.journeys[id] = journey
   after
@@ -240,6 +240,7 @@ pub fn leeway(egg: Egg, day: Int) -> Span? {
 
 fn journey_after(egg: Egg, move: Move) -> Journey {
   claim carries_out(result, egg, move)
+  claim carries_out_when_late(result, egg, move)
   claim if ends_with_bar(egg.journey, egg) { ends_with_bar(result, egg) }
   claim every season: Season {
     if has_real_places(egg.journey, season) and names_a_real_place(move, season) {
