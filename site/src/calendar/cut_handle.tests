@@ -76,3 +76,13 @@ test "a click on a cut selects its day, and moves nothing" {
   tab.click(removal)
   expect tab.texts(css(".flag.chosen")) == ["Mar 2"] and tab.is_disabled("Undo")
 }
+
+test "a click near the edge of a cut moves nothing, though the hand slips by a pixel" {
+  tab = open_page()
+  tab.point_at(removal, 1.0, 10.0)
+  tab.pointer_down()
+  tab.point_at(removal, 1.0, 11.0)
+  tab.pointer_up()
+  expect day_of(tab, removal) == "Mar 2" and tab.is_disabled("Undo")
+  expect tab.texts(css(".flag.chosen")) == ["Mar 2"]
+}
