@@ -86,3 +86,36 @@ test "a click near the edge of a cut moves nothing, though the hand slips by a p
   expect day_of(tab, removal) == "Mar 2" and tab.is_disabled("Undo")
   expect tab.texts(css(".flag.chosen")) == ["Mar 2"]
 }
+
+test "a cut moves by as many days as the pointer does, wherever it's picked up" {
+  set_time_limit(120s)
+  for is_finger in [false, true] {
+    tab = open_blank_tab()
+    if is_finger { tab.add_touch_screen() }
+    tab.resize(1440, 1000)
+    tab.visit("/")
+    track = css("{lane("Juniper 2a")} .track")
+    day_width = tab.bounding_box(css("#today")).width
+    grip = tab.bounding_box(removal)
+    for across in [0.1, 0.3, 0.5, 0.7, 0.9] {
+      start = grip.x - tab.bounding_box(track).x + across * grip.width
+      if is_finger {
+        tab.finger_down(removal, across * grip.width, 10.0)
+      } else {
+        tab.point_at(track, start, 10.0)
+        tab.pointer_down()
+      }
+
+      for (days, date) in [(2.6, "Mar 5"), (-0.3, "Mar 2"), (-0.7, "Mar 1"), (0.3, "Mar 2")] {
+        x = start + days * day_width
+        if is_finger { tab.finger_move(track, x, 10.0) } else { tab.point_at(track, x, 10.0) }
+        expect day_of(tab, removal) == date
+      }
+
+      if is_finger { tab.finger_up() } else { tab.pointer_up() }
+      expect tab.is_disabled("Undo")
+    }
+
+    tab.close()
+  }
+}
