@@ -8,8 +8,14 @@ import ../words
 import ./timeline { Stretch }
 
 // `spell` is the one that begins at this cut. The lane's track follows the pointer during a drag.
-pub view CutHandle(egg: Egg, spell: Spell) {
+// The grip is wider than a day, so `on.grab` says how many pixels right of the cut it was taken.
+pub view CutHandle(egg: Egg, spell: Spell, on.grab: F64) {
   live day = spell.span.first
+
+  fn grab(event: PointerEvent, allowed: Span) {
+    on.grab(event.x - event.width / 2.0)
+    planner.grab(egg.id, @day, allowed)
+  }
 
   fn release() {
     drag = planner.drag else return
@@ -34,7 +40,7 @@ pub view CutHandle(egg: Egg, spell: Spell) {
     aria-valuemax={egg.age_on(allowed.last)}
     aria-valuenow={egg.age_on(@day)}
     aria-valuetext={words.date(@day)}
-    on.pointerdown={if event.button == 0 { planner.grab(egg.id, @day, allowed) }}
+    on.pointerdown={if event.button == 0 { grab(event, allowed) }}
     on.pointermove={}
     on.pointerup={release()}
     on.pointercancel={planner.cancel_drag()}
