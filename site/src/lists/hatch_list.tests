@@ -1,5 +1,8 @@
+import json
 import test_tabs { BrowserTab, css }
 import ../driver { move_to, open_page, select }
+import ../rules/season { LaidEgg, Laying, Pair, Season }
+import ../rules/species { whooping_crane }
 
 with test_tabs
 
@@ -83,4 +86,28 @@ test "an egg can still be fostered on its last due date" {
 test "an overdue egg is offered no move in the past" {
   tab = with_willow_laid_on("2027-01-27")
   expect tab.texts(css("tbody tr:first-of-type td:nth-child(5)")) == ["Overdue"]
+}
+
+// Each pair has one egg, and they're laid a day apart from February 1, 2027.
+fn with_eggs(count: Size) -> Season {
+  var season = Season { species: whooping_crane }
+  for id in 1..=count {
+    laying = Laying { eggs: [LaidEgg { laid: 20_849 + id }] }
+    season.pairs[id] = Pair { name: "Pair {id}", layings: [laying] }
+  }
+
+  season
+}
+
+test "the later pages can still be reached once a hatch has made the list shorter" {
+  tab = open_page()
+  tab.store(:unsent, "season", json.encode(with_eggs(26)))
+  tab.click("Hatching")
+  tab.type("Rows per page", "10")
+  tab.click(css("td button", text: "Pair 1 1a"))
+  tab.click("Hatched or failed")
+  tab.click("Save")
+  tab.click(css(".hatch-list nav button", text: "3"))
+  expect tab.texts(css("tbody td:nth-child(1)"))
+    == ["Pair 22 1a", "Pair 23 1a", "Pair 24 1a", "Pair 25 1a", "Pair 26 1a"]
 }
