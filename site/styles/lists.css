@@ -22,6 +22,8 @@
 button.chip { background: var(--sheet) }
 button.chip:hover { border-color: var(--primary-text); color: var(--primary-text) }
 
+.hatch-list .paging { margin-top: 0.5rem }
+
 .diary > header { margin-bottom: 0.75rem }
 
 .diary section {

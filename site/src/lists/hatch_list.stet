@@ -41,7 +41,7 @@ pub view HatchList() {
         if planner.egg_by_id(row.id) is some(egg) { <Cell egg={egg} field={field}/> }
       }
     </data_table.Table>
-    if @rows.size > (data_table.Query {}).page_size { <data_table.Footer table={@table}/> }
+    <data_table.Footer table={@table} class="paging"/>
   </div>
 }
 
