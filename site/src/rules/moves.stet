@@ -158,6 +158,7 @@ pub fn with_clutch_removed(
   claim match find_clutch(season, member, today) {
     some(clutch) => every egg in clutch.eggs {
       carries_out(result.journey(egg.id), egg, :take_away(day, place))
+        and carries_out_when_late(result.journey(egg.id), egg, :take_away(day, place))
     }
     none => identical(result, season)
   }
@@ -172,6 +173,7 @@ pub fn with_clutch_removed(
 
     invariant every taken in clutch.eggs[..done] {
       carries_out(after.journey(taken.id), taken, :take_away(day, place))
+        and carries_out_when_late(after.journey(taken.id), taken, :take_away(day, place))
     }
 
     proof dates_follow_earlier_clutches(season, after, egg.id, today)
