@@ -9,6 +9,18 @@ It runs in the browser with no server, and saves there. It's written in Stet, wh
     stet prove
     stet release        # writes the site to site/dist
 
+## Questions for the owner
+
+The brief doesn't settle these. Each says what the page does today.
+
+1. **Should a keeper be able to say that a pair didn't lay again?** A projected egg that never comes goes on counting in any incubator or nest that's planned for it. There's no warning until its due dates pass, and that asks for a hatch or failure, which can't be entered for it. The last day of laying stops it, but applies to every pair. An awaited egg also stays after the next clutch is entered, until its own clutch is made smaller.
+2. **Should the past days of an open window still count as days to hatch?** They do. So if a whole egg is taken from its parents on its second due date, no clutch is projected until it hatches, fails or is late. The alternative is to take it as unhatched until today, as a late egg is.
+3. **Should the diary list an egg on each day that it may hatch?** It's listed on the first alone. So from the next day, the diary can say "Nothing is coming up" while an egg is due or late.
+4. **Should an unlikely date be refused?** A laying or a hatch can be entered for a future day, and a hatch at any age from 0 to 150 days. The form starts on "It hatched", so a failure that's saved too quickly is a hatch.
+5. **Should dropping a hatched egg ask first?** Blanking an egg's laying date, or making its clutch smaller, drops its hatch or failure without a warning. Undo brings it back.
+6. **Should a late egg hold its room for tomorrow?** It doesn't, so its incubator "has room" for a move tomorrow, and the overflow shows only on that day.
+7. **Do the calendar's tips need a way in from the keyboard?** Only the pointer shows how many are in a foster nest, the exact dates of a count, and a chick's dates in the pens. An overflow is also listed in words.
+
 ## Using it
 
 The first visit shows a made-up season with two problems to solve. **Season** starts your own or downloads it, and **Open** reads a download back.
@@ -81,9 +93,9 @@ That each place exists is also checked at run time, whenever a season is opened 
 
 The order of the problems, that days in a row make one problem, and which eggs an overflow names are only tested.
 
-**Records and the diary.** It's proved that entering a clutch or a hatch records it and changes no other clutch's entries, that correcting a laying date leaves a hatch or failure on its day, and that deleting a clutch or a pair touches no other's entries or plans, but for the clutches projected from it (records.stet). The diary's list is proved to be in order, to have every move, and to have nothing that's untrue (agenda.stet). That it has each laying and hatch is only tested.
+**Records and the diary.** It's proved that entering a clutch or a hatch records it and changes no other clutch's entries, that correcting a laying date leaves a hatch or failure on its day, and that deleting a clutch or a pair touches no other's entries or plans, but for the clutches projected from it (records.stet). That a good clutch is accepted, or its deletion, is only tested. The diary's list is proved to be in order, to have every move, and to have nothing that's untrue (agenda.stet). That it has each laying and hatch is only tested.
 
-Everything else is only tested: the forms, the checks on names and dates, starting a new season, undo, saving, and all that's drawn. The calendar's tests measure its bars in Chromium, and compare them with dates that were worked out by hand.
+Everything else is only tested: the forms, the checks on names and dates, starting a new season, what happens with two tabs, undo, saving, and all that's drawn. The calendar's tests measure its bars in Chromium, and compare them with dates that were worked out by hand.
 
 ## Stet's parts
 
