@@ -264,8 +264,6 @@ fn clutches_after(season: Season, pair: Int, latest: Clutch, today: Int) -> List
   while outlook(season, found.last() else latest) is :lays_again(day) {
     invariant found.size <= 8 and is_due_by(found.last() else latest, 100_000 + 2000 * found.size)
 
-    prove (found.last() else latest).eggs[0].laid < day
-
     found.push(projected_clutch(season, pair, latest.number + 1 + found.size, day, today))
   }
 
@@ -417,7 +415,6 @@ pub proof fn dates_follow_earlier_clutches(before: Season, after: Season, id: Eg
         is_projected_after(now[id.clutch], now[previous.clutch], after)
       }
 
-      prove (id.clutch < was.size) == (id.clutch < now.size)
       prove if id.clutch < was.size { is_replanned(now[id.clutch], was[id.clutch], after) }
     } else {
       prove is_replanned(now[id.clutch], was[id.clutch], after)
