@@ -1,12 +1,25 @@
 // Helpers for the page tests. Their clock starts on 1 March 2027, so the example is set around
 // that.
+import json
 import test_tabs { BrowserTab, css, open_blank_tab }
 import time { Date, month_names }
+import ./rules/days { Day }
+import ./rules/season { Season }
+
+pub fn day(date: Str) -> Day {
+  Date.parse(date)?.day_number() else panic("that isn't a date")
+}
 
 pub fn open_page() -> BrowserTab {
   tab = open_blank_tab()
   tab.resize(1440, 1000)
   tab.visit("/")
+  tab
+}
+
+pub fn open_season(season: Season) -> BrowserTab {
+  tab = open_page()
+  tab.store(:unsent, "season", json.encode(season))
   tab
 }
 
@@ -25,6 +38,14 @@ pub fn move_to(tab: BrowserTab, place: Str) { tab.click(css(".destination b", te
 
 // The places that are named along an egg's bar.
 pub fn places(tab: BrowserTab, egg: Str) -> List<Text> { tab.texts(css("{lane(egg)} .spell")) }
+
+// When each of a pair's eggs was laid, or is expected.
+pub fn layings(tab: BrowserTab, pair: Str) -> List<Text> {
+  tab.texts(css("[aria-label={pair}] .egg-lane small"))
+}
+
+// The dates, the words and the eggs of all that needs attention.
+pub fn problems(tab: BrowserTab) -> List<Text> { tab.texts(css(".problems :is(b, p, button)")) }
 
 // Moves the pointer along an egg's lane, to a number of days from the start of today.
 pub fn point_at_day(tab: BrowserTab, egg: Str, days_from_today: F64) {

@@ -1,9 +1,9 @@
 // Eggs that are still unhatched after their due dates, on every part of the page.
-import json
 import test_tabs { BrowserTab, css, wait }
-import time { Date }
-import ./driver { drawn, lane, move_to, open_page, point_at_day, select, site }
-import ./rules/days { Day, Run, Span }
+import ./driver {
+  day, drawn, lane, move_to, open_page, open_season, point_at_day, problems, select, site,
+}
+import ./rules/days { Run, Span }
 import ./rules/egg { EggId }
 import ./rules/foster { Foster }
 import ./rules/journey { Journey, Place }
@@ -13,10 +13,6 @@ import ./rules/season { Incubator, LaidEgg, Laying, Pair, Season }
 import ./rules/species { Days, Species, whooping_crane }
 
 with test_tabs
-
-fn day(date: Str) -> Day {
-  Date.parse(date)?.day_number() else panic("that isn't a date")
-}
 
 fn pair_laying_on(name: Str, date: Str) -> Pair {
   Pair { name, layings: [Laying { eggs: [LaidEgg { laid: day(date) }] }] }
@@ -42,19 +38,11 @@ fn foster(name: Str, began: Str, gives_up_after: Days) -> Foster {
   Foster { name, began_sitting: day(began), ready_after: 21, gives_up_after, room: 1 }
 }
 
-fn open_season(season: Season) -> BrowserTab {
-  tab = open_page()
-  tab.store(:unsent, "season", json.encode(season))
-  tab
-}
-
 // The test browser counts a wait twice if no tab has been opened yet.
 fn skip_to(date: Str) {
   open_page().close()
   wait(24h * (day(date) - day("2027-03-01")))
 }
-
-fn problems(tab: BrowserTab) -> List<Text> { tab.texts(css(".problems :is(b, p, button)")) }
 
 fn spells(tab: BrowserTab) -> List<Text> { tab.texts(css(".spells li > span")) }
 

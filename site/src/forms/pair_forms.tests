@@ -1,11 +1,7 @@
-import test_tabs { BrowserTab, css }
-import ../driver { move_to, open_page, select }
+import test_tabs { css }
+import ../driver { layings, move_to, open_page, select }
 
 with test_tabs
-
-fn layings(tab: BrowserTab, pair: Str) -> List<Text> {
-  tab.texts(css("[aria-label={pair}] .egg-lane small"))
-}
 
 test "a new pair's first egg is today's, and the rest of the clutch is projected" {
   tab = open_page()
