@@ -175,6 +175,11 @@ spec fn layings_of(season: Season, pair: Int) -> [Laying] {
   if season.pairs.get(pair) is some(birds) { birds.layings } else { [] }
 }
 
+// A pair adds no egg to a clutch once it has begun a later one.
+spec fn may_still_lay(season: Season, pair: Int, clutch: Int) -> Bool {
+  layings_of(season, pair).get(clutch + 1) is none
+}
+
 pub fn clutches(season: Season, pair: Int, today: Int) -> List<Clutch> {
   spec entries = layings_of(season, pair)
 
@@ -189,6 +194,11 @@ pub fn clutches(season: Season, pair: Int, today: Int) -> List<Clutch> {
 
   claim if result.last() is some(last) { outlook(season, last) is not :lays_again(_) }
   claim result.size <= max(entries.size, season.species.most_clutches)
+
+  // No egg is expected that can't come any more.
+  claim every i, clutch in result {
+    every egg in clutch.eggs { not egg.is_projected or may_still_lay(season, pair, i) }
+  }
 
   claim never panics
   claim terminates
