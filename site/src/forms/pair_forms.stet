@@ -63,7 +63,7 @@ pub view ClutchForm(pair: Int, clutch: Size) {
         </label>
       }
       <p class="note">
-        "Leave an egg blank until it’s laid, and it’ll be projected. "
+        "Leave an egg blank until it’s laid. It’s projected, unless a later clutch is entered. "
         "Moves are planned by an egg’s age, so they shift with its laying date."
       </p>
       <FormFooter

@@ -137,11 +137,12 @@ spec fn is_expected_on(egg: Egg, day: Int, species: Species) -> Bool {
     and egg.due.last == day + species.longest_incubation
 }
 
-// The entered eggs come first, and the awaited ones follow the newest at the species' pace.
-spec fn is_as_entered(clutch: Clutch, laying: Laying, species: Species) -> Bool {
+// The entered eggs come first. If the clutch is still open, the awaited ones follow the newest at
+// the species' pace.
+spec fn is_as_entered(clutch: Clutch, laying: Laying, species: Species, is_open: Bool) -> Bool {
   spec newest = laying.eggs.size - 1
   not clutch.is_projected
-    and clutch.eggs.size == laying.eggs.size + laying.awaited
+    and clutch.eggs.size == laying.eggs.size + (if is_open { laying.awaited } else { 0 })
     and every number, egg in clutch.eggs {
       if laying.eggs.get(number) is some(entry) {
         is_dated_by(egg, entry, species) and not egg.is_projected and egg.outcome == entry.outcome
@@ -187,7 +188,10 @@ pub fn clutches(season: Season, pair: Int, today: Int) -> List<Clutch> {
   // doesn't lay again. A pair that hasn't laid has none.
   claim result.size >= entries.size and result.is_empty() == entries.is_empty()
   claim every i, clutch in result { is_numbered(clutch, season, pair, i, today) }
-  claim every i, laying in entries { is_as_entered(result[i], laying, season.species) }
+  claim every i, laying in entries {
+    is_as_entered(result[i], laying, season.species, may_still_lay(season, pair, i))
+  }
+
   claim every i in entries.size..result.size {
     is_projected_after(result[i], result[i - 1], season)
   }
@@ -441,11 +445,13 @@ fn entered_clutches(season: Season, pair: Int, count: Size, today: Int) -> List<
 }
 
 fn entered_clutch(season: Season, pair: Int, clutch: Size, laying: Laying, today: Int) -> Clutch {
-  claim is_as_entered(result, laying, season.species)
+  proved require season.pairs.has(pair)
+  claim is_as_entered(result, laying, season.species, may_still_lay(season, pair, clutch))
   claim is_numbered(result, season, pair, clutch, today)
 
   newest = laying.eggs.size - 1
-  eggs = List.filled_by(laying.size(), number => {
+  size = if season.pair(pair).is_done_with(clutch) { laying.eggs.size } else { laying.size() }
+  eggs = List.filled_by(size, number => {
     id = EggId { pair, clutch, number }
     if laying.eggs.get(number) is some(entry) {
       Egg {

@@ -20,6 +20,9 @@ pub fn Pair.laying_days(self) -> List<Day> {
   @layings.flat_map(laying => laying.eggs.map(egg => egg.laid))
 }
 
+// Whether a clutch's awaited eggs have been given up on. They stay entered, in case that's undone.
+pub fn Pair.is_done_with(self, clutch: Size) -> Bool { clutch + 1 < @layings.size }
+
 pub type Room = Int where 0 <= it <= 999, "Enter a number from 0 to 999."
 pub data Incubator { name: Text, room: Room }
 
