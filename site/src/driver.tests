@@ -1,7 +1,7 @@
 // Helpers for the page tests. Their clock starts on 1 March 2027, so the example is set around
 // that.
 import json
-import test_tabs { BrowserTab, css, open_blank_tab }
+import test_tabs { BrowserTab, css, open_blank_tab, wait }
 import time { Date, month_names }
 import ./rules/days { Day }
 import ./rules/season { Season }
@@ -21,6 +21,12 @@ pub fn open_season(season: Season) -> BrowserTab {
   tab = open_page()
   tab.store(:unsent, "season", json.encode(season))
   tab
+}
+
+// The test browser counts a wait twice if no tab has been opened yet.
+pub fn skip_to(date: Str) {
+  open_page().close()
+  wait(24h * (day(date) - day("2027-03-01")))
 }
 
 // A selector for an egg's lane in the calendar.

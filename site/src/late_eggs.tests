@@ -1,7 +1,7 @@
 // Eggs that are still unhatched after their due dates, on every part of the page.
 import test_tabs { BrowserTab, css, wait }
 import ./driver {
-  day, drawn, lane, move_to, open_page, open_season, point_at_day, problems, select, site,
+  day, drawn, lane, move_to, open_season, point_at_day, problems, select, site, skip_to,
 }
 import ./rules/days { Run, Span }
 import ./rules/egg { EggId }
@@ -36,12 +36,6 @@ fn with_ash_in(place: Place) -> Season {
 
 fn foster(name: Str, began: Str, gives_up_after: Days) -> Foster {
   Foster { name, began_sitting: day(began), ready_after: 21, gives_up_after, room: 1 }
-}
-
-// The test browser counts a wait twice if no tab has been opened yet.
-fn skip_to(date: Str) {
-  open_page().close()
-  wait(24h * (day(date) - day("2027-03-01")))
 }
 
 fn spells(tab: BrowserTab) -> List<Text> { tab.texts(css(".spells li > span")) }

@@ -1,7 +1,8 @@
 // Eggs that are expected and never come, on every part of the page.
-import test_tabs { css }
-import ./driver { day, layings, open_season, select }
+import test_tabs { BrowserTab, css, wait }
+import ./driver { day, layings, open_page, open_season, select, skip_to }
 import ./rules/egg { EggId }
+import ./rules/example { example_season }
 import ./rules/journey { Journey }
 import ./rules/season { Incubator, LaidEgg, Laying, Pair, Season }
 import ./rules/species { whooping_crane }
@@ -42,4 +43,53 @@ test "an egg that never came is off the calendar while a later clutch is entered
   tab.click("Laying dates")
   tab.click("Delete")
   expect layings(tab, "Ash") == ["laid Feb 4", "expected Feb 7"]
+}
+
+const not_laid = "The egg was expected. Enter its laying, or mark the pair as finished."
+
+// The day and the egg of each problem that's worded as `words`.
+fn listed_as(tab: BrowserTab, words: Str) -> List<Text> {
+  var found = List<Text>()
+  for index, text in tab.texts(css(".problems p")) {
+    if text == words {
+      found.push(tab.texts(css(".problems li:nth-of-type({index + 1}) :is(b, button)")).join(": "))
+    }
+  }
+
+  found
+}
+
+test "a projected egg needs attention from the day after it was expected" {
+  tab = open_page()
+  wait(48h)
+  expect listed_as(tab, not_laid) == []
+  wait(24h)
+  expect listed_as(tab, not_laid) == ["Mar 3: Willow 2a"]
+  expect layings(tab, "Willow")[2..] == ["expected Mar 3", "expected Mar 6"]
+  expect tab.texts(css(".totals dd")) == ["8", "6", "2", "0"]
+}
+
+test "a projected egg is never called overdue, or asked for a hatch" {
+  skip_to("2027-04-30")
+  tab = open_season(example_season(day("2027-03-01")))
+  expect listed_as(tab, "The egg is overdue. Enter whether it hatched or failed.") == [
+    "Mar 8 – Mar 11: Willow 1a",
+    "Mar 11 – Mar 14: Willow 1b",
+    "Mar 15 – Mar 18: Sorrel 1a",
+    "Mar 18 – Mar 21: Sorrel 1b",
+    "Mar 21 – Mar 24: Juniper 2a",
+    "Mar 24 – Mar 27: Juniper 2b",
+  ]
+  expect listed_as(tab, not_laid) == [
+    "Mar 3: Willow 2a",
+    "Mar 6: Willow 2b",
+    "Mar 12: Sorrel 2a",
+    "Mar 15: Sorrel 2b",
+    "Mar 16: Juniper 3a",
+    "Mar 19: Juniper 3b",
+  ]
+
+  tab.click("Hatching")
+  expect tab.texts(css("tbody td:nth-child(5)"))
+    == List.filled(6, Text("Overdue")) + List.filled(6, Text("Not laid"))
 }
