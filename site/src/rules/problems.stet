@@ -10,8 +10,10 @@ pub type Trouble =
   | cold_nest(foster: Int)
   // The egg may hatch under a pair that hasn't sat long enough to accept a chick.
   | early_hatch(foster: Int)
-  // The egg's due dates are over, and nobody has said that it hatched or failed.
+  // A laid egg's due dates are over, and nobody has said that it hatched or failed.
   | overdue
+  // The day on which the egg was expected is over, and nobody has entered its laying.
+  | not_laid
 
 // One of the eggs that a problem is about, and the part of the problem's days that it's there for.
 pub data Involved { key id: EggId, span: Span }
@@ -59,7 +61,10 @@ spec fn has_trouble(season: Season, egg: Egg, trouble: Trouble, day: Int) -> Boo
       and may_hatch_on(egg, day)
       and season.fosters.get(id) is some(foster)
       and 0 <= day - foster.began_sitting < foster.ready_after
-    :overdue => egg.outcome is :developing and egg.due.first <= day <= egg.due.last < egg.today
+    :overdue => not egg.is_projected
+      and egg.outcome is :developing
+      and egg.due.first <= day <= egg.due.last < egg.today
+    :not_laid => egg.is_projected and day == egg.laid and day < egg.today
   }
 }
 
@@ -191,7 +196,7 @@ fn fostering_problems(season: Season, egg: Egg) -> List<Problem> {
   claim every problem in result { is_real_trouble(problem, season, egg) }
   claim every trouble: Trouble {
     every day: Int {
-      if trouble != :overdue and has_trouble(season, egg, trouble, day) {
+      if trouble is not (:overdue | :not_laid) and has_trouble(season, egg, trouble, day) {
         lists_trouble(result, egg, trouble, day)
       }
     }
@@ -207,7 +212,8 @@ fn problem_of(egg: Egg, trouble: Trouble, span: Span) -> Problem {
 
 fn trouble_on(season: Season, egg: Egg, day: Int) -> Trouble? {
   claim every trouble: Trouble {
-    (result == trouble) == (trouble != :overdue and has_trouble(season, egg, trouble, day))
+    (result == trouble)
+      == (trouble is not (:overdue | :not_laid) and has_trouble(season, egg, trouble, day))
   }
 
   some(:foster(id)) = egg.place_on(day) else return none
