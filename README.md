@@ -13,7 +13,7 @@ It runs in the browser with no server, and saves there. It's written in Stet, wh
 
 The brief doesn't settle these. Each says what the page does today.
 
-1. **Should a keeper be able to say that a pair didn't lay again?** A projected egg that never comes goes on counting in any incubator or nest that's planned for it. There's no warning until its due dates pass, and that asks for a hatch or failure, which can't be entered for it. The last day of laying stops it, but applies to every pair.
+1. **Should a keeper be able to say that a pair didn't lay again?** A projected egg that never comes goes on counting in any incubator or nest that's planned for it. The last day of laying stops it, but applies to every pair.
 2. **Should the past days of an open window still count as days to hatch?** They do. So if a whole egg is taken from its parents on its second due date, no clutch is projected until it hatches, fails or is late. The alternative is to take it as unhatched until today, as a late egg is.
 3. **Should the diary list an egg on each day that it may hatch?** It's listed on the first alone. So from the next day, the diary can say "Nothing is coming up" while an egg is due or late.
 4. **Should an unlikely date be refused?** A laying or a hatch can be entered for a future day, and a hatch at any age from 0 to 150 days. The form starts on "It hatched", so a failure that's saved too quickly is a hatch.
@@ -36,10 +36,11 @@ The last 200 changes can be undone, until the page is reloaded, or another tab c
 ## Eggs that never come
 
 - While a later clutch is entered, an earlier clutch's awaited eggs are off the calendar, and count for nothing. Deleting the later clutch brings them back, with their plans.
+- From the day after its expected day, a projected egg is listed under Needs attention. It keeps its dates and still counts, and is never overdue. Once its due dates are over too, Hatching says "Not laid" in place of its fosters.
 
 ## Late eggs
 
-An egg is late when its laying is entered, no hatch or failure is, and its due dates ended before today. It keeps those due dates, and is listed as overdue. A projected egg is never late, though it too is listed as overdue once its due dates have passed.
+An egg is late when its laying is entered, no hatch or failure is, and its due dates ended before today. It keeps those due dates, and is listed as overdue. A projected egg is never late.
 
 - Its bar runs through today, and grows as the date changes. **It stops at 150 days old.**
 - On those days it's in its last planned place, counts there, and can be moved as on any other day. If a move was planned for an age past its due dates, as can happen when the timings are shortened, it's made when the bar reaches that age.
@@ -94,7 +95,7 @@ That each place exists is also checked at run time, whenever a season is opened 
 
 - An egg counts where it lies, and a chick in its foster nest or the pens. The count for each day of a lane is right.
 - A day is listed as an overflow exactly when an incubator or the pens are over their room, or a nest is while its pair sits. Each overflow's peak is right.
-- Each cold nest, early hatch and overdue egg is listed, on just its days.
+- Each cold nest, early hatch, overdue egg and missed laying is listed, on just its days. Only a laid egg is listed as overdue.
 
 The order of the problems, that days in a row make one problem, and which eggs an overflow names are only tested.
 

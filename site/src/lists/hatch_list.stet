@@ -54,7 +54,9 @@ view Cell(egg: Egg, field: Str) {
     "laid" => "{words.laying(egg)}"
     "due" => "{words.dates(egg.due)}"
     "place" => <HatchingPlaces egg={egg} window={window}/>
-    "fosters" if egg.due.last < planner.today => <span class="danger">"Overdue"</span>
+    "fosters" if egg.is_late() => <span class="danger">"Overdue"</span>
+    // Any move would be in the past.
+    "fosters" if egg.due.last < planner.today => <span class="muted">"Not laid"</span>
     else => <ReadyFosters egg={egg} arrival={arrival}/>
   }
 }

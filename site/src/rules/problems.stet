@@ -145,9 +145,11 @@ fn egg_problems(season: Season, eggs: [Egg]) -> List<Problem> {
     any egg in eggs { is_real_trouble(problem, season, egg) }
   }
 
-  overdue = eggs.filter(egg => egg.outcome is :developing and egg.due.last < egg.today)
+  overdue = eggs.filter(egg => egg.is_late())
+  not_laid = eggs.filter(egg => egg.is_projected and egg.laid < egg.today)
   eggs.flat_map(egg => fostering_problems(season, egg))
     + overdue.map(egg => problem_of(egg, :overdue, egg.due))
+    + not_laid.map(egg => problem_of(egg, :not_laid, Span.on(egg.laid)))
 }
 
 // From the first egg or sitting to the end of the last, or of the last chick's time in the pens.
