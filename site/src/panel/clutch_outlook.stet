@@ -44,5 +44,6 @@ fn describe(season: Season, pair_id: Int, clutch: Clutch) -> Text {
     :has_laid_enough =>
       "No clutch follows, as this species lays {season.species.most_clutches} at most."
     :too_late => "The nest is emptied too late in the season for another clutch."
+    :finished => "No clutch follows, as {pair.name} has finished laying."
   }
 }

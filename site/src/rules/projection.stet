@@ -6,10 +6,11 @@ import ./season { LaidEgg, Laying, Season }
 import ./species { Species }
 
 // What a pair does after a clutch.
-pub type Outlook = lays_again(day: Int) | keeps_sitting | has_laid_enough | too_late
+pub type Outlook = lays_again(day: Int) | keeps_sitting | has_laid_enough | too_late | finished
 
 pub fn outlook(season: Season, clutch: Clutch) -> Outlook {
-  claim match emptied_on(season, clutch) {
+  claim (result is :finished) == season.is_finished(clutch.eggs[0].id.pair)
+  claim result is :finished or match emptied_on(season, clutch) {
     none => result is :keeps_sitting
     some(removed) => {
       spec next = removed + season.species.days_to_lay_again
@@ -31,6 +32,7 @@ pub fn outlook(season: Season, clutch: Clutch) -> Outlook {
     every egg in clutch.eggs { egg.laid < next }
   }
 
+  if season.is_finished(clutch.eggs[0].id.pair) { return :finished }
   removed = emptied_on(season, clutch) else return :keeps_sitting
   if clutch.number + 1 >= season.species.most_clutches { return :has_laid_enough }
   first_egg = removed + season.species.days_to_lay_again
@@ -176,9 +178,11 @@ spec fn layings_of(season: Season, pair: Int) -> [Laying] {
   if season.pairs.get(pair) is some(birds) { birds.layings } else { [] }
 }
 
-// A pair adds no egg to a clutch once it has begun a later one.
+// A pair adds no egg to a clutch once it has finished laying, or has begun a later one.
 spec fn may_still_lay(season: Season, pair: Int, clutch: Int) -> Bool {
-  layings_of(season, pair).get(clutch + 1) is none
+  season.pairs.get(pair) is some(birds)
+    and not birds.is_finished
+    and birds.layings.get(clutch + 1) is none
 }
 
 pub fn clutches(season: Season, pair: Int, today: Int) -> List<Clutch> {
@@ -317,6 +321,10 @@ pub fn all_eggs(season: Season, today: Int) -> List<Egg> {
   pairs = season.pairs.keys()
   eggs = pairs.flat_map(pair => eggs_of(season, pair, today))
   proof joining_repeats_nothing(pairs, pair => eggs_of(season, pair, today))
+  prove every pair, _ in season.pairs {
+    every egg in eggs_of(season, pair, today) { eggs.has(egg) }
+  }
+
   eggs
 }
 

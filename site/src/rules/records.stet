@@ -2,7 +2,7 @@
 import ./days { Day }
 import ./egg { Age, EggId, Outcome }
 import ./journey { Place }
-import ./projection { all_eggs }
+import ./projection { all_eggs, find_egg }
 import ./season { LaidEgg, Laying, Pair, Season }
 import ./soundness { Refusal }
 import ./species { ClutchSize }
@@ -53,6 +53,13 @@ pub fn enter_clutch(edit season: Season, pair: Int, clutch: Size, days: [Day], s
       or season.journey(id) == (old season).journey(id)
   }
 
+  // A pair is no longer finished once it has laid another egg. Nothing else changes a mark.
+  spec is_another_egg = (old season).entry(EggId { pair, clutch, number: days.size - 1 }) is none
+  claim every id: Int {
+    season.is_finished(id)
+      == ((old season).is_finished(id) and not (succeeds and id == pair and is_another_egg))
+  }
+
   edit birds = season.pairs.get(pair) else fail Refusal.gone
   if clutch > birds.layings.size { fail Refusal.gone }
   var eggs = days.map(laid => LaidEgg { laid })
@@ -60,6 +67,7 @@ pub fn enter_clutch(edit season: Season, pair: Int, clutch: Size, days: [Day], s
     if number < eggs.size { eggs[number] = redated(before, days[number]) }
   }
 
+  if eggs.size > (birds.layings.get(clutch)?.eggs.size else 0) { birds.is_finished = false }
   laying = Laying { eggs, awaited: size - days.size }
   if clutch == birds.layings.size {
     birds.layings.push(laying)
@@ -98,6 +106,28 @@ pub fn enter_outcome(edit season: Season, id: EggId, outcome: Outcome) {
   if season.entry(id) is none { fail Refusal.gone }
   edit pair = season.pairs.get(id.pair) else fail Refusal.gone
   pair.layings[id.clutch].eggs[id.number].outcome = outcome
+}
+
+pub fn mark_finished(edit season: Season, pair: Int, is_finished: Bool) {
+  // Only the mark changes, so taking it off brings back all that it hid.
+  claim succeeds == (old season).pairs.has(pair)
+  claim identical(season, Season { ..old season, pairs: season.pairs })
+  claim every id: Int {
+    season.pairs.get(id) == match (old season).pairs.get(id) {
+      some(before) if id == pair => Pair { ..before, is_finished }
+      else => (old season).pairs.get(id)
+    }
+  }
+
+  // Every laid egg is on the calendar just as it was.
+  claim every id: EggId {
+    every today: Int {
+      season.entry(id) is none or find_egg(season, id, today) == find_egg(old season, id, today)
+    }
+  }
+
+  edit birds = season.pairs.get(pair) else fail Refusal.gone
+  birds.is_finished = is_finished
 }
 
 spec fn is_untouched(id: EggId, after: Season, before: Season) -> Bool {
@@ -192,7 +222,10 @@ pub fn delete_place(edit season: Season, place: Place, today: Int) {
 
 // A season with no eggs. Foster pairs are never kept, since each one stands for a single sitting.
 pub fn next_season(last: Season, keeps_pairs: Bool) -> Season {
+  claim every _, pair in result.pairs { not pair.is_finished }
+
   if not keeps_pairs { return Season { species: last.species } }
-  pairs = Map.of(last.pairs.keys(), id => (id, Pair { name: last.pair(id).name }))
+  pairs =
+    Map.of(last.pairs.keys(), id => (id, Pair { name: last.pair(id).name, is_finished: false }))
   Season { species: last.species, pairs, incubators: copy last.incubators, pen_room: last.pen_room }
 }

@@ -51,3 +51,38 @@ test "deleted eggs leave no plans for later ones to inherit" {
   delete_pair(edit season, 1)
   expect season.journeys.is_empty()
 }
+
+fn laying_days(season: Season) -> List<Int> { all_eggs(season, today).map(egg => egg.laid) }
+
+test "a finished pair has no awaited or projected eggs, until the mark is taken off" {
+  var season = with_next_egg_planned()
+  enter_clutch(edit season, 1, 0, [100, 102], 3)
+  season = moved(season, EggId { ..first_egg, number: 2 }, :settle(110, :incubator(1)), today)
+  before = all_eggs(season, today)
+  expect laying_days(season) == [100, 102, 105, 124, 127]
+  mark_finished(edit season, 1, true)
+  expect all_eggs(season, today) == before[..2]
+  mark_finished(edit season, 1, false)
+  expect all_eggs(season, today) == before
+}
+
+test "another laid egg clears the mark, in any clutch, and a correction doesn't" {
+  var season = one_pair()
+  mark_finished(edit season, 1, true)
+  enter_clutch(edit season, 1, 0, [99, 103], 4)
+  enter_clutch(edit season, 1, 0, [99], 2)
+  expect season.is_finished(1) and laying_days(season) == [99]
+
+  enter_clutch(edit season, 1, 1, [124], 2)
+  expect not season.is_finished(1) and laying_days(season) == [99, 124, 127]
+
+  mark_finished(edit season, 1, true)
+  enter_clutch(edit season, 1, 0, [99, 101], 2)
+  expect not season.is_finished(1) and laying_days(season) == [99, 101, 124, 127]
+}
+
+test "a new season clears the mark" {
+  var season = one_pair()
+  mark_finished(edit season, 1, true)
+  expect next_season(season, true).pairs.values() == [Pair { name: "Ash" }]
+}

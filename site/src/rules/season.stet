@@ -14,14 +14,15 @@ pub data Laying { eggs: List<LaidEgg>, awaited: Size = 0 }
 
 pub fn Laying.size(self) -> ClutchSize { @eggs.size + @awaited }
 
-pub data Pair { name: Text, layings: List<Laying> = [] }
+// A pair that the keeper has marked as finished lays no more eggs this season.
+pub data Pair { name: Text, layings: List<Laying> = [], is_finished: Bool = false }
 
 pub fn Pair.laying_days(self) -> List<Day> {
   @layings.flat_map(laying => laying.eggs.map(egg => egg.laid))
 }
 
 // Whether a clutch's awaited eggs have been given up on. They stay entered, in case that's undone.
-pub fn Pair.is_done_with(self, clutch: Size) -> Bool { clutch + 1 < @layings.size }
+pub fn Pair.is_done_with(self, clutch: Size) -> Bool { @is_finished or clutch + 1 < @layings.size }
 
 pub type Room = Int where 0 <= it <= 999, "Enter a number from 0 to 999."
 pub data Incubator { name: Text, room: Room }
@@ -53,6 +54,8 @@ pub fn Season.entry(self, id: EggId) -> LaidEgg? {
 }
 
 pub fn Season.pair(self, id: Int) -> Pair { @pairs.get(id) else panic("there's no such pair") }
+
+pub fn Season.is_finished(self, pair: Int) -> Bool { @pairs.get(pair)?.is_finished == true }
 
 pub fn Season.foster(self, id: Int) -> Foster {
   @fosters.get(id) else panic("there's no such foster pair")
