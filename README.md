@@ -13,7 +13,6 @@ It runs in the browser with no server, and saves there. It's written in Stet, wh
 
 The brief doesn't settle these. Each says what the page does today.
 
-1. **Should a keeper be able to say that a pair didn't lay again?** A projected egg that never comes goes on counting in any incubator or nest that's planned for it. The last day of laying stops it, but applies to every pair.
 2. **Should the past days of an open window still count as days to hatch?** They do. So if a whole egg is taken from its parents on its second due date, no clutch is projected until it hatches, fails or is late. The alternative is to take it as unhatched until today, as a late egg is.
 3. **Should the diary list an egg on each day that it may hatch?** It's listed on the first alone. So from the next day, the diary can say "Nothing is coming up" while an egg is due or late.
 4. **Should an unlikely date be refused?** A laying or a hatch can be entered for a future day, and a hatch at any age from 0 to 150 days. The form starts on "It hatched", so a failure that's saved too quickly is a hatch.
@@ -37,6 +36,8 @@ The last 200 changes can be undone, until the page is reloaded, or another tab c
 
 - While a later clutch is entered, an earlier clutch's awaited eggs are off the calendar, and count for nothing. Deleting the later clutch brings them back, with their plans.
 - From the day after its expected day, a projected egg is listed under Needs attention. It keeps its dates and still counts, and is never overdue. Once its due dates are over too, Hatching says "Not laid" in place of its fosters.
+- A pair can be marked as **finished laying**, from its name in the calendar or from one of its projected eggs. It then has no projected or awaited eggs, and its laid eggs are unchanged. Taking the mark off, from its name, brings the others back with their plans.
+- Entering another laid egg, in any of the pair's clutches, clears the mark, and so does a new season. Correcting a date doesn't.
 
 ## Late eggs
 
@@ -89,7 +90,7 @@ That each place exists is also checked at run time, whenever a season is opened 
 - Removing a clutch takes each of its eggs from the parents from that day on. If that's no later than the first day on which one may hatch, the clutch counts as removed, once any older egg has left the nest too.
 - The day of removal, and whether and when the pair lays again, are as given above and by the timings. That's never while an egg of the clutch is still to be laid, or an egg of any of their clutches is still to be under them.
 - A full clutch is projected from that day, with its eggs spaced and due by the timings, and so on until the pair doesn't lay again. The awaited eggs of a half-laid clutch follow its newest.
-- A clutch that's followed by an entered one has no projected egg.
+- A pair that's finished laying has no projected egg, nor does a clutch that's followed by an entered one. Marking a pair changes no laid egg, plan or other pair. Entering a clutch clears the mark exactly when it adds a laid egg, and a new season has no marks (records.stet).
 
 **Overflows and other problems.** It's proved that (occupancy.stet, problems.stet):
 

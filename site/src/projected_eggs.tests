@@ -1,6 +1,6 @@
 // Eggs that are expected and never come, on every part of the page.
 import test_tabs { BrowserTab, css, wait }
-import ./driver { day, layings, open_page, open_season, select, skip_to }
+import ./driver { day, layings, move_to, open_page, open_season, problems, select, skip_to }
 import ./rules/egg { EggId }
 import ./rules/example { example_season }
 import ./rules/journey { Journey }
@@ -92,4 +92,75 @@ test "a projected egg is never called overdue, or asked for a hatch" {
   tab.click("Hatching")
   expect tab.texts(css("tbody td:nth-child(5)"))
     == List.filled(6, Text("Overdue")) + List.filled(6, Text("Not laid"))
+}
+
+const incubator_b_overflows = "Incubator B may hold 3 eggs, with room for 2."
+
+fn switch_mark(tab: BrowserTab, pair: Str) {
+  tab.click("Edit {pair}")
+  tab.click("Finished laying for this season")
+  tab.click("Save")
+}
+
+fn is_marked(tab: BrowserTab, pair: Str) -> Bool {
+  tab.texts(css("[aria-label={pair}] .hint")) == ["Finished laying"]
+}
+
+test "a finished pair's projected eggs give up their room, and come back with their plans" {
+  tab = open_page()
+  select(tab, "Willow 2a", 5)
+  move_to(tab, "Incubator B")
+  tab.click("Close")
+  before = problems(tab)
+  expect before.has(incubator_b_overflows)
+
+  switch_mark(tab, "Willow")
+  expect is_marked(tab, "Willow") and not is_marked(tab, "Sorrel")
+  expect layings(tab, "Willow") == ["laid Feb 7", "laid Feb 10"]
+  expect tab.texts(css(".totals dd")) == ["8", "4", "2", "0"]
+  expect not problems(tab).has(incubator_b_overflows)
+
+  switch_mark(tab, "Willow")
+  expect not is_marked(tab, "Willow")
+  expect layings(tab, "Willow")[2..] == ["expected Mar 3", "expected Mar 6"]
+  expect problems(tab) == before
+  select(tab, "Willow 2a", 5)
+  expect tab.texts(css(".day-picker output > *")) == ["Monday, Mar 8", "5 days old · Incubator B"]
+}
+
+test "entering another laid egg clears the mark" {
+  tab = open_page()
+  switch_mark(tab, "Willow")
+  tab.click("Enter Willow’s next clutch")
+  tab.click("Save")
+  expect not is_marked(tab, "Willow")
+  expect layings(tab, "Willow")[2..] == ["laid Mar 1", "expected Mar 4"]
+}
+
+test "a pair can be marked from the egg that needs attention, and that's saved and undone" {
+  tab = open_page()
+  wait(72h)
+  tab.click(css(".problems button", text: "Willow 2a"))
+  tab.click("Mark the pair as finished")
+  expect is_marked(tab, "Willow") and listed_as(tab, not_laid) == []
+  tab.click("Undo")
+  expect not is_marked(tab, "Willow")
+  tab.click("Redo")
+  tab.reload()
+  expect is_marked(tab, "Willow")
+  select(tab, "Willow 1a", 0)
+  expect tab.is_visible("No clutch follows, as Willow has finished laying.")
+}
+
+test "a finished pair stays so when it's renamed, but not in a new season" {
+  tab = open_page()
+  switch_mark(tab, "Willow")
+  tab.click("Edit Willow")
+  tab.type("Name", "Osier")
+  tab.click("Save")
+  expect is_marked(tab, "Osier")
+  tab.click("Start your own season")
+  tab.click("Keep the breeding pairs, incubators and pens")
+  tab.click("Start the season")
+  expect tab.texts(css("[aria-label=Osier] .hint")) == ["Press + when the first egg is laid."]
 }

@@ -15,7 +15,11 @@ pub view PairLanes(id: Int, pair: Pair, days: Span) {
         <h3><EditButton name={pair.name} opens={:pair(id)}/></h3>
         <AddButton label="Enter {pair.name}’s next clutch" opens={:clutch(id, pair.layings.size)}/>
       </div>
-      if pair.layings.is_empty() { <p class="hint">"Press + when the first egg is laid."</p> }
+      if pair.is_finished {
+        <p class="hint">"Finished laying"</p>
+      } else if pair.layings.is_empty() {
+        <p class="hint">"Press + when the first egg is laid."</p>
+      }
     </header>
     for clutch in clutches(planner.season, id, planner.today) {
       <div class="clutch">

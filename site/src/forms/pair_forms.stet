@@ -2,7 +2,7 @@
 import time { Date }
 import unicode
 import ../rules/days { Day }
-import ../rules/records { delete_clutch, delete_pair, enter_clutch, unused_id }
+import ../rules/records { delete_clutch, delete_pair, enter_clutch, mark_finished, unused_id }
 import ../rules/season { Laying, Pair }
 import ../rules/species { ClutchSize, largest_clutch }
 import ../state/editor
@@ -12,18 +12,27 @@ import ../words
 import ./parts { EnteredDate, FormDialog, FormFooter, Name }
 
 pub view PairForm(id: Int?) {
-  var shown = if id is some(known) { planner.saved.pair(known).name } else { "" }
+  var shown = if id is some(known) { planner.saved.pair(known) } else { Pair { name: "" } }
 
-  fn save(name: Name) {
+  fn save(name: Name, is_finished: Bool = false) {
     editor.submit(season => {
-      edit pair = season.pairs.get_or_insert(id else unused_id(season.pairs), Pair { name })
-      pair.name = unicode.trim(name)
+      pair = id else unused_id(season.pairs)
+      season.pairs.get_or_insert(pair, Pair { name }).name = unicode.trim(name)
+      mark_finished(edit season, pair, is_finished)
     })
   }
 
   <FormDialog title="Breeding pair">
     <form on.submit={save(form)}>
-      <label class="whole">"Name" <input name="name" value={@shown} autocomplete="off"/></label>
+      <label class="whole">
+        "Name" <input name="name" value={@shown.name} autocomplete="off"/>
+      </label>
+      if id is not none {
+        <label class="whole">
+          <input name="is_finished" type="checkbox" checked={@shown.is_finished}/>
+          "Finished laying for this season"
+        </label>
+      }
       <FormFooter
         can_delete={id is not none}
         on.delete={if id is some(pair) { editor.submit(season => delete_pair(edit season, pair)) }}
@@ -63,7 +72,8 @@ pub view ClutchForm(pair: Int, clutch: Size) {
         </label>
       }
       <p class="note">
-        "Leave an egg blank until it’s laid. It’s projected, unless a later clutch is entered. "
+        "Leave an egg blank until it’s laid. "
+        "It’s projected, unless the pair has begun a later clutch or finished laying. "
         "Moves are planned by an egg’s age, so they shift with its laying date."
       </p>
       <FormFooter

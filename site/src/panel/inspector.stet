@@ -69,7 +69,11 @@ view Records(egg: Egg) {
         if egg.is_projected { "It’s been laid" } else { "Laying dates" }
       </button>
     }
-    if not egg.is_projected {
+    if egg.is_projected {
+      <button class="small" on.click={planner.finish_laying(egg.id.pair)}>
+        <Icon name={icons.flag}/>"Mark the pair as finished"
+      </button>
+    } else {
       <button class="small" on.click={editor.open(:outcome(egg))}>
         <Icon name={icons.bird}/>"Hatched or failed"
       </button>

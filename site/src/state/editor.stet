@@ -47,7 +47,7 @@ pub fn submit(change: fn(edit Season) fails Refusal) {
 // id can be used again, so a pair is known by its name too.
 fn is_outdated(form: Form, then: Season, now: Season) -> Bool {
   match form {
-    :pair(some(id)) => is_other_pair(id, then, now)
+    :pair(some(id)) => is_other_pair(id, then, now) or now.is_finished(id) != then.is_finished(id)
     :clutch(id, number) => is_other_pair(id, then, now)
       or now.pair(id).layings.get(number) != then.pair(id).layings.get(number)
     :outcome(egg) =>

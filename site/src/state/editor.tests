@@ -4,7 +4,7 @@ import test_tabs { css }
 import ../driver { open_page, select }
 import ../rules/egg { EggId }
 import ../rules/example { example_season }
-import ../rules/records { delete_pair, delete_place, enter_clutch, enter_outcome }
+import ../rules/records { delete_pair, delete_place, enter_clutch, enter_outcome, mark_finished }
 import ../rules/soundness { read_season }
 
 with test_tabs
@@ -71,6 +71,7 @@ table Record | button: Str {
 type Change =
   | rename_pair
   | delete_pair
+  | finish_pair
   | mend_laying_date
   | mend_hatch
   | enter_later_hatch
@@ -85,6 +86,7 @@ type Change =
 table touches(change: Change, record: Record) -> Bool {
   :rename_pair or :delete_pair     | :pair or :clutch or :outcome => true
   :mend_laying_date or :mend_hatch | :clutch or :outcome          => true
+  :finish_pair                     | :pair                        => true
   :widen_nest or :delete_foster    | :foster                      => true
   :widen_incubator                 | :incubator                   => true
   :widen_pens                      | :pens                        => true
@@ -97,6 +99,7 @@ fn example_after(change: Change) -> Season {
   match change {
     :rename_pair => if edit season.pairs.get(1) is some(pair) { pair.name = "Osier" }
     :delete_pair => delete_pair(edit season, 1)
+    :finish_pair => mark_finished(edit season, 1, true)
     :mend_laying_date => enter_clutch(edit season, 1, 0, [today - 34, today - 32], 2)
     :mend_hatch => enter_outcome(edit season, EggId { pair: 1, clutch: 0, number: 1 }, :failed(20))
     :enter_later_hatch =>

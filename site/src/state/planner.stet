@@ -10,6 +10,7 @@ import ../rules/journey { Place }
 import ../rules/moves { Move, moved, with_clutch_removed }
 import ../rules/problems { find_problems }
 import ../rules/projection { all_eggs }
+import ../rules/records { mark_finished }
 import ../rules/season { Season }
 import ../rules/soundness { read_season, verify }
 
@@ -63,6 +64,12 @@ pub fn move(egg: EggId, how: Move) { keep(moved(@saved, egg, how, @today)) }
 
 pub fn remove_clutch(member: EggId, day: Int, place: Place) {
   keep(with_clutch_removed(@saved, member, day, place, @today))
+}
+
+pub fn finish_laying(pair: Int) {
+  var changed = copy @saved
+  mark_finished(edit changed, pair, true) catch _ { panic("there's no such pair") }
+  keep(changed)
 }
 
 pub fn grab(egg: EggId, day: Int, allowed: Span) {
