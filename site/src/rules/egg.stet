@@ -39,6 +39,11 @@ pub fn Egg.hatching_window(self) -> Span? {
   claim if @is_late() { result == Span.on(@life().last) }
   claim if @is_projected and @outcome is :developing { result == @due }
 
+  // An egg that the keeper still has isn't taken to have hatched, unless its bar has stopped.
+  claim if not @is_projected and @outcome is :developing and result is some(window) {
+    @today <= window.first or (window.first == @laid + 150 and @life().last == window.first)
+  }
+
   match @outcome {
     :developing if @is_late() => Span.on(@life().last)
     :developing => @due

@@ -99,15 +99,15 @@ spec fn is_in_shell(entry: LaidEgg, species: Species, today: Int, day: Int) -> B
   }
 }
 
-// An egg hatches on its due dates. Once they're over it's still whole, and can only hatch today, or
-// at 150 days old if it's older than that.
+// An egg hatches on those of its due dates that haven't passed. Once they're over it's still whole,
+// and can only hatch today, or at 150 days old if it's older than that.
 spec fn may_hatch(entry: LaidEgg, species: Species, today: Int, day: Int) -> Bool {
   spec (age, age_today) = (day - entry.laid, today - entry.laid)
   match entry.outcome {
     :hatched(end) => age == end
     :failed(_) => false
     :developing if age_today > species.longest_incubation => age == min(age_today, 150)
-    :developing => species.shortest_incubation <= age <= species.longest_incubation
+    :developing => today <= day and species.shortest_incubation <= age <= species.longest_incubation
   }
 }
 
