@@ -42,7 +42,11 @@ fn spells(tab: BrowserTab) -> List<Text> { tab.texts(css(".spells li > span")) }
 
 fn destinations(tab: BrowserTab) -> List<Text> { tab.texts(css("[aria-label=Move] .destination")) }
 
+// Taking Ash 1a projected another egg, which hasn't been entered.
 const ash_is_overdue: List<Text> = [
+  "Feb 19",
+  "The egg was expected. Enter its laying, or mark the pair as finished.",
+  "Ash 2a",
   "Feb 24 – Feb 27",
   "The egg is overdue. Enter whether it hatched or failed.",
   "Ash 1a",
