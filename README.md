@@ -13,7 +13,6 @@ It runs in the browser with no server, and saves there. It's written in Stet, wh
 
 The brief doesn't settle these. Each says what the page does today.
 
-2. **Should the past days of an open window still count as days to hatch?** They do. So if a whole egg is taken from its parents on its second due date, no clutch is projected until it hatches, fails or is late. The alternative is to take it as unhatched until today, as a late egg is.
 3. **Should the diary list an egg on each day that it may hatch?** It's listed on the first alone. So from the next day, the diary can say "Nothing is coming up" while an egg is due or late.
 4. **Should an unlikely date be refused?** A laying or a hatch can be entered for a future day, and a hatch at any age from 0 to 150 days. The form starts on "It hatched", so a failure that's saved too quickly is a hatch.
 5. **Should dropping a hatched egg ask first?** Blanking an egg's laying date, or making its clutch smaller, drops its hatch or failure without a warning. Undo brings it back.
@@ -39,13 +38,15 @@ The last 200 changes can be undone, until the page is reloaded, or another tab c
 - A pair can be marked as **finished laying**, from its name in the calendar or from one of its projected eggs. It then has no projected or awaited eggs, and its laid eggs are unchanged. Taking the mark off, from its name, brings the others back with their plans.
 - Entering another laid egg, in any of the pair's clutches, clears the mark, and so does a new season. Correcting a date doesn't.
 
-## Late eggs
+## Due and late eggs
+
+A laid egg with no hatch or failure entered is taken to be unhatched, so its hatching window leaves out the days before today. Removal, the pens, the nests, the warnings, the suggestions and the stripes all go by that window. Its due dates don't change, and a projected egg's window is all of its due dates.
 
 An egg is late when its laying is entered, no hatch or failure is, and its due dates ended before today. It keeps those due dates, and is listed as overdue. A projected egg is never late.
 
 - Its bar runs through today, and grows as the date changes. **It stops at 150 days old.**
 - On those days it's in its last planned place, counts there, and can be moved as on any other day. If a move was planned for an age past its due dates, as can happen when the timings are shortened, it's made when the bar reaches that age.
-- It's taken to be unhatched, so its hatching window is its bar's last day alone. The pens, the nests, the warnings and the removal of its clutch go by that. It holds no room in an incubator for tomorrow.
+- Its hatching window is its bar's last day alone. It holds no room in an incubator for tomorrow.
 - No foster pair is suggested for it, but one can be chosen by hand.
 
 ## How the brief was read
@@ -66,7 +67,7 @@ The rules are in site/src/rules, which knows nothing of the page. **The proofs s
 
 **Every egg has exactly one place on every day until it hatches.** It's proved that:
 
-- A laid egg is in its planned place on each day until its hatch or failure. If neither is entered, that's through its due dates, and through today up to 150 days old. It may hatch only on its due dates or, once it's late, on its bar's last day (projection.stet).
+- A laid egg is in its planned place on each day until its hatch or failure. If neither is entered, that's through its due dates, and through today up to 150 days old. It may then hatch only on its due dates from today on or, once it's late, on its bar's last day (projection.stet). So it's never taken to have hatched before today, unless its bar has stopped at 150 days (egg.stet).
 - A projected egg is in its planned place to the end of its due dates. Any egg's spells cover its days with no gap or overlap, and end only where it moves or its bar does (egg.stet).
 - The list that all the counts are made from has each laid and projected egg once, and no other (projection.stet).
 - A move to a place that exists leaves the egg only in places that exist, if it was before (moves.stet). A place can be deleted exactly when no egg's bar has a day there, and then no plan names it. An egg that was to go there on a day that's out of sight stays where it is (records.stet).

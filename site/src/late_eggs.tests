@@ -218,10 +218,10 @@ test "the calendar grows to hold a late egg's count, and its chick's" {
 test "on its last due date, an egg isn't late" {
   season = with_ash_in(:incubator(1))
   eggs = all_eggs(season, day("2027-02-27"))
-  expect eggs[0].life().last == day("2027-02-27")
+  expect not eggs[0].is_late() and eggs[0].life().last == day("2027-02-27")
   year = Span { first: day("2027-01-01"), last: day("2027-12-31") }
   expect loads(season, eggs, :pens, year).filter(run => run.value > 0)
-    == [Run { span: Span { first: day("2027-02-24"), last: day("2027-03-19") }, value: 1 }]
+    == [Run { span: Span { first: day("2027-02-27"), last: day("2027-03-19") }, value: 1 }]
 }
 
 test "by December, a late egg's bar has stopped at 150 days old" {

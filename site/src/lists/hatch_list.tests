@@ -71,11 +71,11 @@ fn with_willow_laid_on(day: Str) -> BrowserTab {
   tab
 }
 
-test "an egg whose window opened yesterday moves today, and may hatch in either place" {
+test "an egg whose window opened yesterday moves today, and can hatch only in its new place" {
   tab = with_willow_laid_on("2027-01-30")
   tab.click("Give Willow 1a to Iris")
   expect tab.texts(css(".spells li > span")).last() == "Mar 1 – Mar 3 3 d"
-  expect tab.texts(css("tbody tr:first-of-type td:nth-child(4) .chip")) == ["Sedge", "Iris"]
+  expect tab.texts(css("tbody tr:first-of-type td:nth-child(4) .chip")) == ["Iris"]
 }
 
 test "an egg can still be fostered on its last due date" {

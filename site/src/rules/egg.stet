@@ -31,8 +31,8 @@ pub fn Egg.is_late(self) -> Bool {
   not @is_projected and @outcome is :developing and @due.last < @today
 }
 
-// The days on which it may hatch, or the day on which it did. A failed egg has none, and a late one
-// is taken not to have hatched before the last day of its bar.
+// The days on which it may hatch, or the day on which it did. A failed egg has none. A laid one
+// with no outcome is taken to be unhatched today, or on the day that its bar stopped.
 pub fn Egg.hatching_window(self) -> Span? {
   claim (result is none) == (@outcome is :failed(_))
   claim if result is some(window) { @laid <= window.first and window.last == @life().last }
@@ -45,8 +45,9 @@ pub fn Egg.hatching_window(self) -> Span? {
   }
 
   match @outcome {
+    :developing if @is_projected => @due
     :developing if @is_late() => Span.on(@life().last)
-    :developing => @due
+    :developing => Span { first: max(@due.first, @today), last: @due.last }
     :hatched(age) => Span.on(@laid + age)
     :failed(_) => none
   }

@@ -52,7 +52,15 @@ test "an egg is late from the day after its due dates, and its bar stops at 150 
     egg = Egg { ..egg_laid_on_100(), today }
     expect outline(egg) == [(100, last, :parents)]
     expect egg.is_late() == (today > 132)
-    expect egg.hatching_window() == if today > 132 { Span.on(last) } else { egg.due }
+    expect egg.hatching_window() == Span.on(last)
+  }
+}
+
+test "a laid egg's window leaves out the days before today, and a projected egg's doesn't" {
+  for (today, first) in [(0, 129), (128, 129), (129, 129), (130, 130), (132, 132)] {
+    egg = Egg { ..egg_laid_on_100(), today }
+    expect egg.hatching_window() == Span { first, last: 132 }
+    expect (Egg { ..egg, is_projected: true }).hatching_window() == Span { first: 129, last: 132 }
   }
 }
 
