@@ -1,5 +1,5 @@
 // Eggs that are still unhatched after their first due date, on every part of the page.
-import test_tabs { css }
+import test_tabs { BrowserTab, css, wait }
 import ./driver { day, drawn, lane, layings, move_to, open_season, select, site }
 import ./rules/egg { EggId }
 import ./rules/foster { Foster }
@@ -62,4 +62,29 @@ test "a due egg's past days leave no chick in a nest, and no warning" {
   tab = open_season(season)
   expect tab.texts(css(".problems p")) == []
   expect drawn(tab, "{site("Reed")} .held") == ["Feb 24 – Feb 28"]
+}
+
+fn diary(tab: BrowserTab) -> List<Text> { tab.texts(css(".diary :is(h3, li, .note)")) }
+
+test "the diary has a due egg under today, until its hatch is entered" {
+  tab = open_season(with_an_egg_due())
+  tab.click("Diary")
+  expect diary(tab) == ["Monday, Mar 1", "Ash 1a may hatch, and should by Mar 3"]
+  wait(48h)
+  expect diary(tab) == ["Wednesday, Mar 3", "Ash 1a may hatch, and should by Mar 3"]
+  wait(24h)
+  expect diary(tab) == ["Thursday, Mar 4", "Ash 1a is overdue"]
+
+  tab.click("Show past days")
+  expect diary(tab)[2..] == [
+    "Sunday, Feb 28",
+    "Ash 1a may hatch, and should by Mar 3",
+    "Thursday, Mar 4",
+    "Ash 1a is overdue",
+  ]
+
+  tab.click(css(".diary .is-today button"))
+  tab.click("Hatched or failed")
+  tab.click("Save")
+  expect diary(tab)[2..] == ["Thursday, Mar 4", "Ash 1a hatched at 33 days old"]
 }
