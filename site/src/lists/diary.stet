@@ -48,6 +48,7 @@ view Entry(item: Item) {
         " at {@age} old"
       }
       :falls_due(until) => " may hatch, and should by {words.date(until)}"
+      :overdue => " is overdue"
       :hatched => " hatched at {@age} old"
       :failed => " failed at {@age} old"
     }

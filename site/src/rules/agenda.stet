@@ -7,6 +7,7 @@ pub type Happening =
   | expected
   | moves(from: Place, to: Place)
   | falls_due(until: Int)
+  | overdue
   | hatched
   | failed
 
@@ -30,13 +31,28 @@ spec fn lists_every_move(items: [Item], egg: Egg) -> Bool {
   every day in egg.life().first..=egg.life().last { lists_move_on(items, egg, day) }
 }
 
+// The egg has been laid and has fallen due, and nobody has said what became of it.
+spec fn is_watched(egg: Egg) -> Bool {
+  not egg.is_projected and egg.outcome is :developing and egg.due.first <= egg.today
+}
+
+spec fn lists_if_watched(items: [Item], egg: Egg) -> Bool {
+  if is_watched(egg) {
+    any it in items {
+      it.day == egg.today and it.egg == egg.id and it.happening is (:falls_due(_) | :overdue)
+    }
+  }
+}
+
 spec fn is_true_of(it: Item, egg: Egg) -> Bool {
   it.egg == egg.id and it.age == it.day - egg.laid and match it.happening {
     :laid => it.age == 0 and not egg.is_projected
     :expected => it.age == 0 and egg.is_projected
     :moves(_, _) => move_on(egg, it.day) == it.happening
-    :falls_due(until) =>
-      egg.outcome is :developing and it.day == egg.due.first and until == egg.due.last
+    :falls_due(until) => egg.outcome is :developing
+      and until == egg.due.last
+      and (it.day == egg.due.first or (is_watched(egg) and it.day == egg.today and it.day <= until))
+    :overdue => is_watched(egg) and it.day == egg.today and egg.due.last < it.day
     :hatched => egg.outcome is :hatched(age) and it.age == age
     :failed => egg.outcome is :failed(age) and it.age == age
   }
@@ -49,6 +65,9 @@ pub fn agenda_for(eggs: [Egg]) -> List<Item> {
     any egg in eggs { is_true_of(it, egg) }
   }
 
+  // An egg that may hatch today, or should have by now, is never missing from today.
+  claim every egg in eggs { lists_if_watched(result, egg) }
+
   claim every i in 1..result.size { result[i - 1].day <= result[i].day }
 
   eggs.flat_map(egg => items_for(egg)).sorted_by(it => it.day)
@@ -56,6 +75,7 @@ pub fn agenda_for(eggs: [Egg]) -> List<Item> {
 
 fn items_for(egg: Egg) -> List<Item> {
   claim lists_every_move(result, egg)
+  claim lists_if_watched(result, egg)
   claim every it in result { is_true_of(it, egg) }
 
   var items: List<Item> = [item(egg, egg.laid, if egg.is_projected { :expected } else { :laid })]
