@@ -13,7 +13,6 @@ It runs in the browser with no server, and saves there. It's written in Stet, wh
 
 The brief doesn't settle these. Each says what the page does today.
 
-3. **Should the diary list an egg on each day that it may hatch?** It's listed on the first alone. So from the next day, the diary can say "Nothing is coming up" while an egg is due or late.
 4. **Should an unlikely date be refused?** A laying or a hatch can be entered for a future day, and a hatch at any age from 0 to 150 days. The form starts on "It hatched", so a failure that's saved too quickly is a hatch.
 5. **Should dropping a hatched egg ask first?** Blanking an egg's laying date, or making its clutch smaller, drops its hatch or failure without a warning. Undo brings it back.
 6. **Should a late egg hold its room for tomorrow?** It doesn't, so its incubator "has room" for a move tomorrow, and the overflow shows only on that day.
@@ -41,6 +40,8 @@ The last 200 changes can be undone, until the page is reloaded, or another tab c
 ## Due and late eggs
 
 A laid egg with no hatch or failure entered is taken to be unhatched, so its hatching window leaves out the days before today. Removal, the pens, the nests, the warnings, the suggestions and the stripes all go by that window. Its due dates don't change, and a projected egg's window is all of its due dates.
+
+Once its first due date has passed, the diary also lists it under today: that it may hatch and by when, or that it's overdue.
 
 An egg is late when its laying is entered, no hatch or failure is, and its due dates ended before today. It keeps those due dates, and is listed as overdue. A projected egg is never late.
 
@@ -101,7 +102,7 @@ That each place exists is also checked at run time, whenever a season is opened 
 
 The order of the problems, that days in a row make one problem, and which eggs an overflow names are only tested.
 
-**Records and the diary.** It's proved that entering a clutch or a hatch records it and changes no other clutch's entries, that correcting a laying date leaves a hatch or failure on its day, and that deleting a clutch or a pair touches no other's entries or plans, but for the clutches projected from it (records.stet). That a good clutch is accepted, or its deletion, is only tested. The diary's list is proved to be in order, to have every move, and to have nothing that's untrue (agenda.stet). That it has each laying and hatch is only tested.
+**Records and the diary.** It's proved that entering a clutch or a hatch records it and changes no other clutch's entries, that correcting a laying date leaves a hatch or failure on its day, and that deleting a clutch or a pair touches no other's entries or plans, but for the clutches projected from it (records.stet). That a good clutch is accepted, or its deletion, is only tested. The diary's list is proved to be in order, to have every move, to have under today each laid egg with no outcome that has fallen due, and to have nothing that's untrue (agenda.stet). That it has each laying and hatch is only tested.
 
 Everything else is only tested: the forms, the checks on names and dates, starting a new season, what happens with two tabs, undo, saving, and all that's drawn. The calendar's tests measure its bars in Chromium, and compare them with dates that were worked out by hand.
 

@@ -92,8 +92,11 @@ test "a late egg can be moved today, and stays in its new place" {
   expect drawn(tab, "{site("Incubator A")} .load") == ["Feb 5 – Feb 28"]
   expect drawn(tab, "{site("Incubator B")} .load") == ["Mar 1"]
   tab.click("Diary")
-  expect tab.texts(css(".diary .is-today :is(h3, li)"))
-    == ["Monday, Mar 1", "Ash 1a moves from Incubator A to Incubator B at 34 days old"]
+  expect tab.texts(css(".diary .is-today :is(h3, li)")) == [
+    "Monday, Mar 1",
+    "Ash 1a moves from Incubator A to Incubator B at 34 days old",
+    "Ash 1a is overdue",
+  ]
 }
 
 test "a move on a late day is saved, and its spell grows overnight" {

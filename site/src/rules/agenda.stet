@@ -104,6 +104,12 @@ fn items_for(egg: Egg) -> List<Item> {
     :failed(_) => item(egg, egg.life().last, :failed)
   })
 
+  if egg.is_late() {
+    items.push(item(egg, egg.today, :overdue))
+  } else if not egg.is_projected and egg.outcome is :developing and egg.due.first < egg.today {
+    items.push(item(egg, egg.today, :falls_due(egg.due.last)))
+  }
+
   items
 }
 
