@@ -1,13 +1,14 @@
 import test_tabs { BrowserTab, css }
-import ../driver { open_page, select }
+import ../driver { day, open_page, open_season, select }
+import ../rules/example { example_season }
 
 with test_tabs
 
-fn enter(tab: BrowserTab, egg: Str, outcome: Str, day: Str) {
+fn enter(tab: BrowserTab, egg: Str, outcome: Str, date: Str) {
   select(tab, egg, 0)
   tab.click("Hatched or failed")
   tab.type("Outcome", outcome)
-  tab.type("Day", day)
+  tab.type("Day", date)
   tab.click("Save")
 }
 
@@ -30,6 +31,44 @@ test "an egg can't hatch before it's laid" {
   tab = open_page()
   enter(tab, "Sorrel 1a", "It hatched", "2027-02-13")
   expect tab.is_visible("Enter a day up to 150 days after it was laid Feb 14.")
+}
+
+test "an outcome after today is refused, and so is a hatch at under half the incubation" {
+  in_future = "A hatch or failure can’t be entered for a day after today."
+  too_young = "An egg can’t hatch at 14 days old, which is less than half the shortest incubation."
+  tab = open_page()
+  for (outcome, date, reason) in [
+    ("It hatched", "2027-02-28", too_young),
+    ("It hatched", "2027-03-02", in_future),
+    ("It failed", "2027-03-02", in_future),
+  ] {
+    enter(tab, "Sorrel 1a", outcome, date)
+    expect tab.texts(css("dialog .alert")) == [reason]
+    tab.click("Cancel")
+    expect tab.is_disabled("Undo")
+  }
+
+  enter(tab, "Sorrel 1a", "It hatched", "2027-03-01")
+  expect tab.is_visible("laid Feb 14 · hatched Mar 1")
+  enter(tab, "Sorrel 1a", "It failed", "2027-02-20")
+  expect tab.is_visible("laid Feb 14 · failed Feb 20")
+}
+
+test "a season that already has an impossible hatch opens, and the hatch can be taken back" {
+  var season = example_season(day("2027-03-01"))
+  if edit season.pairs.get(3) is some(sorrel) {
+    sorrel.layings[0].eggs[0].outcome = :hatched(6)
+    sorrel.layings[0].eggs[1].outcome = :hatched(30)
+  }
+
+  tab = open_season(season)
+  select(tab, "Sorrel 1a", 0)
+  expect tab.is_visible("laid Feb 14 · hatched Feb 20")
+  select(tab, "Sorrel 1b", 0)
+  expect tab.is_visible("laid Feb 17 · hatched Mar 19")
+  tab.click("Hatched or failed")
+  tab.click("It’s still an egg")
+  expect tab.is_visible("laid Feb 17 · due Mar 18 – Mar 21")
 }
 
 test "an egg is overdue once its whole window has passed with no outcome" {
