@@ -18,7 +18,7 @@ pub view OutcomeForm(egg: Egg) {
   }
 
   fn enter(outcome: Outcome) {
-    editor.submit(season => enter_outcome(edit season, egg.id, outcome))
+    editor.submit(season => enter_outcome(edit season, egg.id, outcome, planner.today))
   }
 
   fn save(ending: Ending, date: EnteredDate) {

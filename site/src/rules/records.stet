@@ -5,7 +5,7 @@ import ./journey { Place }
 import ./projection { all_eggs, find_egg }
 import ./season { LaidEgg, Laying, Pair, Season }
 import ./soundness { Refusal }
-import ./species { ClutchSize }
+import ./species { ClutchSize, Species }
 
 pub fn unused_id<T>(taken: Map<Int, T>) -> Int {
   claim not taken.has(result)
@@ -91,9 +91,21 @@ fn redated(egg: LaidEgg, laid: Day) -> LaidEgg {
   LaidEgg { laid, outcome }
 }
 
-pub fn enter_outcome(edit season: Season, id: EggId, outcome: Outcome) {
-  claim succeeds == (old season.entry(id) is not none)
-  claim if old season.entry(id) is some(before) {
+// Nobody has seen tomorrow, and no chick comes in under half the shortest incubation.
+spec fn could_be_seen(laid: Day, outcome: Outcome, species: Species, today: Int) -> Bool {
+  match outcome {
+    :developing => true
+    :failed(age) => laid + age <= today
+    :hatched(age) => laid + age <= today and age >= species.shortest_incubation - age
+  }
+}
+
+pub fn enter_outcome(edit season: Season, id: EggId, outcome: Outcome, today: Int) {
+  claim succeeds
+    == (old season.entry(id) is some(before)
+      and could_be_seen(before.laid, outcome, season.species, today))
+  claim if fails { identical(season, old season) }
+  claim if succeeds and old season.entry(id) is some(before) {
     season.entry(id) == LaidEgg { ..before, outcome }
   }
 

@@ -16,7 +16,7 @@ test "a projected egg keeps its plan when it's laid on another day" {
 
 test "a hatch stays on its day when the laying date is mended" {
   var season = one_pair()
-  enter_outcome(edit season, first_egg, :hatched(30))
+  enter_outcome(edit season, first_egg, :hatched(30), 130)
   enter_clutch(edit season, 1, 0, [98, 102], 2)
   expect find_egg(season, first_egg, today)?.outcome == :hatched(32)
   expect enter_clutch(edit season, 1, 0, [131, 132], 2) fails :outcome_out_of_reach

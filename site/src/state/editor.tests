@@ -101,9 +101,10 @@ fn example_after(change: Change) -> Season {
     :delete_pair => delete_pair(edit season, 1)
     :finish_pair => mark_finished(edit season, 1, true)
     :mend_laying_date => enter_clutch(edit season, 1, 0, [today - 34, today - 32], 2)
-    :mend_hatch => enter_outcome(edit season, EggId { pair: 1, clutch: 0, number: 1 }, :failed(20))
+    :mend_hatch =>
+      enter_outcome(edit season, EggId { pair: 1, clutch: 0, number: 1 }, :failed(20), today)
     :enter_later_hatch =>
-      enter_outcome(edit season, EggId { pair: 1, clutch: 1, number: 1 }, :hatched(30))
+      enter_outcome(edit season, EggId { pair: 1, clutch: 1, number: 1 }, :hatched(30), today + 24)
     :widen_nest => if edit season.fosters.get(3) is some(foster) { foster.room = 2 }
     :delete_foster => delete_place(edit season, :foster(3), today)
     :delete_other_foster => delete_place(edit season, :foster(4), today)
