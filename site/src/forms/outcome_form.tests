@@ -1,5 +1,5 @@
 import test_tabs { BrowserTab, css }
-import ../driver { day, open_page, open_season, select }
+import ../driver { day, open_page, open_season, select, skip_to }
 import ../rules/example { example_season }
 
 with test_tabs
@@ -22,7 +22,8 @@ test "a failed egg gives up its room in the incubator and the pens" {
 }
 
 test "an egg that hatches late keeps its last place until then" {
-  tab = open_page()
+  skip_to("2027-03-20")
+  tab = open_season(example_season(day("2027-03-01")))
   enter(tab, "Sorrel 1a", "It hatched", "2027-03-20")
   expect tab.texts(css(".spells li > span")) == ["Feb 14 – Feb 25 12 d", "Feb 26 – Mar 20 23 d"]
 }

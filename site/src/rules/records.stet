@@ -115,7 +115,15 @@ pub fn enter_outcome(edit season: Season, id: EggId, outcome: Outcome, today: In
 
   claim identical(season, Season { ..old season, pairs: season.pairs })
 
-  if season.entry(id) is none { fail Refusal.gone }
+  entry = season.entry(id) else fail Refusal.gone
+  if outcome is (:hatched(age) | :failed(age)) and entry.laid + age > today {
+    fail Refusal.outcome_after_today
+  }
+
+  if outcome is :hatched(age) and 2 * age < season.species.shortest_incubation {
+    fail Refusal.too_young_to_hatch(age)
+  }
+
   edit pair = season.pairs.get(id.pair) else fail Refusal.gone
   pair.layings[id.clutch].eggs[id.number].outcome = outcome
 }

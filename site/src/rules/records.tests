@@ -86,3 +86,12 @@ test "a new season clears the mark" {
   mark_finished(edit season, 1, true)
   expect next_season(season, true).pairs.values() == [Pair { name: "Ash" }]
 }
+
+test "an egg can hatch at just half the shortest incubation, and fail on the day it's laid" {
+  var season = one_pair()
+  season.species.shortest_incubation = 30
+  expect enter_outcome(edit season, first_egg, :hatched(14), 115) fails :too_young_to_hatch(14)
+  enter_outcome(edit season, first_egg, :hatched(15), 115)
+  enter_outcome(edit season, first_egg, :failed(0), 100)
+  expect enter_outcome(edit season, first_egg, :failed(0), 99) fails :outcome_after_today
+}

@@ -71,6 +71,11 @@ fn explain(refusal: Refusal) -> Text {
     :same_name(name) => "The name “{name}” is already in use."
     :in_use(egg) => "{words.egg_name(planner.saved, egg)} has a spell here. Move it first."
     :outcome_out_of_reach => "That doesn’t fit the day on which the egg hatched or failed."
+    :outcome_after_today => "A hatch or failure can’t be entered for a day after today."
+    :too_young_to_hatch(age) => {
+      days = age.with_noun("day", "days")
+      "An egg can’t hatch at {days} old, which is less than half the shortest incubation."
+    }
     :gone | :unknown_place => "This has been changed in another tab. Cancel, and start again."
   }
 }
