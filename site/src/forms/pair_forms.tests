@@ -49,6 +49,43 @@ test "a clutch's dates have to start with its first egg, and be in order" {
   expect tab.is_disabled("Undo")
 }
 
+test "an egg that has hatched can't be blanked or left out of its clutch, and is named" {
+  tab = open_page()
+  for (field, text, egg) in [
+    ("Egg 1b was laid", "", "Juniper 1b"),
+    ("Eggs in the full clutch", "1", "Juniper 1b"),
+    ("Egg 1a was laid", "", "Juniper 1a"),
+  ] {
+    select(tab, "Juniper 1b", 0)
+    tab.click("Laying dates")
+    tab.type(field, text)
+    tab.click("Save")
+    expect tab.texts(css("dialog .alert"))
+      == ["{egg} has a hatch or failure entered, which would be lost. Take that back first."]
+    tab.click("Cancel")
+    expect tab.is_visible("laid Jan 29 · hatched Feb 28") and tab.is_disabled("Undo")
+  }
+}
+
+test "an egg with no outcome can be blanked, and a clutch with a failed egg can be deleted" {
+  tab = open_page()
+  select(tab, "Willow 1a", 0)
+  tab.click("Hatched or failed")
+  tab.type("Outcome", "It failed")
+  tab.click("Save")
+  tab.click("Laying dates")
+  tab.type("Egg 1b was laid", "")
+  tab.click("Save")
+  expect layings(tab, "Willow")[..2] == ["laid Feb 7", "expected Feb 10"]
+
+  tab.click("Laying dates")
+  tab.type("Egg 1a was laid", "")
+  tab.click("Save")
+  expect tab.has_text(css("dialog .alert"), "Willow 1a has a hatch or failure entered")
+  tab.click("Delete")
+  expect layings(tab, "Willow") == []
+}
+
 test "only a pair's latest clutch can be deleted, and it's then projected again" {
   tab = open_page()
   select(tab, "Juniper 1a", 0)
