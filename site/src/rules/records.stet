@@ -40,10 +40,13 @@ pub fn enter_clutch(edit season: Season, pair: Int, clutch: Size, days: [Day], s
     (id.pair == pair and id.clutch == clutch) or season.entry(id) == (old season).entry(id)
   }
 
-  // A hatch or a failure that was entered stays on its day.
+  // A hatch or a failure that was entered is never lost, and stays on its day.
   claim every id: EggId {
-    if (old season).entry(id) is some(before) and season.entry(id) is some(after) {
-      has_same_ending(before, after)
+    if (old season).entry(id) is some(before) {
+      match season.entry(id) {
+        some(after) => has_same_ending(before, after)
+        none => before.outcome is :developing
+      }
     }
   }
 
