@@ -13,7 +13,6 @@ It runs in the browser with no server, and saves there. It's written in Stet, wh
 
 The brief doesn't settle these. Each says what the page does today.
 
-5. **Should dropping a hatched egg ask first?** Blanking an egg's laying date, or making its clutch smaller, drops its hatch or failure without a warning. Undo brings it back.
 6. **Should a late egg hold its room for tomorrow?** It doesn't, so its incubator "has room" for a move tomorrow, and the overflow shows only on that day.
 7. **Do the calendar's tips need a way in from the keyboard?** Only the pointer shows how many are in a foster nest, the exact dates of a count, and a chick's dates in the pens. An overflow is also listed in words.
 
@@ -52,6 +51,7 @@ An egg is late when its laying is entered, no hatch or failure is, and its due d
 ## Hatches and failures
 
 - The outcome form refuses a hatch or failure after today, and a hatch at less than half the shortest incubation. Only that form checks: a season that already holds one still opens, and correcting a laying date or the timings can still leave a hatch that early.
+- An egg's laying date can't be blanked, nor its clutch made too small for it, while it has a hatch or failure. **It's still an egg**, in the outcome form, takes that back. Deleting a whole clutch or pair does drop its outcomes.
 - A laying may be entered for a future day, as that's how a season is planned ahead.
 
 ## How the brief was read
@@ -106,7 +106,7 @@ That each place exists is also checked at run time, whenever a season is opened 
 
 The order of the problems, that days in a row make one problem, and which eggs an overflow names are only tested.
 
-**Records and the diary.** It's proved that entering a clutch or a hatch records it and changes no other clutch's entries, that correcting a laying date leaves a hatch or failure on its day, and that deleting a clutch or a pair touches no other's entries or plans, but for the clutches projected from it (records.stet). A laid egg's hatch or failure is accepted exactly when it's no later than today and, if it's a hatch, at half the shortest incubation or more. That a good clutch is accepted, or its deletion, is only tested. The diary's list is proved to be in order, to have every move, to have under today each laid egg with no outcome that has fallen due, and to have nothing that's untrue (agenda.stet). That it has each laying and hatch is only tested.
+**Records and the diary.** It's proved that entering a clutch or a hatch records it and changes no other clutch's entries, that correcting a clutch never loses a hatch or a failure, and leaves each on its day, and that deleting a clutch or a pair touches no other's entries or plans, but for the clutches projected from it (records.stet). A laid egg's hatch or failure is accepted exactly when it's no later than today and, if it's a hatch, at half the shortest incubation or more. That a good clutch is accepted, or its deletion, is only tested, and so is the reason that a refusal gives. The diary's list is proved to be in order, to have every move, to have under today each laid egg with no outcome that has fallen due, and to have nothing that's untrue (agenda.stet). That it has each laying and hatch is only tested.
 
 Everything else is only tested: the forms, the checks on names and dates, starting a new season, what happens with two tabs, undo, saving, and all that's drawn. The calendar's tests measure its bars in Chromium, and compare them with dates that were worked out by hand.
 

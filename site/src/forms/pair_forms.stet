@@ -48,6 +48,15 @@ pub view ClutchForm(pair: Int, clutch: Size) {
 
   fn save() {
     count = @size else return editor.object("Enter how many eggs the clutch will have.")
+
+    // This comes first, so that the egg is named wherever it is in the clutch.
+    for number, date in @dates {
+      egg = EggId { pair, clutch, number }
+      if date is none and planner.saved.has_outcome(egg) {
+        return editor.refuse(:would_lose_outcome(egg))
+      }
+    }
+
     days: List<Day> = @dates[..count].filter_map(date => date?.day_number())
     if days.is_empty() {
       return editor.object("Enter the day that the first egg was laid.")

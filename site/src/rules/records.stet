@@ -5,7 +5,7 @@ import ./journey { Place }
 import ./projection { all_eggs, find_egg }
 import ./season { LaidEgg, Laying, Pair, Season }
 import ./soundness { Refusal }
-import ./species { ClutchSize, Species }
+import ./species { ClutchSize, Species, largest_clutch }
 
 pub fn unused_id<T>(taken: Map<Int, T>) -> Int {
   claim not taken.has(result)
@@ -61,6 +61,11 @@ pub fn enter_clutch(edit season: Season, pair: Int, clutch: Size, days: [Day], s
   claim every id: Int {
     season.is_finished(id)
       == ((old season).is_finished(id) and not (succeeds and id == pair and is_another_egg))
+  }
+
+  for number in days.size..largest_clutch {
+    dropped = EggId { pair, clutch, number }
+    if season.has_outcome(dropped) { fail Refusal.would_lose_outcome(dropped) }
   }
 
   edit birds = season.pairs.get(pair) else fail Refusal.gone

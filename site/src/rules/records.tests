@@ -95,3 +95,17 @@ test "an egg can hatch at just half the shortest incubation, and fail on the day
   enter_outcome(edit season, first_egg, :failed(0), 100)
   expect enter_outcome(edit season, first_egg, :failed(0), 99) fails :outcome_after_today
 }
+
+test "a clutch can't be cut short of an egg that has failed" {
+  var season = one_pair()
+  enter_clutch(edit season, 1, 0, [100, 102, 104], 3)
+  enter_outcome(edit season, EggId { ..first_egg, number: 2 }, :failed(1), 105)
+  for size in [1, 3] {
+    expect enter_clutch(edit season, 1, 0, [100], size) fails :would_lose_outcome(EggId {
+      number: 2,
+      ..,
+    })
+  }
+
+  expect laying_days(season)[..3] == [100, 102, 104]
+}

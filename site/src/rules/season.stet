@@ -53,6 +53,10 @@ pub fn Season.entry(self, id: EggId) -> LaidEgg? {
   laying.eggs.get(id.number)
 }
 
+pub fn Season.has_outcome(self, id: EggId) -> Bool {
+  @entry(id) is some(entry) and entry.outcome is not :developing
+}
+
 pub fn Season.pair(self, id: Int) -> Pair { @pairs.get(id) else panic("there's no such pair") }
 
 pub fn Season.is_finished(self, pair: Int) -> Bool { @pairs.get(pair)?.is_finished == true }

@@ -15,6 +15,7 @@ pub type Refusal =
   | in_use(by: EggId)
   // The egg would have hatched or failed before it was laid, or impossibly long after.
   | outcome_out_of_reach
+  | would_lose_outcome(of: EggId)
   | outcome_after_today
   | too_young_to_hatch(age: Int)
   // What was being changed has been changed in another tab.

@@ -30,6 +30,8 @@ pub fn close() { @current = none }
 
 pub fn object(reason: Str) { @objection = reason }
 
+pub fn refuse(refusal: Refusal) { object(explain(refusal)) }
+
 // Makes a change and closes the form, or else leaves it open and says why.
 pub fn submit(change: fn(edit Season) fails Refusal) {
   var season = copy planner.saved
@@ -39,7 +41,7 @@ pub fn submit(change: fn(edit Season) fails Refusal) {
     planner.enter(season)
     close()
   } catch refusal {
-    object(explain(refusal))
+    refuse(refusal)
   }
 }
 
@@ -71,6 +73,10 @@ fn explain(refusal: Refusal) -> Text {
     :same_name(name) => "The name “{name}” is already in use."
     :in_use(egg) => "{words.egg_name(planner.saved, egg)} has a spell here. Move it first."
     :outcome_out_of_reach => "That doesn’t fit the day on which the egg hatched or failed."
+    :would_lose_outcome(egg) => {
+      name = words.egg_name(planner.saved, egg)
+      "{name} has a hatch or failure entered, which would be lost. Take that back first."
+    }
     :outcome_after_today => "A hatch or failure can’t be entered for a day after today."
     :too_young_to_hatch(age) => {
       days = age.with_noun("day", "days")
