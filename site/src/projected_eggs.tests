@@ -164,3 +164,16 @@ test "a finished pair stays so when it's renamed, but not in a new season" {
   tab.click("Start the season")
   expect tab.texts(css("[aria-label=Osier] .hint")) == ["Press + when the first egg is laid."]
 }
+
+test "on a phone, the mark stays beside the pair's name as the days scroll" {
+  tab = open_page()
+  switch_mark(tab, "Willow")
+  tab.resize(390, 800)
+  tab.reload()
+  wait(100ms)
+  (name, mark) = (
+    tab.bounding_box(css("[aria-label=Willow] header .lane-name")),
+    tab.bounding_box(css(".finished")),
+  )
+  expect name.x + name.width <= mark.x and mark.x + mark.width <= 390.0
+}

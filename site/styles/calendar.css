@@ -54,6 +54,7 @@ header.lane { min-height: 1.75rem }
 .lane-name small { color: var(--muted-foreground); font-size: 0.75rem }
 
 .hint { align-self: center; margin: 0 0.75rem; color: var(--muted-foreground); font-style: italic }
+.finished { position: sticky; left: calc(var(--names) + 0.75rem); justify-self: start }
 .track { position: relative; overflow-x: clip }
 
 .lanes {

@@ -16,7 +16,7 @@ pub view PairLanes(id: Int, pair: Pair, days: Span) {
         <AddButton label="Enter {pair.name}’s next clutch" opens={:clutch(id, pair.layings.size)}/>
       </div>
       if pair.is_finished {
-        <p class="hint">"Finished laying"</p>
+        <p class="hint finished">"Finished laying"</p>
       } else if pair.layings.is_empty() {
         <p class="hint">"Press + when the first egg is laid."</p>
       }
