@@ -9,13 +9,6 @@ It runs in the browser with no server, and saves there. It's written in Stet, wh
     stet prove
     stet release        # writes the site to site/dist
 
-## Questions for the owner
-
-The brief doesn't settle these. Each says what the page does today.
-
-6. **Should a late egg hold its room for tomorrow?** It doesn't, so its incubator "has room" for a move tomorrow, and the overflow shows only on that day.
-7. **Do the calendar's tips need a way in from the keyboard?** Only the pointer shows how many are in a foster nest, the exact dates of a count, and a chick's dates in the pens. An overflow is also listed in words.
-
 ## Using it
 
 The first visit shows a made-up season with two problems to solve. **Season** starts your own or downloads it, and **Open** reads a download back.
@@ -25,6 +18,8 @@ The first visit shows a made-up season with two problems to solve. **Season** st
 3. **Click an egg's bar** on the day of a move, and choose where it goes. The fosters that suit it light up, and the others say why they don't.
 4. **Drag a cut** to change its day, or focus it and use the arrows. The projected clutches and the counts follow as you drag.
 5. Enter each hatch or failure. **Hatching** lists the fosters that will be ready for each egg, and **Diary** prints the work day by day.
+
+The calendar's tips need the pointer. Only they show how many are in a foster nest, the exact dates of a count, and a chick's dates in the pens. An overflow is also listed in words.
 
 The last 200 changes can be undone, until the page is reloaded, or another tab changes the season. A form that's left open can't be saved once another tab has changed what it shows.
 
@@ -45,7 +40,7 @@ An egg is late when its laying is entered, no hatch or failure is, and its due d
 
 - Its bar runs through today, and grows as the date changes. **It stops at 150 days old.**
 - On those days it's in its last planned place, counts there, and can be moved as on any other day. If a move was planned for an age past its due dates, as can happen when the timings are shortened, it's made when the bar reaches that age.
-- Its hatching window is its bar's last day alone. It holds no room in an incubator for tomorrow.
+- Its hatching window is its bar's last day alone. It holds no room in an incubator for tomorrow, so an overflow with it shows only on the day.
 - No foster pair is suggested for it, but one can be chosen by hand.
 
 ## Hatches and failures
@@ -59,9 +54,9 @@ An egg is late when its laying is entered, no hatch or failure is, and its due d
 These are choices that the brief left open, and a keeper should check them.
 
 - **Age.** An egg is 0 days old on the day it's laid. It spends the day of a move in its new place. Moves are planned by age, so they shift with a projected or corrected laying date.
-- **Removal.** A clutch is removed from the day that its parents' nest stays empty, whether its eggs were moved or failed. If one may hatch there, nothing is projected. That goes for an egg of an earlier clutch too, unless its bar ended before this clutch began. Projected eggs can be planned for, and count everywhere.
+- **Removal.** A clutch is removed from the day that its parents' nest stays empty, whether its eggs were moved or failed. If one may hatch there, nothing is projected. That goes for a laid egg of an earlier clutch too, unless its bar ended before this clutch began. Projected eggs can be planned for, and count everywhere.
 - **Readiness** is a range of days of a foster pair's own sitting. Each entry is one sitting.
-- **Room** in a nest means room on every day from the move to the end of that sitting. A chick stays, and counts. The fosters' own eggs don't.
+- **Room** in a nest means room on every day from the move to the end of that sitting. A chick stays, and counts. The fosters' own eggs don't. A nest overflows only while its fosters sit.
 - **Counts allow for the worst.** An egg keeps its place to the end of its window, and its chick is counted from the start of it. Only a chick from an incubator needs a pen.
 - **The keeper decides.** An unsuitable foster or a full incubator can still be chosen, and is listed as a problem.
 - A season's laying and sitting dates have to be within a year of each other, which catches a mistyped year.
@@ -95,7 +90,7 @@ That each place exists is also checked at run time, whenever a season is opened 
 
 - Removing a clutch takes each of its eggs from the parents from that day on. If that's no later than the first day on which one may hatch, the clutch counts as removed, once any older egg has left the nest too.
 - The day of removal, and whether and when the pair lays again, are as given above and by the timings. That's never while an egg of the clutch is still to be laid, or an egg of any of their clutches is still to be under them.
-- A full clutch is projected from that day, with its eggs spaced and due by the timings, and so on until the pair doesn't lay again. The awaited eggs of a half-laid clutch follow its newest.
+- A full clutch is projected from that day, with its eggs spaced and due by the timings, and so on until the pair doesn't lay again. The awaited eggs of the latest clutch follow its newest, unless the pair has finished.
 - A pair that's finished laying has no projected egg, nor does a clutch that's followed by an entered one. Marking a pair changes no laid egg, plan or other pair. Entering a clutch clears the mark exactly when it adds a laid egg, and a new season has no marks (records.stet).
 
 **Overflows and other problems.** It's proved that (occupancy.stet, problems.stet):
