@@ -56,7 +56,7 @@ pub fn enter_clutch(edit season: Season, pair: Int, clutch: Size, days: [Day], s
       or season.journey(id) == (old season).journey(id)
   }
 
-  // A pair is no longer finished once it has laid another egg. Nothing else changes a mark.
+  // A pair is no longer finished once it has laid another egg. A correction changes no mark.
   spec is_another_egg = (old season).entry(EggId { pair, clutch, number: days.size - 1 }) is none
   claim every id: Int {
     season.is_finished(id)
