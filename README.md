@@ -23,11 +23,23 @@ The calendar's tips need the pointer. Only they show how many are in a foster ne
 
 The last 200 changes can be undone, until the page is reloaded, or another tab changes the season. A form that's left open can't be saved once another tab has changed what it shows.
 
+## Matching fosters
+
+**Match fosters**, on Hatching, proposes a whole plan. It follows any change to the season or the date, and nothing moves until it's accepted. Accepting makes ordinary moves, and one undo takes them all back.
+
+- **Which eggs.** An egg takes part if it has no outcome, isn't late, and is planned to be in an incubator on every day of its hatching window. A projected egg does too, unless its expected day has passed. Every other egg keeps its plan, and its room in any nest.
+- **Marks.** In Hatching, an egg with no outcome can be marked *foster first* or *hand-rear*. A hand-rear egg takes no part, but can still be fostered by hand. A mark stays with its egg as the plan does, so it comes back with a hidden egg or when an outcome is taken back, and goes when the egg is deleted.
+- **Who gets a nest.** A pair can take an egg if it would be suggested for a move on the day that the window opens, with the other proposed eggs counted too. The eggs are ranked: foster first, then laid before projected, then by first due date, then in the calendar's order. Going down the ranks, an egg is chosen if it and those chosen so far can all have nests, however they're shuffled.
+- **Which nest.** Going down again, each chosen egg gets the pair whose sitting ends soonest, of those that still leave nests for the rest. Ties go by the calendar's order.
+- **Which day.** The keeper sets how many days before its window an egg should move, from 0 to 30. That's saved with the season, is 3 in a new one, and never changes who goes where. Moves are planned earliest window first, with ties in the calendar's order, each on the first day from then on which its pair would be suggested. It's never before today or the egg's laying, nor on or before the last day that its bar has under parents or fosters.
+- **What it shows.** Each move, each egg that's left over with the pairs that are ready for it but full, and the most chicks in the pens from today on, before and after. With no move to propose, it says why.
+
 ## Eggs that never come
 
 - While a later clutch is entered, an earlier clutch's awaited eggs are off the calendar, and count for nothing. Deleting the later clutch brings them back, with their plans.
-- From the day after its expected day, a projected egg is listed under Needs attention. It keeps its dates and still counts, and is never overdue. Once its due dates are over too, Hatching says "Not laid" in place of its fosters.
+- From the day after its expected day, a projected egg is listed under Needs attention. If an entered clutch awaits it, that also says that the clutch can be made smaller. The egg keeps its dates and still counts, and is never overdue. Once its due dates are over too, Hatching says "Not laid" in place of its fosters.
 - A pair can be marked as **finished laying**, from its name in the calendar or from one of its projected eggs. It then has no projected or awaited eggs, and its laid eggs are unchanged. Taking the mark off, from its name, brings the others back with their plans.
+- Hidden eggs don't stop a place from being deleted. They come back without their moves to it.
 - Entering another laid egg, in any of the pair's clutches, clears the mark, and so does a new season. Correcting a date doesn't.
 
 ## Due and late eggs
