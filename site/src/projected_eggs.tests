@@ -69,6 +69,25 @@ test "a projected egg needs attention from the day after it was expected" {
   expect tab.texts(css(".totals dd")) == ["8", "6", "2", "0"]
 }
 
+const still_awaited =
+  "The egg was expected. Enter its laying, make the clutch smaller, or mark the pair as finished."
+
+test "only an entered clutch's awaited egg says that the clutch can be made smaller" {
+  tab = open_page()
+  tab.click("Enter Willow’s next clutch")
+  tab.click("Save")
+  wait(24h * 12)
+  expect listed_as(tab, still_awaited) == ["Mar 4: Willow 2b"]
+  expect listed_as(tab, not_laid) == ["Mar 12: Sorrel 2a"]
+
+  tab.click(css(".problems button", text: "Willow 2b"))
+  tab.click("It’s been laid")
+  tab.type("Eggs in the full clutch", "1")
+  tab.click("Save")
+  expect listed_as(tab, still_awaited) == []
+  expect layings(tab, "Willow")[2..] == ["laid Mar 1"]
+}
+
 test "a projected egg is never called overdue, or asked for a hatch" {
   skip_to("2027-04-30")
   tab = open_season(example_season(day("2027-03-01")))

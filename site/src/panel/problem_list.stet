@@ -1,7 +1,7 @@
 // Problems in words, each with buttons that lead to the eggs it's about.
 import ../chips { EggChip }
 import ../rules/occupancy { capacity }
-import ../rules/problems { Problem, Trouble }
+import ../rules/problems { Problem }
 import ../rules/season { Season }
 import ../state/planner
 import ../words
@@ -11,7 +11,7 @@ pub view ProblemList(problems: [Problem]) {
     for i, problem in problems key i {
       <li>
         <b>{words.dates(problem.span)}</b>
-        <p>{describe(planner.season, problem.trouble)}</p>
+        <p>{describe(planner.season, problem)}</p>
         <div class="chips">
           for egg in problem.eggs {
             <EggChip id={egg.id} day={egg.span.first}/>
@@ -22,8 +22,8 @@ pub view ProblemList(problems: [Problem]) {
   </ul>
 }
 
-fn describe(season: Season, trouble: Trouble) -> Text {
-  match trouble {
+fn describe(season: Season, problem: Problem) -> Text {
+  match problem.trouble {
     :overflow(site, peak) => {
       load = match site {
         :incubator(_) => peak.with_noun("egg", "eggs")
@@ -36,6 +36,8 @@ fn describe(season: Season, trouble: Trouble) -> Text {
     :cold_nest(id) => "{season.foster(id).name} won’t be sitting, so the egg would go cold."
     :early_hatch(id) => "The egg may hatch before {season.foster(id).name} is ready for a chick."
     :overdue => "The egg is overdue. Enter whether it hatched or failed."
+    :not_laid if problem.eggs.all(egg => season.has_entered_clutch(egg.id)) =>
+      "The egg was expected. Enter its laying, make the clutch smaller, or mark the pair as finished."
     :not_laid => "The egg was expected. Enter its laying, or mark the pair as finished."
   }
 }

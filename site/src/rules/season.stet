@@ -53,6 +53,11 @@ pub fn Season.entry(self, id: EggId) -> LaidEgg? {
   laying.eggs.get(id.number)
 }
 
+// Whether the egg's clutch has been begun, though this egg may still be awaited.
+pub fn Season.has_entered_clutch(self, id: EggId) -> Bool {
+  @pairs.get(id.pair) is some(pair) and id.clutch < pair.layings.size
+}
+
 pub fn Season.has_outcome(self, id: EggId) -> Bool {
   @entry(id) is some(entry) and entry.outcome is not :developing
 }
