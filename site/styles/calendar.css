@@ -135,15 +135,17 @@ header.lane { min-height: 1.75rem }
   font-size: 0.72rem;
 }
 
+/* A name has its spell's fill behind it, so that the window's stripes only show round it. */
 .spell span {
   z-index: 1;
   overflow: hidden;
-  padding-left: 0.45rem;
+  margin-left: 0.3rem;
+  padding-inline: 0.15rem 1px;
+  border-radius: 2px;
+  background: inherit;
+  line-height: 1.22;
   text-overflow: ellipsis;
-  text-shadow: 0 0 2px var(--fill), 0 0 2px var(--fill), 0 0 3px var(--fill);
 }
-
-.projected .spell span { text-shadow: none }
 
 .projected .spell {
   border: 1px dashed color-mix(in srgb, var(--ink) 55%, transparent);
