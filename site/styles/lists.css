@@ -23,6 +23,8 @@ button.chip { background: var(--sheet) }
 button.chip:hover { border-color: var(--primary-text); color: var(--primary-text) }
 
 .hatch-list .paging { margin-top: 0.5rem }
+.mark { width: 8rem; height: 1.625rem; min-height: 0; padding-block: 0; border-color: var(--rule); color: var(--muted-foreground); font-size: 0.8rem }
+.mark.marked { border-color: var(--primary-text); background-color: var(--selected); color: var(--primary-text); font-weight: 600 }
 
 .diary > header { margin-bottom: 0.75rem }
 

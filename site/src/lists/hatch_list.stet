@@ -26,6 +26,7 @@ pub view HatchList() {
     data_table.column("due", "Due"),
     data_table.column("place", "Planned to hatch", has_data: false),
     data_table.column("fosters", "Fosters that suit", cell_class: "wrap", has_data: false),
+    data_table.column("mark", "Mark", has_data: false),
   ]
 
   live table = data_table.table(@rows, row => row.name, @columns, default_sort: "due")
@@ -54,11 +55,28 @@ view Cell(egg: Egg, field: Str) {
     "laid" => "{words.laying(egg)}"
     "due" => "{words.dates(egg.due)}"
     "place" => <HatchingPlaces egg={egg} window={window}/>
+    "mark" => <MarkPicker egg={egg.id}/>
     "fosters" if egg.is_late() => <span class="danger">"Overdue"</span>
     // Any move would be in the past.
     "fosters" if egg.due.last < planner.today => <span class="muted">"Not laid"</span>
     else => <ReadyFosters egg={egg} arrival={arrival}/>
   }
+}
+
+view MarkPicker(egg: EggId) {
+  live mark = planner.season.marks.get(egg)
+
+  <select
+    class="mark"
+    class.marked={@mark is not none}
+    aria-label="Mark for {words.egg_name(planner.season, egg)}"
+    value={@mark}
+    on.change={planner.mark(egg, value)}
+  >
+    <option value="">"No mark"</option>
+    <option value="foster_first">"Foster first"</option>
+    <option value="hand_rear">"Hand-rear"</option>
+  </select>
 }
 
 view HatchingPlaces(egg: Egg, window: Span) {

@@ -111,3 +111,29 @@ test "the later pages can still be reached once a hatch has made the list shorte
   expect tab.texts(css("tbody td:nth-child(1)"))
     == ["Pair 22 1a", "Pair 23 1a", "Pair 24 1a", "Pair 25 1a", "Pair 26 1a"]
 }
+
+test "a mark is saved, and can be changed, taken off and undone" {
+  tab = open_page()
+  tab.click("Hatching")
+  tab.type("Mark for Willow 1b", "Foster first")
+  tab.type("Mark for Willow 2a", "Foster first")
+  tab.type("Mark for Willow 2a", "Hand-rear")
+  tab.type("Mark for Willow 1b", "No mark")
+  expect tab.value("Mark for Willow 1b") == ""
+  tab.click("Undo")
+  expect tab.value("Mark for Willow 1b") == "foster_first"
+  tab.reload()
+  tab.click("Hatching")
+  expect tab.value("Mark for Willow 1b") == "foster_first"
+  expect tab.value("Mark for Willow 2a") == "hand_rear"
+  expect tab.count(css(".marked")) == 2
+}
+
+test "a hand-rear egg can still be fostered by hand" {
+  tab = open_page()
+  tab.click("Hatching")
+  tab.type("Mark for Willow 1b", "Hand-rear")
+  tab.click("Give Willow 1b to Tule")
+  expect tab.texts(css("tbody tr:nth-of-type(2) td:nth-child(4) .chip")) == ["Tule"]
+  expect tab.value("Mark for Willow 1b") == "hand_rear"
+}

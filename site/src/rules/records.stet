@@ -3,7 +3,7 @@ import ./days { Day }
 import ./egg { Age, EggId, Outcome }
 import ./journey { Place }
 import ./projection { all_eggs, find_egg }
-import ./season { LaidEgg, Laying, Pair, Season }
+import ./season { LaidEgg, Laying, Mark, Pair, Season }
 import ./soundness { Refusal }
 import ./species { ClutchSize, Species, largest_clutch }
 
@@ -50,10 +50,15 @@ pub fn enter_clutch(edit season: Season, pair: Int, clutch: Size, days: [Day], s
     }
   }
 
-  // An egg keeps its plan, unless the clutch no longer has that egg.
+  // An egg keeps its plan and its mark, unless the clutch no longer has that egg.
   claim every id: EggId {
     (id.pair == pair and id.clutch == clutch and id.number >= size)
       or season.journey(id) == (old season).journey(id)
+  }
+
+  claim every id: EggId {
+    spec is_dropped = succeeds and id.pair == pair and id.clutch == clutch and id.number >= size
+    season.marks.get(id) == if is_dropped { none } else { (old season).marks.get(id) }
   }
 
   // A pair is no longer finished once it has laid another egg. A correction changes no mark.
@@ -83,9 +88,13 @@ pub fn enter_clutch(edit season: Season, pair: Int, clutch: Size, days: [Day], s
     birds.layings[clutch] = laying
   }
 
-  season.journeys.retain(
-    (id, _) => not (id.pair == pair and id.clutch == clutch and id.number >= size)
-  )
+  forget_eggs(edit season, id => id.pair == pair and id.clutch == clutch and id.number >= size)
+}
+
+// Eggs that are deleted leave no plan or mark for later ones to inherit.
+fn forget_eggs(edit season: Season, is_deleted: fn(EggId) -> Bool) {
+  season.journeys.retain((id, _) => not is_deleted(id))
+  season.marks.retain((id, _) => not is_deleted(id))
 }
 
 // A hatch or a failure was seen on a certain day, and stays there when the laying date is mended.
@@ -158,16 +167,34 @@ pub fn mark_finished(edit season: Season, pair: Int, is_finished: Bool) {
   birds.is_finished = is_finished
 }
 
+pub fn mark_egg(edit season: Season, egg: EggId, mark: Mark?) {
+  claim identical(season, Season { ..old season, marks: season.marks })
+  claim every id: EggId {
+    season.marks.get(id) == if id == egg { mark } else { (old season).marks.get(id) }
+  }
+
+  match mark {
+    some(chosen) => season.marks[egg] = chosen
+    none => season.marks.retain((id, _) => id != egg)
+  }
+}
+
 spec fn is_untouched(id: EggId, after: Season, before: Season) -> Bool {
-  after.entry(id) == before.entry(id) and after.journey(id) == before.journey(id)
+  after.entry(id) == before.entry(id)
+    and after.journey(id) == before.journey(id)
+    and after.marks.get(id) == before.marks.get(id)
+}
+
+spec fn is_forgotten(id: EggId, season: Season) -> Bool {
+  season.entry(id) is none and not season.journeys.has(id) and not season.marks.has(id)
 }
 
 // Only the latest can be deleted, so that no egg is ever renumbered.
 pub fn delete_clutch(edit season: Season, pair: Int, clutch: Size) {
-  // It goes with its plans, and with those for the clutches that were projected from it.
+  // It goes with its plans and marks, and with those for the clutches that were projected from it.
   claim every id: EggId {
     if succeeds and id.pair == pair and id.clutch >= clutch {
-      season.entry(id) is none and not season.journeys.has(id)
+      is_forgotten(id, season)
     } else {
       is_untouched(id, season, old season)
     }
@@ -176,20 +203,16 @@ pub fn delete_clutch(edit season: Season, pair: Int, clutch: Size) {
   edit birds = season.pairs.get(pair) else fail Refusal.gone
   if clutch + 1 != birds.layings.size { fail Refusal.gone }
   birds.layings.truncate(clutch)
-  season.journeys.retain((id, _) => id.pair != pair or id.clutch < clutch)
+  forget_eggs(edit season, id => id.pair == pair and id.clutch >= clutch)
 }
 
 pub fn delete_pair(edit season: Season, pair: Int) {
   claim every id: EggId {
-    if id.pair == pair {
-      season.entry(id) is none and not season.journeys.has(id)
-    } else {
-      is_untouched(id, season, old season)
-    }
+    if id.pair == pair { is_forgotten(id, season) } else { is_untouched(id, season, old season) }
   }
 
   season.pairs.retain((id, _) => id != pair)
-  season.journeys.retain((id, _) => id.pair != pair)
+  forget_eggs(edit season, id => id.pair == pair)
 }
 
 pub fn delete_place(edit season: Season, place: Place, today: Int) {
@@ -251,9 +274,16 @@ pub fn delete_place(edit season: Season, place: Place, today: Int) {
 // A season with no eggs. Foster pairs are never kept, since each one stands for a single sitting.
 pub fn next_season(last: Season, keeps_pairs: Bool) -> Season {
   claim every _, pair in result.pairs { not pair.is_finished }
+  claim result.marks.is_empty()
 
-  if not keeps_pairs { return Season { species: last.species } }
+  if not keeps_pairs { return Season { species: last.species, marks: Map() } }
   pairs =
     Map.of(last.pairs.keys(), id => (id, Pair { name: last.pair(id).name, is_finished: false }))
-  Season { species: last.species, pairs, incubators: copy last.incubators, pen_room: last.pen_room }
+  Season {
+    species: last.species,
+    pairs,
+    incubators: copy last.incubators,
+    pen_room: last.pen_room,
+    marks: Map(),
+  }
 }

@@ -1,4 +1,6 @@
-import ./fixtures { first_egg, next_clutchs_egg, one_pair, one_pair_laying_again, today }
+import ./fixtures {
+  first_egg, next_clutchs_egg, one_pair, one_pair_laying_again, second_egg, today,
+}
 import ./moves { moved }
 import ./projection { find_egg }
 import ./soundness { verify }
@@ -50,6 +52,34 @@ test "deleted eggs leave no plans for later ones to inherit" {
   season = with_next_egg_planned()
   delete_pair(edit season, 1)
   expect season.journeys.is_empty()
+}
+
+fn with_marks() -> Season {
+  var season = one_pair_laying_again()
+  for egg in [first_egg, second_egg, next_clutchs_egg] { mark_egg(edit season, egg, :hand_rear) }
+  season
+}
+
+test "a mark outlasts its egg's being hidden, laid, redated or hatched" {
+  var season = with_marks()
+  mark_finished(edit season, 1, true)
+  enter_clutch(edit season, 1, 1, [126], 2)
+  enter_clutch(edit season, 1, 0, [99, 101], 2)
+  enter_outcome(edit season, first_egg, :hatched(30), 130)
+  expect season.marks == with_marks().marks
+}
+
+test "deleted eggs leave no marks for later ones to inherit" {
+  var season = with_marks()
+  enter_clutch(edit season, 1, 0, [100], 1)
+  expect season.marks.keys() == [first_egg, next_clutchs_egg]
+  delete_clutch(edit season, 1, 0)
+  expect season.marks.is_empty()
+
+  season = with_marks()
+  delete_pair(edit season, 1)
+  expect season.marks.is_empty()
+  expect next_season(with_marks(), true).marks.is_empty()
 }
 
 fn laying_days(season: Season) -> List<Int> { all_eggs(season, today).map(egg => egg.laid) }

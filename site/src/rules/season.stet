@@ -27,6 +27,9 @@ pub fn Pair.is_done_with(self, clutch: Size) -> Bool { @is_finished or clutch + 
 pub type Room = Int where 0 <= it <= 999, "Enter a number from 0 to 999."
 pub data Incubator { name: Text, room: Room }
 
+// What the keeper wants for an egg when all of them are matched to fosters.
+pub type Mark = foster_first | hand_rear
+
 pub data Season {
   species: Species,
   is_example: Bool = false,
@@ -40,6 +43,8 @@ pub data Season {
   // Journeys are kept apart from laying dates, so that a projected egg can be planned for, and
   // keeps its plan when it's laid. An egg that has none stays with its parents.
   journeys: Map<EggId, Journey> = Map(),
+  // Marks are kept in the same way, and for as long. Most eggs have none.
+  marks: Map<EggId, Mark> = Map(),
 }
 
 pub Season is Json

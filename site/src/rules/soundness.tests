@@ -39,3 +39,9 @@ test "a season that was saved before a pair could be marked is read, with none f
   expect not text.contains("is_finished")
   expect read_season(text) == one_pair()
 }
+
+test "a season that was saved before an egg could be marked is read, with no marks" {
+  text = json.encode(one_pair()).replace(`,"marks":[]`, "")
+  expect not text.contains("marks")
+  expect read_season(text) == one_pair()
+}

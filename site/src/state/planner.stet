@@ -10,8 +10,8 @@ import ../rules/journey { Place }
 import ../rules/moves { Move, moved, with_clutch_removed }
 import ../rules/problems { find_problems }
 import ../rules/projection { all_eggs }
-import ../rules/records { mark_finished }
-import ../rules/season { Season }
+import ../rules/records { mark_egg, mark_finished }
+import ../rules/season { Mark, Season }
 import ../rules/soundness { read_season, verify }
 
 pub var today = local_day()
@@ -69,6 +69,12 @@ pub fn remove_clutch(member: EggId, day: Int, place: Place) {
 pub fn finish_laying(pair: Int) {
   var changed = copy @saved
   mark_finished(edit changed, pair, true) catch _ { panic("there's no such pair") }
+  keep(changed)
+}
+
+pub fn mark(egg: EggId, chosen: Mark?) {
+  var changed = copy @saved
+  mark_egg(edit changed, egg, chosen)
   keep(changed)
 }
 
