@@ -1,11 +1,12 @@
 // A small season for the rules' tests. Its eggs hatch at 29 to 32 days, come 3 days apart, and are
 // replaced 14 days after they're removed.
+import random
 import ./egg { EggId }
 import ./foster { Foster }
 import ./journey { Place }
 import ./moves { Move, moved }
 import ./projection { all_eggs }
-import ./season { Incubator, LaidEgg, Laying, Pair, Season }
+import ./season { Incubator, LaidEgg, Laying, Mark, Pair, Season }
 import ./species { whooping_crane }
 
 // No egg is due yet on this day.
@@ -62,4 +63,50 @@ pub fn Step.in_season(self, season: Season, on: Int = today) -> (EggId, Move) {
 pub fn one_pair_laying_again() -> Season {
   season = moved(one_pair(), first_egg, :settle(110, :incubator(1)), today)
   moved(season, second_egg, :settle(110, :incubator(1)), today)
+}
+
+// A crowded season around `today`, in which most eggs are in incubators. Some are late, marked, or
+// kept warm under fosters for a while. Its ids aren't in the calendar's order.
+pub fn made_up_season(seed: u32) -> Season {
+  var rng = random.new(seed)
+  var season = Season { species: whooping_crane }
+  season.species.most_clutches = 2
+  for id in 1..=2 { season.incubators[id] = Incubator { name: "Incubator {id}", room: 3 } }
+  for id in [2, 3, 1] {
+    season.fosters[id] = Foster {
+      name: "Foster {id}",
+      began_sitting: today - 24 + 8 * rng.below(5),
+      ready_after: 12 + rng.below(12),
+      gives_up_after: 36 + 8 * rng.below(2),
+      room: 1 + rng.below(2),
+    }
+
+    laid = today - 34 + 2 * rng.below(19)
+    season.pairs[id] = Pair {
+      name: "Pair {id}",
+      layings: [Laying { eggs: [LaidEgg { laid }], awaited: rng.below(3) }],
+      is_finished: rng.below(4) == 0,
+    }
+
+    if edit season.pairs.get(id) is some(pair) and rng.below(4) > 0 {
+      pair.layings[0].eggs.push(LaidEgg { laid: laid + 2 * rng.below(2) })
+    }
+  }
+
+  // Removing the first clutches projects the second ones.
+  for clutch in 0..2 {
+    for egg in all_eggs(season, today).filter(it => it.id.clutch == clutch) {
+      if rng.below(8) == 0 { continue }
+      season = moved(season, egg.id, :settle(egg.laid + rng.below(8), :incubator(1)), today)
+      if rng.below(3) == 0 {
+        from = egg.laid + 12 + rng.below(18)
+        season = moved(season, egg.id, :settle(from, :foster(1 + rng.below(3))), today)
+        season = moved(season, egg.id, :settle(from + 1 + rng.below(9), :incubator(2)), today)
+      }
+
+      if Mark.all.get(rng.below(8)) is some(mark) { season.marks[egg.id] = mark }
+    }
+  }
+
+  season
 }
