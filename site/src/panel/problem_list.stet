@@ -36,8 +36,7 @@ fn describe(season: Season, problem: Problem) -> Text {
     :cold_nest(id) => "{season.foster(id).name} won’t be sitting, so the egg would go cold."
     :early_hatch(id) => "The egg may hatch before {season.foster(id).name} is ready for a chick."
     :overdue => "The egg is overdue. Enter whether it hatched or failed."
-    :not_laid if problem.eggs.all(egg => season.has_entered_clutch(egg.id)) =>
-      "The egg was expected. Enter its laying, make the clutch smaller, or mark the pair as finished."
+    :not_laid if problem.eggs.all(egg => season.has_entered_clutch(egg.id)) => "The egg was expected. Enter its laying, make the clutch smaller, or mark the pair as finished."
     :not_laid => "The egg was expected. Enter its laying, or mark the pair as finished."
   }
 }

@@ -69,9 +69,12 @@ pub fn one_pair_laying_again() -> Season {
 // kept warm under fosters for a while. Its ids aren't in the calendar's order.
 pub fn made_up_season(seed: u32) -> Season {
   var rng = random.new(seed)
-  var season = Season { species: whooping_crane }
+  var season = Season { species: whooping_crane, days_ahead: rng.below(31) }
   season.species.most_clutches = 2
-  for id in 1..=2 { season.incubators[id] = Incubator { name: "Incubator {id}", room: 3 } }
+  for id in 1..=2 {
+    season.incubators[id] = Incubator { name: "Incubator {id}", room: 3 }
+  }
+
   for id in [2, 3, 1] {
     season.fosters[id] = Foster {
       name: "Foster {id}",

@@ -3,7 +3,7 @@ import ./days { Day }
 import ./egg { Age, EggId, Outcome }
 import ./journey { Place }
 import ./projection { all_eggs, find_egg }
-import ./season { LaidEgg, Laying, Mark, Pair, Season }
+import ./season { LaidEgg, Laying, Mark, Pair, Season, usual_days_ahead }
 import ./soundness { Refusal }
 import ./species { ClutchSize, Species, largest_clutch }
 
@@ -276,14 +276,9 @@ pub fn next_season(last: Season, keeps_pairs: Bool) -> Season {
   claim every _, pair in result.pairs { not pair.is_finished }
   claim result.marks.is_empty()
 
-  if not keeps_pairs { return Season { species: last.species, marks: Map() } }
+  blank = Season { species: last.species, marks: Map(), days_ahead: usual_days_ahead }
+  if not keeps_pairs { return blank }
   pairs =
     Map.of(last.pairs.keys(), id => (id, Pair { name: last.pair(id).name, is_finished: false }))
-  Season {
-    species: last.species,
-    pairs,
-    incubators: copy last.incubators,
-    pen_room: last.pen_room,
-    marks: Map(),
-  }
+  Season { ..blank, pairs, incubators: copy last.incubators, pen_room: last.pen_room }
 }

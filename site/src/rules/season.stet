@@ -30,6 +30,9 @@ pub data Incubator { name: Text, room: Room }
 // What the keeper wants for an egg when all of them are matched to fosters.
 pub type Mark = foster_first | hand_rear
 
+pub type DaysAhead = Int where 0 <= it <= 30, "Enter a number of days from 0 to 30."
+pub const usual_days_ahead = 3
+
 pub data Season {
   species: Species,
   is_example: Bool = false,
@@ -45,6 +48,8 @@ pub data Season {
   journeys: Map<EggId, Journey> = Map(),
   // Marks are kept in the same way, and for as long. Most eggs have none.
   marks: Map<EggId, Mark> = Map(),
+  // How long before its hatching window a matched egg should go to its fosters.
+  days_ahead: DaysAhead = usual_days_ahead,
 }
 
 pub Season is Json

@@ -40,8 +40,8 @@ test "a season that was saved before a pair could be marked is read, with none f
   expect read_season(text) == one_pair()
 }
 
-test "a season that was saved before an egg could be marked is read, with no marks" {
-  text = json.encode(one_pair()).replace(`,"marks":[]`, "")
-  expect not text.contains("marks")
+test "a season that was saved before eggs could be matched is read, with no marks" {
+  text = json.encode(one_pair()).replace(`,"marks":[],"days_ahead":3`, "")
+  expect not text.contains("marks") and not text.contains("days_ahead")
   expect read_season(text) == one_pair()
 }
