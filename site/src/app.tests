@@ -25,6 +25,20 @@ test "on a phone, the calendar opens at today and nothing runs off the side" {
   }
 }
 
+test "the proposal and the marks fit a phone and a small laptop" {
+  set_time_limit(120s)
+  tab = open_page()
+  tab.click("Hatching")
+  tab.click("Match fosters")
+  for width in [390, 1024] {
+    tab.resize(width, 800)
+    sheet = tab.bounding_box(css(".hatch-list"))
+    for box in tab.bounding_boxes(css(".mark, .proposal :is(button, select)")) {
+      expect sheet.x < box.x and box.x + box.width < sheet.x + sheet.width
+    }
+  }
+}
+
 test "random clicking and typing never breaks the page" {
   set_time_limit(120s)
   open_page().run_random_steps(150)

@@ -8,11 +8,14 @@ import ../rules/egg { Egg, EggId }
 import ../rules/matching { suggested_fosters }
 import ../state/planner
 import ../words
+import ./match_panel { MatchPanel }
 
 data Row { id: EggId, name: Text, laid: Date, due: Date }
 pub Row is fields.Fields
 
 pub view HatchList() {
+  var is_matching = false
+
   live rows = planner.eggs.filter(egg => egg.outcome is :developing).map(egg => Row {
     id: egg.id,
     name: words.egg_name(planner.season, egg.id),
@@ -31,8 +34,22 @@ pub view HatchList() {
 
   live table = data_table.table(@rows, row => row.name, @columns, default_sort: "due")
 
+  fn open_proposal() {
+    @is_matching = true
+    Window.focus("proposal")
+  }
+
+  fn close_proposal() {
+    @is_matching = false
+    Window.focus("match-fosters")
+  }
+
   <div class="sheet hatch-list">
-    <h2>"Who will be ready at hatching"</h2>
+    <header class="row">
+      <h2>"Who will be ready at hatching"</h2>
+      <button class="end" id="match-fosters" on.click={open_proposal()}>"Match fosters"</button>
+    </header>
+    if @is_matching { <MatchPanel on.close={close_proposal()}/> }
     <p class="note">
       "A foster pair suits an egg if it’s ready for the whole window, and its nest has room. "
       "Press one to move the egg there as its window opens, or today if it’s open already."

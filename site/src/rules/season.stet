@@ -30,8 +30,9 @@ pub data Incubator { name: Text, room: Room }
 // What the keeper wants for an egg when all of them are matched to fosters.
 pub type Mark = foster_first | hand_rear
 
-pub type DaysAhead = Int where 0 <= it <= 30, "Enter a number of days from 0 to 30."
 pub const usual_days_ahead = 3
+pub const most_days_ahead = 30
+pub type DaysAhead = Int where 0 <= it <= most_days_ahead
 
 pub data Season {
   species: Species,

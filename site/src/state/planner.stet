@@ -10,8 +10,9 @@ import ../rules/journey { Place }
 import ../rules/moves { Move, moved, with_clutch_removed }
 import ../rules/problems { find_problems }
 import ../rules/projection { all_eggs }
+import ../rules/proposal { Proposal }
 import ../rules/records { mark_egg, mark_finished }
-import ../rules/season { Mark, Season }
+import ../rules/season { DaysAhead, Mark, Season }
 import ../rules/soundness { read_season, verify }
 
 pub var today = local_day()
@@ -77,6 +78,10 @@ pub fn mark(egg: EggId, chosen: Mark?) {
   mark_egg(edit changed, egg, chosen)
   keep(changed)
 }
+
+pub fn set_days_ahead(days_ahead: DaysAhead) { keep(Season { ..@saved, days_ahead }) }
+
+pub fn accept(proposal: Proposal) { keep(proposal.accepted) }
 
 pub fn grab(egg: EggId, day: Int, allowed: Span) {
   @drag = Drag { egg, from: day, to: day, allowed }
