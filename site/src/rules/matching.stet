@@ -45,7 +45,7 @@ spec fn may_suggest(season: Season, egg: Egg, id: Int, foster: Foster, arrival: 
 }
 
 // On no day that the chick may come has the pair sat too briefly, or too long.
-spec fn is_ready_throughout(foster: Foster, egg: Egg) -> Bool {
+pub spec fn is_ready_throughout(foster: Foster, egg: Egg) -> Bool {
   egg.hatching_window() is some(window) and every hatch in window.first..=window.last {
     foster.ready_after <= hatch - foster.began_sitting <= foster.gives_up_after
   }
