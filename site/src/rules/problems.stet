@@ -21,7 +21,7 @@ pub data Involved { key id: EggId, span: Span }
 pub data Problem { trouble: Trouble, span: Span, eggs: List<Involved> }
 
 // A nest counts only while its pair sits. On other days, an egg there is going cold.
-spec fn is_overfull(season: Season, eggs: [Egg], site: Site, day: Int) -> Bool {
+pub spec fn is_overfull(season: Season, eggs: [Egg], site: Site, day: Int) -> Bool {
   room_in(season, site) is some(room)
     and eggs.count(egg => takes_room(season, egg, site, day)) > room
     and if site is :nest(id) { is_sitting(season, id, day) }
@@ -53,7 +53,7 @@ spec fn is_real_overflow(problem: Problem, season: Season, eggs: [Egg]) -> Bool 
 }
 
 // The troubles that one egg can have by itself.
-spec fn has_trouble(season: Season, egg: Egg, trouble: Trouble, day: Int) -> Bool {
+pub spec fn has_trouble(season: Season, egg: Egg, trouble: Trouble, day: Int) -> Bool {
   match trouble {
     :overflow(_, _) => false
     :cold_nest(id) => egg.place_on(day) == :foster(id) and not is_sitting(season, id, day)
