@@ -133,7 +133,6 @@ fn room_for(season: Season, eggs: [Egg], contested: Set<EggId>, id: Int) -> Int 
   ready = foster.readiness()
   var latest: Int? = none
   for done, egg in eggs {
-    invariant if latest is some(day) { ready.has(day) }
     invariant every other in eggs[..done] {
       if contested.has(other.id)
           and other.hatching_window() is some(window)
@@ -149,17 +148,12 @@ fn room_for(season: Season, eggs: [Egg], contested: Set<EggId>, id: Int) -> Int 
 
   days = Span { ..ready, first: latest else return 0 }.days()
   fullest = days.max_by(day => load(season, eggs, :nest(id), day)) else panic("a span has a day")
+
+  // On that day, the nest has every contested egg that a matching gives it.
   prove every pairs: Map<EggId, Int> {
     if is_matching(season, eggs, pairs) {
       eggs.count(egg => contested.has(egg.id) and pairs.get(egg.id) == id)
         <= eggs.count(egg => has_come(egg, pairs, id, fullest))
-    }
-  }
-
-  prove every pairs: Map<EggId, Int> {
-    if is_matching(season, eggs, pairs) {
-      eggs.count(egg => has_come(egg, pairs, id, fullest))
-        <= max(0, foster.room - load(season, eggs, :nest(id), fullest))
     }
   }
 

@@ -451,7 +451,7 @@ pub proof fn dates_follow_earlier_clutches(before: Season, after: Season, id: Eg
   }
 }
 
-// The egg has other plans in `season`, but just the same days under its parents.
+// The egg's plan in `season` gives it just the same days under its parents.
 spec fn keeps_its_days_at_home(egg: Egg, season: Season) -> Bool {
   every day in egg.life().first..=egg.life().last {
     (season.journey(egg.id).place_at(day - egg.laid) == :parents) == (egg.place_on(day) == :parents)
@@ -480,11 +480,8 @@ pub proof fn dates_follow_days_at_home(before: Season, after: Season, today: Int
 
   if all_eggs(before, today) returns eggs and all_eggs(after, today) returns replanned {
     spec pairs = before.pairs.keys()
-    prove after.pairs.keys() == pairs
     prove eggs == pairs.flat_map(pair => listed(before, pair, today))
     prove replanned == pairs.flat_map(pair => listed(after, pair, today))
-    prove every pair in pairs { clutches(before, pair, today) returns _ }
-    prove every pair in pairs { clutches(after, pair, today) returns _ }
 
     prove every pair in pairs {
       are_replanned(listed(after, pair, today), listed(before, pair, today), after)
@@ -560,6 +557,7 @@ proof fn clutch_follows_days_at_home(
   }
 }
 
+// The parents would have the two clutches' eggs on the same days.
 spec fn sits_alike(now: Clutch, was: Clutch) -> Bool {
   now.eggs.size == was.eggs.size and every i, egg in was.eggs {
     now.eggs[i].laid == egg.laid

@@ -96,6 +96,7 @@ pub fn propose(season: Season, today: Int) -> Proposal {
     var journey = egg.journey
     journey.settle(:foster(foster), egg.age_on(day))
 
+    // An egg has one turn, so it hasn't been moved yet.
     prove not turns[..done].has(index)
     prove planned[index] == egg
     proof one_move_crowds_nothing(season, planned, eggs, index, journey, Fostering { foster, day })
@@ -162,20 +163,12 @@ proof fn one_move_crowds_nothing(
   spec (egg, fostered) = (planned[index], Egg { ..planned[index], journey })
   claim crowds_nothing(season, planned.with_item_at(index, fostered), eggs)
 
+  // The only room that the egg newly takes is in its nest, from the day of the move.
   prove every site: Site {
     every day: Int {
       if takes_room(season, fostered, site, day) {
         takes_room(season, egg, site, day) or (site == :nest(move.foster) and move.day <= day)
       }
-    }
-  }
-
-  prove every site: Site {
-    every day: Int {
-      load(season, planned.with_item_at(index, fostered), site, day)
-        == load(season, planned, site, day)
-          - Int(takes_room(season, egg, site, day))
-          + Int(takes_room(season, fostered, site, day))
     }
   }
 }
@@ -250,7 +243,6 @@ pub fn peak_in_pens(season: Season, today: Int) -> Int {
   var peak = 0
   for day in today..=max(today, last) {
     invariant every earlier in today..day { load(season, eggs, :pens, earlier) <= peak }
-    invariant peak == 0 or any earlier in today..day { load(season, eggs, :pens, earlier) == peak }
 
     peak = max(peak, load(season, eggs, :pens, day))
   }
