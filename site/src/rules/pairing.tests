@@ -3,6 +3,7 @@ import ./matching { suggested_fosters }
 import ./moves { moved }
 import ./projection { all_eggs }
 import ./records { enter_outcome }
+import ./season { LaidEgg, Laying, Pair }
 
 fn entrants(season: Season, on: Int) -> List<EggId> {
   ranked(season, all_eggs(season, on)).map(egg => egg.id)
@@ -15,6 +16,14 @@ test "an egg takes part until it's late, or has an outcome" {
   enter_outcome(edit season, first_egg, :hatched(30), 130)
   enter_outcome(edit season, second_egg, :failed(28), 130)
   expect entrants(season, 130) == []
+}
+
+test "eggs whose windows are both open still rank by their first due dates" {
+  var season = one_pair_laying_again()
+  season.pairs[2] = Pair { name: "Birch", layings: [Laying { eggs: [LaidEgg { laid: 99 }] }] }
+  older = EggId { ..first_egg, pair: 2 }
+  season = moved(season, older, :settle(110, :incubator(1)), today)
+  expect entrants(season, 131) == [older, first_egg, second_egg]
 }
 
 test "an egg has to be in incubators on all that's left of its window" {

@@ -5,6 +5,7 @@ import ./pairing { opening, slow_pairs }
 import ./problems { find_problems }
 import ./projection { find_egg }
 import ./soundness { verify }
+import ./species { Species }
 
 fn days_of(season: Season, on: Int) -> List<Int> {
   propose(season, on).moves.values().map(move => move.day)
@@ -106,4 +107,43 @@ test "accepting brings no new problem, and changes no date and no past day" (see
       }
     )
   }
+}
+
+// Four made-up seasons in one, with a dozen foster pairs to shuffle among.
+fn large_season(seed: u32) -> Season {
+  var season = made_up_season(seed)
+  for part in 1..4 {
+    other = made_up_season(seed +% u32(part))
+    for id, pair in other.pairs { season.pairs[10 * part + id] = pair }
+    for id, foster in other.fosters { season.fosters[10 * part + id] = foster }
+    for id, journey in other.journeys {
+      season.journeys[EggId { ..id, pair: 10 * part + id.pair }] = journey
+    }
+  }
+
+  season
+}
+
+// A pairing that isn't the largest, or that a nest has no room for, would panic.
+test "a large season is matched in one go, whatever the timings and the date" (
+  seed: u32,
+  shortest: u8,
+  spread: u8,
+  wait: u8,
+) {
+  set_time_limit(120s)
+  var season = large_season(seed)
+  season.species = Species {
+    ..season.species,
+    shortest_incubation: 15 + shortest % 25,
+    longest_incubation: 15 + shortest % 25 + spread % 12,
+  }
+
+  on = today + wait % 40
+  proposal = propose(season, on)
+  expect propose(proposal.accepted, on).moves.is_empty()
+
+  season.days_ahead = 30 - season.days_ahead
+  expect propose(season, on).moves.map((id, move) => (id, move.foster))
+    == proposal.moves.map((id, move) => (id, move.foster))
 }
