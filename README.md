@@ -17,7 +17,7 @@ The first visit shows a made-up season with two problems to solve. **Season** st
 2. **Add** the breeding pairs, incubators and foster pairs, and each clutch as it's laid. Click a name in the calendar to change it.
 3. **Click an egg's bar** on the day of a move, and choose where it goes. The fosters that suit it light up, and the others say why they don't.
 4. **Drag a cut** to change its day, or focus it and use the arrows. The projected clutches and the counts follow as you drag.
-5. Enter each hatch or failure. **Hatching** lists the fosters that will be ready for each egg, and **Diary** prints the work day by day.
+5. Enter each hatch or failure. **Hatching** lists the fosters that will be ready for each egg, or matches them all at once, and **Diary** prints the work day by day.
 
 The calendar's tips need the pointer. Only they show how many are in a foster nest, the exact dates of a count, and a chick's dates in the pens. An overflow is also listed in words.
 
@@ -98,6 +98,17 @@ That each place exists is also checked at run time, whenever a season is opened 
 - Once a suggestion is followed, that nest is within its room from the move to the end of the sitting. From the move on, the egg is under a pair that's sitting, and that's ready on any day that it may hatch. The move can still shift a projected clutch and so crowd somewhere else, which is then listed as a problem.
 - The reason that's given against a pair is true. Which of several reasons is given isn't proved.
 
+**Match fosters finds the most nests, and accepting does no harm.** It's proved that (pairing.stet, proposal.stet):
+
+- Accepting never causes an overflow, a cold nest or an early hatch. A place that's over its room on a day afterwards was at least as far over before, and an egg has no trouble that it didn't have.
+- Accepting leaves the same eggs on the calendar, projected ones included, with the same laying and due dates, and the same places before today.
+- Accepting makes the listed moves, and changes nothing else. Only an egg that takes part is moved. It goes to a pair that's sitting and is ready for its whole window, from a day that's no earlier than today or than the keeper asked, and no later than its window's opening. Until then its plan is as it was, and it gives up only days in incubators.
+- The eggs that are left over are just those that take part and have no move, and the pairs named for one are just those that are ready for it. The pens' peak is right.
+
+Two rules are **checked on every call**, since the search that chooses the pairs (sharing.stet) isn't proved. One is that no other matching would foster more: the number of eggs that it pairs has to reach a limit, and it's proved that no matching can pass that limit. The other is that each nest has room for its eggs. If either check failed, the page would show an error in place of a proposal.
+
+That the checks pass is only tested. So are the ranks, which egg gets which pair, the order in which moves are planned, and that a left-over egg's pairs are full. Each move is proved to be on the first day that those planned before it allow. The tests compare made-up seasons with a slow model that tries every suggestion. A proposal for 200 eggs and 60 pairs took 0.2 seconds to appear, and one for 1,000 eggs and 250 pairs took 1.7, as timed by hand with `stet profile`.
+
 **Removing a clutch projects the next.** It's proved that (clutch.stet, projection.stet, moves.stet):
 
 - Removing a clutch takes each of its eggs from the parents from that day on. If that's no later than the first day on which one may hatch, the clutch counts as removed, once any older egg has left the nest too.
@@ -113,7 +124,7 @@ That each place exists is also checked at run time, whenever a season is opened 
 
 The order of the problems, that days in a row make one problem, and which eggs an overflow names are only tested.
 
-**Records and the diary.** It's proved that entering a clutch or a hatch records it and changes no other clutch's entries, that correcting a clutch never loses a hatch or a failure, and leaves each on its day, and that deleting a clutch or a pair touches no other's entries or plans, but for the clutches projected from it (records.stet). A laid egg's hatch or failure is accepted exactly when it's no later than today and, if it's a hatch, at half the shortest incubation or more. That a good clutch is accepted, or its deletion, is only tested, and so is the reason that a refusal gives. The diary's list is proved to be in order, to have every move, to have under today each laid egg with no outcome that has fallen due, and to have nothing that's untrue (agenda.stet). That it has each laying and hatch is only tested.
+**Records and the diary.** It's proved that entering a clutch or a hatch records it and changes no other clutch's entries, that correcting a clutch never loses a hatch or a failure, and leaves each on its day, and that deleting a clutch or a pair touches no other's entries or plans, but for the clutches projected from it (records.stet). Marking an egg changes nothing else. Entering or deleting a clutch, or deleting a pair, drops just the marks of the eggs that go, and a new season has none. A laid egg's hatch or failure is accepted exactly when it's no later than today and, if it's a hatch, at half the shortest incubation or more. That a good clutch is accepted, or its deletion, is only tested, and so is the reason that a refusal gives. The diary's list is proved to be in order, to have every move, to have under today each laid egg with no outcome that has fallen due, and to have nothing that's untrue (agenda.stet). That it has each laying and hatch is only tested.
 
 Everything else is only tested: the forms, the checks on names and dates, starting a new season, what happens with two tabs, undo, saving, and all that's drawn. The calendar's tests measure its bars in Chromium, and compare them with dates that were worked out by hand.
 
@@ -121,7 +132,8 @@ Everything else is only tested: the forms, the checks on names and dates, starti
 
 The page uses the starter's look, icons, dialog, menus, tabs, toasts, tooltips, shortcuts, uploads' file button, extra/data_table and extra/undo. These were left:
 
-- **extra/data_table for the calendar,** whose bars run across days and aren't cells. The Hatching list does use it.
+- **extra/data_table for the calendar,** whose bars run across days and aren't cells. The Hatching list does use it. The proposal's two lists are sentences, as the diary's are, with nothing to sort or page.
+- **widgets/dialog for the proposal,** since marks are changed in the list below while it's open.
 - **extra/zoomable** scales a whole picture, and the names and dates have to stay in place as the days scroll.
 - **extra/panes** and its divider measure in pixels, and a cut snaps to days. The side panel has one width.
 - **extra/sortable,** since nothing is put in order by hand.
