@@ -105,9 +105,9 @@ That each place exists is also checked at run time, whenever a season is opened 
 - Accepting makes the listed moves, and changes nothing else. Only an egg that takes part is moved. It goes to a pair that's sitting and is ready for its whole window, from a day that's no earlier than today or than the keeper asked, and no later than its window's opening. Until then its plan is as it was, and it gives up only days in incubators.
 - The eggs that are left over are just those that take part and have no move, and the pairs named for one are just those that are ready for it. The pens' peak is right.
 
-Two rules are **checked on every call**, since the search that chooses the pairs (sharing.stet) isn't proved. One is that no other matching would foster more: the number of eggs that it pairs has to reach a limit, and it's proved that no matching can pass that limit. The other is that each nest has room for its eggs. If either check failed, the page would show an error in place of a proposal.
+Two rules are **checked on every call**, since the search that chooses the pairs (sharing.stet) isn't proved. One is that no other matching would foster more: the number of eggs that it pairs has to reach a limit, and it's proved that no matching can pass that limit. The other is that each nest has room for its eggs. If either check failed, the page would panic, and propose nothing.
 
-That the checks pass is only tested. So are the ranks, which egg gets which pair, the order in which moves are planned, and that a left-over egg's pairs are full. Each move is proved to be on the first day that those planned before it allow. The tests compare made-up seasons with a slow model that tries every suggestion. A proposal for 200 eggs and 60 pairs took 0.2 seconds to appear, and one for 1,000 eggs and 250 pairs took 1.7, as timed by hand with `stet profile`.
+That the checks pass is only tested. So are the ranks, which egg gets which pair, that each move is on the first day that it could be, and that a left-over egg's pairs are full. The tests compare made-up seasons with a slow model that tries every suggestion. A proposal for 200 eggs and 60 pairs took 0.2 seconds to appear, and one for 1,000 eggs and 250 pairs took 1.7, as timed by hand with `stet profile`.
 
 **Removing a clutch projects the next.** It's proved that (clutch.stet, projection.stet, moves.stet):
 

@@ -68,9 +68,33 @@ spec fn crowds_nothing(season: Season, after: [Egg], before: [Egg]) -> Bool {
   }
 }
 
+// The list has just the eggs that take part and have no move, each with the pairs that are ready.
+spec fn are_left_over(
+  list: [LeftOver],
+  season: Season,
+  eggs: [Egg],
+  moves: Map<EggId, Fostering>,
+) -> Bool {
+  (every egg in eggs {
+    moves.has(egg.id) or not takes_part(season, egg) or any left in list { left.egg == egg.id }
+  })
+    and every left in list {
+      not moves.has(left.egg) and any egg in eggs {
+        egg.id == left.egg and takes_part(season, egg) and are_ready_for(left.full, season, egg)
+      }
+    }
+}
+
+spec fn are_ready_for(fosters: [Int], season: Season, egg: Egg) -> Bool {
+  every id: Int {
+    fosters.has(id) == (season.fosters.get(id) is some(foster) and is_ready_throughout(foster, egg))
+  }
+}
+
 pub fn propose(season: Season, today: Int) -> Proposal {
   spec before = all_eggs(season, today)
   claim has_just(result.accepted, result.moves, season, before)
+  claim are_left_over(result.left_over, season, before, result.moves)
   claim no_matching_exceeds(season, before, before.count(egg => result.moves.has(egg.id)))
   claim if all_eggs(result.accepted, today) returns after {
     are_replanned(after, before, result.accepted) and crowds_nothing(season, after, before)
@@ -174,10 +198,7 @@ proof fn one_move_crowds_nothing(
 }
 
 fn left_over_from(season: Season, eggs: [Egg], moves: Map<EggId, Fostering>) -> List<LeftOver> {
-  claim every id: EggId {
-    result.any(left => left.egg == id)
-      == (not moves.has(id) and eggs.any(egg => egg.id == id and takes_part(season, egg)))
-  }
+  claim are_left_over(result, season, eggs, moves)
 
   ranked(season, eggs)
     .filter(egg => not moves.has(egg.id))
@@ -185,9 +206,7 @@ fn left_over_from(season: Season, eggs: [Egg], moves: Map<EggId, Fostering>) -> 
 }
 
 fn ready_fosters(season: Season, egg: Egg) -> List<Int> {
-  claim every id: Int {
-    result.has(id) == (season.fosters.get(id) is some(foster) and is_ready_throughout(foster, egg))
-  }
+  claim are_ready_for(result, season, egg)
 
   window = window_of(egg)
   season.fosters.keys().filter(id => season.foster(id).readiness().covers(window))
