@@ -156,7 +156,7 @@ test "the hatching list has a late egg only where it lies today, and opens it on
   move_to(tab, "Incubator B")
   tab.click("Hatching")
   expect tab.texts(css("tbody tr:first-of-type td"))
-    == ["Ash 1a", "laid Jan 26", "Feb 24 – Feb 27", "Incubator B", "Overdue"]
+    == ["Ash 1a", "laid Jan 26", "Feb 24 – Feb 27", "Incubator B", "Overdue", "No mark"]
   tab.click(css("td button", text: "Ash 1a"))
   expect tab.texts(css(".day-picker output > *")) == ["Monday, Mar 1", "34 days old · Incubator B"]
 }
