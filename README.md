@@ -15,13 +15,23 @@ The first visit shows a made-up season with two problems to solve. **Season** st
 
 1. Set the species' **Timings**. The five presets are rough figures, so check them against your own.
 2. **Add** the breeding pairs, incubators and foster pairs, and each clutch as it's laid. Click a name in the calendar to change it.
-3. **Click an egg's bar** on the day of a move, and choose where it goes. The fosters that suit it light up, and the others say why they don't.
+3. **Click an egg's bar** on the day of a move, and choose where it goes. The fosters that suit it light up, and the others say why they don't. A full nest may offer a swap.
 4. **Drag a cut** to change its day, or focus it and use the arrows. The projected clutches and the counts follow as you drag.
 5. Enter each hatch or failure. **Hatching** lists the fosters that will be ready for each egg, or matches them all at once, and **Diary** prints the work day by day.
 
 The calendar's tips need the pointer. Only they show how many are in a foster nest, the exact dates of a count, and a chick's dates in the pens. An overflow is also listed in words.
 
 The last 200 changes can be undone, until the page is reloaded, or another tab changes the season. A form that's left open can't be saved once another tab has changed what it shows.
+
+## Swaps
+
+Where a pair is ready for the selected egg but full, the panel suggests a swap with each egg that's in their nest on the selected day. Swaps follow the pairs that suit, in the calendar's order of pairs and then of eggs. Hatching and Match fosters suggest none.
+
+- **What it does.** The selected egg goes to that pair from that day until it hatches. The other egg goes to the place that the selected one had on that day, for the rest of its spell in the nest, and its later moves stay. These are an ordinary fostering and an ordinary cut, and one undo takes both back.
+- **What it leaves.** Neither egg's place changes before that day, and no other egg's plan changes. Marks don't stop a swap, and stay with their eggs.
+- **When there's none.** The selected egg is late, or is under its parents on that day, or either egg has an outcome.
+- **A swap suggests no pair that doesn't suit.** The brief's rule on readiness and room holds for both eggs, as they'd be after the swap. So there's none if the nest would still be full on some day, as when the other egg may have hatched there already, or comes back, or a third is to come. And if the other egg would go to fosters, they have to be sitting, be ready for its whole window and have room, even if it would leave them before it hatches.
+- **The keeper decides the rest.** A late egg can be carried away to an incubator. A swap may overflow an incubator or the pens, which is then listed as a problem. The full pair is still among those that don't suit, to be chosen without a swap.
 
 ## Matching fosters
 
