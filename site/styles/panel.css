@@ -54,6 +54,7 @@
 .destination[aria-pressed="true"] b::after { content: " ✓" / "" }
 .destination b { font-weight: 600; overflow-wrap: anywhere }
 .destination small { flex: none }
+.swaps .destination { flex-direction: column; gap: 0; text-align: start; overflow-wrap: anywhere }
 .unsuitable .destination { --fill: var(--rule) }
 
 .panel details { margin: 0; padding: 0; border: 0 }

@@ -8,6 +8,7 @@ import ../rules/moves { moved }
 import ../rules/occupancy { overflows }
 import ../rules/projection { all_eggs }
 import ../rules/season { Season }
+import ../rules/swaps { Swap, suggested_swaps }
 import ../state/planner
 import ../state/selection
 import ../words
@@ -44,6 +45,7 @@ fn room_note(season: Season, egg: Egg, place: Place, stay: Span) -> Text {
 
 pub view FosterChoices(egg: Egg, day: Int) {
   live others = planner.season.fosters.keys().filter(id => not selection.suggested.has(id))
+  live swaps = suggested_swaps(planner.season, egg, day)
 
   <section aria-label="Foster">
     <h3>"Foster it from {words.date(day)} until it hatches"</h3>
@@ -52,6 +54,11 @@ pub view FosterChoices(egg: Egg, day: Int) {
     </ul>
     if selection.suggested.is_empty() {
       <p class="note">"No foster pair suits this egg from that day."</p>
+    }
+    if not @swaps.is_empty() {
+      <ul class="swaps">
+        for swap in @swaps key (swap.foster, swap.other) { <SwapChoice swap={swap}/> }
+      </ul>
     }
     if not @others.is_empty() {
       <details>
@@ -79,6 +86,19 @@ view FosterChoice(egg: Egg, day: Int, id: Int) {
       aria-pressed={@is_planned}
       on.click={planner.move(egg.id, :settle(day, :foster(id)))}
     />
+  </li>
+}
+
+view SwapChoice(swap: Swap) {
+  other = words.egg_name(planner.season, swap.other)
+  place = words.place_name(planner.season, swap.place)
+
+  <li>
+    <button class="plain destination" data-kind="foster" on.click={planner.swap(swap)}>
+      <b>"Swap at {planner.season.foster(swap.foster).name}"</b>
+      " "
+      <small>"with {other}, which would go to {place}"</small>
+    </button>
   </li>
 }
 

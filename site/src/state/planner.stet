@@ -14,6 +14,7 @@ import ../rules/proposal { Proposal }
 import ../rules/records { mark_egg, mark_finished }
 import ../rules/season { DaysAhead, Mark, Season }
 import ../rules/soundness { read_season, verify }
+import ../rules/swaps { Swap, swapped }
 
 pub var today = local_day()
 
@@ -62,6 +63,8 @@ pub fn enter(changed: Season) {
 }
 
 pub fn move(egg: EggId, how: Move) { keep(moved(@saved, egg, how, @today)) }
+
+pub fn swap(chosen: Swap) { keep(swapped(@saved, chosen, @today)) }
 
 pub fn remove_clutch(member: EggId, day: Int, place: Place) {
   keep(with_clutch_removed(@saved, member, day, place, @today))
