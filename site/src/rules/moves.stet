@@ -34,7 +34,7 @@ spec fn sent_to(egg: Egg, move: Move, day: Int) -> Place? {
 }
 
 // On each day of its bar, `journey` has the egg where it was sent, or else where it already was.
-spec fn carries_out(journey: Journey, egg: Egg, move: Move) -> Bool {
+pub spec fn carries_out(journey: Journey, egg: Egg, move: Move) -> Bool {
   every day in egg.life().first..=egg.life().last {
     spec age = day - egg.laid
     journey.place_at(age) == (sent_to(egg, move, day) else egg.journey.place_at(age))

@@ -505,6 +505,14 @@ proof fn pair_follows_days_at_home(before: Season, after: Season, pair: Int, tod
   claim are_replanned(listed(after, pair, today), listed(before, pair, today), after)
 
   spec (was, now) = (clutches(before, pair, today), clutches(after, pair, today))
+  prove every clutch in was {
+    every egg in clutch.eggs { find_egg(before, egg.id, today) == egg }
+  }
+
+  prove every clutch in was {
+    every egg in clutch.eggs { keeps_its_days_at_home(egg, after) }
+  }
+
   clutch_follows_days_at_home(before, after, pair, today, was.size)
   prove every i, clutch in was { i < now.size and is_replanned(now[i], clutch, after) } by {
     clutch_follows_days_at_home(before, after, pair, today, i)
@@ -522,20 +530,15 @@ proof fn clutch_follows_days_at_home(
 ) {
   spec (was, now) = (clutches(before, pair, today), clutches(after, pair, today))
 
-  require keeps_days_at_home(before, after, today)
+  require identical(after, Season { ..before, journeys: after.journeys })
+  require every i, clutch in was {
+    position <= i or every egg in clutch.eggs { keeps_its_days_at_home(egg, after) }
+  }
 
   claim (position < now.size) == (position < was.size)
   claim if position < was.size { is_replanned(now[position], was[position], after) }
 
   decreases position
-
-  prove every clutch in was {
-    every egg in clutch.eggs { find_egg(before, egg.id, today) == egg }
-  }
-
-  prove every clutch in was {
-    every egg in clutch.eggs { keeps_its_days_at_home(egg, after) }
-  }
 
   prove layings_of(after, pair) == layings_of(before, pair)
   if position < layings_of(before, pair).size {
@@ -554,6 +557,49 @@ proof fn clutch_follows_days_at_home(
       prove (position < now.size) == (position < was.size)
       prove if position < was.size { is_replanned(now[position], was[position], after) }
     }
+  }
+}
+
+// Plans have changed only from `day` on, and give no egg a new day under its parents.
+pub spec fn only_leaves_home_from(before: Season, after: Season, day: Int, today: Int) -> Bool {
+  identical(after, Season { ..before, journeys: after.journeys }) and every id: EggId {
+    if find_egg(before, id, today) returns some(egg) {
+      every it in egg.life().first..=egg.life().last {
+        spec place = after.journey(id).place_at(it - egg.laid)
+        egg.place_on(it) == place or (day <= it and place != :parents)
+      }
+    }
+  }
+}
+
+// A clutch isn't projected to begin until its pair's earlier eggs have left them for good. So an
+// egg that's laid by `day` keeps its dates, whichever eggs leave their parents from then on.
+pub proof fn dates_follow_earlier_days(before: Season, after: Season, day: Int, egg: Egg) {
+  spec (pair, position, today) = (egg.id.pair, egg.id.clutch, egg.today)
+
+  require only_leaves_home_from(before, after, day, today)
+  require find_egg(before, egg.id, today) == egg and egg.laid <= day
+
+  claim find_egg(after, egg.id, today) == Egg { ..egg, journey: after.journey(egg.id) }
+
+  spec (was, now) = (clutches(before, pair, today), clutches(after, pair, today))
+  if position < layings_of(before, pair).size {
+    prove layings_of(after, pair) == layings_of(before, pair)
+    prove is_replanned(now[position], was[position], after)
+  } else {
+    no_pair_lays_while_sitting(before, pair, today, position)
+    prove is_projected_after(was[position], was[position - 1], before)
+    prove was[position].eggs[0].laid <= egg.laid
+    prove every clutch in was[..position] { is_away_from(clutch, day) }
+    prove every clutch in was {
+      every it in clutch.eggs { find_egg(before, it.id, today) == it }
+    }
+
+    prove every clutch in was[..position] {
+      every it in clutch.eggs { keeps_its_days_at_home(it, after) }
+    }
+
+    clutch_follows_days_at_home(before, after, pair, today, position)
   }
 }
 
