@@ -35,7 +35,7 @@ pub fn suggested_fosters(season: Season, egg: Egg, arrival: Int) -> List<Int> {
   found
 }
 
-spec fn may_suggest(season: Season, egg: Egg, id: Int, foster: Foster, arrival: Int) -> Bool {
+pub spec fn may_suggest(season: Season, egg: Egg, id: Int, foster: Foster, arrival: Int) -> Bool {
   not egg.is_late()
     and is_ready_throughout(foster, egg)
     and foster.began_sitting <= arrival
@@ -158,7 +158,7 @@ pub proof fn suggestion_abandons_no_egg(season: Season, egg: Egg, id: Int, arriv
   moving_changes_no_age(season, egg.id, :settle(arrival, :foster(id)), egg.today, egg.id)
 }
 
-proof fn one_egg_adds_at_most_one(eggs: [Egg], id: EggId, counts: fn(Egg) -> Bool) {
+pub proof fn one_egg_adds_at_most_one(eggs: [Egg], id: EggId, counts: fn(Egg) -> Bool) {
   require has_no_repeats(eggs)
   claim eggs.count(counts)
     <= eggs.filter(it => it.id != id).count(counts) + Int(eggs.any(it => it.id == id))

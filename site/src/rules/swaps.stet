@@ -1,19 +1,20 @@
 // One visit to a full foster nest, to put one egg in and carry another away.
 import ./egg { Egg, EggId }
 import ./journey { Place }
-import ./matching { fit }
+import ./matching { fit, is_ready_throughout, may_suggest, one_egg_adds_at_most_one }
 import ./moves { Move, carries_out, moved }
-import ./occupancy { load }
+import ./occupancy { load, takes_room }
+import ./problems { is_overfull }
 import ./projection { all_eggs, dates_follow_earlier_days, find_egg }
 import ./season { Season }
 
 // On `day`, `egg` goes to the pair `foster`, and `other` goes from their nest to `place`.
 pub data Swap { egg: EggId, day: Int, foster: Int, other: EggId, place: Place }
 
-// On the swap's day, these two eggs are on the calendar in the places that they're to exchange.
-spec fn is_between(season: Season, swap: Swap, egg: Egg, other: Egg) -> Bool {
-  find_egg(season, swap.egg, egg.today) == egg
-    and find_egg(season, swap.other, egg.today) == other
+// On the swap's day, these two eggs are in the places that they're to exchange.
+spec fn is_between(swap: Swap, egg: Egg, other: Egg) -> Bool {
+  swap.egg == egg.id
+    and swap.other == other.id
     and egg.place_on(swap.day) == swap.place
     and other.place_on(swap.day) == :foster(swap.foster)
     and swap.place != :parents
@@ -46,7 +47,7 @@ pub fn swapped(season: Season, swap: Swap, today: Int) -> Season {
 
   claim if find_egg(season, swap.egg, today) returns some(egg)
       and find_egg(season, swap.other, today) returns some(other)
-      and is_between(season, swap, egg, other) {
+      and is_between(swap, egg, other) {
     has_swapped(result, swap, egg, other)
   }
 
@@ -54,7 +55,7 @@ pub fn swapped(season: Season, swap: Swap, today: Int) -> Season {
   after = moved(cleared, swap.egg, :settle(swap.day, :foster(swap.foster)), today)
   proof if find_egg(season, swap.egg, today) returns some(egg)
       and find_egg(season, swap.other, today) returns some(other)
-      and is_between(season, swap, egg, other) {
+      and is_between(swap, egg, other) {
     dates_follow_earlier_days(season, cleared, swap.day, egg)
     prove find_egg(cleared, swap.egg, today) == egg
     swap_shifts_neither_egg(season, after, swap, egg, other)
@@ -65,7 +66,9 @@ pub fn swapped(season: Season, swap: Swap, today: Int) -> Season {
 
 // A swap can bring a projected clutch forward, but never one of its own two eggs.
 proof fn swap_shifts_neither_egg(season: Season, after: Season, swap: Swap, egg: Egg, other: Egg) {
-  require is_between(season, swap, egg, other)
+  require find_egg(season, egg.id, egg.today) == egg
+    and find_egg(season, other.id, egg.today) == other
+  require is_between(swap, egg, other)
   require identical(after, Season { ..season, journeys: after.journeys })
   require every id: EggId {
     id == egg.id or id == other.id or after.journey(id) == season.journey(id)
@@ -80,16 +83,72 @@ proof fn swap_shifts_neither_egg(season: Season, after: Season, swap: Swap, egg:
   dates_follow_earlier_days(season, after, swap.day, other)
 }
 
+// The egg isn't late, and the pair has begun to sit by `arrival` and is ready for its whole window.
+spec fn is_ready_for(season: Season, egg: Egg, id: Int, arrival: Int) -> Bool {
+  season.fosters.get(id) is some(foster)
+    and not egg.is_late()
+    and is_ready_throughout(foster, egg)
+    and foster.began_sitting <= arrival
+}
+
+// They're ready, and have room for the egg beside the rest of `eggs` to the end of their sitting.
+spec fn is_suited(season: Season, eggs: [Egg], egg: Egg, id: Int, arrival: Int) -> Bool {
+  is_ready_for(season, egg, id, arrival)
+    and season.fosters.get(id) is some(foster)
+    and every day in arrival..=foster.began_sitting + foster.gives_up_after {
+      load(season, eggs.filter(it => it.id != egg.id), :nest(id), day) < foster.room
+    }
+}
+
+// With the swap made, each pair that it gives an egg is ready for that egg, and has room.
+spec fn leaves_both_suited(season: Season, swap: Swap, egg: Egg, other: Egg) -> Bool {
+  spec after = eggs_after(season, swap, egg.today)
+  is_suited(season, after, egg, swap.foster, swap.day)
+    and if swap.place is :foster(left) { is_suited(season, after, other, left, swap.day) }
+}
+
+// The pair is ready for the egg, and yet isn't suggested.
+spec fn is_ready_but_full(season: Season, egg: Egg, id: Int, arrival: Int) -> Bool {
+  is_ready_for(season, egg, id, arrival)
+    and not may_suggest(season, egg, id, season.foster(id), arrival)
+}
+
+spec fn may_swap(season: Season, swap: Swap, egg: Egg, day: Int, other: Egg) -> Bool {
+  opaque
+  swap.day == day
+    and is_between(swap, egg, other)
+    and egg.outcome is :developing
+    and other.outcome is :developing
+    and is_ready_but_full(season, egg, swap.foster, swap.day)
+    and leaves_both_suited(season, swap, egg, other)
+}
+
 // The swaps that would get an egg into a full nest on `day`, in the calendar's order of pairs, and
 // then of eggs.
 pub fn suggested_swaps(season: Season, egg: Egg, day: Int) -> List<Swap> {
+  spec eggs = all_eggs(season, egg.today)
+  claim every swap: Swap {
+    result.has(swap) == any other in eggs { may_swap(season, swap, egg, day, other) }
+  }
+
   place = egg.place_on(day) else return []
   if egg.is_late() or egg.outcome is not :developing or place == :parents { return [] }
 
   fostered = all_eggs(season, egg.today)
     .filter(other => other.outcome is :developing and other.place_on(day) is some(:foster(_)))
 
-  season.fosters.keys().flat_map(foster => swaps_at(season, egg, day, place, foster, fostered))
+  var found = List<Swap>()
+  for foster, _ in season.fosters {
+    invariant every swap: Swap {
+      found.has(swap)
+        == (not _rest.has(swap.foster)
+          and any other in fostered { may_swap(season, swap, egg, day, other) })
+    }
+
+    found.append(swaps_at(season, egg, day, place, foster, fostered))
+  }
+
+  found
 }
 
 fn swaps_at(
@@ -100,24 +159,59 @@ fn swaps_at(
   foster: Int,
   fostered: [Egg],
 ) -> List<Swap> {
+  proved require not egg.is_late()
+    and egg.outcome is :developing
+    and egg.place_on(day) == place
+    and place != :parents
+  proved require every other in fostered { other.outcome is :developing }
+  claim every swap: Swap {
+    result.has(swap)
+      == (swap.foster == foster
+        and any other in fostered { may_swap(season, swap, egg, day, other) })
+  }
+
   in_nest = fostered.filter(other => other.place_on(day) == :foster(foster))
   if in_nest.is_empty() or place == :foster(foster) { return [] }
   if fit(season, egg, foster, season.foster(foster), day) is not :full_on(_) { return [] }
 
-  in_nest.filter_map(other => {
-    swap = Swap { egg: egg.id, day, foster, other: other.id, place }
-    after = all_eggs(swapped(season, swap, egg.today), egg.today)
-    if not suits(season, after, egg, foster, day) { return none }
+  prove is_ready_but_full(season, egg, foster, day)
+  var found = List<Swap>()
+  for done, other in in_nest {
+    invariant every listed: Swap {
+      found.has(listed) == any it in in_nest[..done] { may_swap(season, listed, egg, day, it) }
+    }
 
-    // To send the other egg to fosters is to suggest them, so they have to suit it too.
-    if place is :foster(left) and not suits(season, after, other, left, day) { return none }
-    swap
-  })
+    swap = Swap { egg: egg.id, day, foster, other: other.id, place }
+    if suits_both(season, swap, egg, other) { found.push(swap) }
+    prove every it: Swap {
+      may_swap(season, it, egg, day, other)
+        == (it == swap and leaves_both_suited(season, swap, egg, other))
+    }
+  }
+
+  found
+}
+
+fn eggs_after(season: Season, swap: Swap, today: Int) -> List<Egg> {
+  all_eggs(swapped(season, swap, today), today)
+}
+
+fn suits_both(season: Season, swap: Swap, egg: Egg, other: Egg) -> Bool {
+  claim result == leaves_both_suited(season, swap, egg, other)
+
+  after = eggs_after(season, swap, egg.today)
+  if not suits(season, after, egg, swap.foster, swap.day) { return false }
+
+  // To send the other egg to fosters is to suggest them, so they have to suit it too.
+  :foster(left) = swap.place else return true
+  suits(season, after, other, left, swap.day)
 }
 
 // Whether a pair suits an egg that comes on `arrival`, beside the rest of `eggs`. `fit` can't say,
 // since it counts the eggs as they'd be if this one stayed to hatch.
 fn suits(season: Season, eggs: [Egg], egg: Egg, id: Int, arrival: Int) -> Bool {
+  claim result == is_suited(season, eggs, egg, id, arrival)
+
   foster = season.foster(id)
   window = egg.hatching_window() else return false
   if egg.is_late() or not foster.readiness().covers(window) { return false }
@@ -129,4 +223,37 @@ fn suits(season: Season, eggs: [Egg], egg: Egg, id: Int, arrival: Int) -> Bool {
   }
 
   true
+}
+
+// This is worded from the calendar that the keeper sees after a swap. Neither nest that gets an egg
+// is over its room, from that day to the end of its sitting.
+pub proof fn swap_overfills_no_nest(season: Season, egg: Egg, swap: Swap, id: Int, day: Int) {
+  require (id == swap.foster or swap.place == :foster(id)) and swap.day <= day
+
+  claim if suggested_swaps(season, egg, swap.day) returns suggested
+      and suggested.has(swap)
+      and swapped(season, swap, egg.today) returns after
+      and all_eggs(after, egg.today) returns eggs {
+    not is_overfull(after, eggs, :nest(id), day)
+  }
+
+  if suggested_swaps(season, egg, swap.day) returns suggested
+      and suggested.has(swap)
+      and swapped(season, swap, egg.today) returns after
+      and all_eggs(after, egg.today) returns eggs {
+    prove eggs_after(season, swap, egg.today) == eggs
+    spec comer = if id == swap.foster { swap.egg } else { swap.other }
+    prove any it in all_eggs(season, egg.today) { may_swap(season, swap, egg, swap.day, it) }
+    prove season.fosters.get(id) is some(foster)
+      and if day <= foster.began_sitting + foster.gives_up_after {
+        load(season, eggs.filter(it => it.id != comer), :nest(id), day) < foster.room
+      }
+
+    one_egg_adds_at_most_one(eggs, comer, it => takes_room(season, it, :nest(id), day))
+    count_same(
+      eggs,
+      it => takes_room(season, it, :nest(id), day),
+      it => takes_room(after, it, :nest(id), day),
+    )
+  }
 }
