@@ -505,14 +505,6 @@ proof fn pair_follows_days_at_home(before: Season, after: Season, pair: Int, tod
   claim are_replanned(listed(after, pair, today), listed(before, pair, today), after)
 
   spec (was, now) = (clutches(before, pair, today), clutches(after, pair, today))
-  prove every clutch in was {
-    every egg in clutch.eggs { find_egg(before, egg.id, today) == egg }
-  }
-
-  prove every clutch in was {
-    every egg in clutch.eggs { keeps_its_days_at_home(egg, after) }
-  }
-
   clutch_follows_days_at_home(before, after, pair, today, was.size)
   prove every i, clutch in was { i < now.size and is_replanned(now[i], clutch, after) } by {
     clutch_follows_days_at_home(before, after, pair, today, i)

@@ -174,7 +174,6 @@ fn swaps_at(
   if in_nest.is_empty() or place == :foster(foster) { return [] }
   if fit(season, egg, foster, season.foster(foster), day) is not :full_on(_) { return [] }
 
-  prove is_ready_but_full(season, egg, foster, day)
   var found = List<Swap>()
   for done, other in in_nest {
     invariant every listed: Swap {
@@ -183,10 +182,6 @@ fn swaps_at(
 
     swap = Swap { egg: egg.id, day, foster, other: other.id, place }
     if suits_both(season, swap, egg, other) { found.push(swap) }
-    prove every it: Swap {
-      may_swap(season, it, egg, day, other)
-        == (it == swap and leaves_both_suited(season, swap, egg, other))
-    }
   }
 
   found
@@ -250,10 +245,5 @@ pub proof fn swap_overfills_no_nest(season: Season, egg: Egg, swap: Swap, id: In
       }
 
     one_egg_adds_at_most_one(eggs, comer, it => takes_room(season, it, :nest(id), day))
-    count_same(
-      eggs,
-      it => takes_room(season, it, :nest(id), day),
-      it => takes_room(after, it, :nest(id), day),
-    )
   }
 }
