@@ -1,7 +1,9 @@
 // Swaps, on the page. The numbered cases are the owner's.
 import json
 import test_tabs { BrowserTab, css }
-import ./driver { day, lane, move_to, open_page, places, point_at_day, problems, select }
+import ./driver {
+  day, lane, move_to, open_page, open_season, places, point_at_day, problems, select,
+}
 import ./rules/example { example_season }
 import ./rules/season { Season }
 
@@ -191,4 +193,15 @@ test "a swap follows another tab, and keeps that tab's work" {
   expect swaps(one) == ["Swap at Sedge with Willow 1a, which would go to Incubator B"]
   swap_with(one, "Willow 1a")
   expect plan(other, "Willow 1a")[1..] == ["Sedge, Mar 5", "Incubator B, Mar 6 – Mar 11"]
+}
+
+test "a swap with long names fits a phone" {
+  var season = example_season(day("2027-03-01"))
+  if edit season.fosters.get(2) is some(foster) { foster.name = "Sedge".repeat(8) }
+  if edit season.incubators.get(1) is some(incubator) { incubator.name = "Incubator".repeat(4) }
+  tab = open_season(season)
+  tab.resize(390, 800)
+  select_in_march(tab, "Willow 1b", 6)
+  expect not tab.overflows_horizontally(css(".swaps button"))
+  expect not tab.overflows_horizontally(css(".inspector"))
 }

@@ -7,6 +7,7 @@ import ./moves { Move }
 import ./problems { find_problems }
 import ./projection { find_egg }
 import ./records { enter_outcome }
+import ./season { Mark }
 
 fn egg_in(season: Season, id: EggId, on: Int = today) -> Egg {
   find_egg(season, id, on) else panic("no such egg")
@@ -39,6 +40,11 @@ test "a swap replaces the egg's later moves, and keeps the other's" {
   ]
 }
 
+test "an egg that's carried away doesn't go back to the nest if it turns out late" {
+  after = swapped(nest_taken(), usual, today)
+  expect egg_in(after, second_egg, on: 137).place_on(137) == :incubator(1)
+}
+
 // The swaps for the first egg.
 fn swaps_on(season: Season, day: Int, on: Int = today) -> List<Swap> {
   suggested_swaps(season, egg_in(season, first_egg, on: on), day)
@@ -52,6 +58,12 @@ test "a swap needs an egg in the nest that day, and a pair that's ready but full
   if edit roomy.fosters.get(1) is some(foster) { foster.room = 2 }
   if edit brief.fosters.get(1) is some(foster) { foster.gives_up_after = 26 }
   expect swaps_on(roomy, 120) == [] and swaps_on(brief, 120) == []
+}
+
+test "neither mark stops a swap, on either egg" {
+  var season = nest_taken()
+  season.marks[each(first_egg, second_egg)] = each(Mark.foster_first, Mark.hand_rear)
+  expect swaps_on(season, 120) == [usual]
 }
 
 test "there's no swap for an egg under its parents, or in that same nest" {
