@@ -27,7 +27,7 @@ The last 200 changes can be undone, until the page is reloaded, or another tab c
 
 Where a pair is ready for the selected egg but full, the panel suggests a swap with each egg that's in their nest on the selected day. Swaps follow the pairs that suit, in the calendar's order of pairs and then of eggs. Hatching and Match fosters suggest none.
 
-- **What it does.** The selected egg goes to that pair from that day until it hatches. The other egg goes to the place that the selected one had on that day, for the rest of its spell in the nest, and its later moves stay. These are an ordinary fostering and an ordinary cut, and one undo takes both back.
+- **What it does.** The selected egg goes to that pair from that day until it hatches. The other egg goes to the place that the selected one had on that day, for the rest of its spell in the nest, and its later moves stay. These are an ordinary fostering and an ordinary cut, and one undo takes both back. As with any such move, dropping a return to the parents can shift a projected clutch, and a cut in the last spell replaces a plan that's out of sight past the bar's end.
 - **What it leaves.** Neither egg's place changes before that day, and no other egg's plan changes. Marks don't stop a swap, and stay with their eggs.
 - **When there's none.** The selected egg is late, or is under its parents on that day, or either egg has an outcome.
 - **A swap suggests no pair that doesn't suit.** The brief's rule on readiness and room holds for both eggs, as they'd be after the swap. So there's none if the nest would still be full on some day, as when the other egg may have hatched there already, or comes back, or a third is to come. And if the other egg would go to fosters, they have to be sitting, be ready for its whole window and have room, even if it would leave them before it hatches.
@@ -107,6 +107,14 @@ That each place exists is also checked at run time, whenever a season is opened 
 - A pair is suggested exactly when the egg isn't late, and the pair is ready on every day of the window, has begun to sit by the move, and has room beside every other egg and chick, as they'd be after the move.
 - Once a suggestion is followed, that nest is within its room from the move to the end of the sitting. From the move on, the egg is under a pair that's sitting, and that's ready on any day that it may hatch. The move can still shift a projected clutch and so crowd somewhere else, which is then listed as a problem.
 - The reason that's given against a pair is true. Which of several reasons is given isn't proved.
+
+**A swap changes just its two eggs' plans, and overfills no nest.** It's proved that (swaps.stet):
+
+- Both eggs keep their laying and due dates, even if they're projected, and their places before the swap's day. The selected egg is then under the pair to the end of its bar. The other is in its new place for the rest of that spell, and every later day of its bar is as it was. No other egg's plan changes, nor does any mark or record.
+- A swap is suggested exactly when the rules under Swaps allow it. So each pair that it gives an egg has begun to sit, is ready for that egg's whole window, and has room beside every other egg and chick, as they'd be after the swap.
+- After a suggested swap, neither nest that got an egg is over its room, from that day to the end of its sitting.
+
+The order of the swaps, that each is listed once, and that one undo takes a swap back are only tested. The tests compare made-up seasons with a slow model. With every nest full, finding 120 swaps among 200 eggs took 0.03 seconds, and 500 among 1,000 eggs took 0.5, as timed by hand with `stet profile`.
 
 **Match fosters finds the most nests, and accepting does no harm.** It's proved that (pairing.stet, proposal.stet):
 
