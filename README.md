@@ -85,66 +85,90 @@ These are choices that the brief left open, and a keeper should check them.
 
 ## The rules, and what's proved
 
-The rules are in site/src/rules, which knows nothing of the page. **The proofs stop there:** that the page gives them the right season, egg, day and date, and draws their answers, is only tested. A proof says nothing of a call that panics. Working out a pair's clutches is proved never to panic or loop forever, and the other rules aren't.
+Here a *spell* is an egg's stay in one place, a *cut* is the move that begins one, and an egg's *window* is the days on which it may hatch. The files that are named are in site/src/rules.
 
-**Every egg has exactly one place on every day until it hatches.** It's proved that:
+Three limits apply to all that follows:
 
-- A laid egg is in its planned place on each day until its hatch or failure. If neither is entered, that's through its due dates, and through today up to 150 days old. It may then hatch only on its due dates from today on or, once it's late, on its bar's last day (projection.stet). So it's never taken to have hatched before today, unless its bar has stopped at 150 days (egg.stet).
-- A projected egg is in its planned place to the end of its due dates. Any egg's spells cover its days with no gap or overlap, and end only where it moves or its bar does (egg.stet).
-- The list that all the counts are made from has each laid and projected egg once, and no other (projection.stet).
-- A move to a place that exists leaves the egg only in places that exist, if it was before (moves.stet). A place can be deleted exactly when no egg's bar has a day there, and then no plan names it. An egg that was to go there on a day that's out of sight stays where it is (records.stet).
+- **The proofs cover the rules, and not the page.** That the page gives the rules the right season, egg and day, and draws their answers, is only tested.
+- **A rule could stop with an error, and give no answer.** That's ruled out only for working out a pair's clutches, which is also proved to finish.
+- **A plan goes by an egg's age, and not by dates.** When a laying date shifts, the egg's moves shift too, and can crowd another nest or incubator. That's then listed as a problem. Any change to an egg's days under its parents can shift their projected clutches in this way, even if it comes from a suggestion or a swap.
 
-That each place exists is also checked at run time, whenever a season is opened or a form is saved. After every event in a page test, the season has to be one that would open again.
+**Every egg has exactly one place on every day until it hatches.** It's proved that (projection.stet, egg.stet, moves.stet, records.stet):
+
+- A laid egg is in its planned place on each day until its hatch or failure. If neither is entered, it's there through its due dates, and then through today, up to 150 days old. A projected egg is in its planned place through its due dates.
+- A laid egg with no outcome may hatch only on its due dates from today on or, once it's late, on its bar's last day. So it's never taken to have hatched before today, unless its bar has stopped at 150 days.
+- An egg's spells cover its bar with no gap or overlap, and end only where it moves or its bar ends.
+- The counts are made from a list that has each laid and projected egg once, and no other.
+- Moving an egg to one of the season's places never leaves it in a place that doesn't exist.
+- A place can be deleted exactly when no egg's bar has a day there. If a plan that's out of sight would send an egg there, the egg stays where it was instead.
+
+That each place exists is also checked whenever a season is opened or a form is saved.
 
 **Moving an egg never changes its age.** It's proved that (moves.stet):
 
-- The egg keeps its laying and due dates, even if it's projected or late. No other egg changes, except those in its pair's later projected clutches, whose dates follow the removal.
-- A cut, a fostering, a dragged cut and a removal each put the egg where it was sent, on just the days that they cover. Every other day of its bar stays as it was.
-- If nothing was planned past the end of its bar, nothing is afterwards, so an egg that turns out late stays where it is. A plan that was already out there is replaced by a fostering, or by a cut in the last spell. A removal replaces its days under the parents, and nothing else changes it.
+- The egg keeps its laying and due dates, even if it's projected or late. No other egg changes, except those in its pair's later projected clutches.
+- Cutting a spell, fostering, dragging a cut and removing a clutch each put the egg where it was sent, on just the days that they cover. The rest of its bar stays as it was.
+- If nothing was planned past the end of its bar, a move adds nothing there. So if the egg turns out late, it stays where it is.
+- Shortening the timings can leave a plan out of sight past the end of a bar. Fostering the egg, or cutting its last spell, replaces that plan. Removing the clutch replaces only its days under the parents, and other moves leave it alone.
 
 **A foster pair is suggested only if its readiness covers the whole hatching window and its nest has room.** It's proved that (matching.stet):
 
-- A pair is suggested exactly when the egg isn't late, and the pair is ready on every day of the window, has begun to sit by the move, and has room beside every other egg and chick, as they'd be after the move.
-- Once a suggestion is followed, that nest is within its room from the move to the end of the sitting. From the move on, the egg is under a pair that's sitting, and that's ready on any day that it may hatch. The move can still shift a projected clutch and so crowd somewhere else, which is then listed as a problem.
+- A pair is suggested exactly when the egg isn't late, and the pair has begun to sit by the move, is ready on every day of the window, and has room. Room allows for every other egg and chick, as they'd be after the move.
+- Once a suggestion is followed, that nest is within its room from the move to the end of the sitting. The egg stays under a pair that's sitting, and that's ready on any day that it may hatch.
 - The reason that's given against a pair is true. Which of several reasons is given isn't proved.
 
-**A swap changes just its two eggs' plans, and overfills no nest.** It's proved that (swaps.stet):
+**A swap changes just two eggs' plans, and overfills no nest that it puts an egg in.** It's proved that (swaps.stet):
 
-- Both eggs keep their laying and due dates, even if they're projected, and their places before the swap's day. The selected egg is then under the pair to the end of its bar. The other is in its new place for the rest of that spell, and every later day of its bar is as it was. No other egg's plan changes, nor does any mark or record.
-- A swap is suggested exactly when the rules under Swaps allow it. So each pair that it gives an egg has begun to sit, is ready for that egg's whole window, and has room beside every other egg and chick, as they'd be after the swap.
-- After a suggested swap, neither nest that got an egg is over its room, from that day to the end of its sitting.
+- Both eggs keep their laying and due dates, even if they're projected, and their places before the swap's day.
+- The selected egg is then under the pair to the end of its bar. The other is in its new place for the rest of that spell, and the later days of its bar are as they were.
+- No other egg's plan changes, nor does any mark or record.
+- A swap is suggested exactly when the rules under Swaps allow it. So a pair that gets an egg has begun to sit, and is ready for that egg's whole window. Its nest is within its room from that day to the end of the sitting.
 
-The order of the swaps, that each is listed once, and that one undo takes a swap back are only tested. The tests compare made-up seasons with a slow model. With every nest full, finding 120 swaps among 200 eggs took 0.03 seconds, and 500 among 1,000 eggs took 0.5, as timed by hand with `stet profile`.
+The order of the swaps, that each is listed once, and that one undo takes a swap back are only tested. The tests compare made-up seasons with a slow model. With every nest full, finding 120 swaps among 200 eggs took 0.03 seconds, and 500 among 1,000 eggs took 0.5, as timed by hand.
 
-**Match fosters finds the most nests, and accepting does no harm.** It's proved that (pairing.stet, proposal.stet):
+**Accepting Match fosters causes no new problem.** It's proved that (pairing.stet, proposal.stet):
 
-- Accepting never causes an overflow, a cold nest or an early hatch. A place that's over its room on a day afterwards was at least as far over before, and an egg has no trouble that it didn't have.
-- Accepting leaves the same eggs on the calendar, projected ones included, with the same laying and due dates, and the same places before today.
-- Accepting makes the listed moves, and changes nothing else. Only an egg that takes part is moved. It goes to a pair that's sitting and is ready for its whole window, from a day that's no earlier than today or than the keeper asked, and no later than its window's opening. Until then its plan is as it was, and it gives up only days in incubators.
-- The eggs that are left over are just those that take part and have no move, and the pairs named for one are just those that are ready for it. The pens' peak is right.
+- Accepting causes no overflow, cold nest or early hatch, and makes no overflow worse.
+- It leaves the same eggs on the calendar, projected ones included, with the same laying and due dates, and the same places before today.
+- It makes the listed moves, and changes nothing else.
+- Only an egg that takes part is moved, and it gives up only days in incubators. It goes to a pair that's sitting, and is ready for its whole window.
+- Each move is made by the day that the window opens, and never before today or earlier than the keeper asked.
+- The eggs that are left over are just those that take part and have no move. The pairs that are named for each are just those that are ready for it.
+- The figure for the most chicks in the pens is right.
 
-Two rules are **checked on every call**, since the search that chooses the pairs (sharing.stet) isn't proved. One is that no other matching would foster more: the number of eggs that it pairs has to reach a limit, and it's proved that no matching can pass that limit. The other is that each nest has room for its eggs. If either check failed, the page would panic, and propose nothing.
+The search that chooses the pairs (sharing.stet) isn't proved, so two rules are **checked on every call**: that no other matching would foster more eggs, and that each nest has room. The checks themselves are proved. If one failed, the page would stop with an error, and propose nothing.
 
-That the checks pass is only tested. So are the ranks, which egg gets which pair, that each move is on the first day that it could be, and that a left-over egg's pairs are full. The tests compare made-up seasons with a slow model that tries every suggestion. A proposal for 200 eggs and 60 pairs took 0.2 seconds to appear, and one for 1,000 eggs and 250 pairs took 1.7, as timed by hand with `stet profile`.
+That the checks pass is only tested. So are the ranks, which egg gets which pair, that each move is on the first day that it could be, and that a left-over egg's pairs are full. The tests compare made-up seasons with a slow model that tries every suggestion. A proposal for 200 eggs and 60 pairs took 0.2 seconds to appear, and one for 1,000 eggs and 250 pairs took 1.7, as timed by hand.
 
-**Removing a clutch projects the next.** It's proved that (clutch.stet, projection.stet, moves.stet):
+**Removing a clutch projects the next.** It's proved that (clutch.stet, projection.stet, moves.stet, records.stet):
 
-- Removing a clutch takes each of its eggs from the parents from that day on. If that's no later than the first day on which one may hatch, the clutch counts as removed, once any older egg has left the nest too.
-- The day of removal, and whether and when the pair lays again, are as given above and by the timings. That's never while an egg of the clutch is still to be laid, or an egg of any of their clutches is still to be under them.
-- A full clutch is projected from that day, with its eggs spaced and due by the timings, and so on until the pair doesn't lay again. The awaited eggs of the latest clutch follow its newest, unless the pair has finished.
-- A pair that's finished laying has no projected egg, nor does a clutch that's followed by an entered one. Marking a pair changes no laid egg, plan or other pair. Entering a clutch clears the mark exactly when it adds a laid egg, and a new season has no marks (records.stet).
+- Removing a clutch takes each of its eggs from the parents from that day on. If none could have hatched before that day, the clutch counts as removed once any older egg has left the nest too.
+- Whether and when the pair lays again follows the timings, and Removal under How the brief was read. It never lays again while an egg of the clutch is still to be laid, or an egg of any of its clutches is still to be under it.
+- Each projected clutch is a full one, with its eggs spaced and due by the timings. Clutches are projected until the pair doesn't lay again. The latest entered clutch's awaited eggs follow its newest egg.
+- A pair that's finished laying has no projected egg. Nor does a clutch that's followed by an entered one.
+- Marking a pair as finished changes no laid egg, plan or other pair. Entering a clutch clears that mark exactly when it adds a laid egg, and no pair is finished in a new season.
 
-**Overflows and other problems.** It's proved that (occupancy.stet, problems.stet):
+**Every overflow and other problem is listed.** It's proved that (occupancy.stet, problems.stet):
 
-- An egg counts where it lies, and a chick in its foster nest or the pens. The count for each day of a lane is right.
+- An egg counts where it lies, and a chick in its foster nest or the pens. Each day's count is right.
 - A day is listed as an overflow exactly when an incubator or the pens are over their room, or a nest is while its pair sits. Each overflow's peak is right.
 - Each cold nest, early hatch, overdue egg and missed laying is listed, on just its days. Only a laid egg is listed as overdue.
 
 The order of the problems, that days in a row make one problem, and which eggs an overflow names are only tested.
 
-**Records and the diary.** It's proved that entering a clutch or a hatch records it and changes no other clutch's entries, that correcting a clutch never loses a hatch or a failure, and leaves each on its day, and that deleting a clutch or a pair touches no other's entries or plans, but for the clutches projected from it (records.stet). Marking an egg changes nothing else. Entering or deleting a clutch, or deleting a pair, drops just the marks of the eggs that go, and a new season has none. A laid egg's hatch or failure is accepted exactly when it's no later than today and, if it's a hatch, at half the shortest incubation or more. That a good clutch is accepted, or its deletion, is only tested, and so is the reason that a refusal gives. The diary's list is proved to be in order, to have every move, to have under today each laid egg with no outcome that has fallen due, and to have nothing that's untrue (agenda.stet). That it has each laying and hatch is only tested.
+**Entering, correcting and deleting records.** It's proved that (records.stet):
 
-Everything else is only tested: the forms, the checks on names and dates, starting a new season, what happens with two tabs, undo, saving, and all that's drawn. The calendar's tests measure its bars in Chromium, and compare them with dates that were worked out by hand.
+- Entering a clutch or a hatch records it, and changes no other clutch's entries.
+- Correcting a clutch never loses a hatch or a failure, and leaves each on its day. **It can change where an egg hatched,** since the egg's moves shift and its hatch doesn't. Nothing warns of that, so check the bar afterwards.
+- A hatch or failure at up to 150 days old is accepted exactly when it's no later than today and, if it's a hatch, at half the shortest incubation or more. One at an older age can't be entered.
+- Deleting a clutch or a pair drops only its own entries and plans, and the plans for the clutches that were projected from it.
+- Marking an egg as foster first or hand-rear changes nothing else. Entering or deleting a clutch, or deleting a pair, drops just the marks of the eggs that go. A new season has none.
+
+That a good clutch can be entered or deleted is only tested, and so is the reason that a refusal gives.
+
+**The diary has every move.** It's also proved to be in order, to have nothing that's untrue, and to have under today each laid egg that has fallen due and has no outcome (agenda.stet). That it has each laying and hatch is only tested.
+
+Everything else is only tested: the forms, the checks on names and dates, the rest of starting a new season, two tabs, undo, saving, and all that's drawn. After every event in a page test, the season has to be one that would open again. The calendar's tests measure its bars in Chromium, and compare them with dates that were worked out by hand.
 
 ## Stet's parts
 
