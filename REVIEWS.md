@@ -47,3 +47,37 @@ README.md names each of these gaps. I tried them, and each could hurt a keeper.
 4. **Should a late egg hold room for tomorrow?** On Mar 23, Incubator B is full with Sorrel's two late eggs, yet it "has room" for Juniper 2a on Mar 24. The overflow shows only on that day.
 5. **Should a corrected laying date be refused if it leaves an impossible hatch?** Correct Juniper 1b's laying to Feb 19, and it has hatched at 9 days old.
 6. **Should deleting a place warn of hidden eggs' plans?** Send Willow 2a to a new incubator, mark Willow as finished, delete the incubator, and take the mark off. Willow 2a now stays under its parents, and nothing said so.
+
+## January 8, 2027, second review, at 4cc4d47
+
+This review looked where the one above didn't, and found two more bugs. The code hasn't changed between them, so the five above are still open.
+
+I drove the built page in Chromium. On 400 made-up seasons, I compared Match fosters with a separate model that tries every matching, starting from the page's own bars. The ranks, pairs, days, left-over eggs and pens' peaks all agreed, and no larger matching existed. After each proposal was accepted, the diary and Hatching's planned places agreed too. About 3,000 random steps across two tabs, with days passing, gave no error and left neither tab out of date.
+
+These gave no trouble either:
+- **Saving:** full, blocked or damaged storage, a killed browser, Back to a page that another tab had changed, files from before marks, and 200 undos.
+- **Forms:** half-typed and impossible dates, odd numbers, names that look alike, and the undo key in an open form.
+- **Showing:** a diary of several printed pages, printing in dark mode, Hatching's sorting and paging, and small or sideways phones.
+
+Each case below starts from the example, on Mar 1, 2027.
+
+### Bugs, worst first
+
+**1. A date that's typed with last year's year is accepted, and correct dates are then refused.**
+- Input: Add a foster pair, Rush, who began sitting on Mar 1, 2026, a slip for 2027. Select Juniper 2b on Mar 16. Then, on Mar 3, select Willow 2a, press It's been laid, and save it as laid that day.
+- Right answer: Rush's date is refused, as it is with 2025 or 2028. README.md says that the limit of a year "catches a mistyped year". With the right year, Rush is suggested for Juniper 2b.
+- What it did: It saved Rush with no message, and the calendar showed March 2026, with no eggs in sight. Rush read as ready for "Mar 22 – Apr 6", yet didn't suit an egg that's due Mar 24–27, because it "stops sitting after Apr 6". Willow 2a's correct date was refused with "Is the year right?", and nothing pointed to Rush.
+- A new pair's first egg, entered as laid on Mar 1, 2026, was accepted too. It read "laid Mar 1", and was listed as overdue for "Mar 30 – Apr 2".
+
+**2. On a touch screen, a cut that's held by one finger jumps to another finger.**
+- Input: On an emulated touch screen 820 or 1180 pixels wide, hold one finger still on Willow 1b's Feb 17 cut. Put a second on the same bar at Mar 1, and slide it three days right, as in a pinch to zoom. Lift both.
+- Right answer: The cut stays on Feb 17, since the finger that holds it never moved. The same gesture beside the cut changes no plan.
+- What it did: It moved the cut 15 days, to Mar 4, and saved that. Willow 1b was under its parents through Mar 3, and Willow's next clutch went from Mar 3 to Mar 18.
+
+### For the owner to decide
+
+README.md names the rule behind each of these. I tried them, and each could hurt a keeper.
+
+1. **Should the keeper be told when a move that's still to be made slides into the past?** Correct Juniper 2a's laying from Feb 20 to Feb 18. Tomorrow's move to Incubator A is now on Feb 28, so it's gone from Next moves and the diary's coming days. The page has the egg in the incubator, though nobody has taken it from its parents.
+2. **Should a hidden egg's old plan apply to days that have passed?** Remove Willow's projected clutch 2 to Incubator B on Mar 8, and mark Willow as finished. On Apr 20, enter a clutch that was found in their nest, laid on Apr 12 and 15. Both eggs are shown in Incubator B since Apr 17, and a third clutch is expected on May 1. The form didn't say that there was a plan.
+3. **Should the limit of a year cover "No clutch begins after"?** Set it to May 31, 2026, a slip for 2027. It's saved, and all six projected eggs go. Willow's panel says only that the nest is emptied too late in the season.
