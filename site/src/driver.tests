@@ -45,6 +45,15 @@ pub fn move_to(tab: BrowserTab, place: Str) { tab.click(css(".destination b", te
 // The places that are named along an egg's bar.
 pub fn places(tab: BrowserTab, egg: Str) -> List<Text> { tab.texts(css("{lane(egg)} .spell")) }
 
+// Each of an egg's spells, with its dates. A short one is named only in its tip.
+pub fn spell_tips(tab: BrowserTab, egg: Str) -> List<Text> {
+  spells = "{lane(egg)} .spell"
+  List.filled_by(tab.count(css(spells)), i => {
+    tab.attribute(css("{spells}:nth-child({i + 1} of .spell)"), "data-tip")
+      else panic("it has no tip")
+  })
+}
+
 // When each of a pair's eggs was laid, or is expected.
 pub fn layings(tab: BrowserTab, pair: Str) -> List<Text> {
   tab.texts(css("[aria-label={pair}] .egg-lane small"))

@@ -2,7 +2,7 @@
 import json
 import test_tabs { BrowserTab, css }
 import ./driver {
-  day, lane, move_to, open_page, open_season, places, point_at_day, problems, select,
+  day, lane, move_to, open_page, open_season, places, point_at_day, problems, select, spell_tips,
 }
 import ./rules/example { example_season }
 import ./rules/season { Season }
@@ -32,15 +32,8 @@ fn swaps(tab: BrowserTab) -> List<Text> { tab.texts(css(".swaps li")) }
 
 fn swap_with(tab: BrowserTab, egg: Str) { tab.click(css(".swaps button", showing: egg)) }
 
-// An egg's spells after its first, which is under its parents. A short one is named only in its
-// tip.
-fn plan(tab: BrowserTab, egg: Str) -> List<Text> {
-  spells = "{lane(egg)} .spell"
-  List.filled_by(tab.count(css(spells)) - 1, i => {
-    tab.attribute(css("{spells}:nth-child({i + 2} of .spell)"), "data-tip")
-      else panic("it has no tip")
-  })
-}
+// An egg's spells after its first, which is under its parents.
+fn plan(tab: BrowserTab, egg: Str) -> List<Text> { spell_tips(tab, egg)[1..] }
 
 test "case 1: a swap follows the pairs that suit, makes two moves, and is one step to undo" {
   tab = open_page()
