@@ -66,7 +66,7 @@ pub view ClutchForm(pair: Int, clutch: Size) {
       return editor.object("Only the last eggs can be left blank.")
     }
 
-    editor.submit(season => enter_clutch(edit season, pair, clutch, days, count))
+    editor.submit(season => enter_clutch(edit season, pair, clutch, days, count, planner.today))
   }
 
   <FormDialog title="{@birds.name}, clutch {clutch + 1}">

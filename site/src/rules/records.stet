@@ -24,7 +24,14 @@ spec fn has_same_ending(a: LaidEgg, b: LaidEgg) -> Bool {
 }
 
 // Enters the pair's next clutch, or corrects an earlier one. `days` has those laid so far.
-pub fn enter_clutch(edit season: Season, pair: Int, clutch: Size, days: [Day], size: ClutchSize) {
+pub fn enter_clutch(
+  edit season: Season,
+  pair: Int,
+  clutch: Size,
+  days: [Day],
+  size: ClutchSize,
+  today: Int,
+) {
   require 1 <= days.size <= size
 
   // The clutch has the days and the size that were entered, and no other egg's entry changes.
@@ -46,6 +53,19 @@ pub fn enter_clutch(edit season: Season, pair: Int, clutch: Size, days: [Day], s
       match season.entry(id) {
         some(after) => has_same_ending(before, after)
         none => before.outcome is :developing
+      }
+    }
+  }
+
+  // No laid egg's past changes: neither where it was on a day up to today, nor where it hatched.
+  claim every id: EggId {
+    if (old season).entry(id) is some(before) and season.entry(id) is some(after) {
+      every day: Int {
+        spec is_hatch = before.outcome is :hatched(age) and day == before.laid + age
+        if before.laid <= day and after.laid <= day and (day <= today or is_hatch) {
+          season.journey(id).place_at(day - after.laid)
+            == (old season).journey(id).place_at(day - before.laid)
+        }
       }
     }
   }

@@ -1,6 +1,7 @@
 import ./fixtures {
-  first_egg, next_clutchs_egg, one_pair, one_pair_laying_again, second_egg, today,
+  Step, first_egg, next_clutchs_egg, one_pair, one_pair_laying_again, second_egg, today,
 }
+import ./journey { Journey }
 import ./moves { moved }
 import ./projection { find_egg }
 import ./soundness { verify }
@@ -11,7 +12,7 @@ fn with_next_egg_planned() -> Season {
 
 test "a projected egg keeps its plan when it's laid on another day" {
   var season = with_next_egg_planned()
-  enter_clutch(edit season, 1, 1, [126], 2)
+  enter_clutch(edit season, 1, 1, [126], 2, today)
   expect all_eggs(season, today).map(egg => egg.laid) == [100, 102, 126, 129]
   expect all_eggs(season, today)[2].spells().map(spell => spell.span.first) == [126, 132]
 }
@@ -19,9 +20,61 @@ test "a projected egg keeps its plan when it's laid on another day" {
 test "a hatch stays on its day when the laying date is mended" {
   var season = one_pair()
   enter_outcome(edit season, first_egg, :hatched(30), 130)
-  enter_clutch(edit season, 1, 0, [98, 102], 2)
+  enter_clutch(edit season, 1, 0, [98, 102], 2, today)
   expect find_egg(season, first_egg, today)?.outcome == :hatched(32)
-  expect enter_clutch(edit season, 1, 0, [131, 132], 2) fails :outcome_out_of_reach
+  expect enter_clutch(edit season, 1, 0, [131, 132], 2, today) fails :outcome_out_of_reach
+}
+
+// The moves in a plan, each with its date. Every egg is laid in its parents' nest.
+fn dated_moves(journey: Journey, laid: Int) -> List<(Int, Place)> {
+  var moves = List<(Int, Place)>()
+  for age in 0..=journey.days.size {
+    place = journey.place_at(age)
+    if place != (moves.last()?.1 else :parents) { moves.push((laid + age, place)) }
+  }
+
+  moves
+}
+
+// A slow model, in the owner's words: a move that's dated today or earlier keeps its date, and a
+// later one shifts, but never to before tomorrow. The last move that's due by a day stands.
+fn place_after_correction(moves: [(Int, Place)], shift: Int, on: Int, day: Int) -> Place {
+  var place = Place.parents
+  for (date, to) in moves {
+    corrected = if date <= on { date } else { max(date + shift, on + 1) }
+    if corrected <= day { place = to }
+  }
+
+  place
+}
+
+type Offset = Int where 0 <= it <= 50
+
+test "a correction gives the moves that a slow model does, whatever the plan and the day" (
+  steps: List<Step>,
+  corrections: List<(Offset, Offset, Offset)>,
+) {
+  var season = one_pair_laying_again()
+  for step in steps {
+    (egg, move) = step.in_season(season)
+    season = moved(season, egg, move, today)
+  }
+
+  for (first, second, elapsed) in corrections {
+    (before, on) = (copy season, 90 + elapsed)
+    days: List<Day> = [80 + first, 80 + first + second % 5]
+    enter_clutch(edit season, 1, 0, days, 2, on)
+    for egg in [first_egg, second_egg] {
+      (was, now) = (before.pair(1).laying_days()[egg.number], days[egg.number])
+      moves = dated_moves(before.journey(egg), was)
+      for age in 0..120 {
+        expect season.journey(egg).place_at(age)
+          == place_after_correction(moves, now - was, on, now + age)
+      }
+    }
+
+    expect season.journey(next_clutchs_egg) == before.journey(next_clutchs_egg)
+  }
 }
 
 test "a place can't be deleted from under an egg" {
@@ -44,7 +97,7 @@ test "a plan that's out of sight doesn't bring a deleted place back" {
 
 test "deleted eggs leave no plans for later ones to inherit" {
   var season = with_next_egg_planned()
-  enter_clutch(edit season, 1, 0, [100], 1)
+  enter_clutch(edit season, 1, 0, [100], 1, today)
   expect season.journeys.keys() == [first_egg, next_clutchs_egg]
   delete_clutch(edit season, 1, 0)
   expect season.journeys.is_empty()
@@ -63,15 +116,15 @@ fn with_marks() -> Season {
 test "a mark outlasts its egg's being hidden, laid, redated or hatched" {
   var season = with_marks()
   mark_finished(edit season, 1, true)
-  enter_clutch(edit season, 1, 1, [126], 2)
-  enter_clutch(edit season, 1, 0, [99, 101], 2)
+  enter_clutch(edit season, 1, 1, [126], 2, today)
+  enter_clutch(edit season, 1, 0, [99, 101], 2, today)
   enter_outcome(edit season, first_egg, :hatched(30), 130)
   expect season.marks == with_marks().marks
 }
 
 test "deleted eggs leave no marks for later ones to inherit" {
   var season = with_marks()
-  enter_clutch(edit season, 1, 0, [100], 1)
+  enter_clutch(edit season, 1, 0, [100], 1, today)
   expect season.marks.keys() == [first_egg, next_clutchs_egg]
   delete_clutch(edit season, 1, 0)
   expect season.marks.is_empty()
@@ -86,7 +139,7 @@ fn laying_days(season: Season) -> List<Int> { all_eggs(season, today).map(egg =>
 
 test "a finished pair has no awaited or projected eggs, until the mark is taken off" {
   var season = with_next_egg_planned()
-  enter_clutch(edit season, 1, 0, [100, 102], 3)
+  enter_clutch(edit season, 1, 0, [100, 102], 3, today)
   season = moved(season, EggId { ..first_egg, number: 2 }, :settle(110, :incubator(1)), today)
   before = all_eggs(season, today)
   expect laying_days(season) == [100, 102, 105, 124, 127]
@@ -99,15 +152,15 @@ test "a finished pair has no awaited or projected eggs, until the mark is taken 
 test "another laid egg clears the mark, in any clutch, and a correction doesn't" {
   var season = one_pair()
   mark_finished(edit season, 1, true)
-  enter_clutch(edit season, 1, 0, [99, 103], 4)
-  enter_clutch(edit season, 1, 0, [99], 2)
+  enter_clutch(edit season, 1, 0, [99, 103], 4, today)
+  enter_clutch(edit season, 1, 0, [99], 2, today)
   expect season.is_finished(1) and laying_days(season) == [99]
 
-  enter_clutch(edit season, 1, 1, [124], 2)
+  enter_clutch(edit season, 1, 1, [124], 2, today)
   expect not season.is_finished(1) and laying_days(season) == [99, 124, 127]
 
   mark_finished(edit season, 1, true)
-  enter_clutch(edit season, 1, 0, [99, 101], 2)
+  enter_clutch(edit season, 1, 0, [99, 101], 2, today)
   expect not season.is_finished(1) and laying_days(season) == [99, 101, 124, 127]
 }
 
@@ -128,10 +181,10 @@ test "an egg can hatch at just half the shortest incubation, and fail on the day
 
 test "a clutch can't be cut short of an egg that has failed" {
   var season = one_pair()
-  enter_clutch(edit season, 1, 0, [100, 102, 104], 3)
+  enter_clutch(edit season, 1, 0, [100, 102, 104], 3, today)
   enter_outcome(edit season, EggId { ..first_egg, number: 2 }, :failed(1), 105)
   for size in [1, 3] {
-    expect enter_clutch(edit season, 1, 0, [100], size) fails :would_lose_outcome(EggId {
+    expect enter_clutch(edit season, 1, 0, [100], size, today) fails :would_lose_outcome(EggId {
       number: 2,
       ..,
     })

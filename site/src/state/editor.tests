@@ -100,7 +100,7 @@ fn example_after(change: Change) -> Season {
     :rename_pair => if edit season.pairs.get(1) is some(pair) { pair.name = "Osier" }
     :delete_pair => delete_pair(edit season, 1)
     :finish_pair => mark_finished(edit season, 1, true)
-    :mend_laying_date => enter_clutch(edit season, 1, 0, [today - 34, today - 32], 2)
+    :mend_laying_date => enter_clutch(edit season, 1, 0, [today - 34, today - 32], 2, today)
     :mend_hatch =>
       enter_outcome(edit season, EggId { pair: 1, clutch: 0, number: 1 }, :failed(20), today)
     :enter_later_hatch =>
