@@ -71,11 +71,18 @@ An egg is late when its laying is entered, no hatch or failure is, and its due d
 - An egg's laying date can't be blanked, nor its clutch made too small for it, while it has a hatch or failure. **It's still an egg**, in the outcome form, takes that back. Deleting a whole clutch or pair does drop its outcomes.
 - A laying may be entered for a future day, as that's how a season is planned ahead.
 
+## Correcting a laying date
+
+- A move that's dated today or earlier keeps its date. If the laying now falls on or after it, the egg starts in the place of the last such move. If the laying is made earlier, the days that it adds up to today are spent under the parents.
+- A later move shifts with the laying, but never to before tomorrow. If two then fall on one day, the later one stands.
+- A hatch or failure stays on its day. If a season holds a hatch that's after today, the moves up to that day keep their dates too, so that the chick stays where it hatched.
+- A projected egg's moves go by age, also when its laying is first entered, and when a correction shifts its expected day.
+
 ## How the brief was read
 
 These are choices that the brief left open, and a keeper should check them.
 
-- **Age.** An egg is 0 days old on the day it's laid. It spends the day of a move in its new place. Moves are planned by age, so they shift with a projected or corrected laying date.
+- **Age.** An egg is 0 days old on the day it's laid. It spends the day of a move in its new place. Moves are planned by age, so they shift with a projected laying date. A corrected one shifts only those that are still to come.
 - **Removal.** A clutch is removed from the day that its parents' nest stays empty, whether its eggs were moved or failed. If one may hatch there, nothing is projected. That goes for a laid egg of an earlier clutch too, unless its bar ended before this clutch began. Projected eggs can be planned for, and count everywhere.
 - **Readiness** is a range of days of a foster pair's own sitting. Each entry is one sitting.
 - **Room** in a nest means room on every day from the move to the end of that sitting. A chick stays, and counts. The fosters' own eggs don't. A nest overflows only while its fosters sit.
@@ -91,7 +98,7 @@ Three limits apply to all that follows:
 
 - **The proofs cover the rules, and not the page.** That the page gives the rules the right season, egg and day, and draws their answers, is only tested.
 - **A rule could stop with an error, and give no answer.** That's ruled out only for working out a pair's clutches, which is also proved to finish.
-- **A plan goes by an egg's age, and not by dates.** When a laying date shifts, the egg's moves shift too, and can crowd another nest or incubator. That's then listed as a problem. Any change to an egg's days under its parents can shift their projected clutches in this way, even if it comes from a suggestion or a swap.
+- **A plan goes by an egg's age, and not by dates.** When a laying date shifts, a projected egg's moves shift too, as do a laid egg's moves after today, and they can crowd another nest or incubator. That's then listed as a problem. Any change to an egg's days under its parents can shift their projected clutches in this way, even if it comes from a suggestion or a swap.
 
 **Every egg has exactly one place on every day until it hatches.** It's proved that (projection.stet, egg.stet, moves.stet, records.stet):
 
@@ -159,7 +166,8 @@ The order of the problems, that days in a row make one problem, and which eggs a
 **Entering, correcting and deleting records.** It's proved that (records.stet):
 
 - Entering a clutch or a hatch records it, and changes no other clutch's entries.
-- Correcting a clutch never loses a hatch or a failure, and leaves each on its day. **It can change where an egg hatched,** since the egg's moves shift and its hatch doesn't. Nothing warns of that, so check the bar afterwards.
+- Correcting a clutch never loses a hatch or a failure, and leaves each on its day.
+- Correcting a laying date never changes where a laid egg hatched, nor where it was on a day up to today that's on its bar both before and after. Its other days follow the rules under Correcting a laying date. Every other egg that the clutch still has, or that's in another, keeps its plan by age.
 - A hatch or failure at up to 150 days old is accepted exactly when it's no later than today and, if it's a hatch, at half the shortest incubation or more. One at an older age can't be entered.
 - Deleting a clutch or a pair drops only its own entries and plans, and the plans for the clutches that were projected from it.
 - Marking an egg as foster first or hand-rear changes nothing else. Entering or deleting a clutch, or deleting a pair, drops just the marks of the eggs that go. A new season has none.

@@ -83,7 +83,7 @@ pub view ClutchForm(pair: Int, clutch: Size) {
       <p class="note">
         "Leave an egg blank until it’s laid. "
         "It’s projected, unless the pair has begun a later clutch or finished laying. "
-        "Moves are planned by an egg’s age, so they shift with its laying date."
+        "If you correct a date, that egg’s moves up to today stay put, and later ones shift with it."
       </p>
       <FormFooter
         can_delete={clutch + 1 == @birds.layings.size}

@@ -1,7 +1,7 @@
 // Changes to what the keeper has entered about birds, eggs and places.
 import ./days { Day }
 import ./egg { Age, EggId, Outcome }
-import ./journey { Place }
+import ./journey { Journey, Place }
 import ./projection { all_eggs, find_egg }
 import ./season { LaidEgg, Laying, Mark, Pair, Season, usual_days_ahead }
 import ./soundness { Refusal }
@@ -20,6 +20,46 @@ spec fn has_same_ending(a: LaidEgg, b: LaidEgg) -> Bool {
     (:developing, :developing) => true
     (:hatched(x), :hatched(y)) | (:failed(x), :failed(y)) => a.laid + x == b.laid + y
     else => false
+  }
+}
+
+// With `journey` and its laying on `laid`, the egg is where it was on each day up to today, and on
+// the day that it hatched.
+spec fn keeps_the_past(
+  journey: Journey,
+  was: Journey,
+  entry: LaidEgg,
+  laid: Day,
+  today: Int,
+) -> Bool {
+  every day: Int {
+    spec is_hatch = entry.outcome is :hatched(age) and day == entry.laid + age
+    if entry.laid <= day and laid <= day and (day <= today or is_hatch) {
+      journey.place_at(day - laid) == was.place_at(day - entry.laid)
+    }
+  }
+}
+
+// Where an egg is on a date. Every egg is laid in its parents' nest.
+spec fn place_by_date(journey: Journey, laid: Day, day: Int) -> Place {
+  if day < laid { :parents } else { journey.place_at(day - laid) }
+}
+
+// A move that has been made keeps its date, and a later one shifts with the laying, but never into
+// the past. So on a day to come, the egg has made the old moves and those that have shifted to
+// then.
+spec fn follows_correction(
+  journey: Journey,
+  was: Journey,
+  entry: LaidEgg,
+  laid: Day,
+  today: Int,
+) -> Bool {
+  spec seen = if entry.outcome is :hatched(age) { max(today, entry.laid + age) } else { today }
+  every age: Size {
+    spec day = laid + age
+    journey.place_at(age)
+      == place_by_date(was, entry.laid, if day <= seen { day } else { max(seen, entry.laid + age) })
   }
 }
 
@@ -60,20 +100,21 @@ pub fn enter_clutch(
   // No laid egg's past changes: neither where it was on a day up to today, nor where it hatched.
   claim every id: EggId {
     if (old season).entry(id) is some(before) and season.entry(id) is some(after) {
-      every day: Int {
-        spec is_hatch = before.outcome is :hatched(age) and day == before.laid + age
-        if before.laid <= day and after.laid <= day and (day <= today or is_hatch) {
-          season.journey(id).place_at(day - after.laid)
-            == (old season).journey(id).place_at(day - before.laid)
-        }
-      }
+      keeps_the_past(season.journey(id), (old season).journey(id), before, after.laid, today)
     }
   }
 
-  // An egg keeps its plan and its mark, unless the clutch no longer has that egg.
+  // An egg keeps its plan and its mark, unless the clutch no longer has that egg. The plan stays as
+  // it was by age, except where a laying that was already entered is given another date.
   claim every id: EggId {
-    (id.pair == pair and id.clutch == clutch and id.number >= size)
-      or season.journey(id) == (old season).journey(id)
+    if (old season).entry(id) is some(before)
+        and season.entry(id) is some(after)
+        and after.laid != before.laid {
+      follows_correction(season.journey(id), (old season).journey(id), before, after.laid, today)
+    } else {
+      (id.pair == pair and id.clutch == clutch and id.number >= size)
+        or season.journey(id) == (old season).journey(id)
+    }
   }
 
   claim every id: EggId {
@@ -95,12 +136,20 @@ pub fn enter_clutch(
 
   edit birds = season.pairs.get(pair) else fail Refusal.gone
   if clutch > birds.layings.size { fail Refusal.gone }
+  entered: List<LaidEgg> = birds.layings.get(clutch)?.eggs else []
   var eggs = days.map(laid => LaidEgg { laid })
-  for number, before in birds.layings.get(clutch)?.eggs else [] {
+  for number, before in entered {
     if number < eggs.size { eggs[number] = redated(before, days[number]) }
   }
 
-  if eggs.size > (birds.layings.get(clutch)?.eggs.size else 0) { birds.is_finished = false }
+  prove every number, before in entered { number < days.size or before.outcome is :developing }
+  prove every number, egg in eggs {
+    egg.laid == days[number]
+      and if entered.get(number) is some(before) { has_same_ending(before, egg) }
+  }
+
+  spec entries = eggs
+  if eggs.size > entered.size { birds.is_finished = false }
   laying = Laying { eggs, awaited: size - days.size }
   if clutch == birds.layings.size {
     birds.layings.push(laying)
@@ -108,7 +157,61 @@ pub fn enter_clutch(
     birds.layings[clutch] = laying
   }
 
+  prove every id: EggId {
+    if id.pair == pair and id.clutch == clutch {
+      (old season).entry(id) == entered.get(id.number)
+        and season.entry(id) == entries.get(id.number)
+    } else {
+      season.entry(id) == (old season).entry(id)
+    }
+  }
+
+  redate_moves(edit season, pair, clutch, entered, days, today)
   forget_eggs(edit season, id => id.pair == pair and id.clutch == clutch and id.number >= size)
+}
+
+// A plan goes by age, so it has to be rewritten for the moves that were made to keep their dates.
+fn redate_moves(
+  edit season: Season,
+  pair: Int,
+  clutch: Size,
+  entered: [LaidEgg],
+  days: [Day],
+  today: Int,
+) {
+  claim identical(season, Season { ..old season, journeys: season.journeys })
+  claim every id: EggId {
+    if id.pair == pair
+        and id.clutch == clutch
+        and entered.get(id.number) is some(entry)
+        and days.get(id.number) is some(laid)
+        and laid != entry.laid {
+      follows_correction(season.journey(id), (old season).journey(id), entry, laid, today)
+        and keeps_the_past(season.journey(id), (old season).journey(id), entry, laid, today)
+    } else {
+      season.journey(id) == (old season).journey(id)
+    }
+  }
+
+  for id, edit journey in season.journeys {
+    if id.pair == pair
+        and id.clutch == clutch
+        and entered.get(id.number) is some(entry)
+        and days.get(id.number) is some(laid)
+        and laid != entry.laid {
+      journey = corrected(journey, entry, laid, today)
+    }
+  }
+}
+
+fn corrected(journey: Journey, entry: LaidEgg, laid: Day, today: Int) -> Journey {
+  claim follows_correction(result, journey, entry, laid, today)
+  claim keeps_the_past(result, journey, entry, laid, today)
+
+  // An old season may hold a hatch that's after today. The moves that led to it stay too.
+  age_today = today - entry.laid
+  reached = if entry.outcome is :hatched(age) { max(age, age_today) } else { age_today }
+  journey.redated(laid - entry.laid, reached)
 }
 
 // Eggs that are deleted leave no plan or mark for later ones to inherit.

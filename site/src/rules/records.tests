@@ -25,6 +25,26 @@ test "a hatch stays on its day when the laying date is mended" {
   expect enter_clutch(edit season, 1, 0, [131, 132], 2, today) fails :outcome_out_of_reach
 }
 
+test "a hatch that an old season holds for after today stays in its nest" {
+  var season = moved(one_pair(), first_egg, :settle(130, :foster(1)), today)
+  enter_outcome(edit season, first_egg, :hatched(30), 130)
+  enter_clutch(edit season, 1, 0, [101, 102], 2, 120)
+  expect find_egg(season, first_egg, 120)?.place_on(130) == :foster(1)
+}
+
+test "a projected egg's moves go by age, though they're past when its laying is entered" {
+  var season = with_next_egg_planned()
+  enter_clutch(edit season, 1, 1, [126], 2, 140)
+  expect season.journeys == with_next_egg_planned().journeys
+}
+
+test "of two moves that a correction brings to tomorrow, the later one stands" {
+  var season = moved(one_pair_laying_again(), first_egg, :settle(112, :foster(1)), today)
+  enter_clutch(edit season, 1, 0, [95, 102], 2, 108)
+  expect all_eggs(season, 108)[0].spells().map(spell => (spell.span.first, spell.value))
+    == [(95, Place.parents), (109, Place.foster(1))]
+}
+
 // The moves in a plan, each with its date. Every egg is laid in its parents' nest.
 fn dated_moves(journey: Journey, laid: Int) -> List<(Int, Place)> {
   var moves = List<(Int, Place)>()
@@ -67,9 +87,9 @@ test "a correction gives the moves that a slow model does, whatever the plan and
     for egg in [first_egg, second_egg] {
       (was, now) = (before.pair(1).laying_days()[egg.number], days[egg.number])
       moves = dated_moves(before.journey(egg), was)
+      journey = season.journey(egg)
       for age in 0..120 {
-        expect season.journey(egg).place_at(age)
-          == place_after_correction(moves, now - was, on, now + age)
+        expect journey.place_at(age) == place_after_correction(moves, now - was, on, now + age)
       }
     }
 
