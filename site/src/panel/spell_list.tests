@@ -1,5 +1,10 @@
-import test_tabs { css }
-import ../driver { open_page, select, spell_tips }
+import json
+import test_tabs { BrowserTab, css }
+import ../driver { day, open_page, open_season, select, spell_tips }
+import ../rules/egg { EggId }
+import ../rules/example { example_season }
+import ../rules/journey { Place }
+import ../rules/season { Season }
 
 with test_tabs
 
@@ -11,4 +16,55 @@ test "the owner's case 4: stepping past the next spell's place leaves that spell
   expect spell_tips(tab, "Willow 1a")
     == ["Incubator B, Feb 7 – Feb 16", "Incubator A, Feb 17 – Mar 4", "Sedge, Mar 5 – Mar 11"]
   expect tab.is_focused("Place from Feb 17")
+}
+
+const willow_1a = EggId { pair: 2, clutch: 0, number: 0 }
+
+// Each of its spells has the list's name, and the first and last of its ages.
+const spells: List<(Text, Int, Int)> = [
+  ("Place from Feb 7", 0, 9), ("Place from Feb 17", 10, 25), ("Place from Mar 5", 26, 32),
+]
+
+fn saved_places(tab: BrowserTab) -> List<Place> {
+  season =
+    json.try_decode<Season>(tab.stored(:unsent, "season") else "") else panic("none is saved")
+  List.filled_by(33, age => season.journey(willow_1a).place_at(age))
+}
+
+type Ending = enter | tab_on | tab_back | click_away
+
+// Each walk passes through other places, and ends on this position in the list. Between them they
+// cross both neighbors of every spell, and come back to each spell's own place.
+const walks: List<(Text, Int)> = [
+  ("home down down", 2),
+  ("home down down down down up up up up", 0),
+  ("end up up up", 4),
+  ("home down down down down home i", 1),
+]
+
+test "whichever keys step to a place, just that spell changes, in one step to undo" {
+  set_time_limit(120s)
+  ending = each(Ending.all)
+  example = example_season(day("2027-03-01"))
+  tab = open_season(example)
+  select(tab, "Willow 1a", 0)
+  before = saved_places(tab)
+  for (list, first, last) in spells {
+    for (keys, position) in walks {
+      tab.focus(list)
+      for key in keys.split(' ') { tab.press(key) }
+      match ending {
+        :enter => tab.press("enter")
+        :tab_on => tab.press("tab")
+        :tab_back => tab.press("shift+tab")
+        :click_away => tab.click(css(".inspector h2"))
+      }
+
+      place = example.places()[position]
+      expected = List.filled_by(33, age => if first <= age <= last { place } else { before[age] })
+      expect saved_places(tab) == expected
+      if expected != before { tab.click("Undo") }
+      expect saved_places(tab) == before and tab.is_disabled("Undo")
+    }
+  }
 }
