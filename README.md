@@ -19,6 +19,8 @@ The first visit shows a made-up season with two problems to solve. **Season** st
 4. **Drag a cut** to change its day, or focus it and use the arrows. The projected clutches and the counts follow as you drag.
 5. Enter each hatch or failure. **Hatching** lists the fosters that will be ready for each egg, or matches them all at once, and **Diary** prints the work day by day.
 
+Under **Its spells**, a list changes the place of that spell alone. A place that's stepped to with the keys is saved on Enter, or when the list is left. Until then, Escape or the undo key takes the step back.
+
 The calendar's tips need the pointer. Only they show how many are in a foster nest, the exact dates of a count, and a chick's dates in the pens. An overflow is also listed in words.
 
 The last 200 changes can be undone, until the page is reloaded, or another tab changes the season. A form that's left open can't be saved once another tab has changed what it shows.

@@ -1,9 +1,10 @@
 import json
-import test_tabs { BrowserTab, css }
-import ../driver { day, open_page, open_season, select, spell_tips }
+import test_tabs { BrowserTab, css, wait }
+import ../driver { day, open_page, open_season, places, select, spell_tips }
 import ../rules/egg { EggId }
 import ../rules/example { example_season }
 import ../rules/journey { Place }
+import ../rules/moves { moved }
 import ../rules/season { Season }
 
 with test_tabs
@@ -67,4 +68,77 @@ test "whichever keys step to a place, just that spell changes, in one step to un
       expect saved_places(tab) == before and tab.is_disabled("Undo")
     }
   }
+}
+
+// Measuring anything moves a test to Chromium, whose own lists and focus are the ones that matter.
+fn use_chromium(tab: BrowserTab) { _ = tab.bounding_box(css(".spells")) }
+
+fn stepped_to_incubator_a() -> BrowserTab {
+  tab = open_page()
+  select(tab, "Willow 1a", 0)
+  tab.press_in("Place from Feb 7", "down")
+  tab
+}
+
+test "a place that's picked after a step is saved at once, for just that spell" {
+  tab = stepped_to_incubator_a()
+  tab.type("Place from Feb 7", "Tule")
+  expect places(tab, "Willow 1a") == ["Tule", "Incubator A", "Sedge"]
+}
+
+test "a place that's picked from a list that a key opened is saved at once" {
+  tab = open_page()
+  select(tab, "Willow 1a", 0)
+  tab.focus("Place from Feb 7")
+  tab.key_down("shift")
+  wait(500ms)
+  tab.type("Place from Feb 7", "Tule")
+  expect places(tab, "Willow 1a") == ["Tule", "Incubator A", "Sedge"]
+}
+
+test "Tab goes on to the next list that's left, when a step joins two spells" {
+  tab = stepped_to_incubator_a()
+  use_chromium(tab)
+  tab.press("tab")
+  expect places(tab, "Willow 1a") == ["Incubator A", "Sedge"]
+  expect tab.is_focused("Place from Mar 5")
+}
+
+test "Escape or the undo key takes back a step, and nothing else" {
+  tab = stepped_to_incubator_a()
+  tab.press("enter")
+  tab.press("down")
+  tab.press(each("escape", "ctrl+z"))
+  expect tab.value("Place from Feb 7") == "1"
+  tab.press("tab")
+  expect places(tab, "Willow 1a") == ["Incubator A", "Sedge"]
+}
+
+test "a step is saved for its own egg when another is selected" {
+  tab = stepped_to_incubator_a()
+  select(tab, "Willow 1b", 0)
+  expect places(tab, "Willow 1a") == ["Incubator A", "Sedge"]
+  expect places(tab, "Willow 1b") == ["Parents", "Incubator A"]
+}
+
+test "a step is dropped when another tab changes the season" {
+  tab = stepped_to_incubator_a()
+  changed = moved(
+    example_season(day("2027-03-01")),
+    willow_1a,
+    :shift(day("2027-02-17"), day("2027-02-20")),
+    day("2027-03-01"),
+  )
+  tab.store(:unsent, "season", json.encode(changed))
+  tab.press("tab")
+  expect places(tab, "Willow 1a") == ["Parents", "Incubator A", "Sedge"] and tab.is_disabled("Undo")
+}
+
+test "a place that's picked from the open list with the keys is saved at once" {
+  tab = open_page()
+  select(tab, "Willow 1a", 0)
+  use_chromium(tab)
+  tab.focus("Place from Feb 7")
+  for key in [each("space", "alt+down", "enter"), "down", "down", "enter"] { tab.press(key) }
+  expect places(tab, "Willow 1a") == ["Incubator B", "Incubator A", "Sedge"]
 }
