@@ -1,6 +1,9 @@
 // Dates that may have the wrong year, on the page. The numbered cases are the owner's.
 import test_tabs { BrowserTab, css }
-import ./driver { open_page, select, site, skip_to }
+import ./driver { day, open_page, open_season, select, site, skip_to }
+import ./rules/foster { Foster }
+import ./rules/season { LaidEgg, Laying, Pair, Season }
+import ./rules/species { whooping_crane }
 
 with test_tabs
 
@@ -46,4 +49,76 @@ test "case 6: dates that are over a year apart are named, with whose they are" {
     expect objection(tab)
       == "A season’s dates have to be within a year of each other. The earliest is Mar 1, 2026 (Rush’s sitting), and the latest is Mar 3, 2027 (Willow 2a’s laying). Is the year right?"
   }
+}
+
+// Every date is today's, so one that's up to a year away breaks no other rule.
+fn begun_today() -> Season {
+  today = day("2027-03-01")
+  var season = Season { species: whooping_crane }
+  season.pairs[1] = Pair { name: "Ash", layings: [Laying { eggs: [LaidEgg { laid: today }] }] }
+  season.pairs[2] = Pair { name: "Birch" }
+  season.fosters[1] = Foster {
+    name: "Tule",
+    began_sitting: today,
+    ready_after: 21,
+    gives_up_after: 36,
+    room: 1,
+  }
+
+  season
+}
+
+// Each way to enter or change one of a season's dates.
+table Way          | field: Str                          | accept: Str {
+  new_laying       | "Egg 1a was laid"                   | "Save"
+  corrected_laying | "Egg 1a was laid"                   | "Save"
+  new_sitting      | "Began sitting"                     | "Save"
+  changed_sitting  | "Began sitting"                     | "Save"
+  last_day         | "No clutch begins after (optional)" | "Save"
+  new_season       | "No clutch begins after (optional)" | "Start the season"
+}
+
+fn open_form(tab: BrowserTab, way: Way) {
+  match way {
+    :new_laying => tab.click("Enter Birch’s next clutch")
+    :corrected_laying => {
+      select(tab, "Ash 1a", 0)
+      tab.click("Laying dates")
+    }
+    :new_sitting => {
+      tab.click("Add a foster pair")
+      tab.type("Name", "Rush")
+    }
+    :changed_sitting => tab.click("Edit Tule")
+    :last_day => tab.click("Timings")
+    :new_season => {
+      tab.click("Season")
+      tab.click("Start a new season")
+    }
+  }
+}
+
+test "no form stores a date that's over 180 days away until it has asked, and none asks of a nearer" {
+  way = each(Way.all)
+  (date, shown) = each(
+    ("2026-03-01", "Mar 1, 2026"),
+    ("2026-09-01", "Sep 1, 2026"),
+    ("2026-09-02", ""),
+    ("2027-08-28", ""),
+    ("2027-08-29", "Aug 29, 2027"),
+    ("2028-03-01", "Mar 1, 2028"),
+  )
+
+  tab = open_season(begun_today())
+  before = tab.stored(:unsent, "season")
+  open_form(tab, way)
+  tab.type(way.field, date)
+  tab.click(way.accept)
+  if not shown.is_empty() {
+    expect objection(tab).starts_with(shown) and tab.stored(:unsent, "season") == before
+    tab.click(way.accept)
+  }
+
+  expect tab.count(css("dialog.entry")) == 0
+  expect (tab.stored(:unsent, "season") else "").contains(":{day(date)}")
 }
