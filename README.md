@@ -73,6 +73,11 @@ An egg is late when its laying is entered, no hatch or failure is, and its due d
 - An egg's laying date can't be blanked, nor its clutch made too small for it, while it has a hatch or failure. **It's still an egg**, in the outcome form, takes that back. Deleting a whole clutch or pair does drop its outcomes.
 - A laying may be entered for a future day, as that's how a season is planned ahead.
 
+## Mistyped years
+
+- If a laying date, a sitting date or "No clutch begins after" is entered or changed to **more than 180 days from today**, the first Save stores nothing. It shows that date with its year, and asks if it's right. A second Save with the same dates stores it. A date that's left as it was isn't asked about, nor is one in a file that's opened.
+- Any refusal comes before that question. A season's laying and sitting dates have to be within a year of each other, and that refusal names the earliest and the latest, with their years and whose they are.
+
 ## Correcting a laying date
 
 - A move that's dated today or earlier keeps its date. If the laying now falls on or after it, the egg starts in the place of the last such move. If the laying is made earlier, the days that it adds up to today are spent under the parents.
@@ -90,7 +95,6 @@ These are choices that the brief left open, and a keeper should check them.
 - **Room** in a nest means room on every day from the move to the end of that sitting. A chick stays, and counts. The fosters' own eggs don't. A nest overflows only while its fosters sit.
 - **Counts allow for the worst.** An egg keeps its place to the end of its window, and its chick is counted from the start of it. Only a chick from an incubator needs a pen.
 - **The keeper decides.** An unsuitable foster or a full incubator can still be chosen, and is listed as a problem.
-- A season's laying and sitting dates have to be within a year of each other, which catches a mistyped year.
 
 ## The rules, and what's proved
 

@@ -122,3 +122,60 @@ test "no form stores a date that's over 180 days away until it has asked, and no
   expect tab.count(css("dialog.entry")) == 0
   expect (tab.stored(:unsent, "season") else "").contains(":{day(date)}")
 }
+
+test "a far date is asked about each time that it's entered, but not when it's left as it was" {
+  tab = open_season(begun_today())
+  for button in ["Cancel", "Save"] {
+    add_rush(tab, "2026-03-01")
+    expect objection(tab).starts_with("Mar 1, 2026")
+    tab.click(button)
+  }
+
+  tab.click("Edit Rush")
+  tab.type("Eggs the nest holds", "2")
+  tab.click("Save")
+  expect tab.texts(css("{site("Rush")} small")) == ["holds 2"]
+}
+
+test "a clutch's far dates are all shown, and are asked about again if any date changes" {
+  tab = open_season(begun_today())
+  tab.click("Enter Birch’s next clutch")
+  tab.type("Egg 1a was laid", "2026-03-01")
+  tab.type("Egg 1b was laid", "2026-03-04")
+  tab.click("Save")
+  expect objection(tab).starts_with(
+    "Mar 1, 2026 (Birch 1a’s laying) and Mar 4, 2026 (Birch 1b’s laying) are more than 180 days"
+  )
+
+  for date in ["2027-02-27", "2027-02-28"] {
+    tab.type("Egg 1b was laid", date)
+    tab.click("Save")
+    expect objection(tab).starts_with("Mar 1, 2026 (Birch 1a’s laying) is more than 180 days")
+  }
+
+  expect tab.is_disabled("Undo")
+}
+
+test "a name that's in use is refused before a date is asked about" {
+  tab = open_season(begun_today())
+  open_form(tab, :new_sitting)
+  tab.type("Name", "Tule")
+  tab.type("Began sitting", "2026-03-01")
+  tab.click("Save")
+  expect objection(tab) == "The name “Tule” is already in use."
+  tab.type("Name", "Rush")
+  tab.click("Save")
+  expect objection(tab).starts_with("Mar 1, 2026") and tab.is_disabled("Undo")
+}
+
+test "a new season asks about the last season's own last day, and keeps the selection till then" {
+  tab = open_season(Season { ..begun_today(), laying_ends: day("2026-05-31") })
+  select(tab, "Ash 1a", 0)
+  open_form(tab, :new_season)
+  tab.type("No clutch begins after (optional)", "2026-05-31")
+  tab.click("Start the season")
+  expect objection(tab)
+    == "May 31, 2026 (the last day to begin a clutch) is more than 180 days from today. Is that right? If so, press Start the season again."
+  tab.click("Cancel")
+  expect tab.texts(css(".inspector h2")) == ["Ash 1a"]
+}

@@ -1,6 +1,7 @@
 // What the page calls eggs, places and days.
 import locale
 import time { Date }
+import ./rules/dates { Dated }
 import ./rules/days { Span }
 import ./rules/egg { Egg, EggId }
 import ./rules/journey { Place }
@@ -39,6 +40,17 @@ pub fn date(day: Int) -> Text { locale.date(Date.from_day_number(day), :month_an
 
 pub fn dates(span: Span) -> Text {
   if span.size() == 1 { date(span.first) } else { "{date(span.first)} – {date(span.last)}" }
+}
+
+// Such as "Mar 1, 2026 (Rush’s sitting)", for a date whose year is in doubt.
+pub fn date_and_occasion(season: Season, dated: Dated) -> Text {
+  occasion: Text = match dated.occasion {
+    :laying(egg) => "{egg_name(season, egg)}’s laying"
+    :sitting(foster) => "{season.foster(foster).name}’s sitting"
+    :laying_ends => "the last day to begin a clutch"
+  }
+
+  "{locale.date(Date.from_day_number(dated.day), :medium)} ({occasion})"
 }
 
 pub fn weekday_and_date(day: Int) -> Text {

@@ -19,12 +19,14 @@ pub view SpeciesForm(is_new_season: Bool) {
   fn save(timings: Species, last_day: EnteredDate?, keeps_pairs: Bool = false) {
     name = unicode.trim(timings.name)
     if name.is_empty() { return editor.object("Enter the species’ name.") }
-    if is_new_season { selection.clear() }
     editor.submit(season => {
       if is_new_season { season = next_season(season, keeps_pairs) }
       season.species = Species { ..timings, name }
       season.laying_ends = if last_day is some(date) { date.day_number() } else { none }
     })
+
+    // The form stays open if it has a question, and then the old season is still there.
+    if is_new_season and editor.current is none { selection.clear() }
   }
 
   <FormDialog title={if is_new_season { "A new season" } else { "The species’ timings" }}>

@@ -1,15 +1,16 @@
 // What has to be true of a season before it's saved or opened, beyond what its types say.
 import json
 import unicode
+import ./dates { Dated, layings_and_sittings }
 import ./egg { EggId }
 import ./season { Season }
 
-// This catches a mistyped year, which would stretch the calendar until nothing could be read.
+// Dates that were further apart would stretch the calendar until nothing could be read.
 const longest_season = 366
 
 pub type Refusal =
   | unknown_place
-  | over_a_year
+  | over_a_year(earliest: Dated, latest: Dated)
   | out_of_order
   | same_name(name: Text)
   | in_use(by: EggId)
@@ -30,7 +31,7 @@ pub fn verify(season: Season) {
   }
 
   if not has_every_place(season) { fail Refusal.unknown_place }
-  if not fits_in_a_year(season) { fail Refusal.over_a_year }
+  verify_within_a_year(layings_and_sittings(season))
   for _, pair in season.pairs {
     if pair.laying_days() != pair.laying_days().sorted() { fail Refusal.out_of_order }
   }
@@ -47,10 +48,10 @@ fn has_every_place(season: Season) -> Bool {
   })
 }
 
-fn fits_in_a_year(season: Season) -> Bool {
-  days = season.pairs.values().flat_map(pair => pair.laying_days())
-    + season.fosters.values().map(foster => foster.began_sitting)
-  (days.max() else return true) - (days.min() else return true) <= longest_season
+fn verify_within_a_year(dates: [Dated]) {
+  earliest = dates.min_by(date => date.day) else return
+  latest = dates.max_by(date => date.day) else return
+  if latest.day - earliest.day > longest_season { fail Refusal.over_a_year(earliest, latest) }
 }
 
 fn verify_distinct(names: [Text]) {

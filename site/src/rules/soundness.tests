@@ -19,7 +19,10 @@ test "dates may be a year apart, but no more" {
   if edit season.fosters.get(1) is some(foster) { foster.began_sitting = 466 }
   verify(season)
   if edit season.fosters.get(1) is some(foster) { foster.began_sitting = 467 }
-  expect verify(season) fails :over_a_year
+  expect verify(season) fails :over_a_year(
+    Dated { day: 100, occasion: :laying(_) },
+    Dated { day: 467, occasion: :sitting(1) },
+  )
 }
 
 test "a pair's eggs have to be in order" {
