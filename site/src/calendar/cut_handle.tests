@@ -1,5 +1,5 @@
 import test_tabs { BrowserTab, css, open_blank_tab }
-import ../driver { drawn, lane, open_page, point_at_day, site }
+import ../driver { drawn, lane, open_page, point_at_day, select, site, spell_tips }
 
 with test_tabs
 
@@ -118,4 +118,43 @@ test "a cut moves by as many days as the pointer does, wherever it's picked up" 
 
     tab.close()
   }
+}
+
+fn open_touch_screen(width: Int) -> BrowserTab {
+  tab = open_blank_tab()
+  tab.add_touch_screen()
+  tab.resize(width, 800)
+  tab.visit("/")
+  tab
+}
+
+// How far along an egg's track a day begins, in pixels.
+fn dawn_of(tab: BrowserTab, egg: Str, days_from_today: F64) -> F64 {
+  today = tab.bounding_box(css("#today"))
+  today.x - tab.bounding_box(css("{lane(egg)} .track")).x + days_from_today * today.width
+}
+
+test "the owner's case 7: a finger takes the cut at the start of a one-day spell" {
+  tab = open_touch_screen(390)
+  select(tab, "Willow 1b", 24)
+  tab.click(css(".swaps button"))
+  track = css("{lane("Willow 1a")} .track")
+  tab.finger_down(track, dawn_of(tab, "Willow 1a", 4.0), 10.0)
+  tab.finger_move(track, dawn_of(tab, "Willow 1a", 1.0), 10.0)
+  tab.finger_up()
+  expect spell_tips(tab, "Willow 1a")[2..]
+    == ["Sedge, Mar 2 – Mar 5", "Incubator A, Mar 6 – Mar 11"]
+}
+
+test "the owner's case 7: a cut that's held still doesn't follow a second finger" {
+  tab = open_touch_screen(1180)
+  track = css("{lane("Willow 1b")} .track")
+  tab.finger_down(track, dawn_of(tab, "Willow 1b", -12.0), 10.0)
+  tab.finger_down(track, dawn_of(tab, "Willow 1b", 0.0), 10.0, finger: 2)
+  tab.finger_move(track, dawn_of(tab, "Willow 1b", 3.0), 10.0, finger: 2)
+  tab.finger_up(finger: 2)
+  tab.finger_up()
+  expect spell_tips(tab, "Willow 1b")
+    == ["Parents, Feb 10 – Feb 16", "Incubator A, Feb 17 – Mar 14"]
+  expect tab.is_disabled("Undo")
 }
