@@ -1,5 +1,9 @@
+import json
 import test_tabs { BrowserTab, css, open_blank_tab }
-import ../driver { drawn, lane, open_page, point_at_day, select, site, spell_tips }
+import ../driver { day, drawn, lane, open_page, point_at_day, select, site, spell_tips }
+import ../rules/egg { EggId }
+import ../rules/example { example_season }
+import ../rules/moves { moved }
 
 with test_tabs
 
@@ -157,4 +161,98 @@ test "the owner's case 7: a cut that's held still doesn't follow a second finger
   expect spell_tips(tab, "Willow 1b")
     == ["Parents, Feb 10 – Feb 16", "Incubator A, Feb 17 – Mar 14"]
   expect tab.is_disabled("Undo")
+}
+
+// The days after today on which Willow 1a moves in `crowd_cuts`. Most of their grips overlap.
+const crowded_cuts: List<Int> = [-12, 4, 5, 7]
+
+fn crowd_cuts(tab: BrowserTab) {
+  (today, egg) = (day("2027-03-01"), EggId { pair: 2, clutch: 0, number: 0 })
+  season = moved(example_season(today), egg, :settle(today + 5, :incubator(1)), today)
+  tab.store(
+    :unsent,
+    "season",
+    json.encode(moved(season, egg, :settle(today + 7, :incubator(2)), today)),
+  )
+}
+
+fn cut_days(tab: BrowserTab) -> List<Int> {
+  cuts = "{lane("Willow 1a")} .cut"
+  List.filled_by(tab.count(css(cuts)), i => {
+    age = tab.attribute(css("{cuts}:nth-child({i + 1} of .cut)"), "aria-valuenow")?.to_int()
+    (age else panic("a cut has no age")) - 22
+  })
+}
+
+test "wherever a drag begins among crowded cuts, it moves the nearest and no other" {
+  set_time_limit(120s)
+  is_finger = each(false, true)
+  tab = if is_finger { open_touch_screen(390) } else { open_blank_tab() }
+  if not is_finger {
+    tab.resize(820, 800)
+    tab.visit("/")
+  }
+
+  crowd_cuts(tab)
+  track = css("{lane("Willow 1a")} .track")
+
+  // Each has where it begins, which cut is nearest, and where that ends up 3 days left and right.
+  for (start, nearest, left, right) in [
+    (3.5, 1, 1, 4), (4.0, 1, 1, 4), (4.35, 1, 1, 4), (4.65, 2, 5, 6), (5.0, 2, 5, 6),
+    (5.6, 2, 5, 6), (6.4, 3, 6, 10), (7.5, 3, 6, 10),
+  ] {
+    for (days, end) in [(-3.0, left), (3.0, right)] {
+      (from, to) = (dawn_of(tab, "Willow 1a", start), dawn_of(tab, "Willow 1a", start + days))
+      if is_finger {
+        tab.finger_down(track, from, 10.0)
+        tab.finger_move(track, to, 10.0)
+        tab.finger_up()
+      } else {
+        tab.point_at(track, from, 10.0)
+        tab.pointer_down()
+        tab.point_at(track, to, 10.0)
+        tab.pointer_up()
+      }
+
+      var expected = crowded_cuts
+      expected[nearest] = end
+      expect cut_days(tab) == expected
+      crowd_cuts(tab)
+    }
+  }
+}
+
+test "wherever a second finger goes, and whichever lifts first, only the first one's drag counts" {
+  set_time_limit(120s)
+  tab = open_touch_screen(1180)
+  track = css("{lane("Willow 1a")} .track")
+
+  // It lands on the same bar, on the held cut, on its neighbor, and on another egg's bar and cut.
+  for (egg, start) in [
+    ("Willow 1a", -2.0), ("Willow 1a", -10.0), ("Willow 1a", 4.0), ("Willow 1b", -2.0),
+    ("Willow 1b", -12.0),
+  ] {
+    for lifts_first in [true, false] {
+      crowd_cuts(tab)
+      other_track = css("{lane(egg)} .track")
+      tab.finger_down(track, dawn_of(tab, "Willow 1a", -12.0), 10.0)
+      tab.finger_move(track, dawn_of(tab, "Willow 1a", -10.0), 10.0)
+      tab.finger_down(other_track, dawn_of(tab, egg, start), 10.0, finger: 2)
+      tab.finger_move(other_track, dawn_of(tab, egg, start - 3.0), 10.0, finger: 2)
+      expect cut_days(tab) == [-10, 4, 5, 7]
+
+      if lifts_first { tab.finger_up(finger: 2) }
+      tab.finger_move(track, dawn_of(tab, "Willow 1a", -8.0), 10.0)
+      tab.finger_up()
+      if not lifts_first {
+        tab.finger_move(other_track, dawn_of(tab, egg, start - 5.0), 10.0, finger: 2)
+        tab.finger_up(finger: 2)
+      }
+
+      expect cut_days(tab) == [-8, 4, 5, 7]
+      expect spell_tips(tab, "Willow 1b")[0] == "Parents, Feb 10 – Feb 16"
+      tab.press("ctrl+z")
+      expect cut_days(tab) == crowded_cuts and tab.is_disabled("Undo")
+    }
+  }
 }
