@@ -166,7 +166,9 @@ header.lane { min-height: 1.75rem }
 
 .pen-time { bottom: 1px; height: 5px; border-radius: 3px; background: var(--fill) }
 
-.cut { inset-block: 0; z-index: 2; width: 12px; margin-left: -6px; border-radius: 4px; cursor: ew-resize; touch-action: none }
+.cuts { position: absolute; inset: 0; z-index: 2; cursor: ew-resize; pointer-events: none }
+.cut { inset-block: 0; width: 12px; margin-left: -6px; border-radius: 4px; pointer-events: auto; touch-action: none }
+.cut.nearest { z-index: 1 }
 
 .cut::after {
   content: "";

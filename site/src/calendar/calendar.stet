@@ -19,6 +19,15 @@ pub view Calendar() {
     Window.scroll_into_view("today")
   }
 
+  // A pointer that's let go in another window, or once the calendar has gone, is never reported.
+  task cancel_drag_on_leaving {
+    on_exit(() => planner.cancel_drag())
+    loop {
+      await Window.wait_for(["blur"])
+      planner.cancel_drag()
+    }
+  }
+
   <div class="calendar-frame">
     <div class="calendar" style.--first={@days.first} style.--days={@days.size()}>
       <Axis days={@days}/>

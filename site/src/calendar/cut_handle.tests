@@ -199,7 +199,7 @@ test "wherever a drag begins among crowded cuts, it moves the nearest and no oth
   // Each has where it begins, which cut is nearest, and where that ends up 3 days left and right.
   for (start, nearest, left, right) in [
     (3.5, 1, 1, 4), (4.0, 1, 1, 4), (4.35, 1, 1, 4), (4.65, 2, 5, 6), (5.0, 2, 5, 6),
-    (5.6, 2, 5, 6), (6.4, 3, 6, 10), (7.5, 3, 6, 10),
+    (5.5, 2, 5, 6), (6.5, 3, 6, 10), (7.5, 3, 6, 10),
   ] {
     for (days, end) in [(-3.0, left), (3.0, right)] {
       (from, to) = (dawn_of(tab, "Willow 1a", start), dawn_of(tab, "Willow 1a", start + days))
@@ -255,4 +255,34 @@ test "wherever a second finger goes, and whichever lifts first, only the first o
       expect cut_days(tab) == crowded_cuts and tab.is_disabled("Undo")
     }
   }
+}
+
+test "a click among crowded cuts selects the nearest one's day, and the arrows then move that one" {
+  tab = open_blank_tab()
+  tab.resize(820, 800)
+  tab.visit("/")
+  crowd_cuts(tab)
+  point_at_day(tab, "Willow 1a", 4.35)
+  tab.pointer_down()
+  tab.pointer_up()
+  expect tab.texts(css(".flag.chosen")) == ["Mar 5"]
+  tab.press("left")
+  expect cut_days(tab) == [-12, 3, 5, 7]
+}
+
+test "a cut that's held when the calendar is left goes back, and the next finger can take one" {
+  tab = open_touch_screen(1180)
+  tab.finger_down(removal, 12.0, 10.0)
+  tab.finger_move(removal, 60.0, 10.0)
+  tab.press_in("Calendar", "right")
+  tab.press("enter")
+  expect tab.count(css(".calendar")) == 0
+  tab.finger_up()
+  tab.click("Calendar")
+  expect day_of(tab, removal) == "Mar 2"
+
+  tab.finger_down(removal, 12.0, 10.0)
+  tab.finger_move(css("{lane("Juniper 2a")} .track"), dawn_of(tab, "Juniper 2a", 3.0), 10.0)
+  tab.finger_up()
+  expect day_of(tab, removal) == "Mar 4"
 }

@@ -6,20 +6,17 @@ import ../rules/occupancy { time_in_pens }
 import ../state/planner
 import ../state/selection
 import ../words
-import ./cut_handle { CutHandle }
-import ./timeline { Stretch, day_under, nearest_dawn }
+import ./cut_handle { CutHandles }
+import ./timeline { Stretch, day_under }
 
 // `days` are those of the whole calendar.
 pub view EggLane(egg: Egg, days: Span, children: view()) {
-  var grab_offset = 0.0
-
   live name = words.egg_name(planner.season, egg.id)
   live is_selected = selection.egg?.id == egg.id
   live troubles = planner.problems.flat_map(problem => problem.eggs.filter(it => it.id == egg.id))
 
   fn follow(event: PointerEvent) {
     if planner.drag?.egg == egg.id {
-      planner.drag_to(nearest_dawn(event, @grab_offset, days))
       selection.point_at(planner.drag?.to)
     } else {
       day = day_under(event, days)
@@ -64,9 +61,7 @@ pub view EggLane(egg: Egg, days: Span, children: view()) {
       if egg.hatching_window() is some(window) { <Stretch span={window} class="window"/> }
       <Stretch span={Span.on(egg.laid)} class="laying"><i class="shell-mark"></i></Stretch>
       <Ending egg={egg}/>
-      for i, spell in egg.spells()[1..] key i {
-        <CutHandle egg={egg} spell={spell} on.grab={@grab_offset = value}/>
-      }
+      <CutHandles egg={egg} days={days}/>
       for i, trouble in @troubles key i { <Stretch span={trouble.span} class="trouble"/> }
       if @is_selected and selection.day is some(day) {
         <Stretch span={Span.on(day)} id="chosen-day"/>

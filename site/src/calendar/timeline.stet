@@ -54,17 +54,13 @@ pub view Guides() {
 }
 
 pub fn day_under(event: PointerEvent, days: Span) -> Int {
-  days.first + days_across(event.x, event.width, days).floor().to_int_clamped(0, days.size() - 1)
+  time_under(event, days).floor().to_int_clamped(days.first, days.last)
 }
 
-// The day whose left edge is nearest to a point that's `offset` pixels left of the pointer.
-pub fn nearest_dawn(event: PointerEvent, offset: F64, days: Span) -> Int {
-  across = days_across(event.x - offset, event.width, days)
-  days.first + across.round().to_int_clamped(0, days.size() - 1)
+// The day under the pointer, with its fraction. The handler's element has to be as wide as `days`.
+pub fn time_under(event: PointerEvent, days: Span) -> F64 {
+  F64(days.first) + event.x / max(event.width, 1.0) * F64(days.size())
 }
-
-// The pixels have to come from a handler on a track, which is exactly as wide as `days`.
-fn days_across(x: F64, width: F64, days: Span) -> F64 { x / max(width, 1.0) * F64(days.size()) }
 
 // Whole weeks, from a Monday, with a little space round the days that are in use.
 pub fn whole_weeks(busy: Span) -> Span {

@@ -40,8 +40,9 @@ pub live is_unreadable = @store.is_unreadable
 
 var history = History<Season>.new(max_steps: 200)
 
-// A cut that's being dragged from one day to another. It's only saved when it's dropped.
-pub data Drag { egg: EggId, from: Int, to: Int, allowed: Span }
+// A cut that's being dragged from one day to another. It follows just the pointer that took it,
+// and is only saved when it's dropped.
+pub data Drag { pointer: Int, egg: EggId, from: Int, to: Int, allowed: Span }
 pub var drag: Drag? = none
 
 pub live season = match @drag {
@@ -86,8 +87,8 @@ pub fn set_days_ahead(days_ahead: DaysAhead) { keep(Season { ..@saved, days_ahea
 
 pub fn accept(proposal: Proposal) { keep(proposal.accepted) }
 
-pub fn grab(egg: EggId, day: Int, allowed: Span) {
-  @drag = Drag { egg, from: day, to: day, allowed }
+pub fn grab(pointer: Int, egg: EggId, day: Int, allowed: Span) {
+  @drag = Drag { pointer, egg, from: day, to: day, allowed }
 }
 
 pub fn drag_to(day: Int) {
@@ -126,14 +127,6 @@ fn save(changed: Season) {
 fn forget_own_changes() {
   @history.clear()
   cancel_drag()
-}
-
-// A button that's let go in another window is never reported.
-task cancel_drag_on_leaving {
-  loop {
-    await Window.wait_for(["blur"])
-    cancel_drag()
-  }
 }
 
 // The page may be left open in a hatchery for weeks.
