@@ -1,5 +1,6 @@
 import test_tabs { css }
-import ../driver { open_page, select, site }
+import ../driver { day, layings, open_page, open_season, select, site }
+import ../rules/example { example_season }
 
 with test_tabs
 
@@ -73,4 +74,35 @@ test "only a place that no egg uses can be deleted" {
   tab.click("Delete")
   expect tab.texts(css(".foster-lane b")) == ["Reed", "Sedge", "Bulrush", "Cattail"]
   expect tab.texts(css(".suggestions b")) == ["Bulrush"]
+}
+
+test "the owner's case 8: a place can't be renamed to the parents or the pens" {
+  tab = open_page()
+  for (place, name) in [("Incubator A", "parents"), ("Tule", "Rearing pens")] {
+    tab.click("Edit {place}")
+    tab.type("Name", name)
+    tab.click("Save")
+    expect tab.texts(css("dialog .alert")) == ["The name “{name}” is already in use."]
+    tab.click("Cancel")
+  }
+
+  expect tab.is_disabled("Undo")
+}
+
+test "the owner's case 8: a season with an incubator named Parents opens, and can be changed" {
+  var season = example_season(day("2027-03-01"))
+  if edit season.incubators.get(1) is some(incubator) { incubator.name = "Parents" }
+  tab = open_season(season)
+  tab.reload()
+  tab.click("Enter Willow’s next clutch")
+  tab.click("Save")
+  expect layings(tab, "Willow")[2] == "laid Mar 1"
+
+  for (field, text) in [("Eggs it holds", "5"), ("Name", "Cabinet")] {
+    tab.click("Edit Parents")
+    tab.type(field, text)
+    tab.click("Save")
+  }
+
+  expect tab.texts(css("{site("Cabinet")} small")) == ["holds 5"]
 }
