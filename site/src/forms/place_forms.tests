@@ -1,6 +1,7 @@
 import test_tabs { css }
 import ../driver { day, layings, open_page, open_season, select, site }
 import ../rules/example { example_season }
+import ../words
 
 with test_tabs
 
@@ -105,4 +106,21 @@ test "the owner's case 8: a season with an incubator named Parents opens, and ca
   }
 
   expect tab.texts(css("{site("Cabinet")} small")) == ["holds 5"]
+}
+
+test "no form gives a place a name that the page shows for another, however it's typed" {
+  opener = each("Add an incubator", "Add a foster pair", "Edit Incubator B", "Edit Cattail")
+  season = example_season(day("2027-03-01"))
+  names =
+    season.places().map(place => words.place_name(season, place)) + [words.site_name(season, :pens)]
+  tab = open_page()
+  for name in names.filter(it => opener != "Edit {it}") {
+    tab.click(opener)
+    tab.type("Name", " {name.upper_ascii()} ")
+    tab.click("Save")
+    expect tab.count(css("dialog .alert", showing: "is already in use")) == 1
+    tab.click("Cancel")
+  }
+
+  expect tab.is_disabled("Undo")
 }
