@@ -14,7 +14,7 @@ It runs in the browser with no server, and saves there. It's written in Stet, wh
 The first visit shows a made-up season with two problems to solve. **Season** starts your own or downloads it, and **Open** reads a download back.
 
 1. Set the species' **Timings**. The five presets are rough figures, so check them against your own.
-2. **Add** the breeding pairs, incubators and foster pairs, and each clutch as it's laid. Click a name in the calendar to change it.
+2. **Add** the breeding pairs, incubators and foster pairs, and each clutch as it's laid. Click a name in the calendar to change it. No two places can share a name, and an incubator or a foster pair can't be named "Parents" or "Rearing pens", though one that already is may stay so.
 3. **Click an egg's bar** on the day of a move, and choose where it goes. The fosters that suit it light up, and the others say why they don't. A full nest may offer a swap.
 4. **Drag a cut** to change its day, or focus it and use the arrows. A drag takes the cut that's nearest to where it begins, and follows that finger alone. The projected clutches and the counts follow as you drag.
 5. Enter each hatch or failure. **Hatching** lists the fosters that will be ready for each egg, or matches them all at once, and **Diary** prints the work day by day.

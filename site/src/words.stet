@@ -7,6 +7,7 @@ import ./rules/egg { Egg, EggId }
 import ./rules/journey { Place }
 import ./rules/occupancy { Site }
 import ./rules/season { Season }
+import ./rules/soundness { parents_name, pens_name }
 
 // Such as "2a", for the first egg of a pair's second clutch.
 pub fn egg_code(id: EggId) -> Text { "{id.clutch + 1}{Char(u8(Int('a') + id.number))}" }
@@ -15,7 +16,7 @@ pub fn egg_name(season: Season, id: EggId) -> Text { "{season.pair(id.pair).name
 
 pub fn place_name(season: Season, place: Place) -> Text {
   match place {
-    :parents => "Parents"
+    :parents => parents_name
     :incubator(id) => season.incubator(id).name
     :foster(id) => season.foster(id).name
   }
@@ -25,7 +26,7 @@ pub fn site_name(season: Season, site: Site) -> Text {
   match site {
     :incubator(id) => season.incubator(id).name
     :nest(id) => "{season.foster(id).name}’s nest"
-    :pens => "Rearing pens"
+    :pens => pens_name
   }
 }
 

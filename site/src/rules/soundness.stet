@@ -8,6 +8,10 @@ import ./season { Season }
 // Dates that were further apart would stretch the calendar until nothing could be read.
 const longest_season = 366
 
+// Every season has these two places, under these names.
+pub const parents_name = "Parents"
+pub const pens_name = "Rearing pens"
+
 pub type Refusal =
   | unknown_place
   | over_a_year(earliest: Dated, latest: Dated)
@@ -37,9 +41,19 @@ pub fn verify(season: Season) {
   }
 
   verify_distinct(season.pairs.values().map(pair => pair.name))
-  verify_distinct(
-    season.fosters.values().map(it => it.name) + season.incubators.values().map(it => it.name)
-  )
+  verify_distinct(place_names(season))
+}
+
+// A form is held to one more rule than a season that's opened: it can't give a place the name of the
+// parents or the pens. A place that has such a name already may keep it.
+pub fn verify_change(before: Season, after: Season) {
+  verify(after)
+  known = Set.of(place_names(before))
+  verify_distinct([parents_name, pens_name] + place_names(after).filter(name => not known.has(name)))
+}
+
+fn place_names(season: Season) -> List<Text> {
+  season.fosters.values().map(it => it.name) + season.incubators.values().map(it => it.name)
 }
 
 fn has_every_place(season: Season) -> Bool {

@@ -2,7 +2,7 @@
 import ../rules/dates { Dated, farthest_unasked, new_dates }
 import ../rules/egg { Egg }
 import ../rules/season { Season }
-import ../rules/soundness { Refusal, verify }
+import ../rules/soundness { Refusal, verify_change }
 import ../words
 import ./planner
 
@@ -44,7 +44,7 @@ pub fn submit(change: fn(edit Season) fails Refusal) {
     change(edit season)
 
     // Any refusal comes before the question.
-    verify(season)
+    verify_change(planner.saved, season)
     if asks_about_dates(season) { return }
     planner.enter(season)
     close()
