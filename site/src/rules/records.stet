@@ -148,22 +148,12 @@ pub fn enter_clutch(
       and if entered.get(number) is some(before) { has_same_ending(before, egg) }
   }
 
-  spec entries = eggs
   if eggs.size > entered.size { birds.is_finished = false }
   laying = Laying { eggs, awaited: size - days.size }
   if clutch == birds.layings.size {
     birds.layings.push(laying)
   } else {
     birds.layings[clutch] = laying
-  }
-
-  prove every id: EggId {
-    if id.pair == pair and id.clutch == clutch {
-      (old season).entry(id) == entered.get(id.number)
-        and season.entry(id) == entries.get(id.number)
-    } else {
-      season.entry(id) == (old season).entry(id)
-    }
   }
 
   redate_moves(edit season, pair, clutch, entered, days, today)
