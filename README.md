@@ -23,7 +23,7 @@ Under **Its spells**, a list changes the place of that spell alone. A place that
 
 The calendar's tips need the pointer. Only they show how many are in a foster nest, the exact dates of a count, and a chick's dates in the pens. An overflow is also listed in words.
 
-The last 200 changes can be undone, until the page is reloaded, or another tab changes the season. A form that's left open can't be saved once another tab has changed what it shows.
+The last 200 changes can be undone, until the page is reloaded, or another tab changes the season. A form that's left open can't be saved once another tab has changed what it shows, except for a new season's, which starts with the timings that are in it.
 
 ## Swaps
 
@@ -173,16 +173,16 @@ The order of the problems, that days in a row make one problem, and which eggs a
 
 - Entering a clutch or a hatch records it, and changes no other clutch's entries.
 - Correcting a clutch never loses a hatch or a failure, and leaves each on its day.
-- Correcting a laying date never changes where a laid egg hatched, nor where it was on a day up to today that's on its bar both before and after. Its other days follow the rules under Correcting a laying date. Every other egg that the clutch still has, or that's in another, keeps its plan by age.
+- Correcting a laying date never changes where a laid egg hatched, nor where it was on a day up to today that's on its bar both before and after. On each day to come, it's where its later moves take it once they've shifted with the laying. Every other egg keeps its plan by age, unless the clutch no longer has that egg.
 - A hatch or failure at up to 150 days old is accepted exactly when it's no later than today and, if it's a hatch, at half the shortest incubation or more. One at an older age can't be entered.
 - Deleting a clutch or a pair drops only its own entries and plans, and the plans for the clutches that were projected from it.
 - Marking an egg as foster first or hand-rear changes nothing else. Entering or deleting a clutch, or deleting a pair, drops just the marks of the eggs that go. A new season has none.
 
-That a good clutch can be entered or deleted is only tested, and so is the reason that a refusal gives.
+That a good clutch can be entered or deleted is only tested, and so is the reason that a refusal gives. The tests also compare corrections with a slow model that shifts one move at a time.
 
 **The diary has every move.** It's also proved to be in order, to have nothing that's untrue, and to have under today each laid egg that has fallen due and has no outcome (agenda.stet). That it has each laying and hatch is only tested.
 
-Everything else is only tested: the forms, the checks on names and dates, the rest of starting a new season, two tabs, undo, saving, and all that's drawn. After every event in a page test, the season has to be one that would open again. The calendar's tests measure its bars in Chromium, and compare them with dates that were worked out by hand.
+Everything else is only tested: the forms, the checks on names and dates, which cut a drag takes, stepping through a list, the rest of starting a new season, two tabs, undo, saving, and all that's drawn. After every event in a page test, the season has to be one that would open again. The calendar's tests measure its bars in Chromium, and compare them with dates that were worked out by hand.
 
 ## Stet's parts
 

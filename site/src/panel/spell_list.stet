@@ -25,10 +25,12 @@ view PlacePicker(egg: EggId, spell: Spell) {
   var stepped_to: Place? = none
 
   live places = planner.season.places()
+
+  // Another tab may have deleted the place that was stepped to.
   live shown = @places.find(@stepped_to else spell.value) else @places.find(spell.value)
 
-  // A step is a change that comes with its key. A key that opens the list may never be heard to
-  // come up, and what's then picked there isn't a step.
+  // A step is a change that comes while this runs, which is from a key's press to its release. It
+  // also ends by itself, since the release of a key that opens the list may never be heard.
   action hear_key() {
     restart if running
 
@@ -66,6 +68,8 @@ view PlacePicker(egg: EggId, spell: Spell) {
 
   fn release(event: KeyEvent) {
     hear_key.stop()
+
+    // An open list keeps Enter's press to itself, so a quick pick there can look like a step.
     if event.key == "Enter" { finish_stepping() }
   }
 

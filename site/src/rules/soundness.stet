@@ -44,12 +44,14 @@ pub fn verify(season: Season) {
   verify_distinct(place_names(season))
 }
 
-// A form is held to one more rule than a season that's opened: it can't give a place the name of the
-// parents or the pens. A place that has such a name already may keep it.
+// A form is held to one more rule than a season that's opened: it can't give a place the name of
+// the parents or the pens. A place that has such a name already may keep it.
 pub fn verify_change(before: Season, after: Season) {
   verify(after)
   known = Set.of(place_names(before))
-  verify_distinct([parents_name, pens_name] + place_names(after).filter(name => not known.has(name)))
+  verify_distinct(
+    [parents_name, pens_name] + place_names(after).filter(name => not known.has(name))
+  )
 }
 
 fn place_names(season: Season) -> List<Text> {
