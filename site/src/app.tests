@@ -1,6 +1,5 @@
-import json
 import test_tabs { css, open_blank_tab, wait }
-import ./driver { open_page, point_at_day, select }
+import ./driver { day, open_page, open_season, point_at_day, select }
 import ./rules/egg { EggId }
 import ./rules/foster { Foster, typical_foster }
 import ./rules/journey { Journey }
@@ -44,8 +43,9 @@ test "random clicking and typing never breaks the page" {
   open_page().run_random_steps(150)
 }
 
-// Twelve pairs each lay three clutches of four, from 22 February 2027 on.
+// Twelve pairs each lay three clutches of four.
 fn large_season() -> Season {
+  first_day = day("2027-02-22")
   var season = Season { species: Species { ..whooping_crane, clutch_size: 4 }, pen_room: 40 }
   for id in 0..6 {
     season.incubators[id] = Incubator { name: "Incubator {id}", room: 12 }
@@ -55,12 +55,12 @@ fn large_season() -> Season {
     season.fosters[id] = Foster {
       ..typical_foster(whooping_crane),
       name: "Foster {id}",
-      began_sitting: 20_871 + id * 3,
+      began_sitting: first_day + id * 3,
     }
   }
 
   for pair in 0..12 {
-    laying = Laying { eggs: [LaidEgg { laid: 20_871 + pair * 2 }], awaited: 3 }
+    laying = Laying { eggs: [LaidEgg { laid: first_day + pair * 2 }], awaited: 3 }
     season.pairs[pair] = Pair { name: "Pair {pair}", layings: [laying] }
     for egg in 0..12 {
       season.journeys[EggId { pair, clutch: egg / 4, number: egg % 4 }] = Journey {
@@ -75,8 +75,7 @@ fn large_season() -> Season {
 
 test "a season of 144 eggs can be worked on" {
   set_time_limit(120s)
-  tab = open_page()
-  tab.store(:unsent, "season", json.encode(large_season()))
+  tab = open_season(large_season())
   expect tab.texts(css(".totals dd")) == ["12", "132", "0", "0"]
   point_at_day(tab, "Pair 0 1d", 9.0)
   tab.pointer_down()

@@ -1,6 +1,6 @@
 // Correcting a laying date, on the page. The numbered cases are the owner's.
 import test_tabs { BrowserTab, css }
-import ./driver { layings, open_page, problems, select, skip_to, spell_tips }
+import ./driver { layings, open_page, problems, select, skip_to, spell_tips, stored_text }
 
 with test_tabs
 
@@ -22,7 +22,7 @@ test "case 1: a chick stays in the nest where it hatched" {
   tab.click("Hatched or failed")
   tab.type("Day", "2027-03-11")
   tab.click("Save")
-  before = tab.stored(:unsent, "season")
+  before = stored_text(tab)
 
   correct(tab, "Willow", "1b", "2027-02-11")
   expect spell_tips(tab, "Willow 1b")
@@ -35,7 +35,7 @@ test "case 1: a chick stays in the nest where it hatched" {
   expect not problems(tab).any(line => line.contains("Rearing pens"))
 
   tab.click("Undo")
-  expect tab.stored(:unsent, "season") == before
+  expect stored_text(tab) == before
 }
 
 test "case 2: a move that was made keeps its date, and a later one shifts" {

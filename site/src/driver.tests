@@ -1,14 +1,21 @@
-// Helpers for the page tests. Their clock starts on 1 March 2027, so the example is set around
-// that.
+// Helpers for the page tests.
 import json
 import test_tabs { BrowserTab, css, open_blank_tab, wait }
 import time { Date, month_names }
 import ./rules/days { Day }
+import ./rules/example { example_season }
 import ./rules/season { Season }
+import ./rules/soundness { read_season }
 
 pub fn day(date: Str) -> Day {
   Date.parse(date)?.day_number() else panic("that isn't a date")
 }
+
+// The day on which every test's clock starts.
+pub const march_1 = day("2027-03-01")
+
+// The season that a first visit shows on that day.
+pub fn example() -> Season { example_season(march_1) }
 
 pub fn open_page() -> BrowserTab {
   tab = open_blank_tab()
@@ -19,14 +26,26 @@ pub fn open_page() -> BrowserTab {
 
 pub fn open_season(season: Season) -> BrowserTab {
   tab = open_page()
-  tab.store(:unsent, "season", json.encode(season))
+  store_season(tab, season)
   tab
+}
+
+// The page hears this as another tab's change.
+pub fn store_season(tab: BrowserTab, season: Season) { store_text(tab, json.encode(season)) }
+
+pub fn store_text(tab: BrowserTab, text: Str) { tab.store(:unsent, "season", text) }
+
+pub fn stored_text(tab: BrowserTab) -> Text? { tab.stored(:unsent, "season") }
+
+pub fn stored_season(tab: BrowserTab) -> Season {
+  text = stored_text(tab) else panic("nothing is stored")
+  read_season(text) else panic("what's stored can't be read")
 }
 
 // The test browser counts a wait twice if no tab has been opened yet.
 pub fn skip_to(date: Str) {
   open_page().close()
-  wait(24h * (day(date) - day("2027-03-01")))
+  wait(24h * (day(date) - march_1))
 }
 
 // A selector for an egg's lane in the calendar.
@@ -82,6 +101,6 @@ pub fn drawn(tab: BrowserTab, selector: Str) -> List<Text> {
 
 fn date_at(days_from_today: F64) -> Text {
   days = days_from_today.round().to_int() else panic("a day has no width")
-  date = Date.parse("2027-03-01")?.plus_days(days) else panic("that's off the calendar")
+  date = Date.from_day_number(march_1 + days)
   "{month_names[date.month - 1].first_bytes(3)} {date.day}"
 }

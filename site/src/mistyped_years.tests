@@ -1,6 +1,6 @@
 // Dates that may have the wrong year, on the page. The numbered cases are the owner's.
 import test_tabs { BrowserTab, css }
-import ./driver { day, open_page, open_season, select, site, skip_to }
+import ./driver { day, march_1, open_page, open_season, select, site, skip_to, stored_text }
 import ./rules/foster { Foster }
 import ./rules/season { LaidEgg, Laying, Pair, Season }
 import ./rules/species { whooping_crane }
@@ -53,13 +53,12 @@ test "case 6: dates that are over a year apart are named, with whose they are" {
 
 // Every date is today's, so one that's up to a year away breaks no other rule.
 fn begun_today() -> Season {
-  today = day("2027-03-01")
   var season = Season { species: whooping_crane }
-  season.pairs[1] = Pair { name: "Ash", layings: [Laying { eggs: [LaidEgg { laid: today }] }] }
+  season.pairs[1] = Pair { name: "Ash", layings: [Laying { eggs: [LaidEgg { laid: march_1 }] }] }
   season.pairs[2] = Pair { name: "Birch" }
   season.fosters[1] = Foster {
     name: "Tule",
-    began_sitting: today,
+    began_sitting: march_1,
     ready_after: 21,
     gives_up_after: 36,
     room: 1,
@@ -110,17 +109,17 @@ test "no form stores a date that's over 180 days away until it has asked, and no
   )
 
   tab = open_season(begun_today())
-  before = tab.stored(:unsent, "season")
+  before = stored_text(tab)
   open_form(tab, way)
   tab.type(way.field, date)
   tab.click(way.accept)
   if not shown.is_empty() {
-    expect objection(tab).starts_with(shown) and tab.stored(:unsent, "season") == before
+    expect objection(tab).starts_with(shown) and stored_text(tab) == before
     tab.click(way.accept)
   }
 
   expect tab.count(css("dialog.entry")) == 0
-  expect (tab.stored(:unsent, "season") else "").contains(":{day(date)}")
+  expect (stored_text(tab) else "").contains(":{day(date)}")
 }
 
 test "a far date is asked about each time that it's entered, but not when it's left as it was" {

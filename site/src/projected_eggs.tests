@@ -1,8 +1,9 @@
 // Eggs that are expected and never come, on every part of the page.
 import test_tabs { BrowserTab, css, wait }
-import ./driver { day, layings, move_to, open_page, open_season, problems, select, skip_to }
+import ./driver {
+  day, example, layings, move_to, open_page, open_season, problems, select, skip_to,
+}
 import ./rules/egg { EggId }
-import ./rules/example { example_season }
 import ./rules/journey { Journey }
 import ./rules/season { Incubator, LaidEgg, Laying, Pair, Season }
 import ./rules/species { whooping_crane }
@@ -90,7 +91,7 @@ test "only an entered clutch's awaited egg says that the clutch can be made smal
 
 test "a projected egg is never called overdue, or asked for a hatch" {
   skip_to("2027-04-30")
-  tab = open_season(example_season(day("2027-03-01")))
+  tab = open_season(example())
   expect listed_as(tab, "The egg is overdue. Enter whether it hatched or failed.") == [
     "Mar 8 – Mar 11: Willow 1a",
     "Mar 11 – Mar 14: Willow 1b",

@@ -1,11 +1,9 @@
 // Swaps, on the page. The numbered cases are the owner's.
-import json
 import test_tabs { BrowserTab, css }
 import ./driver {
-  day, lane, move_to, open_page, open_season, places, point_at_day, problems, select, spell_tips,
+  example, move_to, open_page, open_season, places, point_at_day, problems, select, spell_tips,
+  stored_season,
 }
-import ./rules/example { example_season }
-import ./rules/season { Season }
 
 with test_tabs
 
@@ -57,8 +55,7 @@ test "case 1: a swap follows the pairs that suit, makes two moves, and is one st
   ]
 
   tab.click("Undo")
-  saved = tab.stored(:unsent, "season") else panic("nothing was saved")
-  expect json.try_decode<Season>(saved) == example_season(day("2027-03-01"))
+  expect stored_season(tab) == example()
   expect tab.is_disabled("Undo")
 }
 
@@ -189,7 +186,7 @@ test "a swap follows another tab, and keeps that tab's work" {
 }
 
 test "a swap with long names fits a phone" {
-  var season = example_season(day("2027-03-01"))
+  var season = example()
   if edit season.fosters.get(2) is some(foster) { foster.name = "Sedge".repeat(8) }
   if edit season.incubators.get(1) is some(incubator) { incubator.name = "Incubator".repeat(4) }
   tab = open_season(season)

@@ -1,8 +1,8 @@
-import json
 import test_tabs { BrowserTab, css, open_blank_tab }
-import ../driver { day, drawn, lane, open_page, point_at_day, select, site, spell_tips }
+import ../driver {
+  drawn, example, lane, march_1, open_page, point_at_day, select, site, spell_tips, store_season,
+}
 import ../rules/egg { EggId }
-import ../rules/example { example_season }
 import ../rules/moves { moved }
 
 with test_tabs
@@ -167,13 +167,9 @@ test "the owner's case 7: a cut that's held still doesn't follow a second finger
 const crowded_cuts: List<Int> = [-12, 4, 5, 7]
 
 fn crowd_cuts(tab: BrowserTab) {
-  (today, egg) = (day("2027-03-01"), EggId { pair: 2, clutch: 0, number: 0 })
-  season = moved(example_season(today), egg, :settle(today + 5, :incubator(1)), today)
-  tab.store(
-    :unsent,
-    "season",
-    json.encode(moved(season, egg, :settle(today + 7, :incubator(2)), today)),
-  )
+  egg = EggId { pair: 2, clutch: 0, number: 0 }
+  season = moved(example(), egg, :settle(march_1 + 5, :incubator(1)), march_1)
+  store_season(tab, moved(season, egg, :settle(march_1 + 7, :incubator(2)), march_1))
 }
 
 fn cut_days(tab: BrowserTab) -> List<Int> {

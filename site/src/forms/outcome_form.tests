@@ -1,6 +1,5 @@
 import test_tabs { BrowserTab, css }
-import ../driver { day, open_page, open_season, select, skip_to }
-import ../rules/example { example_season }
+import ../driver { example, open_page, open_season, select, skip_to }
 
 with test_tabs
 
@@ -23,7 +22,7 @@ test "a failed egg gives up its room in the incubator and the pens" {
 
 test "an egg that hatches late keeps its last place until then" {
   skip_to("2027-03-20")
-  tab = open_season(example_season(day("2027-03-01")))
+  tab = open_season(example())
   enter(tab, "Sorrel 1a", "It hatched", "2027-03-20")
   expect tab.texts(css(".spells li > span")) == ["Feb 14 – Feb 25 12 d", "Feb 26 – Mar 20 23 d"]
 }
@@ -56,7 +55,7 @@ test "an outcome after today is refused, and so is a hatch at under half the inc
 }
 
 test "a season that already has an impossible hatch opens, and the hatch can be taken back" {
-  var season = example_season(day("2027-03-01"))
+  var season = example()
   if edit season.pairs.get(3) is some(sorrel) {
     sorrel.layings[0].eggs[0].outcome = :hatched(6)
     sorrel.layings[0].eggs[1].outcome = :hatched(30)

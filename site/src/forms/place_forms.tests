@@ -1,6 +1,5 @@
 import test_tabs { css }
-import ../driver { day, layings, open_page, open_season, select, site }
-import ../rules/example { example_season }
+import ../driver { example, layings, open_page, open_season, select, site }
 import ../words
 
 with test_tabs
@@ -91,7 +90,7 @@ test "the owner's case 8: a place can't be renamed to the parents or the pens" {
 }
 
 test "the owner's case 8: a season with an incubator named Parents opens, and can be changed" {
-  var season = example_season(day("2027-03-01"))
+  var season = example()
   if edit season.incubators.get(1) is some(incubator) { incubator.name = "Parents" }
   tab = open_season(season)
   tab.reload()
@@ -110,7 +109,7 @@ test "the owner's case 8: a season with an incubator named Parents opens, and ca
 
 test "no form gives a place a name that the page shows for another, however it's typed" {
   opener = each("Add an incubator", "Add a foster pair", "Edit Incubator B", "Edit Cattail")
-  season = example_season(day("2027-03-01"))
+  season = example()
   names =
     season.places().map(place => words.place_name(season, place)) + [words.site_name(season, :pens)]
   tab = open_page()

@@ -1,6 +1,5 @@
-import json
 import test_tabs { BrowserTab, css }
-import ../driver { move_to, open_page, select }
+import ../driver { day, move_to, open_page, open_season, select }
 import ../rules/season { LaidEgg, Laying, Pair, Season }
 import ../rules/species { whooping_crane }
 
@@ -92,7 +91,7 @@ test "an overdue egg is offered no move in the past" {
 fn with_eggs(count: Size) -> Season {
   var season = Season { species: whooping_crane }
   for id in 1..=count {
-    laying = Laying { eggs: [LaidEgg { laid: 20_849 + id }] }
+    laying = Laying { eggs: [LaidEgg { laid: day("2027-01-31") + id }] }
     season.pairs[id] = Pair { name: "Pair {id}", layings: [laying] }
   }
 
@@ -100,8 +99,7 @@ fn with_eggs(count: Size) -> Season {
 }
 
 test "the later pages can still be reached once a hatch has made the list shorter" {
-  tab = open_page()
-  tab.store(:unsent, "season", json.encode(with_eggs(26)))
+  tab = open_season(with_eggs(26))
   tab.click("Hatching")
   tab.type("Rows per page", "10")
   tab.click(css("td button", text: "Pair 1 1a"))

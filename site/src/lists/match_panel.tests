@@ -1,12 +1,10 @@
 // Match fosters, on the page. The numbered cases are the owner's.
-import json
 import test_tabs { BrowserTab, css, wait }
 import ../driver {
-  day, drawn, lane, layings, move_to, open_page, open_season, places, point_at_day, problems,
-  select,
+  day, drawn, example, lane, layings, move_to, open_page, open_season, places, point_at_day,
+  problems, select, store_season, stored_season, stored_text,
 }
 import ../rules/egg { EggId }
-import ../rules/example { example_season }
 import ../rules/foster { Foster }
 import ../rules/journey { Journey }
 import ../rules/season { Incubator, LaidEgg, Laying, Pair }
@@ -37,8 +35,6 @@ fn set_room(tab: BrowserTab, foster: Str, room: Int) {
 
 fn set_days_ahead(tab: BrowserTab, days: Str) { tab.type("Days to move before the window", days) }
 
-fn saved(tab: BrowserTab) -> Season? { json.try_decode<Season>(try tab.stored(:unsent, "season")) }
-
 const first_moves: List<Text> = ["Willow 1b to Tule on Mar 8", "Sorrel 1a to Bulrush on Mar 12"]
 
 test "case 1: the example's proposal changes nothing until it's accepted" {
@@ -54,7 +50,7 @@ test "case 1: the example's proposal changes nothing until it's accepted" {
   expect peaks(tab) == ["4 before", "2 after"]
   tab.click("Close the proposal")
   expect moves(tab) == [] and tab.is_focused("Match fosters")
-  expect problems(tab) == before and tab.is_disabled("Undo") and saved(tab) is none
+  expect problems(tab) == before and tab.is_disabled("Undo") and stored_text(tab) is none
 }
 
 test "case 1: accepting leaves nothing more to propose, and one undo takes it back" {
@@ -68,7 +64,7 @@ test "case 1: accepting leaves nothing more to propose, and one undo takes it ba
   expect left_over_eggs(tab) == ["Sorrel 1b", "Juniper 2a"]
   expect peaks(tab) == ["2 before", "2 after"]
   tab.click("Undo")
-  expect saved(tab) == example_season(day("2027-03-01")) and tab.is_disabled("Undo")
+  expect stored_season(tab) == example() and tab.is_disabled("Undo")
   expect moves(tab) == first_moves
 }
 
@@ -218,7 +214,7 @@ fn with_pairs(pairs: Size, fosters: Size) -> Season {
     }
   }
 
-  bulrush = example_season(day("2027-03-01")).foster(4)
+  bulrush = example().foster(4)
   for id in 1..=fosters {
     season.fosters[id] = Foster { ..bulrush, name: "Foster {id}", room: 2 }
   }
@@ -232,12 +228,12 @@ test "with nothing to propose, it says why" {
   expect reason(tab)[0].starts_with("No egg takes part.")
   expect peaks(tab) == ["0 before", "0 after"]
 
-  tab.store(:unsent, "season", json.encode(with_pairs(1, 0)))
+  store_season(tab, with_pairs(1, 0))
   expect reason(tab) == ["The season has no foster pairs."]
 
   var season = with_pairs(1, 1)
   if edit season.fosters.get(1) is some(foster) { foster.gives_up_after = 30 }
-  tab.store(:unsent, "season", json.encode(season))
+  store_season(tab, season)
   expect reason(tab) == ["No foster pair is ready for any egg that takes part."]
   expect left_over(tab)
     == ["Pair 1 1a No foster pair is ready for it.", "Pair 1 1b No foster pair is ready for it."]

@@ -1,11 +1,11 @@
-import json
 import test_tabs { BrowserTab, css, wait }
-import ../driver { day, open_page, open_season, places, select, spell_tips }
+import ../driver {
+  day, example, march_1, open_page, open_season, places, select, spell_tips, store_season,
+  stored_season,
+}
 import ../rules/egg { EggId }
-import ../rules/example { example_season }
 import ../rules/journey { Place }
 import ../rules/moves { moved }
-import ../rules/season { Season }
 
 with test_tabs
 
@@ -27,9 +27,8 @@ const spells: List<(Text, Int, Int)> = [
 ]
 
 fn saved_places(tab: BrowserTab) -> List<Place> {
-  season =
-    json.try_decode<Season>(tab.stored(:unsent, "season") else "") else panic("none is saved")
-  List.filled_by(33, age => season.journey(willow_1a).place_at(age))
+  journey = stored_season(tab).journey(willow_1a)
+  List.filled_by(33, age => journey.place_at(age))
 }
 
 type Ending = enter | tab_on | tab_back | click_away
@@ -46,8 +45,7 @@ const walks: List<(Text, Int)> = [
 test "whichever keys step to a place, just that spell changes, in one step to undo" {
   set_time_limit(120s)
   ending = each(Ending.all)
-  example = example_season(day("2027-03-01"))
-  tab = open_season(example)
+  tab = open_season(example())
   select(tab, "Willow 1a", 0)
   before = saved_places(tab)
   for (list, first, last) in spells {
@@ -61,7 +59,7 @@ test "whichever keys step to a place, just that spell changes, in one step to un
         :click_away => tab.click(css(".inspector h2"))
       }
 
-      place = example.places()[position]
+      place = example().places()[position]
       expected = List.filled_by(33, age => if first <= age <= last { place } else { before[age] })
       expect saved_places(tab) == expected
       if expected != before { tab.click("Undo") }
@@ -123,13 +121,8 @@ test "a step is saved for its own egg when another is selected" {
 
 test "a step is dropped when another tab changes the season" {
   tab = stepped_to_incubator_a()
-  changed = moved(
-    example_season(day("2027-03-01")),
-    willow_1a,
-    :shift(day("2027-02-17"), day("2027-02-20")),
-    day("2027-03-01"),
-  )
-  tab.store(:unsent, "season", json.encode(changed))
+  changed = moved(example(), willow_1a, :shift(day("2027-02-17"), day("2027-02-20")), march_1)
+  store_season(tab, changed)
   tab.press("tab")
   expect places(tab, "Willow 1a") == ["Parents", "Incubator A", "Sedge"] and tab.is_disabled("Undo")
 }

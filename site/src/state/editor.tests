@@ -1,15 +1,11 @@
 // Forms that are left open while another tab changes the season.
-import json
 import test_tabs { css }
-import ../driver { open_page, select }
+import ../driver { example, march_1, open_page, select, store_season, stored_season }
 import ../rules/egg { EggId }
-import ../rules/example { example_season }
 import ../rules/records { delete_pair, delete_place, enter_clutch, enter_outcome, mark_finished }
-import ../rules/soundness { read_season }
 
 with test_tabs
 
-const today = 20_878  // March 1, 2027
 const refusal = "This has been changed in another tab."
 
 test "a form that was left open doesn't replace the clutch that another tab entered" {
@@ -95,23 +91,27 @@ table touches(change: Change, record: Record) -> Bool {
 }
 
 fn example_after(change: Change) -> Season {
-  var season = example_season(today)
+  var season = example()
   match change {
     :rename_pair => if edit season.pairs.get(1) is some(pair) { pair.name = "Osier" }
     :delete_pair => delete_pair(edit season, 1)
     :finish_pair => mark_finished(edit season, 1, true)
-    :mend_laying_date => enter_clutch(edit season, 1, 0, [today - 34, today - 32], 2, today)
+    :mend_laying_date => enter_clutch(edit season, 1, 0, [march_1 - 34, march_1 - 32], 2, march_1)
     :mend_hatch =>
-      enter_outcome(edit season, EggId { pair: 1, clutch: 0, number: 1 }, :failed(20), today)
-    :enter_later_hatch =>
-      enter_outcome(edit season, EggId { pair: 1, clutch: 1, number: 1 }, :hatched(30), today + 24)
+      enter_outcome(edit season, EggId { pair: 1, clutch: 0, number: 1 }, :failed(20), march_1)
+    :enter_later_hatch => enter_outcome(
+      edit season,
+      EggId { pair: 1, clutch: 1, number: 1 },
+      :hatched(30),
+      march_1 + 24,
+    )
     :widen_nest => if edit season.fosters.get(3) is some(foster) { foster.room = 2 }
-    :delete_foster => delete_place(edit season, :foster(3), today)
-    :delete_other_foster => delete_place(edit season, :foster(4), today)
+    :delete_foster => delete_place(edit season, :foster(3), march_1)
+    :delete_other_foster => delete_place(edit season, :foster(4), march_1)
     :widen_incubator => if edit season.incubators.get(1) is some(incubator) { incubator.room = 9 }
     :widen_pens => season.pen_room = 9
     :mend_timings => season.species.days_in_pen = 9
-    :end_laying => season.laying_ends = today + 30
+    :end_laying => season.laying_ends = march_1 + 30
   }
 
   season
@@ -122,12 +122,12 @@ test "no form undoes another tab's change, and each is refused only if its own r
   tab = open_page()
   for record in Record.all {
     for change in Change.all {
-      tab.store(:unsent, "season", json.encode(example_season(today)))
+      store_season(tab, example())
       select(tab, "Juniper 1b", 0)
       tab.click(record.button)
-      tab.store(:unsent, "season", json.encode(example_after(change)))
+      store_season(tab, example_after(change))
       tab.click("Save")
-      expect read_season(tab.stored(:unsent, "season") else "") == example_after(change)
+      expect stored_season(tab) == example_after(change)
       expect tab.has_text(css("body"), refusal) == touches(change, record)
       if tab.is_visible("Cancel") { tab.click("Cancel") }
     }

@@ -1,5 +1,5 @@
 import test_tabs { BrowserTab, css, open_blank_tab, wait }
-import ../driver { lane, move_to, open_page, places, select }
+import ../driver { lane, move_to, open_page, places, select, store_text }
 
 with test_tabs
 
@@ -35,7 +35,7 @@ test "the page says so when it can't save, and keeps the change on the screen" {
 
 test "the page says so when what was saved can't be read" {
   tab = open_page()
-  tab.store(:unsent, "season", "[1, 2")
+  store_text(tab, "[1, 2")
   tab.reload()
   expect tab.is_visible("The season that was saved here can’t be read, so this is the example.")
 }
