@@ -1,5 +1,5 @@
 import test_tabs { css, open_blank_tab, wait }
-import ./driver { day, open_page, open_season, point_at_day, select }
+import ./driver { day, drag_cut, open_page, open_season, select }
 import ./rules/egg { EggId }
 import ./rules/foster { Foster, typical_foster }
 import ./rules/journey { Journey }
@@ -77,10 +77,7 @@ test "a season of 144 eggs can be worked on" {
   set_time_limit(120s)
   tab = open_season(large_season())
   expect tab.texts(css(".totals dd")) == ["12", "132", "0", "0"]
-  point_at_day(tab, "Pair 0 1d", 9.0)
-  tab.pointer_down()
-  point_at_day(tab, "Pair 0 1d", 12.0)
-  tab.pointer_up()
+  drag_cut(tab, "Pair 0 1d", 9.0, 12.0)
   select(tab, "Pair 0 2a", 20)
   expect tab.is_visible("expected Mar 27 · due Apr 25 – Apr 28")
   tab.click("Hatching")

@@ -1,15 +1,11 @@
 // Correcting a laying date, on the page. The numbered cases are the owner's.
-import test_tabs { BrowserTab, css }
-import ./driver { layings, open_page, problems, select, skip_to, spell_tips, stored_text }
+import test_tabs { css }
+import ./driver {
+  chosen_day, correct_laying, layings, open_page, problems, save_outcome, select, skip_to,
+  spell_tips, stored_text,
+}
 
 with test_tabs
-
-fn correct(tab: BrowserTab, pair: Str, egg: Str, date: Str) {
-  select(tab, "{pair} {egg}", 0)
-  tab.click("Laying dates")
-  tab.type("Egg {egg} was laid", date)
-  tab.click("Save")
-}
 
 test "case 1: a chick stays in the nest where it hatched" {
   earlier = open_page()
@@ -18,18 +14,15 @@ test "case 1: a chick stays in the nest where it hatched" {
   earlier.close()
   skip_to("2027-03-12")
   tab = open_page()
-  select(tab, "Willow 1b", 0)
-  tab.click("Hatched or failed")
-  tab.type("Day", "2027-03-11")
-  tab.click("Save")
+  save_outcome(tab, "Willow 1b", "It hatched", "2027-03-11")
   before = stored_text(tab)
 
-  correct(tab, "Willow", "1b", "2027-02-11")
+  correct_laying(tab, "Willow 1b", "2027-02-11")
   expect spell_tips(tab, "Willow 1b")
     == ["Parents, Feb 11 – Feb 16", "Incubator A, Feb 17 – Mar 10", "Tule, Mar 11"]
   expect layings(tab, "Willow")[2] == "expected Mar 3"
   select(tab, "Sorrel 1a", 26)
-  expect tab.texts(css(".day-picker output b")) == ["Friday, Mar 12"]
+  expect chosen_day(tab)[0] == "Friday, Mar 12"
   expect tab.texts(css(".suggestions b")) == ["Bulrush"]
   tab.click("Close")
   expect not problems(tab).any(line => line.contains("Rearing pens"))
@@ -40,17 +33,17 @@ test "case 1: a chick stays in the nest where it hatched" {
 
 test "case 2: a move that was made keeps its date, and a later one shifts" {
   tab = open_page()
-  correct(tab, "Willow", "1a", "2027-02-09")
+  correct_laying(tab, "Willow 1a", "2027-02-09")
   expect spell_tips(tab, "Willow 1a")
     == ["Parents, Feb 9 – Feb 16", "Incubator A, Feb 17 – Mar 6", "Sedge, Mar 7 – Mar 13"]
 
-  correct(tab, "Sorrel", "1b", "2027-02-27")
+  correct_laying(tab, "Sorrel 1b", "2027-02-27")
   expect spell_tips(tab, "Sorrel 1b") == ["Incubator B, Feb 27 – Mar 31"]
 }
 
 test "case 3: a move that's still to be made never shifts to before tomorrow" {
   tab = open_page()
-  correct(tab, "Juniper", "2b", "2027-02-21")
+  correct_laying(tab, "Juniper 2b", "2027-02-21")
   expect spell_tips(tab, "Juniper 2b")
     == ["Parents, Feb 21 – Mar 1", "Incubator A, Mar 2 – Mar 13", "Cattail, Mar 14 – Mar 25"]
   tab.click("Close")

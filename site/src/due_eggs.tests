@@ -1,8 +1,7 @@
 // Eggs that are still unhatched after their first due date, on every part of the page.
 import test_tabs { BrowserTab, css, wait }
-import ./driver { day, drawn, lane, layings, move_to, open_season, select, site }
+import ./driver { day, drawn, foster_pair, lane, layings, move_to, open_season, select, site }
 import ./rules/egg { EggId }
-import ./rules/foster { Foster }
 import ./rules/journey { Journey, Place }
 import ./rules/season { Incubator, LaidEgg, Laying, Pair, Season }
 import ./rules/species { whooping_crane }
@@ -16,10 +15,6 @@ fn with_an_egg_due() -> Season {
   laying = Laying { eggs: [LaidEgg { laid: day("2027-01-30") }] }
   season.pairs[1] = Pair { name: "Ash", layings: [laying] }
   season
-}
-
-fn foster(name: Str, began: Str) -> Foster {
-  Foster { name, began_sitting: day(began), ready_after: 21, gives_up_after: 36, room: 1 }
 }
 
 test "an egg that's taken on its second due date projects the next clutch" {
@@ -41,8 +36,8 @@ test "an egg that's to be taken tomorrow may still hatch under its parents today
 
 test "a foster pair has to be ready for a due egg from today, and no earlier" {
   var season = with_an_egg_due()
-  season.fosters[1] = foster("Reed", "2027-02-08")
-  season.fosters[2] = foster("Sedge", "2027-02-09")
+  season.fosters[1] = foster_pair("Reed", "2027-02-08")
+  season.fosters[2] = foster_pair("Sedge", "2027-02-09")
   tab = open_season(season)
   select(tab, "Ash 1a", 30)
   move_to(tab, "Incubator A")
@@ -53,7 +48,7 @@ test "a foster pair has to be ready for a due egg from today, and no earlier" {
 
 test "a due egg's past days leave no chick in a nest, and no warning" {
   var season = with_an_egg_due()
-  season.fosters[1] = foster("Reed", "2027-02-08")
+  season.fosters[1] = foster_pair("Reed", "2027-02-08")
   season.journeys[EggId { pair: 1, clutch: 0, number: 0 }] = Journey {
     days: List.filled(25, Place.parents) + List.filled(5, Place.foster(1)),
     afterward: :incubator(1),

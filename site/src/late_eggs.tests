@@ -1,7 +1,8 @@
 // Eggs that are still unhatched after their due dates, on every part of the page.
-import test_tabs { BrowserTab, css, wait }
+import test_tabs { css, wait }
 import ./driver {
-  day, drawn, lane, move_to, open_season, point_at_day, problems, select, site, skip_to,
+  chosen_day, day, destinations, drawn, foster_pair, lane, layings, listed_spells, move_to,
+  open_outcome, open_season, point_at_day, problems, select, site, skip_to,
 }
 import ./rules/days { Run, Span }
 import ./rules/egg { EggId }
@@ -10,7 +11,7 @@ import ./rules/journey { Journey, Place }
 import ./rules/occupancy { loads }
 import ./rules/projection { all_eggs }
 import ./rules/season { Incubator, LaidEgg, Laying, Pair, Season }
-import ./rules/species { Days, Species, whooping_crane }
+import ./rules/species { Species, whooping_crane }
 
 with test_tabs
 
@@ -33,14 +34,6 @@ fn with_ash_in(place: Place) -> Season {
 
   season
 }
-
-fn foster(name: Str, began: Str, gives_up_after: Days) -> Foster {
-  Foster { name, began_sitting: day(began), ready_after: 21, gives_up_after, room: 1 }
-}
-
-fn spells(tab: BrowserTab) -> List<Text> { tab.texts(css(".spells li > span")) }
-
-fn destinations(tab: BrowserTab) -> List<Text> { tab.texts(css("[aria-label=Move] .destination")) }
 
 // Taking Ash 1a projected another egg, which hasn't been entered.
 const ash_is_overdue: List<Text> = [
@@ -106,7 +99,7 @@ test "a move on a late day is saved, and its spell grows overnight" {
   tab.reload()
   select(tab, "Ash 1a", 0)
   wait(24h)
-  expect spells(tab) == ["Jan 26 – Feb 4 10 d", "Feb 5 – Feb 28 24 d", "Mar 1 – Mar 2 2 d"]
+  expect listed_spells(tab) == ["Jan 26 – Feb 4 10 d", "Feb 5 – Feb 28 24 d", "Mar 1 – Mar 2 2 d"]
   expect tab.texts(css(".load")) == ["1", "1", "1"]
 }
 
@@ -123,15 +116,15 @@ test "a cut can be dragged through the late days, as far as today" {
 
 test "a late egg goes cold once its fosters stop sitting" {
   var season = with_ash_in(:foster(1))
-  season.fosters[1] = foster("Reed", "2027-01-24", 35)
+  season.fosters[1] = foster_pair("Reed", "2027-01-24", gives_up_after: 35)
   expect problems(open_season(season))
     == ash_is_overdue + ["Mar 1", "Reed won’t be sitting, so the egg would go cold.", "Ash 1a"]
 }
 
 test "no foster is suggested for a late egg on any day, but one can be chosen by hand" {
   var season = with_ash_in(:incubator(1))
-  season.fosters[1] = foster("Reed", "2027-01-24", 35)
-  season.fosters[2] = foster("Sedge", "2027-02-01", 36)
+  season.fosters[1] = foster_pair("Reed", "2027-01-24", gives_up_after: 35)
+  season.fosters[2] = foster_pair("Sedge", "2027-02-01")
   tab = open_season(season)
   select(tab, "Ash 1a", 0)
   for age in 0..=34 {
@@ -150,7 +143,7 @@ test "no foster is suggested for a late egg on any day, but one can be chosen by
 
 test "the hatching list has a late egg only where it lies today, and opens it on today" {
   var season = with_ash_in(:incubator(1))
-  season.fosters[1] = foster("Sedge", "2027-02-01", 36)
+  season.fosters[1] = foster_pair("Sedge", "2027-02-01")
   tab = open_season(season)
   select(tab, "Ash 1a", 33)
   move_to(tab, "Incubator B")
@@ -158,27 +151,25 @@ test "the hatching list has a late egg only where it lies today, and opens it on
   expect tab.texts(css("tbody tr:first-of-type td"))
     == ["Ash 1a", "laid Jan 26", "Feb 24 – Feb 27", "Incubator B", "Overdue", "No mark"]
   tab.click(css("td button", text: "Ash 1a"))
-  expect tab.texts(css(".day-picker output > *")) == ["Monday, Mar 1", "34 days old · Incubator B"]
+  expect chosen_day(tab) == ["Monday, Mar 1", "34 days old · Incubator B"]
 }
 
 test "a pair lays again only after its late egg is taken" {
   tab = open_season(with_ash_in(:parents))
-  ash_lays = css("[aria-label=Ash] .egg-lane small")
-  expect tab.texts(ash_lays) == ["laid Jan 26"]
+  expect layings(tab, "Ash") == ["laid Jan 26"]
   select(tab, "Ash 1a", 34)
   move_to(tab, "Incubator A")
-  expect tab.texts(ash_lays) == ["laid Jan 26", "expected Mar 15"]
+  expect layings(tab, "Ash") == ["laid Jan 26", "expected Mar 15"]
 
   tab.click("Undo")
   tab.click("Remove the clutch on Mar 1")
   tab.click("To Incubator B")
-  expect tab.texts(ash_lays) == ["laid Jan 26", "expected Mar 15"]
+  expect layings(tab, "Ash") == ["laid Jan 26", "expected Mar 15"]
 }
 
 test "entering a late egg's hatch ends its bar that day, and frees its incubator" {
   tab = open_season(with_ash_in(:incubator(1)))
-  select(tab, "Ash 1a", 0)
-  tab.click("Hatched or failed")
+  open_outcome(tab, "Ash 1a")
   expect tab.value("Day") == "2027-03-01"
   tab.type("Day", "2027-02-26")
   tab.click("Save")
@@ -200,7 +191,7 @@ test "an incubator can't be deleted from under a late egg" {
 
 test "a foster pair can't be deleted from under a late egg" {
   var season = with_ash_in(:incubator(1))
-  season.fosters[1] = foster("Sedge", "2027-02-01", 36)
+  season.fosters[1] = foster_pair("Sedge", "2027-02-01")
   tab = open_season(season)
   select(tab, "Ash 1a", 34)
   tab.click("1 pair that doesn’t suit")
@@ -231,7 +222,7 @@ test "by December, a late egg's bar has stopped at 150 days old" {
   skip_to("2027-12-01")
   tab = open_season(with_ash_in(:incubator(1)))
   select(tab, "Ash 1a", 0)
-  expect spells(tab) == ["Jan 26 – Feb 4 10 d", "Feb 5 – Jun 25 141 d"]
+  expect listed_spells(tab) == ["Jan 26 – Feb 4 10 d", "Feb 5 – Jun 25 141 d"]
 }
 
 // Ash 1a is to go to `place` at 33 days old, which is a day past its due dates, as if the timings
@@ -239,7 +230,7 @@ test "by December, a late egg's bar has stopped at 150 days old" {
 fn with_a_move_out_of_sight(meanwhile: Place, place: Place) -> Season {
   var season = with_ash_in(meanwhile)
   season.pairs[1] = pair_laying_on("Ash", "2027-01-30")
-  season.fosters[1] = foster("Sedge", "2027-02-01", 36)
+  season.fosters[1] = foster_pair("Sedge", "2027-02-01")
   edit journey = season.journeys.get_or_insert(EggId { pair: 1, clutch: 0, number: 0 }, Journey {})
   journey.settle(place, 33)
   season
@@ -251,9 +242,8 @@ test "an egg that was to go to a deleted place stays where it is, if it turns ou
   tab.click("Delete")
   wait(72h)
   select(tab, "Ash 1a", 33)
-  expect tab.texts(css(".day-picker output > *"))
-    == ["Thursday, Mar 4", "33 days old · Incubator A"]
-  expect tab.texts(css("[aria-label=Ash] .egg-lane small")) == ["laid Jan 30", "expected Feb 23"]
+  expect chosen_day(tab) == ["Thursday, Mar 4", "33 days old · Incubator A"]
+  expect layings(tab, "Ash") == ["laid Jan 30", "expected Feb 23"]
 }
 
 test "an egg that's fostered until it hatches stays there, even if its bar looked so already" {
@@ -263,5 +253,5 @@ test "an egg that's fostered until it hatches stays there, even if its bar looke
   move_to(tab, "Sedge")
   wait(72h)
   select(tab, "Ash 1a", 33)
-  expect tab.texts(css(".day-picker output > *")) == ["Thursday, Mar 4", "33 days old · Sedge"]
+  expect chosen_day(tab) == ["Thursday, Mar 4", "33 days old · Sedge"]
 }

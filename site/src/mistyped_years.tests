@@ -1,31 +1,24 @@
 // Dates that may have the wrong year, on the page. The numbered cases are the owner's.
 import test_tabs { BrowserTab, css }
-import ./driver { day, march_1, open_page, open_season, select, site, skip_to, stored_text }
-import ./rules/foster { Foster }
+import ./driver {
+  add_foster, alert, change_field, day, foster_pair, march_1, open_laying_dates, open_page,
+  open_season, select, site, skip_to, stored_text,
+}
 import ./rules/season { LaidEgg, Laying, Pair, Season }
 import ./rules/species { whooping_crane }
 
 with test_tabs
 
-fn objection(tab: BrowserTab) -> Text { tab.texts(css("dialog .alert")).join(" ") }
-
-fn add_rush(tab: BrowserTab, began: Str) {
-  tab.click("Add a foster pair")
-  tab.type("Name", "Rush")
-  tab.type("Began sitting", began)
-  tab.click("Save")
-}
-
 test "case 5: a date that's over 180 days from today is asked about" {
   tab = open_page()
-  add_rush(tab, "2026-03-01")
-  expect objection(tab)
+  add_foster(tab, "Rush", "2026-03-01")
+  expect alert(tab)
     == "Mar 1, 2026 (Rush’s sitting) is more than 180 days from today. Is that right? If so, press Save again."
   expect tab.is_disabled("Undo")
 
   tab.type("Began sitting", "2026-09-01")
   tab.click("Save")
-  expect objection(tab).starts_with("Sep 1, 2026 (Rush’s sitting) is more than 180 days")
+  expect alert(tab).starts_with("Sep 1, 2026 (Rush’s sitting) is more than 180 days")
   expect tab.is_disabled("Undo")
 
   tab.type("Began sitting", "2026-09-02")
@@ -35,7 +28,7 @@ test "case 5: a date that's over 180 days from today is asked about" {
 
 test "case 6: dates that are over a year apart are named, with whose they are" {
   earlier = open_page()
-  add_rush(earlier, "2026-03-01")
+  add_foster(earlier, "Rush", "2026-03-01")
   earlier.click("Save")
   expect earlier.count(css(site("Rush"))) == 1
   earlier.close()
@@ -46,7 +39,7 @@ test "case 6: dates that are over a year apart are named, with whose they are" {
   tab.click("It’s been laid")
   for _ in 0..2 {
     tab.click("Save")
-    expect objection(tab)
+    expect alert(tab)
       == "A season’s dates have to be within a year of each other. The earliest is Mar 1, 2026 (Rush’s sitting), and the latest is Mar 3, 2027 (Willow 2a’s laying). Is the year right?"
   }
 }
@@ -56,14 +49,7 @@ fn begun_today() -> Season {
   var season = Season { species: whooping_crane }
   season.pairs[1] = Pair { name: "Ash", layings: [Laying { eggs: [LaidEgg { laid: march_1 }] }] }
   season.pairs[2] = Pair { name: "Birch" }
-  season.fosters[1] = Foster {
-    name: "Tule",
-    began_sitting: march_1,
-    ready_after: 21,
-    gives_up_after: 36,
-    room: 1,
-  }
-
+  season.fosters[1] = foster_pair("Tule", "2027-03-01")
   season
 }
 
@@ -80,10 +66,7 @@ table Way          | field: Str                          | accept: Str {
 fn open_form(tab: BrowserTab, way: Way) {
   match way {
     :new_laying => tab.click("Enter Birch’s next clutch")
-    :corrected_laying => {
-      select(tab, "Ash 1a", 0)
-      tab.click("Laying dates")
-    }
+    :corrected_laying => open_laying_dates(tab, "Ash 1a")
     :new_sitting => {
       tab.click("Add a foster pair")
       tab.type("Name", "Rush")
@@ -114,7 +97,7 @@ test "no form stores a date that's over 180 days away until it has asked, and no
   tab.type(way.field, date)
   tab.click(way.accept)
   if not shown.is_empty() {
-    expect objection(tab).starts_with(shown) and stored_text(tab) == before
+    expect alert(tab).starts_with(shown) and stored_text(tab) == before
     tab.click(way.accept)
   }
 
@@ -125,14 +108,12 @@ test "no form stores a date that's over 180 days away until it has asked, and no
 test "a far date is asked about each time that it's entered, but not when it's left as it was" {
   tab = open_season(begun_today())
   for button in ["Cancel", "Save"] {
-    add_rush(tab, "2026-03-01")
-    expect objection(tab).starts_with("Mar 1, 2026")
+    add_foster(tab, "Rush", "2026-03-01")
+    expect alert(tab).starts_with("Mar 1, 2026")
     tab.click(button)
   }
 
-  tab.click("Edit Rush")
-  tab.type("Eggs the nest holds", "2")
-  tab.click("Save")
+  change_field(tab, "Rush", "Eggs the nest holds", "2")
   expect tab.texts(css("{site("Rush")} small")) == ["holds 2"]
 }
 
@@ -142,14 +123,14 @@ test "a clutch's far dates are all shown, and are asked about again if any date 
   tab.type("Egg 1a was laid", "2026-03-01")
   tab.type("Egg 1b was laid", "2026-03-04")
   tab.click("Save")
-  expect objection(tab).starts_with(
+  expect alert(tab).starts_with(
     "Mar 1, 2026 (Birch 1a’s laying) and Mar 4, 2026 (Birch 1b’s laying) are more than 180 days"
   )
 
   for date in ["2027-02-27", "2027-02-28"] {
     tab.type("Egg 1b was laid", date)
     tab.click("Save")
-    expect objection(tab).starts_with("Mar 1, 2026 (Birch 1a’s laying) is more than 180 days")
+    expect alert(tab).starts_with("Mar 1, 2026 (Birch 1a’s laying) is more than 180 days")
   }
 
   expect tab.is_disabled("Undo")
@@ -161,10 +142,10 @@ test "a name that's in use is refused before a date is asked about" {
   tab.type("Name", "Tule")
   tab.type("Began sitting", "2026-03-01")
   tab.click("Save")
-  expect objection(tab) == "The name “Tule” is already in use."
+  expect alert(tab) == "The name “Tule” is already in use."
   tab.type("Name", "Rush")
   tab.click("Save")
-  expect objection(tab).starts_with("Mar 1, 2026") and tab.is_disabled("Undo")
+  expect alert(tab).starts_with("Mar 1, 2026") and tab.is_disabled("Undo")
 }
 
 test "a new season asks about the last season's own last day, and keeps the selection till then" {
@@ -173,7 +154,7 @@ test "a new season asks about the last season's own last day, and keeps the sele
   open_form(tab, :new_season)
   tab.type("No clutch begins after (optional)", "2026-05-31")
   tab.click("Start the season")
-  expect objection(tab)
+  expect alert(tab)
     == "May 31, 2026 (the last day to begin a clutch) is more than 180 days from today. Is that right? If so, press Start the season again."
   tab.click("Cancel")
   expect tab.texts(css(".inspector h2")) == ["Ash 1a"]

@@ -1,7 +1,8 @@
 // Eggs that are expected and never come, on every part of the page.
 import test_tabs { BrowserTab, css, wait }
 import ./driver {
-  day, example, layings, move_to, open_page, open_season, problems, select, skip_to,
+  change_field, chosen_day, day, example, layings, move_to, open_laying_dates, open_page,
+  open_season, problems, select, skip_to,
 }
 import ./rules/egg { EggId }
 import ./rules/journey { Journey }
@@ -40,8 +41,7 @@ test "an egg that never came is off the calendar while a later clutch is entered
   tab.click("Close")
   expect tab.texts(css(".totals dd")) == ["3", "2", "0", "0"]
 
-  select(tab, "Ash 2a", 0)
-  tab.click("Laying dates")
+  open_laying_dates(tab, "Ash 2a")
   tab.click("Delete")
   expect layings(tab, "Ash") == ["laid Feb 4", "expected Feb 7"]
 }
@@ -145,7 +145,7 @@ test "a finished pair's projected eggs give up their room, and come back with th
   expect layings(tab, "Willow")[2..] == ["expected Mar 3", "expected Mar 6"]
   expect problems(tab) == before
   select(tab, "Willow 2a", 5)
-  expect tab.texts(css(".day-picker output > *")) == ["Monday, Mar 8", "5 days old · Incubator B"]
+  expect chosen_day(tab) == ["Monday, Mar 8", "5 days old · Incubator B"]
 }
 
 test "entering another laid egg clears the mark" {
@@ -175,9 +175,7 @@ test "a pair can be marked from the egg that needs attention, and that's saved a
 test "a finished pair stays so when it's renamed, but not in a new season" {
   tab = open_page()
   switch_mark(tab, "Willow")
-  tab.click("Edit Willow")
-  tab.type("Name", "Osier")
-  tab.click("Save")
+  change_field(tab, "Willow", "Name", "Osier")
   expect is_marked(tab, "Osier")
   tab.click("Start your own season")
   tab.click("Keep the breeding pairs, incubators and pens")

@@ -1,8 +1,8 @@
 // Swaps, on the page. The numbered cases are the owner's.
 import test_tabs { BrowserTab, css }
 import ./driver {
-  example, move_to, open_page, open_season, places, point_at_day, problems, select, spell_tips,
-  stored_season,
+  change_field, drag_cut, example, move_to, open_page, open_season, places, problems, select,
+  spell_tips, stored_season,
 }
 
 with test_tabs
@@ -85,9 +85,7 @@ test "case 3: a swap is saved, and a mark neither stops it nor leaves its egg" {
 
 test "case 4: a nest that holds two has a swap with each" {
   tab = open_page()
-  tab.click("Edit Bulrush")
-  tab.type(css("dialog [name=room]"), "2")
-  tab.click("Save")
+  change_field(tab, "Bulrush", "Eggs the nest holds", "2")
   for egg in ["Sorrel 1b", "Sorrel 1a"] { put(tab, egg, 12, "Bulrush") }
   select_in_march(tab, "Juniper 2a", 14)
   expect swaps(tab) == [
@@ -168,10 +166,7 @@ test "a swap's moves are dragged like any other, each by itself" {
   tab = open_page()
   select_in_march(tab, "Willow 1b", 6)
   swap_with(tab, "Willow 1a")
-  point_at_day(tab, "Willow 1b", 5.0)
-  tab.pointer_down()
-  point_at_day(tab, "Willow 1b", 8.0)
-  tab.pointer_up()
+  drag_cut(tab, "Willow 1b", 5.0, 8.0)
   expect plan(tab, "Willow 1b").last() == "Sedge, Mar 9 – Mar 14"
   expect plan(tab, "Willow 1a").last() == "Incubator A, Mar 6 – Mar 11"
 }

@@ -1,5 +1,5 @@
 import test_tabs { css }
-import ../driver { drawn, lane, open_page, site }
+import ../driver { drawn, lane, layings, open_page, site }
 
 with test_tabs
 
@@ -24,8 +24,7 @@ test "the dates along the top stand over their days" {
 
 test "a removed clutch is followed by a projected one" {
   tab = open_page()
-  expect tab.texts(css("[aria-label=Willow] .egg-lane small"))
-    == ["laid Feb 7", "laid Feb 10", "expected Mar 3", "expected Mar 6"]
+  expect layings(tab, "Willow") == ["laid Feb 7", "laid Feb 10", "expected Mar 3", "expected Mar 6"]
   expect drawn(tab, "[aria-label=Willow] .wait-to-lay") == ["Feb 17 – Mar 2"]
   expect tab.count(css("[aria-label=Willow] .projected")) == 2
 }

@@ -1,19 +1,14 @@
-import test_tabs { BrowserTab, css }
-import ../driver { example, open_page, open_season, select, skip_to }
+import test_tabs { css }
+import ../driver {
+  alert, example, listed_spells, open_outcome, open_page, open_season, save_outcome, select,
+  skip_to,
+}
 
 with test_tabs
 
-fn enter(tab: BrowserTab, egg: Str, outcome: Str, date: Str) {
-  select(tab, egg, 0)
-  tab.click("Hatched or failed")
-  tab.type("Outcome", outcome)
-  tab.type("Day", date)
-  tab.click("Save")
-}
-
 test "a failed egg gives up its room in the incubator and the pens" {
   tab = open_page()
-  enter(tab, "Willow 1b", "It failed", "2027-03-01")
+  save_outcome(tab, "Willow 1b", "It failed", "2027-03-01")
   expect tab.is_visible("laid Feb 10 · failed Mar 1")
   tab.click("Close")
   expect tab.texts(css(".totals dd")) == ["8", "6", "2", "1"]
@@ -23,13 +18,13 @@ test "a failed egg gives up its room in the incubator and the pens" {
 test "an egg that hatches late keeps its last place until then" {
   skip_to("2027-03-20")
   tab = open_season(example())
-  enter(tab, "Sorrel 1a", "It hatched", "2027-03-20")
-  expect tab.texts(css(".spells li > span")) == ["Feb 14 – Feb 25 12 d", "Feb 26 – Mar 20 23 d"]
+  save_outcome(tab, "Sorrel 1a", "It hatched", "2027-03-20")
+  expect listed_spells(tab) == ["Feb 14 – Feb 25 12 d", "Feb 26 – Mar 20 23 d"]
 }
 
 test "an egg can't hatch before it's laid" {
   tab = open_page()
-  enter(tab, "Sorrel 1a", "It hatched", "2027-02-13")
+  save_outcome(tab, "Sorrel 1a", "It hatched", "2027-02-13")
   expect tab.is_visible("Enter a day up to 150 days after it was laid Feb 14.")
 }
 
@@ -42,15 +37,15 @@ test "an outcome after today is refused, and so is a hatch at under half the inc
     ("It hatched", "2027-03-02", in_future),
     ("It failed", "2027-03-02", in_future),
   ] {
-    enter(tab, "Sorrel 1a", outcome, date)
-    expect tab.texts(css("dialog .alert")) == [reason]
+    save_outcome(tab, "Sorrel 1a", outcome, date)
+    expect alert(tab) == reason
     tab.click("Cancel")
     expect tab.is_disabled("Undo")
   }
 
-  enter(tab, "Sorrel 1a", "It hatched", "2027-03-01")
+  save_outcome(tab, "Sorrel 1a", "It hatched", "2027-03-01")
   expect tab.is_visible("laid Feb 14 · hatched Mar 1")
-  enter(tab, "Sorrel 1a", "It failed", "2027-02-20")
+  save_outcome(tab, "Sorrel 1a", "It failed", "2027-02-20")
   expect tab.is_visible("laid Feb 14 · failed Feb 20")
 }
 
@@ -74,8 +69,7 @@ test "a season that already has an impossible hatch opens, and the hatch can be 
 test "an egg is overdue once its whole window has passed with no outcome" {
   tab = open_page()
   for egg in ["Juniper 1a", "Juniper 1b"] {
-    select(tab, egg, 0)
-    tab.click("Hatched or failed")
+    open_outcome(tab, egg)
     tab.click("It’s still an egg")
   }
 

@@ -1,5 +1,8 @@
 import test_tabs { css }
-import ../driver { layings, move_to, open_page, select }
+import ../driver {
+  alert, change_field, layings, listed_spells, move_to, open_laying_dates, open_outcome, open_page,
+  select,
+}
 
 with test_tabs
 
@@ -23,7 +26,7 @@ test "a projected egg keeps its plan when it's laid a day early" {
   tab.type("Egg 2a was laid", "2027-03-02")
   tab.click("Save")
   expect layings(tab, "Willow")[2..] == ["laid Mar 2", "expected Mar 5"]
-  expect tab.texts(css(".spells li > span")) == ["Mar 2 – Mar 8 7 d", "Mar 9 – Apr 3 26 d"]
+  expect listed_spells(tab) == ["Mar 2 – Mar 8 7 d", "Mar 9 – Apr 3 26 d"]
 }
 
 test "a clutch's dates have to start with its first egg, and be in order" {
@@ -39,7 +42,7 @@ test "a clutch's dates have to start with its first egg, and be in order" {
     tab.type("Egg 2a was laid", first)
     tab.type("Egg 2b was laid", second)
     tab.click("Save")
-    expect tab.has_text(css("dialog .alert"), message)
+    expect alert(tab).contains(message)
   }
 
   tab.type("Egg 2a was laid", "2027-03-01")
@@ -56,12 +59,11 @@ test "an egg that has hatched can't be blanked or left out of its clutch, and is
     ("Eggs in the full clutch", "1", "Juniper 1b"),
     ("Egg 1a was laid", "", "Juniper 1a"),
   ] {
-    select(tab, "Juniper 1b", 0)
-    tab.click("Laying dates")
+    open_laying_dates(tab, "Juniper 1b")
     tab.type(field, text)
     tab.click("Save")
-    expect tab.texts(css("dialog .alert"))
-      == ["{egg} has a hatch or failure entered, which would be lost. Take that back first."]
+    expect alert(tab)
+      == "{egg} has a hatch or failure entered, which would be lost. Take that back first."
     tab.click("Cancel")
     expect tab.is_visible("laid Jan 29 · hatched Feb 28") and tab.is_disabled("Undo")
   }
@@ -69,8 +71,7 @@ test "an egg that has hatched can't be blanked or left out of its clutch, and is
 
 test "an egg with no outcome can be blanked, and a clutch with a failed egg can be deleted" {
   tab = open_page()
-  select(tab, "Willow 1a", 0)
-  tab.click("Hatched or failed")
+  open_outcome(tab, "Willow 1a")
   tab.type("Outcome", "It failed")
   tab.click("Save")
   tab.click("Laying dates")
@@ -81,19 +82,17 @@ test "an egg with no outcome can be blanked, and a clutch with a failed egg can 
   tab.click("Laying dates")
   tab.type("Egg 1a was laid", "")
   tab.click("Save")
-  expect tab.has_text(css("dialog .alert"), "Willow 1a has a hatch or failure entered")
+  expect alert(tab).contains("Willow 1a has a hatch or failure entered")
   tab.click("Delete")
   expect layings(tab, "Willow") == []
 }
 
 test "only a pair's latest clutch can be deleted, and it's then projected again" {
   tab = open_page()
-  select(tab, "Juniper 1a", 0)
-  tab.click("Laying dates")
+  open_laying_dates(tab, "Juniper 1a")
   expect not tab.is_visible("Delete")
   tab.click("Cancel")
-  select(tab, "Juniper 2a", 0)
-  tab.click("Laying dates")
+  open_laying_dates(tab, "Juniper 2a")
   tab.click("Delete")
   expect layings(tab, "Juniper")[2..] == ["expected Feb 19", "expected Feb 22"]
 }
@@ -101,9 +100,7 @@ test "only a pair's latest clutch can be deleted, and it's then projected again"
 test "a renamed pair keeps its eggs, and a deleted one takes its selected egg with it" {
   tab = open_page()
   select(tab, "Willow 1a", 0)
-  tab.click("Edit Willow")
-  tab.type("Name", "Osier")
-  tab.click("Save")
+  change_field(tab, "Willow", "Name", "Osier")
   expect tab.texts(css(".inspector h2")) == ["Osier 1a"]
   tab.click("Edit Osier")
   tab.click("Delete")

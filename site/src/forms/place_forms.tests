@@ -1,5 +1,5 @@
 import test_tabs { css }
-import ../driver { example, layings, open_page, open_season, select, site }
+import ../driver { alert, change_field, example, layings, open_page, open_season, select, site }
 import ../words
 
 with test_tabs
@@ -42,24 +42,18 @@ test "a foster's form says what's wrong, and stays open until it's right" {
 
 test "a form that's abandoned changes nothing, and starts afresh" {
   tab = open_page()
-  tab.click("Edit Tule")
-  tab.type("Name", "Reed")
-  tab.click("Save")
+  change_field(tab, "Tule", "Name", "Reed")
   tab.press("escape")
   expect tab.is_disabled("Undo")
   tab.click("Edit Sedge")
-  expect tab.value("Name") == "Sedge" and tab.count(css("dialog .alert")) == 0
+  expect tab.value("Name") == "Sedge" and alert(tab).is_empty()
 }
 
 test "more room ends an overflow" {
   tab = open_page()
-  tab.click("Edit Incubator A")
-  tab.type("Eggs it holds", "4")
-  tab.click("Save")
+  change_field(tab, "Incubator A", "Eggs it holds", "4")
   expect tab.texts(css(".problems b")) == ["Mar 18 – Apr 3"]
-  tab.click("Edit Rearing pens")
-  tab.type("Chicks they hold in all", "4")
-  tab.click("Save")
+  change_field(tab, "Rearing pens", "Chicks they hold in all", "4")
   expect tab.count(css(".problems li")) == 0
 }
 
@@ -79,10 +73,8 @@ test "only a place that no egg uses can be deleted" {
 test "the owner's case 8: a place can't be renamed to the parents or the pens" {
   tab = open_page()
   for (place, name) in [("Incubator A", "parents"), ("Tule", "Rearing pens")] {
-    tab.click("Edit {place}")
-    tab.type("Name", name)
-    tab.click("Save")
-    expect tab.texts(css("dialog .alert")) == ["The name “{name}” is already in use."]
+    change_field(tab, place, "Name", name)
+    expect alert(tab) == "The name “{name}” is already in use."
     tab.click("Cancel")
   }
 
@@ -99,9 +91,7 @@ test "the owner's case 8: a season with an incubator named Parents opens, and ca
   expect layings(tab, "Willow")[2] == "laid Mar 1"
 
   for (field, text) in [("Eggs it holds", "5"), ("Name", "Cabinet")] {
-    tab.click("Edit Parents")
-    tab.type(field, text)
-    tab.click("Save")
+    change_field(tab, "Parents", field, text)
   }
 
   expect tab.texts(css("{site("Cabinet")} small")) == ["holds 5"]
@@ -117,7 +107,7 @@ test "no form gives a place a name that the page shows for another, however it's
     tab.click(opener)
     tab.type("Name", " {name.upper_ascii()} ")
     tab.click("Save")
-    expect tab.count(css("dialog .alert", showing: "is already in use")) == 1
+    expect alert(tab).ends_with("is already in use.")
     tab.click("Cancel")
   }
 

@@ -1,5 +1,5 @@
 import test_tabs { css }
-import ../driver { lane, move_to, open_page, places, select }
+import ../driver { lane, listed_spells, move_to, open_page, places, select }
 
 with test_tabs
 
@@ -12,7 +12,7 @@ test "new timings move the windows and the projections, but no laying date or mo
   tab.click("Save")
   select(tab, "Sorrel 1b", 16)
   expect tab.is_visible("laid Feb 17 · due Mar 16 – Mar 23")
-  expect tab.texts(css(".spells li > span")) == ["Feb 17 – Feb 25 9 d", "Feb 26 – Mar 23 26 d"]
+  expect listed_spells(tab) == ["Feb 17 – Feb 25 9 d", "Feb 26 – Mar 23 26 d"]
   expect tab.texts(css("{lane("Sorrel 2a")} small")) == ["expected Mar 18"]
   expect tab.texts(css(".suggestions b")) == ["Bulrush"]
 }

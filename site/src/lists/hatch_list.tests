@@ -1,5 +1,7 @@
 import test_tabs { BrowserTab, css }
-import ../driver { day, move_to, open_page, open_season, select }
+import ../driver {
+  add_foster, correct_laying, day, listed_spells, move_to, open_page, open_season, select,
+}
 import ../rules/season { LaidEgg, Laying, Pair, Season }
 import ../rules/species { whooping_crane }
 
@@ -29,7 +31,7 @@ test "a foster that's given an egg has it for the whole window, and is offered f
   tab.click("Give Willow 1b to Tule")
   expect tab.count(css(".ready-fosters button", text: "Tule")) == 1
   tab.click(css("td button", text: "Willow 1b"))
-  expect tab.texts(css(".spells li > span")).last() == "Mar 11 – Mar 14 4 d"
+  expect listed_spells(tab).last() == "Mar 11 – Mar 14 4 d"
 }
 
 test "giving an egg to a foster replaces a move that was planned inside its window" {
@@ -58,14 +60,8 @@ test "a nest that's full on just the first day of the window isn't offered" {
 // Makes Willow 1a older, so that its window has opened by today, and adds a foster that suits it.
 fn with_willow_laid_on(day: Str) -> BrowserTab {
   tab = open_page()
-  select(tab, "Willow 1a", 0)
-  tab.click("Laying dates")
-  tab.type("Egg 1a was laid", day)
-  tab.click("Save")
-  tab.click("Add a foster pair")
-  tab.type("Name", "Iris")
-  tab.type("Began sitting", day)
-  tab.click("Save")
+  correct_laying(tab, "Willow 1a", day)
+  add_foster(tab, "Iris", day)
   tab.click("Hatching")
   tab
 }
@@ -73,7 +69,7 @@ fn with_willow_laid_on(day: Str) -> BrowserTab {
 test "an egg whose window opened yesterday moves today, and can hatch only in its new place" {
   tab = with_willow_laid_on("2027-01-30")
   tab.click("Give Willow 1a to Iris")
-  expect tab.texts(css(".spells li > span")).last() == "Mar 1 – Mar 3 3 d"
+  expect listed_spells(tab).last() == "Mar 1 – Mar 3 3 d"
   expect tab.texts(css("tbody tr:first-of-type td:nth-child(4) .chip")) == ["Iris"]
 }
 

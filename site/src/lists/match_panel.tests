@@ -1,8 +1,8 @@
 // Match fosters, on the page. The numbered cases are the owner's.
 import test_tabs { BrowserTab, css, wait }
 import ../driver {
-  day, drawn, example, lane, layings, move_to, open_page, open_season, places, point_at_day,
-  problems, select, store_season, stored_season, stored_text,
+  change_field, day, drag_cut, drawn, example, lane, layings, move_to, open_page, open_season,
+  places, problems, select, store_season, stored_season, stored_text,
 }
 import ../rules/egg { EggId }
 import ../rules/foster { Foster }
@@ -26,12 +26,6 @@ fn left_over_eggs(tab: BrowserTab) -> List<Text> { tab.texts(css(".left-over but
 fn peaks(tab: BrowserTab) -> List<Text> { tab.texts(css(".proposal footer b")) }
 
 fn reason(tab: BrowserTab) -> List<Text> { tab.texts(css(".proposal .moves p")) }
-
-fn set_room(tab: BrowserTab, foster: Str, room: Int) {
-  tab.click("Edit {foster}")
-  tab.type(css("dialog [name=room]"), "{room}")
-  tab.click("Save")
-}
 
 fn set_days_ahead(tab: BrowserTab, days: Str) { tab.type("Days to move before the window", days) }
 
@@ -74,10 +68,7 @@ test "an accepted move is dragged like any other" {
   tab.click("Accept")
   tab.click("Calendar")
   expect places(tab, "Willow 1b") == ["Parents", "Incubator A", "Tule"]
-  point_at_day(tab, "Willow 1b", 7.0)
-  tab.pointer_down()
-  point_at_day(tab, "Willow 1b", 4.0)
-  tab.pointer_up()
+  drag_cut(tab, "Willow 1b", 7.0, 4.0)
   expect drawn(tab, "{lane("Willow 1b")} .spell").last() == "Mar 5 – Mar 14"
 }
 
@@ -104,7 +95,7 @@ test "case 3: hand-rear eggs take no part, after a reload too" {
 
 test "case 4: a nest that holds two takes two" {
   tab = open_page()
-  for foster in ["Tule", "Bulrush"] { set_room(tab, foster, 2) }
+  for foster in ["Tule", "Bulrush"] { change_field(tab, foster, "Eggs the nest holds", "2") }
   match_fosters(tab)
   expect moves(tab) == [
     "Willow 1b to Tule on Mar 8",
@@ -154,7 +145,7 @@ test "case 6: a nest that's still full as the window opens can't take the egg" {
 
 test "case 7: a projected egg ranks last unless it's marked, and drops out after its day" {
   tab = open_page()
-  set_room(tab, "Cattail", 2)
+  change_field(tab, "Cattail", "Eggs the nest holds", "2")
   select(tab, "Willow 2a", 22)
   move_to(tab, "Incubator B")
   match_fosters(tab)

@@ -1,5 +1,5 @@
 import test_tabs { css }
-import ../driver { lane, move_to, open_page, places, select }
+import ../driver { lane, layings, move_to, open_page, places, select }
 
 with test_tabs
 
@@ -11,8 +11,7 @@ test "removing a clutch projects the next, and one undo takes it all back" {
   tab.click("To Incubator B")
   expect places(tab, "Willow 2b") == ["Parents", "Incubator B"]
   expect tab.is_visible("With the nest emptied, Willow should lay again on Mar 24.")
-  expect tab.texts(css("[aria-label=Willow] .egg-lane small"))[4..]
-    == ["expected Mar 24", "expected Mar 27"]
+  expect layings(tab, "Willow")[4..] == ["expected Mar 24", "expected Mar 27"]
   expect not tab.is_visible("Remove the clutch on Mar 10")
 
   tab.click("Undo")
@@ -48,8 +47,7 @@ test "a pair that's given back an older egg doesn't lay again while it has it" {
   select(tab, "Willow 1b", 24)
   move_to(tab, "Parents")
   select(tab, "Willow 2a", 5)
-  expect tab.texts(css("[aria-label=Willow] .egg-lane small"))
-    == ["laid Feb 7", "laid Feb 10", "laid Mar 1"]
+  expect layings(tab, "Willow") == ["laid Feb 7", "laid Feb 10", "laid Mar 1"]
   expect tab.is_visible("Willow lays again only if every egg leaves the nest before it can hatch.")
 
   // They have it only until March 9.

@@ -1,5 +1,5 @@
 import test_tabs { css }
-import ../driver { move_to, open_page, places, select }
+import ../driver { destinations, listed_spells, move_to, open_page, places, select }
 
 with test_tabs
 
@@ -9,24 +9,22 @@ test "a move cuts the bar on the chosen day, and keeps the later move" {
   expect tab.is_visible("Move it for Mar 7 – Mar 15")
   move_to(tab, "Incubator B")
   expect places(tab, "Juniper 2b") == ["Parents", "Incubator A", "Incubator B", "Cattail"]
-  expect tab.texts(css(".spells li > span"))
+  expect listed_spells(tab)
     == ["Feb 23 – Mar 1 7 d", "Mar 2 – Mar 6 5 d", "Mar 7 – Mar 15 9 d", "Mar 16 – Mar 27 12 d"]
 }
 
 test "an incubator says whether the move would overflow it" {
   tab = open_page()
   select(tab, "Sorrel 1b", 15)
-  expect tab.texts(css("[aria-label=Move] .destination"))
-    == ["Parents", "Incubator A overflows on Mar 4"]
+  expect destinations(tab) == ["Parents", "Incubator A overflows on Mar 4"]
   select(tab, "Sorrel 1b", 26)
-  expect tab.texts(css("[aria-label=Move] .destination")) == ["Parents", "Incubator A has room"]
+  expect destinations(tab) == ["Parents", "Incubator A has room"]
 }
 
 test "an incubator that has room on the day of the move says when it would overflow later" {
   tab = open_page()
   select(tab, "Sorrel 1b", 12)
-  expect tab.texts(css("[aria-label=Move] .destination"))
-    == ["Parents", "Incubator A overflows on Mar 2"]
+  expect destinations(tab) == ["Parents", "Incubator A overflows on Mar 2"]
 }
 
 test "fosters are suggested or given a reason, and a nest that's been filled is no longer suggested" {

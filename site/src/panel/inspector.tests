@@ -1,5 +1,5 @@
 import test_tabs { css }
-import ../driver { drawn, open_page, point_at_day, select }
+import ../driver { chosen_day, drawn, open_page, point_at_day, select }
 
 with test_tabs
 
@@ -11,7 +11,7 @@ test "a click on a bar selects that egg, on the day under the pointer" {
   tab.pointer_up()
   expect tab.texts(css(".inspector hgroup > *"))
     == ["Sorrel 1b", "laid Feb 17 · due Mar 18 – Mar 21"]
-  expect tab.texts(css(".day-picker output > *")) == ["Friday, Mar 5", "16 days old · Incubator B"]
+  expect chosen_day(tab) == ["Friday, Mar 5", "16 days old · Incubator B"]
   expect drawn(tab, ".calendar > .guides .chosen") == ["Mar 5"]
   expect drawn(tab, ".calendar > .guides .band") == ["Mar 18 – Mar 21"]
 }
@@ -21,7 +21,7 @@ test "the chosen day stays inside the egg's life" {
   select(tab, "Sorrel 1b", 0)
   tab.click("A day earlier")
   tab.click("A day later")
-  expect tab.texts(css(".day-picker output > *")) == ["Thursday, Feb 18", "1 day old · Parents"]
+  expect chosen_day(tab) == ["Thursday, Feb 18", "1 day old · Parents"]
   tab.click("Close")
   expect tab.count(css(".day-picker")) == 0
 }

@@ -1,6 +1,9 @@
 // Forms that are left open while another tab changes the season.
 import test_tabs { css }
-import ../driver { example, march_1, open_page, select, store_season, stored_season }
+import ../driver {
+  alert, correct_laying, example, layings, march_1, open_outcome, open_page, select, store_season,
+  stored_season,
+}
 import ../rules/egg { EggId }
 import ../rules/records { delete_pair, delete_place, enter_clutch, enter_outcome, mark_finished }
 
@@ -16,22 +19,17 @@ test "a form that was left open doesn't replace the clutch that another tab ente
   other.type("Egg 2b was laid", "2027-02-28")
   other.click("Save")
   one.click("Save")
-  expect other.texts(css("[aria-label=Willow] .egg-lane small"))[2..]
-    == ["laid Feb 26", "laid Feb 28"]
-  expect one.has_text(css("dialog .alert"), refusal)
+  expect layings(other, "Willow")[2..] == ["laid Feb 26", "laid Feb 28"]
+  expect alert(one).contains(refusal)
 }
 
 test "a hatch is entered on the day that was typed, though another tab mends the laying date" {
   (one, other) = (open_page(), open_page())
-  select(one, "Willow 1a", 0)
-  one.click("Hatched or failed")
-  select(other, "Willow 1a", 0)
-  other.click("Laying dates")
-  other.type("Egg 1a was laid", "2027-02-01")
-  other.click("Save")
+  open_outcome(one, "Willow 1a")
+  correct_laying(other, "Willow 1a", "2027-02-01")
   one.click("Save")
   expect other.texts(css(".inspector hgroup p")) == ["laid Feb 1 · due Mar 2 – Mar 5"]
-  expect one.has_text(css("dialog .alert"), refusal)
+  expect alert(one).contains(refusal)
 
   one.click("Cancel")
   one.click("Hatched or failed")
@@ -50,7 +48,7 @@ test "a form for a deleted pair doesn't delete the pair that was added in its pl
   other.click("Save")
   one.click("Delete")
   expect other.is_visible("Edit Alder")
-  expect one.has_text(css("dialog .alert"), refusal)
+  expect alert(one).contains(refusal)
 }
 
 // Each form that shows what's saved, and the button that opens it while Juniper 1b is selected.

@@ -1,5 +1,5 @@
 import test_tabs { BrowserTab, css, open_blank_tab, wait }
-import ../driver { lane, move_to, open_page, places, select, store_text }
+import ../driver { chosen_day, lane, move_to, open_page, places, select, store_text }
 
 with test_tabs
 
@@ -44,7 +44,7 @@ test "today moves on overnight, and the eggs don't" {
   tab = open_page()
   wait(24h)
   tab.click(css("{lane("Sorrel 1b")} button"))
-  expect tab.texts(css(".day-picker output > *")) == ["Tuesday, Mar 2", "13 days old · Incubator B"]
+  expect chosen_day(tab) == ["Tuesday, Mar 2", "13 days old · Incubator B"]
 }
 
 test "today is the keeper's own date, and turns at their midnight" {
@@ -54,7 +54,7 @@ test "today is the keeper's own date, and turns at their midnight" {
   tab.visit("/")
   for date in ["Sunday, Feb 28", "Monday, Mar 1"] {
     tab.click(css("{lane("Sorrel 1b")} button"))
-    expect tab.texts(css(".day-picker output > b")) == [date]
+    expect chosen_day(tab)[0] == date
     wait(62m)
   }
 }
