@@ -1,11 +1,11 @@
-// A small season for the rules' tests. Its eggs hatch at 29 to 32 days, come 3 days apart, and are
-// replaced 14 days after they're removed.
+// Seasons and helpers for the rules' tests. Their eggs hatch at 29 to 32 days, come 3 days apart,
+// and are replaced 14 days after they're removed.
 import random
-import ./egg { EggId }
+import ./egg { Egg, EggId }
 import ./foster { Foster }
 import ./journey { Place }
 import ./moves { Move, moved }
-import ./projection { all_eggs }
+import ./projection { all_eggs, find_egg }
 import ./season { Incubator, LaidEgg, Laying, Mark, Pair, Season }
 import ./species { whooping_crane }
 
@@ -15,6 +15,18 @@ pub const today = 100
 pub const first_egg = EggId { pair: 1, clutch: 0, number: 0 }
 pub const second_egg = EggId { pair: 1, clutch: 0, number: 1 }
 pub const next_clutchs_egg = EggId { pair: 1, clutch: 1, number: 0 }
+
+pub fn egg_in(season: Season, id: EggId, on: Int = today) -> Egg {
+  find_egg(season, id, on) else panic("no such egg")
+}
+
+// The day on which each of an egg's spells begins, and its place.
+pub fn spell_starts(season: Season, id: EggId, on: Int = today) -> List<(Int, Place)> {
+  egg_in(season, id, on: on).spells().map(spell => (spell.span.first, spell.value))
+}
+
+// The day on which each egg on the calendar was laid, or is expected.
+pub fn laying_days(season: Season) -> List<Int> { all_eggs(season, today).map(egg => egg.laid) }
 
 // One pair, whose two eggs were laid on days 100 and 102. Everywhere else has room for one, and
 // both foster pairs sit from day 105 and are ready on days 125 to 140.
@@ -63,6 +75,17 @@ pub fn Step.in_season(self, season: Season, on: Int = today) -> (EggId, Move) {
 pub fn one_pair_laying_again() -> Season {
   season = moved(one_pair(), first_egg, :settle(110, :incubator(1)), today)
   moved(season, second_egg, :settle(110, :incubator(1)), today)
+}
+
+// The same, once these moves have been made.
+pub fn after_steps(steps: [Step]) -> Season {
+  var season = one_pair_laying_again()
+  for step in steps {
+    (id, move) = step.in_season(season)
+    season = moved(season, id, move, today)
+  }
+
+  season
 }
 
 // A crowded season around `today`, in which most eggs are in incubators. Some are late, marked, or

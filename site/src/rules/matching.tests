@@ -1,9 +1,6 @@
 import ./fixtures {
-  Step, first_egg, next_clutchs_egg, one_pair, one_pair_laying_again, second_egg, today,
-}
-
-fn egg_in(season: Season, id: EggId) -> Egg {
-  find_egg(season, id, today) else panic("no such egg")
+  Step, after_steps, egg_in, first_egg, next_clutchs_egg, one_pair, one_pair_laying_again,
+  second_egg, today,
 }
 
 // The first egg is due on days 129 to 132.
@@ -58,12 +55,7 @@ test "an egg that the move itself would bring about is counted" {
 }
 
 test "following a suggestion never overfills the nest" (steps: List<Step>, choice: u8, age: u8) {
-  var season = one_pair_laying_again()
-  for step in steps {
-    (id, move) = step.in_season(season)
-    season = moved(season, id, move, today)
-  }
-
+  season = after_steps(steps)
   eggs = all_eggs(season, today)
   egg = eggs[choice % eggs.size]
   arrival = egg.laid + age % 33
@@ -83,6 +75,6 @@ test "a late egg is suggested no foster, though a projected one that's past its 
 
 test "a late egg fills the nest that it's moved to" {
   season = moved(one_pair(), first_egg, :settle(133, :foster(1)), 133)
-  second = find_egg(season, second_egg, 133) else panic("no such egg")
+  second = egg_in(season, second_egg, on: 133)
   expect suggested_fosters(season, second, 133) == [2]
 }

@@ -1,10 +1,6 @@
 import ./fixtures {
-  Step, first_egg, next_clutchs_egg, one_pair, one_pair_laying_again, second_egg, today,
-}
-
-fn outline(season: Season, id: EggId) -> List<(Int, Place)> {
-  egg = find_egg(season, id, today) else return []
-  egg.spells().map(spell => (spell.span.first, spell.value))
+  Step, egg_in, first_egg, next_clutchs_egg, one_pair, one_pair_laying_again, second_egg,
+  spell_starts, today,
 }
 
 fn three_spells() -> Season {
@@ -12,20 +8,20 @@ fn three_spells() -> Season {
 }
 
 test "a cut keeps later moves, and settling replaces them" {
-  expect outline(moved(three_spells(), first_egg, :cut(115, :incubator(2)), today), first_egg)
+  expect spell_starts(moved(three_spells(), first_egg, :cut(115, :incubator(2)), today), first_egg)
     == [(100, :parents), (110, :incubator(1)), (115, :incubator(2)), (125, :foster(1))]
-  expect outline(moved(three_spells(), first_egg, :settle(105, :foster(2)), today), first_egg)
+  expect spell_starts(moved(three_spells(), first_egg, :settle(105, :foster(2)), today), first_egg)
     == [(100, :parents), (105, :foster(2))]
 }
 
 test "a spell that's given its neighbor's place joins it" {
-  expect outline(moved(three_spells(), first_egg, :cut(110, :parents), today), first_egg)
+  expect spell_starts(moved(three_spells(), first_egg, :cut(110, :parents), today), first_egg)
     == [(100, :parents), (125, :foster(1))]
 }
 
 test "a shifted move stops a day short of its neighbors" {
   for (wanted, reached) in [(107, 107), (113, 113), (0, 101), (999, 124)] {
-    expect outline(moved(three_spells(), first_egg, :shift(110, wanted), today), first_egg)
+    expect spell_starts(moved(three_spells(), first_egg, :shift(110, wanted), today), first_egg)
       == [(100, :parents), (reached, :incubator(1)), (125, :foster(1))]
   }
 }
@@ -33,14 +29,15 @@ test "a shifted move stops a day short of its neighbors" {
 test "removing a clutch takes a later egg as it's laid, and keeps a planned fostering" {
   planned = moved(one_pair(), first_egg, :settle(125, :foster(1)), today)
   season = with_clutch_removed(planned, first_egg, 101, :incubator(1), today)
-  expect outline(season, first_egg) == [(100, :parents), (101, :incubator(1)), (125, :foster(1))]
-  expect outline(season, second_egg) == [(102, :incubator(1))]
-  expect outline(season, next_clutchs_egg) == [(116, :parents)]
+  expect spell_starts(season, first_egg)
+    == [(100, :parents), (101, :incubator(1)), (125, :foster(1))]
+  expect spell_starts(season, second_egg) == [(102, :incubator(1))]
+  expect spell_starts(season, next_clutchs_egg) == [(116, :parents)]
 }
 
 test "a projected egg's plan follows it when the removal is put off" {
   planned = moved(one_pair_laying_again(), next_clutchs_egg, :cut(130, :incubator(2)), today)
-  expect outline(moved(planned, first_egg, :shift(110, 113), today), next_clutchs_egg)
+  expect spell_starts(moved(planned, first_egg, :shift(110, 113), today), next_clutchs_egg)
     == [(127, :parents), (133, :incubator(2))]
 }
 
@@ -48,9 +45,9 @@ test "no move changes the age of the egg that's moved, even a projected one" (st
   var season = one_pair_laying_again()
   for step in steps {
     (id, move) = step.in_season(season)
-    before = find_egg(season, id, today) else panic("the step names no egg")
+    before = egg_in(season, id)
     season = moved(season, id, move, today)
-    after = find_egg(season, id, today) else panic("the egg has gone")
+    after = egg_in(season, id)
     expect after == Egg { ..before, journey: after.journey }
     expect after.spells().sum(spell => spell.span.size()) == 33
   }
@@ -65,9 +62,9 @@ test "no move changes a late egg's age or its days, and a cut puts it where it's
   var season = one_pair_laying_again()
   for step in steps {
     (id, move) = step.in_season(season, on: now)
-    before = find_egg(season, id, now) else panic("the step names no egg")
+    before = egg_in(season, id, on: now)
     season = moved(season, id, move, now)
-    after = find_egg(season, id, now) else panic("the egg has gone")
+    after = egg_in(season, id, on: now)
     expect after == Egg { ..before, journey: after.journey }
     if move is :cut(day, place) { expect after.place_on(day) == place }
     if id == first_egg { expect after.spells().last()?.span.last == min(now, 250) }

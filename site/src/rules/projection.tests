@@ -1,4 +1,4 @@
-import ./fixtures { first_egg, next_clutchs_egg, one_pair, second_egg, today }
+import ./fixtures { first_egg, laying_days, next_clutchs_egg, one_pair, second_egg, today }
 import ./journey { Journey }
 
 fn taken_at(age: Size) -> Journey {
@@ -11,8 +11,6 @@ fn removed_on_110() -> Season {
   season.journeys[second_egg] = taken_at(8)
   season
 }
-
-fn laying_days(season: Season) -> List<Int> { all_eggs(season, today).map(egg => egg.laid) }
 
 test "nothing is projected while one egg stays with the parents" {
   var season = one_pair()

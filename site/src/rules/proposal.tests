@@ -1,9 +1,8 @@
-import ./fixtures { first_egg, made_up_season, one_pair_laying_again, second_egg, today }
+import ./fixtures { egg_in, first_egg, made_up_season, one_pair_laying_again, second_egg, today }
 import ./matching { fit, suggested_fosters }
 import ./moves { moved }
 import ./pairing { opening, slow_pairs }
 import ./problems { find_problems }
-import ./projection { find_egg }
 import ./soundness { verify }
 import ./species { Species }
 
@@ -78,7 +77,7 @@ test "the pairs that are named for a left-over egg are just those that are too f
   proposal = propose(made_up_season(seed), today)
   after = proposal.accepted
   for left in proposal.left_over {
-    egg = find_egg(after, left.egg, today) else panic("no such egg")
+    egg = egg_in(after, left.egg)
     expect left.full == after.fosters.keys().filter(id => {
       fit(after, egg, id, after.foster(id), opening(egg)) is :full_on(_)
     })

@@ -1,5 +1,6 @@
 import ./fixtures {
-  Step, first_egg, next_clutchs_egg, one_pair, one_pair_laying_again, second_egg, today,
+  Step, after_steps, first_egg, laying_days, next_clutchs_egg, one_pair, one_pair_laying_again,
+  second_egg, spell_starts, today,
 }
 import ./journey { Journey }
 import ./moves { moved }
@@ -13,7 +14,7 @@ fn with_next_egg_planned() -> Season {
 test "a projected egg keeps its plan when it's laid on another day" {
   var season = with_next_egg_planned()
   enter_clutch(edit season, 1, 1, [126], 2, today)
-  expect all_eggs(season, today).map(egg => egg.laid) == [100, 102, 126, 129]
+  expect laying_days(season) == [100, 102, 126, 129]
   expect all_eggs(season, today)[2].spells().map(spell => spell.span.first) == [126, 132]
 }
 
@@ -41,8 +42,7 @@ test "a projected egg's moves go by age, though they're past when its laying is 
 test "of two moves that a correction brings to tomorrow, the later one stands" {
   var season = moved(one_pair_laying_again(), first_egg, :settle(112, :foster(1)), today)
   enter_clutch(edit season, 1, 0, [95, 102], 2, 108)
-  expect all_eggs(season, 108)[0].spells().map(spell => (spell.span.first, spell.value))
-    == [(95, Place.parents), (109, Place.foster(1))]
+  expect spell_starts(season, first_egg, on: 108) == [(95, Place.parents), (109, Place.foster(1))]
 }
 
 // The moves in a plan, each with its date. Every egg is laid in its parents' nest.
@@ -74,12 +74,7 @@ test "a correction gives the moves that a slow model does, whatever the plan and
   steps: List<Step>,
   corrections: List<(Offset, Offset, Offset)>,
 ) {
-  var season = one_pair_laying_again()
-  for step in steps {
-    (egg, move) = step.in_season(season)
-    season = moved(season, egg, move, today)
-  }
-
+  var season = after_steps(steps)
   for (first, second, elapsed) in corrections {
     (before, on) = (copy season, 90 + elapsed)
     days: List<Day> = [80 + first, 80 + first + second % 5]
@@ -154,8 +149,6 @@ test "deleted eggs leave no marks for later ones to inherit" {
   expect season.marks.is_empty()
   expect next_season(with_marks(), true).marks.is_empty()
 }
-
-fn laying_days(season: Season) -> List<Int> { all_eggs(season, today).map(egg => egg.laid) }
 
 test "a finished pair has no awaited or projected eggs, until the mark is taken off" {
   var season = with_next_egg_planned()

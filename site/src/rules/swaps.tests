@@ -1,22 +1,13 @@
 import random
 import ./egg { Spell }
 import ./fixtures {
-  first_egg, made_up_season, next_clutchs_egg, one_pair_laying_again, second_egg, today,
+  egg_in, first_egg, made_up_season, next_clutchs_egg, one_pair_laying_again, second_egg,
+  spell_starts, today,
 }
 import ./moves { Move }
 import ./problems { find_problems }
-import ./projection { find_egg }
 import ./records { enter_outcome }
 import ./season { Mark }
-
-fn egg_in(season: Season, id: EggId, on: Int = today) -> Egg {
-  find_egg(season, id, on) else panic("no such egg")
-}
-
-// The day on which each of an egg's spells begins, and its place.
-fn spells(season: Season, id: EggId) -> List<(Int, Place)> {
-  egg_in(season, id).spells().map(spell => (spell.span.first, spell.value))
-}
 
 // The first egg is due on days 129 to 132, and is in incubator 1 from day 110. The second is due on
 // 131 to 134, and is under foster 1 from day 115. Then these moves are made.
@@ -33,8 +24,9 @@ test "a swap replaces the egg's later moves, and keeps the other's" {
     nest_taken([(first_egg, :settle(123, :incubator(2))), (second_egg, :settle(126, :foster(2)))])
 
   after = swapped(season, usual, today)
-  expect spells(after, first_egg) == [(100, :parents), (110, :incubator(1)), (120, :foster(1))]
-  expect spells(after, second_egg) == [
+  expect spell_starts(after, first_egg)
+    == [(100, :parents), (110, :incubator(1)), (120, :foster(1))]
+  expect spell_starts(after, second_egg) == [
     (102, :parents), (110, :incubator(1)), (115, :foster(1)), (120, :incubator(1)),
     (126, :foster(2)),
   ]
