@@ -1,4 +1,4 @@
-// Correcting a laying date, on the page. The numbered cases are the owner's.
+// Correcting a laying date, on the page.
 import test_tabs { css }
 import ./driver {
   chosen_day, correct_laying, layings, open_page, problems, save_outcome, select, skip_to,
@@ -7,7 +7,7 @@ import ./driver {
 
 with test_tabs
 
-test "case 1: a chick stays in the nest where it hatched" {
+test "a chick stays in the nest where it hatched when its laying is corrected" {
   earlier = open_page()
   earlier.click("Hatching")
   earlier.click("Give Willow 1b to Tule")
@@ -31,7 +31,7 @@ test "case 1: a chick stays in the nest where it hatched" {
   expect stored_text(tab) == before
 }
 
-test "case 2: a move that was made keeps its date, and a later one shifts" {
+test "a correction leaves a move that was made on its date, and shifts a later one" {
   tab = open_page()
   correct_laying(tab, "Willow 1a", "2027-02-09")
   expect spell_tips(tab, "Willow 1a")
@@ -41,7 +41,7 @@ test "case 2: a move that was made keeps its date, and a later one shifts" {
   expect spell_tips(tab, "Sorrel 1b") == ["Incubator B, Feb 27 – Mar 31"]
 }
 
-test "case 3: a move that's still to be made never shifts to before tomorrow" {
+test "a correction never shifts a move that's still to be made to before tomorrow" {
   tab = open_page()
   correct_laying(tab, "Juniper 2b", "2027-02-21")
   expect spell_tips(tab, "Juniper 2b")

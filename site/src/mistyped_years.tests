@@ -1,4 +1,4 @@
-// Dates that may have the wrong year, on the page. The numbered cases are the owner's.
+// Dates that may have the wrong year, on the page.
 import test_tabs { BrowserTab, css }
 import ./driver {
   add_foster, alert, change_field, day, foster_pair, march_1, open_laying_dates, open_page,
@@ -9,7 +9,7 @@ import ./rules/species { whooping_crane }
 
 with test_tabs
 
-test "case 5: a date that's over 180 days from today is asked about" {
+test "a date that's over 180 days from today is asked about" {
   tab = open_page()
   add_foster(tab, "Rush", "2026-03-01")
   expect alert(tab)
@@ -26,7 +26,7 @@ test "case 5: a date that's over 180 days from today is asked about" {
   expect tab.texts(css("{site("Rush")} .ready")) == ["Sep 23 – Oct 8"]
 }
 
-test "case 6: dates that are over a year apart are named, with whose they are" {
+test "dates that are over a year apart are named, with whose they are" {
   earlier = open_page()
   add_foster(earlier, "Rush", "2026-03-01")
   earlier.click("Save")

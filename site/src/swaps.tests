@@ -1,4 +1,4 @@
-// Swaps, on the page. The numbered cases are the owner's.
+// Swaps, on the page.
 import test_tabs { BrowserTab, css }
 import ./driver {
   change_field, drag_cut, example, move_to, open_page, open_season, places, problems, select,
@@ -14,7 +14,7 @@ table laid_on(egg: Str) -> Int {
   "Sorrel 1a"  => 14
   "Sorrel 1b"  => 17
   "Juniper 2a" => 20
-  else         => panic("that egg isn't in these cases")
+  else         => panic("that egg isn't in these tests")
 }
 
 fn select_in_march(tab: BrowserTab, egg: Str, date: Int) {
@@ -33,7 +33,7 @@ fn swap_with(tab: BrowserTab, egg: Str) { tab.click(css(".swaps button", showing
 // An egg's spells after its first, which is under its parents.
 fn plan(tab: BrowserTab, egg: Str) -> List<Text> { spell_tips(tab, egg)[1..] }
 
-test "case 1: a swap follows the pairs that suit, makes two moves, and is one step to undo" {
+test "a swap follows the pairs that suit, makes two moves, and is one step to undo" {
   tab = open_page()
   select_in_march(tab, "Willow 1b", 6)
   expect tab.texts(css("[aria-label=Foster] > ul > li"))
@@ -59,7 +59,7 @@ test "case 1: a swap follows the pairs that suit, makes two moves, and is one st
   expect tab.is_disabled("Undo")
 }
 
-test "case 2: there's no swap before the other egg comes, and one on that day joins its spells" {
+test "there's no swap before the other egg comes, and one on that day joins its spells" {
   tab = open_page()
   select_in_march(tab, "Willow 1b", 4)
   expect swaps(tab) == []
@@ -68,7 +68,7 @@ test "case 2: there's no swap before the other egg comes, and one on that day jo
   expect plan(tab, "Willow 1a") == ["Incubator A, Feb 17 – Mar 11"]
 }
 
-test "case 3: a swap is saved, and a mark neither stops it nor leaves its egg" {
+test "a swap is saved, and a mark neither stops it nor leaves its egg" {
   tab = open_page()
   for step in ["Hatching", "Match fosters", "Accept"] { tab.click(step) }
   tab.type("Mark for Sorrel 1a", "Foster first")
@@ -83,7 +83,7 @@ test "case 3: a swap is saved, and a mark neither stops it nor leaves its egg" {
   expect tab.value("Mark for Sorrel 1a") == "foster_first"
 }
 
-test "case 4: a nest that holds two has a swap with each" {
+test "a nest that holds two has a swap with each" {
   tab = open_page()
   change_field(tab, "Bulrush", "Eggs the nest holds", "2")
   for egg in ["Sorrel 1b", "Sorrel 1a"] { put(tab, egg, 12, "Bulrush") }
@@ -98,7 +98,7 @@ test "case 4: a nest that holds two has a swap with each" {
   expect plan(tab, "Sorrel 1a")[1..] == ["Bulrush, Mar 12 – Mar 18"]
 }
 
-test "case 5: the other egg's later move stays" {
+test "a swap keeps the other egg's later move" {
   tab = open_page()
   select_in_march(tab, "Juniper 2a", 2)
   tab.type("Place from Mar 2", "Tule")
@@ -120,7 +120,7 @@ fn with_sorrel_fostered() -> BrowserTab {
   tab
 }
 
-test "case 6: two fostered eggs change nests" {
+test "a swap between two fostered eggs gives each the other's nest" {
   tab = with_sorrel_fostered()
   expect swaps(tab) == ["Swap at Bulrush with Sorrel 1b, which would go to Tule"]
   swap_with(tab, "Sorrel 1b")
@@ -128,7 +128,7 @@ test "case 6: two fostered eggs change nests" {
   expect plan(tab, "Sorrel 1b")[1..] == ["Bulrush, Mar 12", "Tule, Mar 13 – Mar 21"]
 }
 
-test "case 7: there's no swap for an egg that's under its parents" {
+test "there's no swap for an egg that's under its parents" {
   tab = open_page()
   select_in_march(tab, "Juniper 2a", 16)
   expect swaps(tab) == ["Swap at Cattail with Juniper 2b, which would go to Incubator A"]

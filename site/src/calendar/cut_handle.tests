@@ -138,7 +138,7 @@ fn dawn_of(tab: BrowserTab, egg: Str, days_from_today: F64) -> F64 {
   today.x - tab.bounding_box(css("{lane(egg)} .track")).x + days_from_today * today.width
 }
 
-test "the owner's case 7: a finger takes the cut at the start of a one-day spell" {
+test "a finger takes the cut at the start of a one-day spell" {
   tab = open_touch_screen(390)
   select(tab, "Willow 1b", 24)
   tab.click(css(".swaps button"))
@@ -150,7 +150,7 @@ test "the owner's case 7: a finger takes the cut at the start of a one-day spell
     == ["Sedge, Mar 2 – Mar 5", "Incubator A, Mar 6 – Mar 11"]
 }
 
-test "the owner's case 7: a cut that's held still doesn't follow a second finger" {
+test "a cut that's held still doesn't follow a second finger" {
   tab = open_touch_screen(1180)
   track = css("{lane("Willow 1b")} .track")
   tab.finger_down(track, dawn_of(tab, "Willow 1b", -12.0), 10.0)

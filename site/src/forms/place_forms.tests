@@ -70,7 +70,7 @@ test "only a place that no egg uses can be deleted" {
   expect tab.texts(css(".suggestions b")) == ["Bulrush"]
 }
 
-test "the owner's case 8: a place can't be renamed to the parents or the pens" {
+test "a place can't be renamed to the parents or the pens" {
   tab = open_page()
   for (place, name) in [("Incubator A", "parents"), ("Tule", "Rearing pens")] {
     change_field(tab, place, "Name", name)
@@ -81,7 +81,7 @@ test "the owner's case 8: a place can't be renamed to the parents or the pens" {
   expect tab.is_disabled("Undo")
 }
 
-test "the owner's case 8: a season with an incubator named Parents opens, and can be changed" {
+test "a place that's already named Parents may keep that name, while it or the season changes" {
   var season = example()
   if edit season.incubators.get(1) is some(incubator) { incubator.name = "Parents" }
   tab = open_season(season)

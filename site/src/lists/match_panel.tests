@@ -1,4 +1,4 @@
-// Match fosters, on the page. The numbered cases are the owner's.
+// Match fosters, on the page.
 import test_tabs { BrowserTab, css, wait }
 import ../driver {
   change_field, day, drag_cut, drawn, example, lane, layings, move_to, open_page, open_season,
@@ -31,7 +31,7 @@ fn set_days_ahead(tab: BrowserTab, days: Str) { tab.type("Days to move before th
 
 const first_moves: List<Text> = ["Willow 1b to Tule on Mar 8", "Sorrel 1a to Bulrush on Mar 12"]
 
-test "case 1: the example's proposal changes nothing until it's accepted" {
+test "a proposal lists its moves and what's left over, and changes nothing until it's accepted" {
   tab = open_page()
   before = problems(tab)
   match_fosters(tab)
@@ -47,7 +47,7 @@ test "case 1: the example's proposal changes nothing until it's accepted" {
   expect problems(tab) == before and tab.is_disabled("Undo") and stored_text(tab) is none
 }
 
-test "case 1: accepting leaves nothing more to propose, and one undo takes it back" {
+test "accepting leaves nothing more to propose, and one undo takes it back" {
   tab = open_page()
   match_fosters(tab)
   tab.click("Accept")
@@ -72,7 +72,7 @@ test "an accepted move is dragged like any other" {
   expect drawn(tab, "{lane("Willow 1b")} .spell").last() == "Mar 5 – Mar 14"
 }
 
-test "case 2: a foster-first egg leaves the sooner pair to an egg that has no other" {
+test "a foster-first egg leaves the sooner pair to an egg that has no other" {
   tab = open_page()
   match_fosters(tab)
   tab.type("Mark for Sorrel 1b", "Foster first")
@@ -80,7 +80,7 @@ test "case 2: a foster-first egg leaves the sooner pair to an egg that has no ot
   expect left_over_eggs(tab) == ["Sorrel 1a", "Juniper 2a"]
 }
 
-test "case 3: hand-rear eggs take no part, after a reload too" {
+test "hand-rear eggs take no part, after a reload too" {
   tab = open_page()
   tab.click("Hatching")
   for egg in ["Willow 1b", "Sorrel 1b"] { tab.type("Mark for {egg}", "Hand-rear") }
@@ -93,7 +93,7 @@ test "case 3: hand-rear eggs take no part, after a reload too" {
   }
 }
 
-test "case 4: a nest that holds two takes two" {
+test "a nest that holds two is proposed for two eggs" {
   tab = open_page()
   for foster in ["Tule", "Bulrush"] { change_field(tab, foster, "Eggs the nest holds", "2") }
   match_fosters(tab)
@@ -117,7 +117,7 @@ fn with_juniper_under(place: Str, until_age: Int) -> BrowserTab {
   tab
 }
 
-test "case 5: an egg isn't taken early from its parents, so their next clutch stays put" {
+test "an egg isn't taken early from its parents, so their next clutch stays put" {
   tab = with_juniper_under("Parents", 18)
   expect layings(tab, "Juniper")[4] == "expected Mar 24"
   match_fosters(tab)
@@ -130,20 +130,20 @@ test "case 5: an egg isn't taken early from its parents, so their next clutch st
   expect layings(tab, "Juniper")[4] == "expected Mar 24"
 }
 
-test "case 6: a move waits for an egg that's kept warm in that nest to leave" {
+test "a move waits for an egg that's kept warm in that nest to leave" {
   tab = with_juniper_under("Tule", 18)
   match_fosters(tab)
   expect moves(tab) == ["Willow 1b to Tule on Mar 10", "Sorrel 1a to Bulrush on Mar 12"]
 }
 
-test "case 6: a nest that's still full as the window opens can't take the egg" {
+test "a nest that's still full as the window opens can't take the egg" {
   tab = with_juniper_under("Tule", 20)
   match_fosters(tab)
   expect moves(tab) == ["Sorrel 1a to Tule on Mar 12", "Sorrel 1b to Bulrush on Mar 15"]
   expect left_over(tab)[0] == "Willow 1b Sedge and Tule are ready, but full."
 }
 
-test "case 7: a projected egg ranks last unless it's marked, and drops out after its day" {
+test "a projected egg ranks last unless it's marked, and drops out after its day" {
   tab = open_page()
   change_field(tab, "Cattail", "Eggs the nest holds", "2")
   select(tab, "Willow 2a", 22)
@@ -230,7 +230,7 @@ test "with nothing to propose, it says why" {
     == ["Pair 1 1a No foster pair is ready for it.", "Pair 1 1b No foster pair is ready for it."]
 }
 
-test "case 8: two hundred eggs go to sixty pairs in the calendar's order" {
+test "ties go by the calendar's order, among two hundred eggs and sixty pairs" {
   set_time_limit(120s)
   tab = open_season(with_pairs(100, 60))
   match_fosters(tab)

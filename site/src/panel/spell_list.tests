@@ -9,7 +9,7 @@ import ../rules/moves { moved }
 
 with test_tabs
 
-test "the owner's case 4: stepping past the next spell's place leaves that spell alone" {
+test "stepping past the next spell's place leaves that spell alone" {
   tab = open_page()
   select(tab, "Willow 1a", 0)
   tab.focus("Place from Feb 7")

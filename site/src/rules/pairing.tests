@@ -48,7 +48,8 @@ test "an egg that fosters only keep warm leaves its room to one whose window ope
   expect pair_up(season, all_eggs(season, today)).keys() == [second_egg, first_egg]
 }
 
-// The rest of this file is a slow model, in the ticket's words.
+// The rest of this file is a slow model of who gets a nest, and whose. It goes down the ranks and
+// tries every suggestion, so it shares no search with the code that it checks.
 
 fn is_entrant(season: Season, egg: Egg) -> Bool {
   if egg.outcome is not :developing or egg.is_late() { return false }

@@ -41,7 +41,8 @@ test "the pens' peak leaves out the days before today" {
   expect [150, 151, 152, 153].map(day => peak_in_pens(season, day)) == [2, 1, 1, 0]
 }
 
-// A slow model, in the ticket's words, which makes each move as the keeper would.
+// A slow model of the moves' days. It makes each move as the keeper would, on the first day that
+// its pair is suggested.
 fn slow_moves(season: Season) -> (List<(EggId, Fostering)>, Season) {
   calendar = all_eggs(season, today)
   var moves = List<(EggId, Fostering)>(), after = season

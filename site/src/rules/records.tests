@@ -56,7 +56,7 @@ fn dated_moves(journey: Journey, laid: Int) -> List<(Int, Place)> {
   moves
 }
 
-// A slow model, in the owner's words: a move that's dated today or earlier keeps its date, and a
+// A slow model of a correction: a move that's dated today or earlier keeps its date, and a
 // later one shifts, but never to before tomorrow. The last move that's due by a day stands.
 fn place_after_correction(moves: [(Int, Place)], shift: Int, on: Int, day: Int) -> Place {
   var place = Place.parents

@@ -125,7 +125,8 @@ test "the other egg goes only to fosters that suit it, even if it won't stay to 
   for unsuitable in [brief, slow, away, crowded] { expect swaps_on(unsuitable, 120) == [] }
 }
 
-// The rest of this file is a slow model, in the words of the ticket and the brief.
+// The rest of this file is a slow model, which tries a swap with every egg in every nest. It words
+// readiness and room for itself, so that a slip in the page's rule can't change it too.
 
 fn slow_swapped(season: Season, egg: Egg, other: Egg, day: Int) -> Season {
   (nest, left) = (other.journey.place_at(day - other.laid), egg.journey.place_at(day - egg.laid))
