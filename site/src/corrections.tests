@@ -1,8 +1,8 @@
 // Correcting a laying date, on the page.
 import test_tabs { css }
 import ./driver {
-  chosen_day, correct_laying, layings, open_page, problems, save_outcome, select, skip_to,
-  spell_tips, stored_text,
+  alert, chosen_day, correct_laying, day, layings, open_page, problems, save_outcome, select,
+  skip_to, spell_tips, stored_season, stored_text,
 }
 
 with test_tabs
@@ -48,4 +48,27 @@ test "a correction never shifts a move that's still to be made to before tomorro
     == ["Parents, Feb 21 – Mar 1", "Incubator A, Mar 2 – Mar 13", "Cattail, Mar 14 – Mar 25"]
   tab.click("Close")
   expect tab.texts(css(".next-moves li")).has("Mar 2 Juniper 2b to Incubator A")
+}
+
+test "a correction can leave a hatch at 150 days old, but no older" {
+  tab = open_page()
+  correct_laying(tab, "Juniper 1a", "2026-09-27")
+  expect alert(tab) == "That doesn’t fit the day on which the egg hatched or failed."
+  expect tab.is_disabled("Undo")
+
+  tab.type("Egg 1a was laid", "2026-09-28")
+  tab.click("Save")
+  expect stored_season(tab).pair(1).laying_days()[0] == day("2026-09-28")
+  expect spell_tips(tab, "Juniper 1a")
+    == ["Parents, Sep 28 – Feb 4", "Incubator A, Feb 5 – Feb 15", "Reed, Feb 16 – Feb 25"]
+}
+
+test "the days that an earlier laying adds are under the parents, though it was taken as it was laid" {
+  tab = open_page()
+  select(tab, "Sorrel 1a", 0)
+  tab.type("Place from Feb 14", "Incubator B")
+  expect spell_tips(tab, "Sorrel 1a") == ["Incubator B, Feb 14 – Mar 18"]
+  correct_laying(tab, "Sorrel 1a", "2027-02-12")
+  expect spell_tips(tab, "Sorrel 1a")
+    == ["Parents, Feb 12 – Feb 13", "Incubator B, Feb 14 – Mar 16"]
 }

@@ -1,8 +1,8 @@
 // Dates that may have the wrong year, on the page.
 import test_tabs { BrowserTab, css }
 import ./driver {
-  add_foster, alert, change_field, day, foster_pair, march_1, open_laying_dates, open_page,
-  open_season, select, site, skip_to, stored_text,
+  add_foster, alert, change_field, day, example, foster_pair, march_1, open_laying_dates, open_page,
+  open_season, select, site, skip_to, stored_season, stored_text,
 }
 import ./rules/season { LaidEgg, Laying, Pair, Season }
 import ./rules/species { whooping_crane }
@@ -158,4 +158,22 @@ test "a new season asks about the last season's own last day, and keeps the sele
     == "May 31, 2026 (the last day to begin a clutch) is more than 180 days from today. Is that right? If so, press Start the season again."
   tab.click("Cancel")
   expect tab.texts(css(".inspector h2")) == ["Ash 1a"]
+}
+
+test "a new season that's confirmed lets go of the selected egg, and is one step to undo" {
+  tab = open_page()
+  select(tab, "Willow 1a", 0)
+  open_form(tab, :new_season)
+  tab.click("Keep the breeding pairs, incubators and pens")
+  tab.type("No clutch begins after (optional)", "2027-09-30")
+  tab.click("Start the season")
+  expect alert(tab).starts_with("Sep 30, 2027 (the last day to begin a clutch) is more than 180")
+  expect tab.is_disabled("Undo") and tab.count(css(".inspector")) == 1
+
+  tab.click("Start the season")
+  expect tab.texts(css(".totals dd")) == ["0", "0", "0", "0"]
+  expect stored_season(tab).laying_ends == day("2027-09-30") and tab.is_visible("Edit Willow")
+  tab.click("Undo")
+  expect stored_season(tab) == example() and tab.is_disabled("Undo")
+  expect tab.count(css(".inspector")) == 0
 }

@@ -138,6 +138,18 @@ test "there's no swap for an egg that's under its parents" {
   expect swaps(tab) == []
 }
 
+test "a swap needs the pair to be ready from the first day of the egg's window" {
+  tab = open_page()
+  change_field(tab, "Sedge", "Ready for a chick from day", "30")
+  select_in_march(tab, "Willow 1b", 6)
+  expect swaps(tab) == ["Swap at Sedge with Willow 1a, which would go to Incubator A"]
+
+  change_field(tab, "Sedge", "Ready for a chick from day", "31")
+  expect swaps(tab) == []
+  tab.click("4 pairs that don’t suit")
+  expect tab.texts(css(".unsuitable li")).has("Sedge not ready until Mar 12")
+}
+
 test "a double click makes one swap, though the swap back comes under the pointer" {
   tab = with_sorrel_fostered()
   tab.double_click(css(".swaps button"))

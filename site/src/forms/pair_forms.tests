@@ -1,7 +1,7 @@
 import test_tabs { css }
 import ../driver {
   alert, change_field, layings, listed_spells, move_to, open_laying_dates, open_outcome, open_page,
-  select,
+  select, stored_season,
 }
 
 with test_tabs
@@ -107,4 +107,21 @@ test "a renamed pair keeps its eggs, and a deleted one takes its selected egg wi
   expect tab.texts(css(".totals dd")) == ["6", "4", "2", "0"]
   tab.click("Undo")
   expect layings(tab, "Osier").size == 4
+}
+
+test "a breeding pair can't have another pair's name, but can have a place's" {
+  tab = open_page()
+  change_field(tab, "Willow", "Name", "sorrel")
+  expect alert(tab) == "The name “Sorrel” is already in use." and tab.is_disabled("Undo")
+  tab.type("Name", "Tule")
+  tab.click("Save")
+  expect stored_season(tab).pair(2).name == "Tule"
+}
+
+test "a clutch has to have a number of eggs" {
+  tab = open_page()
+  open_laying_dates(tab, "Willow 1a")
+  tab.type("Eggs in the full clutch", "")
+  tab.click("Save")
+  expect alert(tab) == "Enter how many eggs the clutch will have." and tab.is_disabled("Undo")
 }

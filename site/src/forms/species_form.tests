@@ -1,5 +1,5 @@
 import test_tabs { css }
-import ../driver { lane, listed_spells, move_to, open_page, places, select }
+import ../driver { alert, lane, listed_spells, move_to, open_page, places, select }
 
 with test_tabs
 
@@ -27,6 +27,14 @@ test "an incubation that ends before it begins is refused, and a preset replaces
   expect tab.value("Shortest incubation, in days") == "54"
   tab.click("Save")
   expect tab.texts(css(".overview h2")) == ["California condor"]
+}
+
+test "the species has to have a name" {
+  tab = open_page()
+  tab.click("Timings")
+  tab.type("Species", "")
+  tab.click("Save")
+  expect alert(tab) == "Enter the species’ name." and tab.is_disabled("Undo")
 }
 
 test "no clutch is projected to begin after laying ends" {
@@ -70,4 +78,20 @@ test "a season is planned from nothing" {
   select(tab, "Topa 1a", 10)
   move_to(tab, "Cabinet")
   expect tab.texts(css(".egg-lane small")) == ["laid Mar 1", "expected Apr 10"]
+}
+
+test "a new season's diary is empty, and its first foster pair is guessed from its species" {
+  tab = open_page()
+  tab.click("Start your own season")
+  tab.type("Start from rough figures for", "California condor")
+  tab.click("Start the season")
+  tab.click("Diary")
+  expect tab.is_visible("Nothing is coming up.")
+
+  tab.click("Add")
+  tab.click("A foster pair")
+  expect tab.value("Began sitting") == "2027-03-01"
+  expect tab.value("Ready for a chick from day") == "41"
+  expect tab.value("Stops sitting after day") == "71"
+  expect tab.value("Eggs the nest holds") == "1"
 }

@@ -1,5 +1,5 @@
 import test_tabs { css }
-import ../driver { destinations, listed_spells, move_to, open_page, places, select }
+import ../driver { chosen_day, destinations, listed_spells, move_to, open_page, places, select }
 
 with test_tabs
 
@@ -44,6 +44,27 @@ test "fosters are suggested or given a reason, and a nest that's been filled is 
   select(tab, "Sorrel 1a", 20)
   expect tab.texts(css(".suggestions b")) == ["Bulrush"]
   expect tab.texts(css(".unsuitable li")).has("Tule nest is full on Mar 9")
+}
+
+test "a pair that isn't sitting yet doesn't suit, and one that won't be ready is told that first" {
+  tab = open_page()
+  select(tab, "Sorrel 1b", 3)
+  expect chosen_day(tab)[0] == "Saturday, Feb 20"
+  expect tab.texts(css(".suggestions b")) == ["Tule"]
+  tab.click("4 pairs that don’t suit")
+  expect tab.texts(css(".unsuitable li"))[2..]
+    == ["Bulrush not sitting until Feb 21", "Cattail not ready until Mar 20"]
+}
+
+test "an egg that has hatched is suggested no fosters, and can be moved to any place" {
+  tab = open_page()
+  select(tab, "Sorrel 1b", 1)
+  expect tab.count(css("[aria-label=Foster]")) == 1
+  select(tab, "Juniper 1b", 20)
+  expect tab.count(css("[aria-label=Foster], .foster-lane.suggested")) == 0
+  expect tab.is_visible("Move it for Feb 18 – Feb 28")
+  expect destinations(tab)
+    == ["Parents", "Incubator B overflows on Feb 26", "Reed", "Sedge", "Tule", "Bulrush", "Cattail"]
 }
 
 test "fostering replaces the later moves, and pressing it twice is one step to undo" {
