@@ -124,7 +124,7 @@ That each place exists is also checked whenever a season is opened or a form is 
 - If nothing was planned past the end of its bar, a move adds nothing there. So if the egg turns out late, it stays where it is.
 - Shortening the timings can leave a plan out of sight past the end of a bar. Fostering the egg, or cutting its last spell, replaces that plan. Removing the clutch replaces only its days under the parents, and other moves leave it alone.
 
-**A foster pair is suggested only if its readiness covers the whole hatching window and its nest has room.** It's proved that (matching.stet):
+**A foster pair is suggested only if its readiness covers the whole hatching window and its nest has room.** It's proved that (suitability.stet):
 
 - A pair is suggested exactly when the egg isn't late, and the pair has begun to sit by the move, is ready on every day of the window, and has room. Room allows for every other egg and chick, as they'd be after the move.
 - Once a suggestion is followed, that nest is within its room from the move to the end of the sitting. The egg stays under a pair that's sitting, and that's ready on any day that it may hatch.

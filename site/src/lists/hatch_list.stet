@@ -5,7 +5,7 @@ import extra/data_table
 import ../chips { EggChip, PlaceChip }
 import ../rules/days { Span }
 import ../rules/egg { Egg, EggId }
-import ../rules/matching { suggested_fosters }
+import ../rules/suitability { suggested_fosters }
 import ../state/planner
 import ../words
 import ./match_panel { MatchPanel }

@@ -3,7 +3,7 @@ import ../rules/days { Span }
 import ../rules/egg { Egg }
 import ../rules/foster { Foster }
 import ../rules/journey { Place }
-import ../rules/matching { Fit, fit }
+import ../rules/suitability { Fit, fit }
 import ../rules/moves { moved }
 import ../rules/occupancy { overflows }
 import ../rules/projection { all_eggs }

@@ -1,7 +1,7 @@
 // Which eggs get a foster nest when they're all matched at once, and whose.
 import ./days { Span }
 import ./egg { Egg, EggId }
-import ./matching { is_ready_throughout }
+import ./suitability { is_ready_throughout }
 import ./occupancy { load, may_hatch_on }
 import ./projection { has_no_repeats }
 import ./season { Season }

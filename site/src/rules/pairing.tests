@@ -1,5 +1,5 @@
 import ./fixtures { first_egg, made_up_season, one_pair_laying_again, second_egg, today }
-import ./matching { suggested_fosters }
+import ./suitability { suggested_fosters }
 import ./moves { moved }
 import ./projection { all_eggs }
 import ./records { enter_outcome }

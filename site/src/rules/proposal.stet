@@ -1,7 +1,7 @@
 // A plan that fosters as many eggs as can be, for the keeper to accept or not.
 import ./egg { Egg, EggId }
 import ./journey { Journey }
-import ./matching { is_ready_throughout }
+import ./suitability { is_ready_throughout }
 import ./occupancy { Site, load, takes_room, time_in_pens }
 import ./pairing { no_matching_exceeds, pair_up, ranked, takes_part, window_of }
 import ./problems { Trouble, has_trouble, is_overfull }

@@ -1,5 +1,5 @@
 import ./fixtures { egg_in, first_egg, made_up_season, one_pair_laying_again, second_egg, today }
-import ./matching { fit, suggested_fosters }
+import ./suitability { fit, suggested_fosters }
 import ./moves { moved }
 import ./pairing { opening, slow_pairs }
 import ./problems { find_problems }

@@ -1,7 +1,7 @@
 // One visit to a full foster nest, to put one egg in and carry another away.
 import ./egg { Egg, EggId }
 import ./journey { Place }
-import ./matching { fit, is_ready_throughout, may_suggest, one_egg_adds_at_most_one }
+import ./suitability { fit, is_ready_throughout, may_suggest, one_egg_adds_at_most_one }
 import ./moves { Move, carries_out, moved }
 import ./occupancy { load, takes_room }
 import ./problems { is_overfull }

@@ -1,6 +1,6 @@
 // The egg that's being looked at, and the day on which its bar would be cut.
 import ../rules/egg { Egg, EggId }
-import ../rules/matching { suggested_fosters }
+import ../rules/suitability { suggested_fosters }
 import ./planner
 
 // The day is kept as an age, so that it follows a projected egg whose laying date shifts.
