@@ -139,7 +139,7 @@ That each place exists is also checked whenever a season is opened or a form is 
 
 The order of the swaps, that each is listed once, and that one undo takes a swap back are only tested. The tests compare made-up seasons with a slow model. With every nest full, finding 120 swaps among 200 eggs took 0.03 seconds, and 500 among 1,000 eggs took 0.5, as timed by hand.
 
-**Accepting Match fosters causes no new problem.** It's proved that (pairing.stet, proposal.stet):
+**Accepting Match fosters causes no new problem.** It's proved that (matching.stet, proposal.stet):
 
 - Accepting causes no overflow, cold nest or early hatch, and makes no overflow worse.
 - It leaves the same eggs on the calendar, projected ones included, with the same laying and due dates, and the same places before today.

@@ -3,7 +3,7 @@ import ./egg { Egg, EggId }
 import ./journey { Journey }
 import ./suitability { is_ready_throughout }
 import ./occupancy { Site, load, takes_room, time_in_pens }
-import ./pairing { no_matching_exceeds, pair_up, ranked, takes_part, window_of }
+import ./matching { match_fosters, no_matching_exceeds, ranked, takes_part, window_of }
 import ./problems { Trouble, has_trouble, is_overfull }
 import ./projection { all_eggs, are_replanned, dates_follow_days_at_home }
 import ./season { Season }
@@ -101,7 +101,7 @@ pub fn propose(season: Season, today: Int) -> Proposal {
   }
 
   eggs = all_eggs(season, today)
-  pairs = pair_up(season, eggs)
+  pairs = match_fosters(season, eggs)
   turns = List
     .filled_by(eggs.size, index => index)
     .filter(index => pairs.has(eggs[index].id))

@@ -1,7 +1,7 @@
 import ./fixtures { egg_in, first_egg, made_up_season, one_pair_laying_again, second_egg, today }
 import ./suitability { fit, suggested_fosters }
 import ./moves { moved }
-import ./pairing { opening, slow_pairs }
+import ./matching { opening, slow_pairs }
 import ./problems { find_problems }
 import ./soundness { verify }
 import ./species { Species }
@@ -124,7 +124,7 @@ fn large_season(seed: u32) -> Season {
   season
 }
 
-// A pairing that isn't the largest, or that a nest has no room for, would panic.
+// A matching that isn't the largest, or that a nest has no room for, would panic.
 test "a large season is matched in one go, whatever the timings and the date" (
   seed: u32,
   shortest: u8,

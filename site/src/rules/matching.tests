@@ -45,7 +45,7 @@ test "an egg that fosters only keep warm leaves its room to one whose window ope
   season = moved(season, visitor, :settle(125, :foster(1)), today)
   season = moved(season, visitor, :settle(131, :parents), today)
   season.marks[second_egg] = :foster_first
-  expect pair_up(season, all_eggs(season, today)).keys() == [second_egg, first_egg]
+  expect match_fosters(season, all_eggs(season, today)).keys() == [second_egg, first_egg]
 }
 
 // The rest of this file is a slow model of who gets a nest, and whose. It goes down the ranks and
@@ -103,6 +103,6 @@ pub fn slow_pairs(season: Season) -> List<(Egg, Int)> {
 test "the pairs are those that trying every suggestion gives" (seed: u32) {
   set_time_limit(120s)
   season = made_up_season(seed)
-  expect pair_up(season, all_eggs(season, today))
+  expect match_fosters(season, all_eggs(season, today))
     == Map.of(slow_pairs(season), ((egg, foster)) => (egg.id, foster))
 }

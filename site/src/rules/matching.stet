@@ -1,8 +1,8 @@
-// Which eggs get a foster nest when they're all matched at once, and whose.
+// Match fosters: which eggs get a foster nest when they're all matched at once, and whose.
 import ./days { Span }
 import ./egg { Egg, EggId }
 import ./suitability { is_ready_throughout }
-import ./occupancy { load, may_hatch_on }
+import ./occupancy { load }
 import ./projection { has_no_repeats }
 import ./season { Season }
 import ./sharing { share_out }
@@ -66,7 +66,7 @@ pub spec fn no_matching_exceeds(season: Season, eggs: [Egg], most: Int) -> Bool 
 }
 
 // The foster pair for each egg that gets one.
-pub fn pair_up(season: Season, eggs: [Egg]) -> Map<EggId, Int> {
+pub fn match_fosters(season: Season, eggs: [Egg]) -> Map<EggId, Int> {
   claim no_matching_exceeds(season, eggs, eggs.count(egg => result.has(egg.id)))
   claim if has_no_repeats(eggs) {
     every egg in eggs { not result.has(egg.id) or takes_part(season, egg) }
@@ -85,7 +85,7 @@ pub fn pair_up(season: Season, eggs: [Egg]) -> Map<EggId, Int> {
 
   // The search isn't proved, so its answer is held against a limit that is.
   if eggs.count(egg => pairs.has(egg.id)) != most_fostered(season, eggs, contested) {
-    panic("the pairing isn't the largest")
+    panic("the matching isn't the largest")
   }
 
   pairs
