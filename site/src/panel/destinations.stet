@@ -3,11 +3,11 @@ import ../rules/days { Span }
 import ../rules/egg { Egg }
 import ../rules/foster { Foster }
 import ../rules/journey { Place }
-import ../rules/suitability { Fit, fit }
 import ../rules/moves { moved }
 import ../rules/occupancy { overflows }
 import ../rules/projection { all_eggs }
 import ../rules/season { Season }
+import ../rules/suitability { Fit, fit }
 import ../rules/swaps { Swap, suggested_swaps }
 import ../state/planner
 import ../state/selection
@@ -82,7 +82,7 @@ view FosterChoice(egg: Egg, day: Int, id: Int) {
   <li>
     <Destination
       place={:foster(id)}
-      note={explain(fit(planner.season, egg, id, foster, day), foster)}
+      note={explain(fit(planner.season, egg, id, day), foster)}
       aria-pressed={@is_planned}
       on.click={planner.move(egg.id, :settle(day, :foster(id)))}
     />

@@ -1,11 +1,11 @@
 // Match fosters: which eggs get a foster nest when they're all matched at once, and whose.
 import ./days { Span }
 import ./egg { Egg, EggId }
-import ./suitability { is_ready_throughout }
 import ./occupancy { load }
 import ./projection { has_no_repeats }
 import ./season { Season }
 import ./sharing { share_out }
+import ./suitability { is_ready_throughout }
 
 pub fn takes_part(season: Season, egg: Egg) -> Bool {
   claim result

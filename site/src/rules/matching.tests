@@ -1,9 +1,9 @@
 import ./fixtures { first_egg, made_up_season, one_pair_laying_again, second_egg, today }
-import ./suitability { suggested_fosters }
 import ./moves { moved }
 import ./projection { all_eggs }
 import ./records { enter_outcome }
 import ./season { LaidEgg, Laying, Pair }
+import ./suitability { suggested_fosters }
 
 fn entrants(season: Season, on: Int) -> List<EggId> {
   ranked(season, all_eggs(season, on)).map(egg => egg.id)

@@ -1,12 +1,12 @@
 // A plan that fosters as many eggs as can be, for the keeper to accept or not.
 import ./egg { Egg, EggId }
 import ./journey { Journey }
-import ./suitability { is_ready_throughout }
-import ./occupancy { Site, load, takes_room, time_in_pens }
 import ./matching { match_fosters, no_matching_exceeds, ranked, takes_part, window_of }
+import ./occupancy { Site, load, takes_room, time_in_pens }
 import ./problems { Trouble, has_trouble, is_overfull }
 import ./projection { all_eggs, are_replanned, dates_follow_days_at_home }
 import ./season { Season }
+import ./suitability { has_room_from, is_ready_for, is_ready_throughout }
 
 pub data Fostering { foster: Int, day: Int }
 
@@ -25,9 +25,7 @@ pub data Proposal {
 // by the day its window opens, no earlier than the keeper asked, and not in the past.
 spec fn is_allowed(season: Season, egg: Egg, move: Fostering) -> Bool {
   takes_part(season, egg)
-    and season.fosters.get(move.foster) is some(foster)
-    and is_ready_throughout(foster, egg)
-    and foster.began_sitting <= move.day
+    and is_ready_for(season, egg, move.foster, move.day)
     and egg.today <= move.day
     and egg.hatching_window() is some(window)
     and window.first - season.days_ahead <= move.day <= window.first
@@ -210,13 +208,6 @@ fn ready_fosters(season: Season, egg: Egg) -> List<Int> {
 
   window = window_of(egg)
   season.fosters.keys().filter(id => season.foster(id).readiness().covers(window))
-}
-
-spec fn has_room_from(season: Season, eggs: [Egg], id: Int, first: Int) -> Bool {
-  season.fosters.get(id) is some(foster)
-    and every day in first..=foster.began_sitting + foster.gives_up_after {
-      load(season, eggs, :nest(id), day) < foster.room
-    }
 }
 
 // The first day on which the egg may go to this pair, or none if they can't take it. It looks back

@@ -1,10 +1,10 @@
 import ./fixtures { egg_in, first_egg, made_up_season, one_pair_laying_again, second_egg, today }
-import ./suitability { fit, suggested_fosters }
-import ./moves { moved }
 import ./matching { opening, slow_pairs }
+import ./moves { moved }
 import ./problems { find_problems }
 import ./soundness { verify }
 import ./species { Species }
+import ./suitability { fit, suggested_fosters }
 
 fn days_of(season: Season, on: Int) -> List<Int> {
   propose(season, on).moves.values().map(move => move.day)
@@ -79,9 +79,8 @@ test "the pairs that are named for a left-over egg are just those that are too f
   after = proposal.accepted
   for left in proposal.left_over {
     egg = egg_in(after, left.egg)
-    expect left.full == after.fosters.keys().filter(id => {
-      fit(after, egg, id, after.foster(id), opening(egg)) is :full_on(_)
-    })
+    expect left.full
+      == after.fosters.keys().filter(id => { fit(after, egg, id, opening(egg)) is :full_on(_) })
   }
 
   again = propose(after, today)

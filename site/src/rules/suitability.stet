@@ -1,4 +1,5 @@
-// Which foster pairs could hatch an egg.
+// The brief's rule on which foster pairs suit an egg. Suggestions, swaps and Match fosters are all
+// held to the spec functions here.
 import ./egg { Egg, EggId }
 import ./foster { Foster }
 import ./moves { moved, moving_changes_no_age }
@@ -16,32 +17,17 @@ pub type Fit =
   | full_on(day: Int)
   | late
 
-// The pairs to suggest for an egg that would go to them on `arrival`, and stay to hatch.
-pub fn suggested_fosters(season: Season, egg: Egg, arrival: Int) -> List<Int> {
-  claim every id in result { season.fosters.has(id) }
-  claim every id, foster in season.fosters {
-    result.has(id) == may_suggest(season, egg, id, foster, arrival)
-  }
-
-  var found = List<Int>()
-  for id, foster in season.fosters {
-    invariant every other, pair in season.fosters {
-      found.has(other) == (not _rest.has(other) and may_suggest(season, egg, other, pair, arrival))
-    }
-
-    if fit(season, egg, id, foster, arrival) is :suits { found.push(id) }
-  }
-
-  found
+// The pair `id` suits an egg that comes on `arrival`, when the season's other eggs are `others`.
+pub spec fn suits(season: Season, others: [Egg], egg: Egg, id: Int, arrival: Int) -> Bool {
+  is_ready_for(season, egg, id, arrival) and has_room_from(season, others, id, arrival)
 }
 
-pub spec fn may_suggest(season: Season, egg: Egg, id: Int, foster: Foster, arrival: Int) -> Bool {
-  not egg.is_late()
+// The egg isn't late, and the pair has begun to sit by `arrival` and is ready for its whole window.
+pub spec fn is_ready_for(season: Season, egg: Egg, id: Int, arrival: Int) -> Bool {
+  season.fosters.get(id) is some(foster)
+    and not egg.is_late()
     and is_ready_throughout(foster, egg)
     and foster.began_sitting <= arrival
-    and every day in arrival..=foster.began_sitting + foster.gives_up_after {
-      load(season, other_eggs(season, egg, id, arrival), :nest(id), day) < foster.room
-    }
 }
 
 // On no day that the chick may come has the pair sat too briefly, or too long.
@@ -51,8 +37,40 @@ pub spec fn is_ready_throughout(foster: Foster, egg: Egg) -> Bool {
   }
 }
 
-pub fn fit(season: Season, egg: Egg, id: Int, foster: Foster, arrival: Int) -> Fit {
-  claim (result is :suits) == may_suggest(season, egg, id, foster, arrival)
+// The nest has room for one more beside `others`, from `arrival` to the end of the sitting.
+pub spec fn has_room_from(season: Season, others: [Egg], id: Int, arrival: Int) -> Bool {
+  season.fosters.get(id) is some(foster)
+    and every day in arrival..=foster.began_sitting + foster.gives_up_after {
+      load(season, others, :nest(id), day) < foster.room
+    }
+}
+
+// The pair suits an egg that's to stay and hatch, with the other eggs as they'd be after that move.
+pub spec fn may_suggest(season: Season, egg: Egg, id: Int, arrival: Int) -> Bool {
+  suits(season, other_eggs(season, egg, id, arrival), egg, id, arrival)
+}
+
+// The pairs to suggest for an egg that would go to them on `arrival`, and stay to hatch.
+pub fn suggested_fosters(season: Season, egg: Egg, arrival: Int) -> List<Int> {
+  claim every id in result { season.fosters.has(id) }
+  claim every id, _ in season.fosters { result.has(id) == may_suggest(season, egg, id, arrival) }
+
+  var found = List<Int>()
+  for id, _ in season.fosters {
+    invariant every other, _ in season.fosters {
+      found.has(other) == (not _rest.has(other) and may_suggest(season, egg, other, arrival))
+    }
+
+    if fit(season, egg, id, arrival) is :suits { found.push(id) }
+  }
+
+  found
+}
+
+// How a pair fits an egg that would go to them on `arrival`, and stay to hatch.
+pub fn fit(season: Season, egg: Egg, id: Int, arrival: Int) -> Fit {
+  spec foster = season.foster(id)
+  claim (result is :suits) == may_suggest(season, egg, id, arrival)
 
   // The reason that's given is true, and so is its day.
   claim match result {
@@ -70,6 +88,21 @@ pub fn fit(season: Season, egg: Egg, id: Int, foster: Foster, arrival: Int) -> F
     :late => egg.is_late()
   }
 
+  fit_among(season, egg, id, arrival, () => other_eggs(season, egg, id, arrival))
+}
+
+// How a pair fits an egg, beside the eggs that `others` gives. Those are slow to work out, so
+// they're only asked for once the pair is known to be ready.
+pub fn fit_among(
+  season: Season,
+  egg: Egg,
+  id: Int,
+  arrival: Int,
+  others: fn() -> List<Egg>,
+) -> Fit {
+  claim (result is :suits) == suits(season, others(), egg, id, arrival)
+
+  foster = season.foster(id)
   window = egg.hatching_window() else return :wont_hatch
   ready = foster.readiness()
   if window.first < ready.first { return :not_ready_until(ready.first) }
@@ -77,9 +110,9 @@ pub fn fit(season: Season, egg: Egg, id: Int, foster: Foster, arrival: Int) -> F
   if arrival < foster.began_sitting { return :not_sitting_until(foster.began_sitting) }
 
   // The chick stays, so it would also crowd out an egg that's planned to come after it.
-  others = other_eggs(season, egg, id, arrival)
+  eggs = others()
   for day in arrival..=ready.last {
-    if load(season, others, :nest(id), day) >= foster.room { return :full_on(day) }
+    if load(season, eggs, :nest(id), day) >= foster.room { return :full_on(day) }
   }
 
   // This comes last, so that a keeper who chooses by hand still sees what else is wrong with a

@@ -5,7 +5,8 @@ import ./fixtures {
 
 // The first egg is due on days 129 to 132.
 fn fit_when_ready(first: Int, last: Int) -> Fit {
-  foster = Foster {
+  var season = one_pair()
+  season.fosters[1] = Foster {
     name: "Reed",
     began_sitting: 105,
     ready_after: first - 105,
@@ -13,7 +14,7 @@ fn fit_when_ready(first: Int, last: Int) -> Fit {
     room: 1,
   }
 
-  fit(one_pair(), egg_in(one_pair(), first_egg), 1, foster, 120)
+  fit(season, egg_in(season, first_egg), 1, 120)
 }
 
 test "readiness has to cover the whole window, to the day" {

@@ -1,12 +1,12 @@
 // One visit to a full foster nest, to put one egg in and carry another away.
 import ./egg { Egg, EggId }
 import ./journey { Place }
-import ./suitability { fit, is_ready_throughout, may_suggest, one_egg_adds_at_most_one }
 import ./moves { Move, carries_out, moved }
 import ./occupancy { load, takes_room }
 import ./problems { is_overfull }
 import ./projection { all_eggs, dates_follow_earlier_days, find_egg }
 import ./season { Season }
+import ./suitability { fit, fit_among, is_ready_for, may_suggest, one_egg_adds_at_most_one, suits }
 
 // On `day`, `egg` goes to the pair `foster`, and `other` goes from their nest to `place`.
 pub data Swap { egg: EggId, day: Int, foster: Int, other: EggId, place: Place }
@@ -83,34 +83,18 @@ proof fn swap_shifts_neither_egg(season: Season, after: Season, swap: Swap, egg:
   dates_follow_earlier_days(season, after, swap.day, other)
 }
 
-// The egg isn't late, and the pair has begun to sit by `arrival` and is ready for its whole window.
-spec fn is_ready_for(season: Season, egg: Egg, id: Int, arrival: Int) -> Bool {
-  season.fosters.get(id) is some(foster)
-    and not egg.is_late()
-    and is_ready_throughout(foster, egg)
-    and foster.began_sitting <= arrival
-}
-
-// They're ready, and have room for the egg beside the rest of `eggs` to the end of their sitting.
-spec fn is_suited(season: Season, eggs: [Egg], egg: Egg, id: Int, arrival: Int) -> Bool {
-  is_ready_for(season, egg, id, arrival)
-    and season.fosters.get(id) is some(foster)
-    and every day in arrival..=foster.began_sitting + foster.gives_up_after {
-      load(season, eggs.filter(it => it.id != egg.id), :nest(id), day) < foster.room
-    }
-}
-
 // With the swap made, each pair that it gives an egg is ready for that egg, and has room.
 spec fn leaves_both_suited(season: Season, swap: Swap, egg: Egg, other: Egg) -> Bool {
   spec after = eggs_after(season, swap, egg.today)
-  is_suited(season, after, egg, swap.foster, swap.day)
-    and if swap.place is :foster(left) { is_suited(season, after, other, left, swap.day) }
+  suits(season, after.filter(it => it.id != egg.id), egg, swap.foster, swap.day)
+    and if swap.place is :foster(left) {
+      suits(season, after.filter(it => it.id != other.id), other, left, swap.day)
+    }
 }
 
 // The pair is ready for the egg, and yet isn't suggested.
 spec fn is_ready_but_full(season: Season, egg: Egg, id: Int, arrival: Int) -> Bool {
-  is_ready_for(season, egg, id, arrival)
-    and not may_suggest(season, egg, id, season.foster(id), arrival)
+  is_ready_for(season, egg, id, arrival) and not may_suggest(season, egg, id, arrival)
 }
 
 spec fn may_swap(season: Season, swap: Swap, egg: Egg, day: Int, other: Egg) -> Bool {
@@ -172,7 +156,7 @@ fn swaps_at(
 
   in_nest = fostered.filter(other => other.place_on(day) == :foster(foster))
   if in_nest.is_empty() or place == :foster(foster) { return [] }
-  if fit(season, egg, foster, season.foster(foster), day) is not :full_on(_) { return [] }
+  if fit(season, egg, foster, day) is not :full_on(_) { return [] }
 
   var found = List<Swap>()
   for done, other in in_nest {
@@ -191,34 +175,20 @@ fn eggs_after(season: Season, swap: Swap, today: Int) -> List<Egg> {
   all_eggs(swapped(season, swap, today), today)
 }
 
+// `fit` can't say, since it counts the eggs as they'd be if one alone were moved.
 fn suits_both(season: Season, swap: Swap, egg: Egg, other: Egg) -> Bool {
   claim result == leaves_both_suited(season, swap, egg, other)
 
   after = eggs_after(season, swap, egg.today)
-  if not suits(season, after, egg, swap.foster, swap.day) { return false }
+  verdict = fit_among(season, egg, swap.foster, swap.day, () => all_but(after, egg))
+  if verdict is not :suits { return false }
 
   // To send the other egg to fosters is to suggest them, so they have to suit it too.
   :foster(left) = swap.place else return true
-  suits(season, after, other, left, swap.day)
+  fit_among(season, other, left, swap.day, () => all_but(after, other)) is :suits
 }
 
-// Whether a pair suits an egg that comes on `arrival`, beside the rest of `eggs`. `fit` can't say,
-// since it counts the eggs as they'd be if this one stayed to hatch.
-fn suits(season: Season, eggs: [Egg], egg: Egg, id: Int, arrival: Int) -> Bool {
-  claim result == is_suited(season, eggs, egg, id, arrival)
-
-  foster = season.foster(id)
-  window = egg.hatching_window() else return false
-  if egg.is_late() or not foster.readiness().covers(window) { return false }
-  if arrival < foster.began_sitting { return false }
-
-  others = eggs.filter(other => other.id != egg.id)
-  for day in arrival..=foster.sitting().last {
-    if load(season, others, :nest(id), day) >= foster.room { return false }
-  }
-
-  true
-}
+fn all_but(eggs: [Egg], egg: Egg) -> List<Egg> { eggs.filter(it => it.id != egg.id) }
 
 // This is worded from the calendar that the keeper sees after a swap. Neither nest that gets an egg
 // is over its room, from that day to the end of its sitting.

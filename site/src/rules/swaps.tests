@@ -138,7 +138,7 @@ fn slow_swapped(season: Season, egg: Egg, other: Egg, day: Int) -> Season {
   after
 }
 
-fn is_ready_for(season: Season, id: Int, egg: Egg, day: Int) -> Bool {
+fn slow_is_ready(season: Season, id: Int, egg: Egg, day: Int) -> Bool {
   foster = season.foster(id)
   not egg.is_late()
     and foster.began_sitting <= day
@@ -146,7 +146,7 @@ fn is_ready_for(season: Season, id: Int, egg: Egg, day: Int) -> Bool {
       .all(due => (due < today and not egg.is_projected) or foster.readiness().has(due))
 }
 
-fn has_room_for(season: Season, id: Int, egg: Egg, day: Int) -> Bool {
+fn slow_has_room(season: Season, id: Int, egg: Egg, day: Int) -> Bool {
   (foster, others) = (season.foster(id), all_eggs(season, today).filter(it => it.id != egg.id))
   foster.sitting().days().all(it => it < day or load(season, others, :nest(id), it) < foster.room)
 }
@@ -155,16 +155,16 @@ fn slow_swaps(season: Season, egg: Egg, day: Int) -> List<(Swap, Season)> {
   var found = List<(Swap, Season)>()
   place = egg.journey.place_at(day - egg.laid)
   for foster, _ in season.fosters {
-    if place == :parents or not is_ready_for(season, foster, egg, day) { continue }
+    if place == :parents or not slow_is_ready(season, foster, egg, day) { continue }
     alone = moved(season, egg.id, :settle(day, :foster(foster)), today)
-    if has_room_for(alone, foster, egg, day) { continue }
+    if slow_has_room(alone, foster, egg, day) { continue }
     for other in all_eggs(season, today) {
       if other.id == egg.id or other.place_on(day) != :foster(foster) { continue }
       after = slow_swapped(season, egg, other, day)
-      if not has_room_for(after, foster, egg, day) { continue }
+      if not slow_has_room(after, foster, egg, day) { continue }
       if place is :foster(left)
-          and not (is_ready_for(after, left, other, day)
-            and has_room_for(after, left, other, day)) {
+          and not (slow_is_ready(after, left, other, day)
+            and slow_has_room(after, left, other, day)) {
         continue
       }
 
