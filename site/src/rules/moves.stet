@@ -2,7 +2,8 @@
 import ./days { Span }
 import ./egg { Egg, EggId }
 import ./journey { Journey, Place }
-import ./projection { dates_follow_earlier_clutches, find_clutch, find_egg, is_replanned }
+import ./projection { find_clutch, find_egg }
+import ./replanning { dates_follow_earlier_clutches, is_replanned }
 import ./season { Season }
 
 pub type Move =

@@ -4,7 +4,8 @@ import ./journey { Journey }
 import ./matching { match_fosters, no_matching_exceeds, ranked, takes_part, window_of }
 import ./occupancy { Site, load, takes_room, time_in_pens }
 import ./problems { Trouble, has_trouble, is_overfull }
-import ./projection { all_eggs, are_replanned, dates_follow_days_at_home }
+import ./projection { all_eggs }
+import ./replanning { are_replanned, dates_follow_days_at_home }
 import ./season { Season }
 import ./suitability { has_room_from, is_ready_for, is_ready_throughout }
 

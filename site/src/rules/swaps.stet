@@ -4,7 +4,8 @@ import ./journey { Place }
 import ./moves { Move, carries_out, moved }
 import ./occupancy { load, takes_room }
 import ./problems { is_overfull }
-import ./projection { all_eggs, dates_follow_earlier_days, find_egg }
+import ./projection { all_eggs, find_egg }
+import ./replanning { dates_follow_earlier_days }
 import ./season { Season }
 import ./suitability { fit, fit_among, is_ready_for, may_suggest, one_egg_adds_at_most_one, suits }
 
