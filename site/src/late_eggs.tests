@@ -4,12 +4,12 @@ import ./driver {
   chosen_day, day, destinations, drawn, foster_pair, lane, layings, listed_spells, move_to,
   open_outcome, open_season, point_at_day, problems, select, site, skip_to,
 }
+import ./rules/calendar_eggs { all_eggs }
 import ./rules/days { Run, Span }
 import ./rules/egg { EggId }
 import ./rules/foster { Foster }
 import ./rules/journey { Journey, Place }
 import ./rules/occupancy { loads }
-import ./rules/projection { all_eggs }
 import ./rules/season { Incubator, LaidEgg, Laying, Pair, Season }
 import ./rules/species { Species, whooping_crane }
 

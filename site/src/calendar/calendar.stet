@@ -1,7 +1,7 @@
 // The season as one picture, with the days running from left to right.
+import ../rules/calendar_eggs { all_eggs }
 import ../rules/days { Span }
 import ../rules/problems { busy_days }
-import ../rules/projection { all_eggs }
 import ../state/editor
 import ../state/planner
 import ./foster_lanes { FosterLanes }

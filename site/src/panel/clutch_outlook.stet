@@ -1,8 +1,9 @@
 // What follows the selected egg's clutch, and a way to remove all of it at once.
 import widgets/menus
+import ../rules/calendar_eggs { find_clutch }
 import ../rules/clutch { Clutch }
 import ../rules/egg { Egg }
-import ../rules/projection { find_clutch, outlook }
+import ../rules/projection { outlook }
 import ../rules/season { Season }
 import ../state/planner
 import ../words

@@ -1,11 +1,11 @@
 // The places that the selected egg could go to on the selected day.
+import ../rules/calendar_eggs { all_eggs }
 import ../rules/days { Span }
 import ../rules/egg { Egg }
 import ../rules/foster { Foster }
 import ../rules/journey { Place }
 import ../rules/moves { moved }
 import ../rules/occupancy { overflows }
-import ../rules/projection { all_eggs }
 import ../rules/season { Season }
 import ../rules/suitability { Fit, fit }
 import ../rules/swaps { Swap, suggested_swaps }

@@ -1,5 +1,5 @@
+import ./calendar_eggs { all_eggs }
 import ./fixtures { first_egg, one_pair_laying_again, second_egg }
-import ./projection { all_eggs }
 
 fn listed_on(today: Int) -> List<(EggId, Happening)> {
   items = agenda_for(all_eggs(one_pair_laying_again(), today))

@@ -1,11 +1,11 @@
 // Seasons and helpers for the rules' tests. Their eggs hatch at 29 to 32 days, come 3 days apart,
 // and are replaced 14 days after they're removed.
 import random
+import ./calendar_eggs { all_eggs, find_egg }
 import ./egg { Egg, EggId }
 import ./foster { Foster }
 import ./journey { Place }
 import ./moves { Move, moved }
-import ./projection { all_eggs, find_egg }
 import ./season { Incubator, LaidEgg, Laying, Mark, Pair, Season }
 import ./species { whooping_crane }
 

@@ -1,8 +1,8 @@
 // Match fosters: which eggs get a foster nest when they're all matched at once, and whose.
+import ./calendar_eggs { has_no_repeats }
 import ./days { Span }
 import ./egg { Egg, EggId }
 import ./occupancy { load }
-import ./projection { has_no_repeats }
 import ./season { Season }
 import ./sharing { share_out }
 import ./suitability { is_ready_throughout }

@@ -1,6 +1,6 @@
+import ./calendar_eggs { all_eggs }
 import ./fixtures { first_egg, made_up_season, one_pair_laying_again, second_egg, today }
 import ./moves { moved }
-import ./projection { all_eggs }
 import ./records { enter_outcome }
 import ./season { LaidEgg, Laying, Pair }
 import ./suitability { suggested_fosters }

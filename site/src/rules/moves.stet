@@ -1,8 +1,8 @@
 // The ways to move an egg. They change only journeys, and so none of them can change its age.
+import ./calendar_eggs { find_clutch, find_egg }
 import ./days { Span }
 import ./egg { Egg, EggId }
 import ./journey { Journey, Place }
-import ./projection { find_clutch, find_egg }
 import ./replanning { dates_follow_earlier_clutches, is_replanned }
 import ./season { Season }
 

@@ -1,6 +1,6 @@
+import ./calendar_eggs { all_eggs }
 import ./fixtures { first_egg, one_pair_laying_again, today }
 import ./moves { moved }
-import ./projection { all_eggs }
 
 const spring = Span { first: 90, last: 200 }
 

@@ -1,6 +1,6 @@
+import ./calendar_eggs { all_eggs }
 import ./fixtures { first_egg, one_pair, one_pair_laying_again, second_egg, today }
 import ./moves { moved }
-import ./projection { all_eggs }
 
 fn outline(season: Season) -> List<(Trouble, Int, Int, List<EggId>)> {
   found = find_problems(season, all_eggs(season, today))

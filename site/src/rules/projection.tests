@@ -1,3 +1,4 @@
+import ./calendar_eggs { all_eggs, find_egg }
 import ./fixtures { first_egg, laying_days, next_clutchs_egg, one_pair, second_egg, today }
 import ./journey { Journey }
 

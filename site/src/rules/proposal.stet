@@ -1,10 +1,10 @@
 // A plan that fosters as many eggs as can be, for the keeper to accept or not.
+import ./calendar_eggs { all_eggs }
 import ./egg { Egg, EggId }
 import ./journey { Journey }
 import ./matching { match_fosters, no_matching_exceeds, ranked, takes_part, window_of }
 import ./occupancy { Site, load, takes_room, time_in_pens }
 import ./problems { Trouble, has_trouble, is_overfull }
-import ./projection { all_eggs }
 import ./replanning { are_replanned, dates_follow_days_at_home }
 import ./season { Season }
 import ./suitability { has_room_from, is_ready_for, is_ready_throughout }

@@ -1,8 +1,8 @@
 // Changes to what the keeper has entered about birds, eggs and places.
+import ./calendar_eggs { all_eggs, find_egg }
 import ./days { Day }
 import ./egg { Age, EggId, Outcome }
 import ./journey { Journey, Place }
-import ./projection { all_eggs, find_egg }
 import ./season { LaidEgg, Laying, Mark, Pair, Season, usual_days_ahead }
 import ./soundness { Refusal }
 import ./species { ClutchSize, Species, largest_clutch }

@@ -1,10 +1,10 @@
+import ./calendar_eggs { find_egg }
 import ./fixtures {
   Step, after_steps, first_egg, laying_days, next_clutchs_egg, one_pair, one_pair_laying_again,
   second_egg, spell_starts, today,
 }
 import ./journey { Journey }
 import ./moves { moved }
-import ./projection { find_egg }
 import ./soundness { verify }
 
 fn with_next_egg_planned() -> Season {

@@ -1,10 +1,11 @@
 // Lemmas on which dates stay put when plans change, for the proofs of moves, swaps and proposals.
 // Nothing here runs.
+import ./calendar_eggs { all_eggs, find_clutch, find_egg, listed }
 import ./clutch { Clutch }
 import ./egg { Egg, EggId }
 import ./projection {
-  all_eggs, clutches, emptied_on, entered_clutches, find_clutch, find_egg, is_away_from,
-  is_numbered, is_projected_after, layings_of, listed, no_pair_lays_while_sitting, outlook,
+  clutches, emptied_on, entered_clutches, is_away_from, is_numbered, is_projected_after, layings_of,
+  no_pair_lays_while_sitting, outlook,
 }
 import ./season { Season }
 

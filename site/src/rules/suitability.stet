@@ -1,10 +1,10 @@
 // The brief's rule on which foster pairs suit an egg. Suggestions, swaps and Match fosters are all
 // held to the spec functions here.
+import ./calendar_eggs { all_eggs, find_egg, has_no_repeats }
 import ./egg { Egg, EggId }
 import ./foster { Foster }
 import ./moves { moved, moving_changes_no_age }
 import ./occupancy { load, takes_room }
-import ./projection { all_eggs, find_egg, has_no_repeats }
 import ./season { Season }
 
 // Whether a pair suits an egg, or else the first reason that it doesn't.

@@ -1,10 +1,10 @@
 // One visit to a full foster nest, to put one egg in and carry another away.
+import ./calendar_eggs { all_eggs, find_egg }
 import ./egg { Egg, EggId }
 import ./journey { Place }
 import ./moves { Move, carries_out, moved }
 import ./occupancy { load, takes_room }
 import ./problems { is_overfull }
-import ./projection { all_eggs, find_egg }
 import ./replanning { dates_follow_earlier_days }
 import ./season { Season }
 import ./suitability { fit, fit_among, is_ready_for, may_suggest, one_egg_adds_at_most_one, suits }

@@ -3,13 +3,13 @@ import json
 import locale
 import storage
 import extra/undo { History }
+import ../rules/calendar_eggs { all_eggs }
 import ../rules/days { Span }
 import ../rules/egg { Egg, EggId }
 import ../rules/example { example_season }
 import ../rules/journey { Place }
 import ../rules/moves { Move, moved, with_clutch_removed }
 import ../rules/problems { find_problems }
-import ../rules/projection { all_eggs }
 import ../rules/proposal { Proposal }
 import ../rules/records { mark_egg, mark_finished }
 import ../rules/season { DaysAhead, Mark, Season }
