@@ -1,9 +1,22 @@
 // Works out each pair's clutches: those that were entered, and those that removals lead to.
 import ./clutch { Clutch }
 import ./days { Span }
-import ./egg { Egg, EggId }
+import ./egg { Egg, EggId, oldest_age }
 import ./season { LaidEgg, Laying, Season }
 import ./species { Species }
+
+// These loose bounds are only for proving that no date overflows, and no rule depends on them.
+// A laying is entered by day 84,005, and a clutch's last egg comes up to 19 gaps of 45 days after
+// its first. With 120 days of incubation, and 150 for a late egg, that's all over by this day.
+const entered_eggs_end = 100_000
+
+// A projected clutch is due this soon after the one before. That one's nest is empty within 151
+// days, and then come up to 120 to lay again, 19 gaps of 45, and 120 of incubation.
+const longest_cycle = 2000
+
+// A species lays no more clutches than this, as `Clutches` says.
+const most_cycles = 8
+const projected_eggs_end = entered_eggs_end + most_cycles * longest_cycle
 
 // What a pair does after a clutch.
 pub type Outlook = lays_again(day: Int) | keeps_sitting | has_laid_enough | too_late | finished
@@ -71,9 +84,10 @@ internal inline fn emptied_on(season: Season, clutch: Clutch) -> Int? {
       })
   }
 
-  // An older egg never puts it off far enough for a date to overflow.
+  // An older egg never puts it off far enough for a date to overflow. The clutch's own eggs are
+  // gone by the day after their bars stop.
   claim if result is some(day) {
-    day <= 100_000 or any egg in clutch.eggs { day <= egg.due.last + 151 }
+    day <= entered_eggs_end or any egg in clutch.eggs { day <= egg.due.last + oldest_age + 1 }
   }
 
   first = clutch.eggs[0]
@@ -191,6 +205,7 @@ spec fn may_still_lay(season: Season, pair: Int, clutch: Int) -> Bool {
     and birds.layings.get(clutch + 1) is none
 }
 
+// A pair's entered clutches, and then its projected ones.
 pub fn clutches(season: Season, pair: Int, today: Int) -> List<Clutch> {
   spec entries = layings_of(season, pair)
 
@@ -250,11 +265,7 @@ fn entered_clutch(season: Season, pair: Int, clutch: Size, laying: Laying, today
   eggs = List.filled_by(size, number => {
     id = EggId { pair, clutch, number }
     if laying.eggs.get(number) is some(entry) {
-      Egg {
-        ..projected_egg(season, id, entry.laid, today),
-        is_projected: false,
-        outcome: entry.outcome,
-      }
+      laid_egg(season, id, entry, today)
     } else {
       wait = (number - newest) * season.species.days_between_eggs
       projected_egg(season, id, laying.eggs[newest].laid + wait, today)
@@ -264,13 +275,13 @@ fn entered_clutch(season: Season, pair: Int, clutch: Size, laying: Laying, today
   Clutch { number: clutch, is_projected: false, eggs }
 }
 
-// This loose bound is only to show that no date overflows.
 spec fn is_due_by(clutch: Clutch, day: Int) -> Bool {
   every egg in clutch.eggs { egg.due.last <= day }
 }
 
+// The clutches that follow `latest`, each projected from the removal of the one before.
 fn clutches_after(season: Season, pair: Int, latest: Clutch, today: Int) -> List<Clutch> {
-  proved require is_due_by(latest, 100_000)
+  proved require is_due_by(latest, entered_eggs_end)
   claim every i, clutch in result {
     is_numbered(clutch, season, pair, latest.number + 1 + i, today)
       and is_projected_after(clutch, result.get(i - 1) else latest, season)
@@ -281,7 +292,8 @@ fn clutches_after(season: Season, pair: Int, latest: Clutch, today: Int) -> List
 
   var found = List<Clutch>()
   while outlook(season, found.last() else latest) is :lays_again(day) {
-    invariant found.size <= 8 and is_due_by(found.last() else latest, 100_000 + 2000 * found.size)
+    invariant found.size <= most_cycles
+      and is_due_by(found.last() else latest, entered_eggs_end + longest_cycle * found.size)
 
     found.push(projected_clutch(season, pair, latest.number + 1 + found.size, day, today))
   }
@@ -290,7 +302,7 @@ fn clutches_after(season: Season, pair: Int, latest: Clutch, today: Int) -> List
 }
 
 fn projected_clutch(season: Season, pair: Int, clutch: Size, first_egg: Int, today: Int) -> Clutch {
-  proved require 0 <= first_egg <= 200_000
+  proved require 0 <= first_egg <= projected_eggs_end
 
   eggs = List.filled_by(season.species.clutch_size, number => {
     laid = first_egg + number * season.species.days_between_eggs
@@ -300,21 +312,32 @@ fn projected_clutch(season: Season, pair: Int, clutch: Size, first_egg: Int, tod
   Clutch { number: clutch, is_projected: true, eggs }
 }
 
-fn projected_egg(season: Season, id: EggId, laid: Size, today: Int) -> Egg {
-  due = Span {
-    first: laid + season.species.shortest_incubation,
-    last: laid + season.species.longest_incubation,
+fn laid_egg(season: Season, id: EggId, entry: LaidEgg, today: Int) -> Egg {
+  Egg {
+    id,
+    laid: entry.laid,
+    is_projected: false,
+    due: due_dates(season.species, entry.laid),
+    journey: season.journey(id),
+    outcome: entry.outcome,
+    today,
   }
+}
 
+fn projected_egg(season: Season, id: EggId, laid: Size, today: Int) -> Egg {
   Egg {
     id,
     laid,
     is_projected: true,
-    due,
+    due: due_dates(season.species, laid),
     journey: season.journey(id),
     outcome: :developing,
     today,
   }
+}
+
+fn due_dates(species: Species, laid: Size) -> Span {
+  Span { first: laid + species.shortest_incubation, last: laid + species.longest_incubation }
 }
 
 // Whichever clutch an egg is from, the pair isn't expected to lay while it has that egg to sit on,

@@ -69,11 +69,10 @@ pub fn suggested_fosters(season: Season, egg: Egg, arrival: Int) -> List<Int> {
 
 // How a pair fits an egg that would go to them on `arrival`, and stay to hatch.
 pub fn fit(season: Season, egg: Egg, id: Int, arrival: Int) -> Fit {
-  spec foster = season.foster(id)
   claim (result is :suits) == may_suggest(season, egg, id, arrival)
 
   // The reason that's given is true, and so is its day.
-  claim match result {
+  claim season.fosters.get(id) is some(foster) and match result {
     :suits => true
     :wont_hatch => egg.outcome is :failed(_)
     :not_ready_until(day) => day == foster.began_sitting + foster.ready_after
