@@ -58,17 +58,6 @@ pub fn Journey.redirect(edit self, left: Place, place: Place, from: Size) {
   if @afterward == left { @afterward = place }
 }
 
-// The same plan for an egg that turns out to have been laid `shift` days later. The moves up to age
-// `reached` have been made, and keep their dates. The rest keep their ages, but stay in the future.
-pub fn Journey.redated(self, shift: Int, reached: Int) -> Journey {
-  days = List.filled_by(@days.size + max(-shift, 0), age => {
-    source = if age + shift <= reached { age + shift } else { max(age, reached) }
-    if source < 0 { Place.parents } else { @place_at(source) }
-  })
-
-  Journey { days, afterward: @afterward }
-}
-
 // The egg never goes to `dropped`, and spends those days wherever it was the day before.
 pub fn Journey.skip(edit self, dropped: Place) {
   claim every age: Size {

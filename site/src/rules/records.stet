@@ -1,8 +1,11 @@
 // Changes to what the keeper has entered about birds, eggs and places.
 import ./calendar_eggs { all_eggs, find_egg }
+import ./corrections {
+  correct_journeys, corrected_entries, keeps_its_ending, keeps_its_past, keeps_its_plan,
+}
 import ./days { Day }
-import ./egg { Age, EggId, Outcome }
-import ./journey { Journey, Place }
+import ./egg { EggId, Outcome }
+import ./journey { Place }
 import ./season { LaidEgg, Laying, Mark, Pair, Season, usual_days_ahead }
 import ./soundness { Refusal }
 import ./species { ClutchSize, Species, largest_clutch }
@@ -15,52 +18,17 @@ pub fn unused_id<T>(taken: Map<Int, T>) -> Int {
   id
 }
 
-spec fn has_same_ending(a: LaidEgg, b: LaidEgg) -> Bool {
-  match (a.outcome, b.outcome) {
-    (:developing, :developing) => true
-    (:hatched(x), :hatched(y)) | (:failed(x), :failed(y)) => a.laid + x == b.laid + y
-    else => false
-  }
+spec fn has_clutch(season: Season, pair: Int, clutch: Size, days: [Day], size: ClutchSize) -> Bool {
+  season.pairs.get(pair)?.layings is some(layings)
+    and layings.get(clutch) is some(laying)
+    and laying.eggs.size == days.size
+    and laying.eggs.size + laying.awaited == size
+    and every number, day in days { laying.eggs[number].laid == day }
 }
 
-// With `journey` and its laying on `laid`, the egg is where it was on each day up to today, and on
-// the day that it hatched.
-spec fn keeps_the_past(
-  journey: Journey,
-  was: Journey,
-  entry: LaidEgg,
-  laid: Day,
-  today: Int,
-) -> Bool {
-  every day: Int {
-    spec is_hatch = entry.outcome is :hatched(age) and day == entry.laid + age
-    if entry.laid <= day and laid <= day and (day <= today or is_hatch) {
-      journey.place_at(day - laid) == was.place_at(day - entry.laid)
-    }
-  }
-}
-
-// Where an egg is on a date. Every egg is laid in its parents' nest.
-spec fn place_by_date(journey: Journey, laid: Day, day: Int) -> Place {
-  if day < laid { :parents } else { journey.place_at(day - laid) }
-}
-
-// A move that has been made keeps its date, and a later one shifts with the laying, but never into
-// the past. So on a day to come, the egg has made the old moves and those that have shifted to
-// then.
-spec fn follows_correction(
-  journey: Journey,
-  was: Journey,
-  entry: LaidEgg,
-  laid: Day,
-  today: Int,
-) -> Bool {
-  spec seen = if entry.outcome is :hatched(age) { max(today, entry.laid + age) } else { today }
-  every age: Size {
-    spec day = laid + age
-    journey.place_at(age)
-      == place_by_date(was, entry.laid, if day <= seen { day } else { max(seen, entry.laid + age) })
-  }
+// The egg is past the end of a clutch that has `size` eggs.
+spec fn is_left_out(id: EggId, pair: Int, clutch: Size, size: ClutchSize) -> Bool {
+  id.pair == pair and id.clutch == clutch and id.number >= size
 }
 
 // Enters the pair's next clutch, or corrects an earlier one. `days` has those laid so far.
@@ -75,54 +43,26 @@ pub fn enter_clutch(
   require 1 <= days.size <= size
 
   // The clutch has the days and the size that were entered, and no other egg's entry changes.
-  claim if succeeds {
-    season.pairs.get(pair)?.layings is some(layings)
-      and layings.get(clutch) is some(laying)
-      and laying.eggs.size == days.size
-      and laying.eggs.size + laying.awaited == size
-      and every number, day in days { laying.eggs[number].laid == day }
-  }
-
+  claim if succeeds { has_clutch(season, pair, clutch, days, size) }
   claim every id: EggId {
     (id.pair == pair and id.clutch == clutch) or season.entry(id) == (old season).entry(id)
   }
 
-  // A hatch or a failure that was entered is never lost, and stays on its day.
-  claim every id: EggId {
-    if (old season).entry(id) is some(before) {
-      match season.entry(id) {
-        some(after) => has_same_ending(before, after)
-        none => before.outcome is :developing
-      }
-    }
-  }
+  claim every id: EggId { keeps_its_ending(old season, season, id) }
+  claim every id: EggId { keeps_its_past(old season, season, id, today) }
 
-  // No laid egg's past changes: neither where it was on a day up to today, nor where it hatched.
+  // An egg keeps its plan and its mark, unless the clutch no longer has that egg.
   claim every id: EggId {
-    if (old season).entry(id) is some(before) and season.entry(id) is some(after) {
-      keeps_the_past(season.journey(id), (old season).journey(id), before, after.laid, today)
-    }
-  }
-
-  // An egg keeps its plan and its mark, unless the clutch no longer has that egg. The plan stays as
-  // it was by age, except where a laying that was already entered is given another date.
-  claim every id: EggId {
-    if (old season).entry(id) is some(before)
-        and season.entry(id) is some(after)
-        and after.laid != before.laid {
-      follows_correction(season.journey(id), (old season).journey(id), before, after.laid, today)
-    } else {
-      (id.pair == pair and id.clutch == clutch and id.number >= size)
-        or season.journey(id) == (old season).journey(id)
-    }
+    (succeeds and is_left_out(id, pair, clutch, size))
+      or keeps_its_plan(old season, season, id, today)
   }
 
   claim every id: EggId {
-    spec is_dropped = succeeds and id.pair == pair and id.clutch == clutch and id.number >= size
+    spec is_dropped = succeeds and is_left_out(id, pair, clutch, size)
     season.marks.get(id) == if is_dropped { none } else { (old season).marks.get(id) }
   }
 
-  // A pair is no longer finished once it has laid another egg. A correction changes no mark.
+  // A finished pair that lays another egg is no longer finished. Correcting a date leaves it so.
   spec is_another_egg = (old season).entry(EggId { pair, clutch, number: days.size - 1 }) is none
   claim every id: Int {
     season.is_finished(id)
@@ -137,88 +77,21 @@ pub fn enter_clutch(
   edit birds = season.pairs.get(pair) else fail Refusal.gone
   if clutch > birds.layings.size { fail Refusal.gone }
   entered: List<LaidEgg> = birds.layings.get(clutch)?.eggs else []
-  var eggs = days.map(laid => LaidEgg { laid })
-  for number, before in entered {
-    if number < eggs.size { eggs[number] = redated(before, days[number]) }
-  }
-
   prove every number, before in entered { number < days.size or before.outcome is :developing }
-  prove every number, egg in eggs {
-    egg.laid == days[number]
-      and if entered.get(number) is some(before) { has_same_ending(before, egg) }
-  }
 
-  if eggs.size > entered.size { birds.is_finished = false }
-  laying = Laying { eggs, awaited: size - days.size }
+  laying = Laying { eggs: corrected_entries(entered, days), awaited: size - days.size }
+  put_laying(edit birds, clutch, laying)
+  if days.size > entered.size { birds.is_finished = false }
+  correct_journeys(edit season, pair, clutch, entered, days, today)
+  forget_eggs(edit season, id => id.pair == pair and id.clutch == clutch and id.number >= size)
+}
+
+fn put_laying(edit birds: Pair, clutch: Size, take laying: Laying) {
   if clutch == birds.layings.size {
     birds.layings.push(laying)
   } else {
     birds.layings[clutch] = laying
   }
-
-  redate_moves(edit season, pair, clutch, entered, days, today)
-  forget_eggs(edit season, id => id.pair == pair and id.clutch == clutch and id.number >= size)
-}
-
-// A plan goes by age, so it has to be rewritten for the moves that were made to keep their dates.
-fn redate_moves(
-  edit season: Season,
-  pair: Int,
-  clutch: Size,
-  entered: [LaidEgg],
-  days: [Day],
-  today: Int,
-) {
-  claim identical(season, Season { ..old season, journeys: season.journeys })
-  claim every id: EggId {
-    if id.pair == pair
-        and id.clutch == clutch
-        and entered.get(id.number) is some(entry)
-        and days.get(id.number) is some(laid)
-        and laid != entry.laid {
-      follows_correction(season.journey(id), (old season).journey(id), entry, laid, today)
-        and keeps_the_past(season.journey(id), (old season).journey(id), entry, laid, today)
-    } else {
-      season.journey(id) == (old season).journey(id)
-    }
-  }
-
-  for id, edit journey in season.journeys {
-    if id.pair == pair
-        and id.clutch == clutch
-        and entered.get(id.number) is some(entry)
-        and days.get(id.number) is some(laid)
-        and laid != entry.laid {
-      journey = corrected(journey, entry, laid, today)
-    }
-  }
-}
-
-fn corrected(journey: Journey, entry: LaidEgg, laid: Day, today: Int) -> Journey {
-  claim follows_correction(result, journey, entry, laid, today)
-  claim keeps_the_past(result, journey, entry, laid, today)
-
-  // An old season may hold a hatch that's after today. The moves that led to it stay too.
-  age_today = today - entry.laid
-  reached = if entry.outcome is :hatched(age) { max(age, age_today) } else { age_today }
-  journey.redated(laid - entry.laid, reached)
-}
-
-// Eggs that are deleted leave no plan or mark for later ones to inherit.
-fn forget_eggs(edit season: Season, is_deleted: fn(EggId) -> Bool) {
-  season.journeys.retain((id, _) => not is_deleted(id))
-  season.marks.retain((id, _) => not is_deleted(id))
-}
-
-// A hatch or a failure was seen on a certain day, and stays there when the laying date is mended.
-fn redated(egg: LaidEgg, laid: Day) -> LaidEgg {
-  outcome: Outcome = match egg.outcome {
-    :developing => :developing
-    :hatched(age) => :hatched(Age.of(egg.laid + age - laid) else fail Refusal.outcome_out_of_reach)
-    :failed(age) => :failed(Age.of(egg.laid + age - laid) else fail Refusal.outcome_out_of_reach)
-  }
-
-  LaidEgg { laid, outcome }
 }
 
 // Nobody has seen tomorrow, and no chick comes in under half the shortest incubation.
@@ -326,6 +199,12 @@ pub fn delete_pair(edit season: Season, pair: Int) {
 
   season.pairs.retain((id, _) => id != pair)
   forget_eggs(edit season, id => id.pair == pair)
+}
+
+// Eggs that are deleted leave no plan or mark for later ones to inherit.
+fn forget_eggs(edit season: Season, is_deleted: fn(EggId) -> Bool) {
+  season.journeys.retain((id, _) => not is_deleted(id))
+  season.marks.retain((id, _) => not is_deleted(id))
 }
 
 pub fn delete_place(edit season: Season, place: Place, today: Int) {
