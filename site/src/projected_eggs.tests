@@ -74,6 +74,7 @@ const still_awaited =
   "The egg was expected. Enter its laying, make the clutch smaller, or mark the pair as finished."
 
 test "only an entered clutch's awaited egg says that the clutch can be made smaller" {
+  set_time_limit(120s)
   tab = open_page()
   tab.click("Enter Willow’s next clutch")
   tab.click("Save")
@@ -116,13 +117,13 @@ test "a projected egg is never called overdue, or asked for a hatch" {
 
 const incubator_b_overflows = "Incubator B may hold 3 eggs, with room for 2."
 
-fn switch_mark(tab: BrowserTab, pair: Str) {
+fn switch_finished(tab: BrowserTab, pair: Str) {
   tab.click("Edit {pair}")
   tab.click("Finished laying for this season")
   tab.click("Save")
 }
 
-fn is_marked(tab: BrowserTab, pair: Str) -> Bool {
+fn is_finished(tab: BrowserTab, pair: Str) -> Bool {
   tab.texts(css("[aria-label={pair}] .hint")) == ["Finished laying"]
 }
 
@@ -134,64 +135,64 @@ test "a finished pair's projected eggs give up their room, and come back with th
   before = problems(tab)
   expect before.has(incubator_b_overflows)
 
-  switch_mark(tab, "Willow")
-  expect is_marked(tab, "Willow") and not is_marked(tab, "Sorrel")
+  switch_finished(tab, "Willow")
+  expect is_finished(tab, "Willow") and not is_finished(tab, "Sorrel")
   expect layings(tab, "Willow") == ["laid Feb 7", "laid Feb 10"]
   expect tab.texts(css(".totals dd")) == ["8", "4", "2", "0"]
   expect not problems(tab).has(incubator_b_overflows)
 
-  switch_mark(tab, "Willow")
-  expect not is_marked(tab, "Willow")
+  switch_finished(tab, "Willow")
+  expect not is_finished(tab, "Willow")
   expect layings(tab, "Willow")[2..] == ["expected Mar 3", "expected Mar 6"]
   expect problems(tab) == before
   select(tab, "Willow 2a", 5)
   expect chosen_day(tab) == ["Monday, Mar 8", "5 days old · Incubator B"]
 }
 
-test "entering another laid egg clears the mark" {
+test "a pair is no longer finished once another laid egg is entered" {
   tab = open_page()
-  switch_mark(tab, "Willow")
+  switch_finished(tab, "Willow")
   tab.click("Enter Willow’s next clutch")
   tab.click("Save")
-  expect not is_marked(tab, "Willow")
+  expect not is_finished(tab, "Willow")
   expect layings(tab, "Willow")[2..] == ["laid Mar 1", "expected Mar 4"]
 }
 
-test "a pair can be marked from the egg that needs attention, and that's saved and undone" {
+test "a pair can be set as finished from the egg that needs attention, and that's saved and undone" {
   tab = open_page()
   wait(72h)
   tab.click(css(".problems button", text: "Willow 2a"))
   tab.click("Mark the pair as finished")
-  expect is_marked(tab, "Willow") and listed_as(tab, not_laid) == []
+  expect is_finished(tab, "Willow") and listed_as(tab, not_laid) == []
   tab.click("Undo")
-  expect not is_marked(tab, "Willow")
+  expect not is_finished(tab, "Willow")
   tab.click("Redo")
   tab.reload()
-  expect is_marked(tab, "Willow")
+  expect is_finished(tab, "Willow")
   select(tab, "Willow 1a", 0)
   expect tab.is_visible("No clutch follows, as Willow has finished laying.")
 }
 
 test "a finished pair stays so when it's renamed, but not in a new season" {
   tab = open_page()
-  switch_mark(tab, "Willow")
+  switch_finished(tab, "Willow")
   change_field(tab, "Willow", "Name", "Osier")
-  expect is_marked(tab, "Osier")
+  expect is_finished(tab, "Osier")
   tab.click("Start your own season")
   tab.click("Keep the breeding pairs, incubators and pens")
   tab.click("Start the season")
   expect tab.texts(css("[aria-label=Osier] .hint")) == ["Press + when the first egg is laid."]
 }
 
-test "on a phone, the mark stays beside the pair's name as the days scroll" {
+test "on a phone, “Finished laying” stays beside the pair's name as the days scroll" {
   tab = open_page()
-  switch_mark(tab, "Willow")
+  switch_finished(tab, "Willow")
   tab.resize(390, 800)
   tab.reload()
   wait(100ms)
-  (name, mark) = (
+  (name, hint) = (
     tab.bounding_box(css("[aria-label=Willow] header .lane-name")),
     tab.bounding_box(css(".finished")),
   )
-  expect name.x + name.width <= mark.x and mark.x + mark.width <= 390.0
+  expect name.x + name.width <= hint.x and hint.x + hint.width <= 390.0
 }

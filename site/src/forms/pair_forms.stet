@@ -2,12 +2,12 @@
 import time { Date }
 import unicode
 import ../rules/days { Day }
-import ../rules/records { delete_clutch, delete_pair, enter_clutch, mark_finished, unused_id }
+import ../rules/egg { EggId }
+import ../rules/records { delete_clutch, delete_pair, enter_clutch, set_finished, unused_id }
 import ../rules/season { Laying, Pair }
 import ../rules/species { ClutchSize, largest_clutch }
 import ../state/editor
 import ../state/planner
-import ../rules/egg { EggId }
 import ../words
 import ./parts { EnteredDate, FormDialog, FormFooter, Name }
 
@@ -18,7 +18,7 @@ pub view PairForm(id: Int?) {
     editor.submit(season => {
       pair = id else unused_id(season.pairs)
       season.pairs.get_or_insert(pair, Pair { name }).name = unicode.trim(name)
-      mark_finished(edit season, pair, is_finished)
+      set_finished(edit season, pair, is_finished)
     })
   }
 

@@ -131,8 +131,8 @@ pub fn enter_outcome(edit season: Season, id: EggId, outcome: Outcome, today: In
   pair.layings[id.clutch].eggs[id.number].outcome = outcome
 }
 
-pub fn mark_finished(edit season: Season, pair: Int, is_finished: Bool) {
-  // Only the mark changes, so taking it off brings back all that it hid.
+pub fn set_finished(edit season: Season, pair: Int, is_finished: Bool) {
+  // Nothing else changes, so a pair that's no longer finished gets back all that was hidden.
   claim succeeds == (old season).pairs.has(pair)
   claim identical(season, Season { ..old season, pairs: season.pairs })
   claim every id: Int {

@@ -57,9 +57,9 @@ fn with_marks() -> Season {
   season
 }
 
-test "a mark outlasts its egg's being hidden, laid, redated or hatched" {
+test "a mark outlasts its egg's being hidden, laid, corrected or hatched" {
   var season = with_marks()
-  mark_finished(edit season, 1, true)
+  set_finished(edit season, 1, true)
   enter_clutch(edit season, 1, 1, [126], 2, today)
   enter_clutch(edit season, 1, 0, [99, 101], 2, today)
   enter_outcome(edit season, first_egg, :hatched(30), 130)
@@ -79,21 +79,21 @@ test "deleted eggs leave no marks for later ones to inherit" {
   expect next_season(with_marks(), true).marks.is_empty()
 }
 
-test "a finished pair has no awaited or projected eggs, until the mark is taken off" {
+test "a pair has no awaited or projected eggs for as long as it's finished" {
   var season = with_next_egg_planned()
   enter_clutch(edit season, 1, 0, [100, 102], 3, today)
   season = moved(season, EggId { ..first_egg, number: 2 }, :settle(110, :incubator(1)), today)
   before = all_eggs(season, today)
   expect laying_days(season) == [100, 102, 105, 124, 127]
-  mark_finished(edit season, 1, true)
+  set_finished(edit season, 1, true)
   expect all_eggs(season, today) == before[..2]
-  mark_finished(edit season, 1, false)
+  set_finished(edit season, 1, false)
   expect all_eggs(season, today) == before
 }
 
-test "another laid egg clears the mark, in any clutch, and a correction doesn't" {
+test "a pair is no longer finished once it lays in any clutch, but stays so after a correction" {
   var season = one_pair()
-  mark_finished(edit season, 1, true)
+  set_finished(edit season, 1, true)
   enter_clutch(edit season, 1, 0, [99, 103], 4, today)
   enter_clutch(edit season, 1, 0, [99], 2, today)
   expect season.is_finished(1) and laying_days(season) == [99]
@@ -101,14 +101,14 @@ test "another laid egg clears the mark, in any clutch, and a correction doesn't"
   enter_clutch(edit season, 1, 1, [124], 2, today)
   expect not season.is_finished(1) and laying_days(season) == [99, 124, 127]
 
-  mark_finished(edit season, 1, true)
+  set_finished(edit season, 1, true)
   enter_clutch(edit season, 1, 0, [99, 101], 2, today)
   expect not season.is_finished(1) and laying_days(season) == [99, 101, 124, 127]
 }
 
-test "a new season clears the mark" {
+test "no pair is finished in a new season" {
   var season = one_pair()
-  mark_finished(edit season, 1, true)
+  set_finished(edit season, 1, true)
   expect next_season(season, true).pairs.values() == [Pair { name: "Ash" }]
 }
 

@@ -14,7 +14,7 @@ pub data Laying { eggs: List<LaidEgg>, awaited: Size = 0 }
 
 pub fn Laying.size(self) -> ClutchSize { @eggs.size + @awaited }
 
-// A pair that the keeper has marked as finished lays no more eggs this season.
+// A pair that's finished lays no more eggs this season.
 pub data Pair { name: Text, layings: List<Laying> = [], is_finished: Bool = false }
 
 pub fn Pair.laying_days(self) -> List<Day> {

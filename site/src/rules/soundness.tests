@@ -37,7 +37,7 @@ test "two places can't share a name, whatever its case" {
   expect verify(season) fails :same_name("Incubator 2")
 }
 
-test "a season that was saved before a pair could be marked is read, with none finished" {
+test "a season that was saved before a pair could finish laying is read, with none finished" {
   text = json.encode(one_pair()).replace(`,"is_finished":false`, "")
   expect not text.contains("is_finished")
   expect read_season(text) == one_pair()

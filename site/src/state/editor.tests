@@ -5,7 +5,7 @@ import ../driver {
   stored_season,
 }
 import ../rules/egg { EggId }
-import ../rules/records { delete_pair, delete_place, enter_clutch, enter_outcome, mark_finished }
+import ../rules/records { delete_pair, delete_place, enter_clutch, enter_outcome, set_finished }
 
 with test_tabs
 
@@ -93,7 +93,7 @@ fn example_after(change: Change) -> Season {
   match change {
     :rename_pair => if edit season.pairs.get(1) is some(pair) { pair.name = "Osier" }
     :delete_pair => delete_pair(edit season, 1)
-    :finish_pair => mark_finished(edit season, 1, true)
+    :finish_pair => set_finished(edit season, 1, true)
     :mend_laying_date => enter_clutch(edit season, 1, 0, [march_1 - 34, march_1 - 32], 2, march_1)
     :mend_hatch =>
       enter_outcome(edit season, EggId { pair: 1, clutch: 0, number: 1 }, :failed(20), march_1)

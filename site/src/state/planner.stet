@@ -11,7 +11,7 @@ import ../rules/journey { Place }
 import ../rules/moves { Move, moved, with_clutch_removed }
 import ../rules/problems { find_problems }
 import ../rules/proposal { Proposal }
-import ../rules/records { mark_egg, mark_finished }
+import ../rules/records { mark_egg, set_finished }
 import ../rules/season { DaysAhead, Mark, Season }
 import ../rules/soundness { read_season, verify }
 import ../rules/swaps { Swap, swapped }
@@ -73,7 +73,7 @@ pub fn remove_clutch(member: EggId, day: Int, place: Place) {
 
 pub fn finish_laying(pair: Int) {
   var changed = copy @saved
-  mark_finished(edit changed, pair, true) catch _ { panic("there's no such pair") }
+  set_finished(edit changed, pair, true) catch _ { panic("there's no such pair") }
   keep(changed)
 }
 
