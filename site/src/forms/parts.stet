@@ -15,18 +15,13 @@ pub view FormDialog(title: Str, children: view()) {
   </dialog.AlertDialog>
 }
 
-pub view FormFooter(
-  can_delete: Bool = false,
-  delete: Str = "Delete",
-  accept: Str = "Save",
-  on.delete,
-) {
+pub view FormFooter(can_delete: Bool = false, delete: Str = "Delete", on.delete) {
   if editor.objection is some(reason) { <p class="alert danger" role="alert">{reason}</p> }
   <footer>
     if can_delete {
       <button type="button" class="ghost danger delete" on.click={on.delete()}>{delete}</button>
     }
     <button type="button" on.click={editor.close()}>"Cancel"</button>
-    <button class="primary">{accept}</button>
+    <button class="primary">{editor.save_label}</button>
   </footer>
 }

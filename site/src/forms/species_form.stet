@@ -1,11 +1,10 @@
 // The form for the species' timings, which also starts a new season.
 import time { Date }
 import unicode
-import ../rules/records { next_season }
+import ../rules/season { Season }
 import ../rules/species { Species, presets }
 import ../state/editor
 import ../state/planner
-import ../state/selection
 import ./parts { EnteredDate, FormDialog, FormFooter }
 
 pub view SpeciesForm(is_new_season: Bool) {
@@ -19,14 +18,12 @@ pub view SpeciesForm(is_new_season: Bool) {
   fn save(timings: Species, last_day: EnteredDate?, keeps_pairs: Bool = false) {
     name = unicode.trim(timings.name)
     if name.is_empty() { return editor.object("Enter the species’ name.") }
-    editor.submit(season => {
-      if is_new_season { season = next_season(season, keeps_pairs) }
-      season.species = Species { ..timings, name }
-      season.laying_ends = if last_day is some(date) { date.day_number() } else { none }
-    })
-
-    // The form stays open if it has a question, and then the old season is still there.
-    if is_new_season and editor.current is none { selection.clear() }
+    named = Species { ..timings, name }
+    if is_new_season {
+      editor.submit_new_season(keeps_pairs, season => set_timings(edit season, named, last_day))
+    } else {
+      editor.submit(season => set_timings(edit season, named, last_day))
+    }
   }
 
   <FormDialog title={if is_new_season { "A new season" } else { "The species’ timings" }}>
@@ -44,9 +41,14 @@ pub view SpeciesForm(is_new_season: Bool) {
           "This replaces the season that’s open. To keep that one, download it first."
         </p>
       }
-      <FormFooter accept={if is_new_season { "Start the season" } else { "Save" }}/>
+      <FormFooter/>
     </form>
   </FormDialog>
+}
+
+fn set_timings(edit season: Season, species: Species, last_day: EnteredDate?) {
+  season.species = species
+  season.laying_ends = if last_day is some(date) { date.day_number() } else { none }
 }
 
 view TimingFields(current: Species) {

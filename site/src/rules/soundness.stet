@@ -44,14 +44,22 @@ pub fn verify(season: Season) {
   verify_distinct(place_names(season))
 }
 
+// A season that `verify` has passed. Only this file can make one.
+pub check Verified { pub season: read Season }
+
+pub fn verified(season: Season) -> Verified {
+  verify(season)
+  Verified { season }
+}
+
 // A form is held to one more rule than a season that's opened: it can't give a place the name of
 // the parents or the pens. A place that has such a name already may keep it.
-pub fn verify_change(before: Season, after: Season) {
-  verify(after)
+pub fn verify_change(before: Season, after: Season) -> Verified {
+  sound = verified(after)
   known = Set.of(place_names(before))
-  verify_distinct(
-    [parents_name, pens_name] + place_names(after).filter(name => not known.has(name))
-  )
+  new_names = place_names(after).filter(name => not known.has(name))
+  verify_distinct([parents_name, pens_name] + new_names)
+  sound
 }
 
 fn place_names(season: Season) -> List<Text> {

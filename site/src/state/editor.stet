@@ -1,10 +1,12 @@
-// Which form is open, and why it was last refused.
+// Which form is open, and what it has to say before it can be saved.
 import ../rules/dates { Dated, farthest_unasked, new_dates }
 import ../rules/egg { Egg }
+import ../rules/records { next_season }
 import ../rules/season { Season }
 import ../rules/soundness { Refusal, verify_change }
 import ../words
 import ./planner
+import ./selection
 
 // A form that has no id adds a new record.
 pub type Form =
@@ -18,7 +20,11 @@ pub type Form =
   | new_season
 
 pub var current: Form? = none
+
+// Why the form was last refused, or the question that it's asking.
 pub var objection: Text? = none
+
+pub live save_label: Str = if @current is some(:new_season) { "Start the season" } else { "Save" }
 
 // The season that the form's fields were filled in from.
 var opened_on = planner.saved
@@ -37,41 +43,52 @@ pub fn object(reason: Str) { @objection = reason }
 pub fn refuse(refusal: Refusal) { object(explain(refusal, planner.saved)) }
 
 // Makes a change and closes the form, or else leaves it open and says why.
-pub fn submit(change: fn(edit Season) fails Refusal) {
-  var season = copy planner.saved
+pub fn submit(change: fn(edit Season) fails Refusal) { _ = submit_from(planner.saved, change) }
+
+// The same, but the change is made to a season with no eggs and no dates, which replaces this one.
+pub fn submit_new_season(keeps_pairs: Bool, change: fn(edit Season) fails Refusal) {
+  if submit_from(next_season(planner.saved, keeps_pairs), change) { selection.clear() }
+}
+
+// Returns whether it saved.
+fn submit_from(start: Season, change: fn(edit Season) fails Refusal) -> Bool {
+  var season = copy start
   {
-    if @current is some(form) and is_outdated(form, @opened_on, season) { fail Refusal.gone }
+    if @current is some(form) and is_outdated(form, @opened_on, planner.saved) { fail Refusal.gone }
     change(edit season)
 
     // Any refusal comes before the question.
-    verify_change(planner.saved, season)
-    if asks_about_dates(season) { return }
-    planner.enter(season)
+    sound = verify_change(start, season)
+    entered = new_dates(start, season)
+    if is_in_doubt(entered) {
+      ask_about(entered, season)
+      return false
+    }
+
+    planner.enter(sound)
     close()
+    true
   } catch refusal {
     object(explain(refusal, season))
+    false
   }
 }
 
-// Asks whether the dates that are far from today are right, unless the form has just asked that.
-fn asks_about_dates(changed: Season) -> Bool {
-  // A new season's date has been typed afresh, even if the last season had it too.
-  is_new_season = @current is some(:new_season)
-  before = if is_new_season { Season { species: changed.species } } else { planner.saved }
-  entered = new_dates(before, changed)
-  far = entered.filter(date => date.is_far_from(planner.today))
-  if far.is_empty() or entered == @asked_about { return false }
+// One of these dates is far from today, and the form hasn't just asked about the same ones.
+fn is_in_doubt(entered: [Dated]) -> Bool {
+  entered != @asked_about and entered.any(date => date.is_far_from(planner.today))
+}
 
-  named = far.map(date => words.date_and_occasion(changed, date)).join(" and ")
+fn ask_about(entered: [Dated], season: Season) {
+  far = entered.filter(date => date.is_far_from(planner.today))
+  named = far.map(date => words.date_and_occasion(season, date)).join(" and ")
   verb = if far.size == 1 { "is" } else { "are" }
-  button = if is_new_season { "Start the season" } else { "Save" }
   object(
     "{named} {verb} more than {farthest_unasked} days from today. "
-      + "Is that right? If so, press {button} again."
+      + "Is that right? If so, press {@save_label} again."
   )
 
   @asked_about = entered
-  true
 }
 
 // Whether the form's own record has changed, so that saving it would undo another tab's work. An

@@ -13,7 +13,7 @@ import ../rules/problems { find_problems }
 import ../rules/proposal { Proposal }
 import ../rules/records { mark_egg, set_finished }
 import ../rules/season { DaysAhead, Mark, Season }
-import ../rules/soundness { read_season, verify }
+import ../rules/soundness { Verified, read_season }
 import ../rules/swaps { Swap, swapped }
 
 pub var today = local_day()
@@ -57,11 +57,8 @@ pub live can_redo = @history.can_redo()
 
 pub fn egg_by_id(id: EggId) -> Egg? { @eggs.first_where(it => it.id == id) }
 
-// Takes a season whose records have been changed, and fails if it's unsound.
-pub fn enter(changed: Season) {
-  verify(changed)
-  keep(changed)
-}
+// Takes a season whose records have been changed.
+pub fn enter(changed: Verified) { keep(changed.season) }
 
 pub fn move(egg: EggId, how: Move) { keep(moved(@saved, egg, how, @today)) }
 

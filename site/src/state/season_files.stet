@@ -6,7 +6,7 @@ import widgets/dialog
 import widgets/toasts
 import ../rules/example { example_season }
 import ../rules/season { Season }
-import ../rules/soundness { read_season }
+import ../rules/soundness { read_season, verified }
 import ./planner
 import ./selection
 
@@ -42,5 +42,5 @@ fn replace_with(season: Season) {
 
   if not is_agreed { return }
   selection.clear()
-  planner.enter(season) catch _ { panic("this season was already verified") }
+  planner.enter(verified(season)) catch _ { panic("this season was already verified") }
 }
