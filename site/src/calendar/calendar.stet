@@ -2,6 +2,7 @@
 import ../rules/calendar_eggs { all_eggs }
 import ../rules/days { Span }
 import ../rules/problems { busy_days }
+import ../state/drag
 import ../state/editor
 import ../state/planner
 import ./foster_lanes { FosterLanes }
@@ -21,10 +22,10 @@ pub view Calendar() {
 
   // A pointer that's let go in another window, or once the calendar has gone, is never reported.
   task cancel_drag_on_leaving {
-    on_exit(() => planner.cancel_drag())
+    on_exit(() => drag.cancel())
     loop {
       await Window.wait_for(["blur"])
-      planner.cancel_drag()
+      drag.cancel()
     }
   }
 

@@ -1,11 +1,21 @@
 // The grips between an egg's spells, each of which changes the day of that move.
 import ../rules/days { Span }
-import ../rules/egg { Egg, Spell }
+import ../rules/egg { Egg }
+import ../rules/journey { Place }
 import ../rules/moves { leeway }
+import ../state/drag
 import ../state/planner
 import ../state/selection
 import ../words
 import ./timeline { Stretch, time_under }
+
+// The move that takes an egg to `place` on `day`.
+data Cut { day: Int, place: Place }
+
+// Each spell begins at a cut, except the first, which begins with the laying.
+fn cuts_of(egg: Egg) -> List<Cut> {
+  egg.spells()[1..].map(spell => Cut { day: spell.span.first, place: spell.value })
+}
 
 // A grip is wider than a day, and may cover its neighbor. So a press on any of them is heard here,
 // in a box that's as wide as `days`, and goes to the cut that's nearest.
@@ -13,43 +23,36 @@ pub view CutHandles(egg: Egg, days: Span) {
   // The cut that's nearest to the pointer, or held by it. Its grip is on top, to get the focus.
   var nearest = 0
 
-  // How many days right of that cut it was taken.
-  var grab_offset = 0.0
+  live cuts = cuts_of(egg)
 
-  live spells = egg.spells()[1..]
-
-  fn aim(event: PointerEvent) {
-    time = time_under(event, days)
-    distances = @spells.map(spell => (F64(spell.span.first) - time).abs())
-    @nearest = distances.find(distances.min() else return) else return
+  fn nearest_to(time: F64) -> Int? {
+    distances = @cuts.map(cut => (F64(cut.day) - time).abs())
+    distances.find(try distances.min())
   }
 
   fn grab(event: PointerEvent) {
     if event.button != 0 { return }
-    if planner.drag is some(held) and held.pointer != event.id { return }
-    aim(event)
-    day = @spells[@nearest].span.first
-    @grab_offset = time_under(event, days) - F64(day)
-    planner.grab(event.id, egg.id, day, leeway(egg, day) else panic("a cut has no leeway"))
-  }
-
-  fn is_held_by(event: PointerEvent) -> Bool {
-    planner.drag is some(held) and held.pointer == event.id and held.egg == egg.id
+    time = time_under(event, days)
+    index = nearest_to(time) else return
+    if drag.grab(event.id, egg, @cuts[index].day, time) { @nearest = index }
   }
 
   fn follow(event: PointerEvent) {
-    if is_held_by(event) {
-      time = time_under(event, days) - @grab_offset
-      planner.drag_to(time.round().to_int_clamped(days.first, days.last))
-    } else if planner.drag is none {
-      aim(event)
+    time = time_under(event, days)
+    if drag.current is none {
+      @nearest = nearest_to(time) else return
+    } else {
+      drag.follow(event.id, egg.id, time)
     }
   }
 
-  fn release() {
-    drag = planner.drag else return
-    if drag.to == drag.from { selection.select(egg, drag.from) }
-    planner.drop()
+  fn drop(event: PointerEvent) {
+    held = drag.let_go(event.id, egg.id) else return
+    if held.to == held.from {
+      selection.select(egg, held.from)
+    } else {
+      planner.move(egg.id, :shift(held.from, held.to))
+    }
   }
 
   <div
@@ -57,38 +60,35 @@ pub view CutHandles(egg: Egg, days: Span) {
     role="presentation"
     on.pointerdown={grab(event)}
     on.pointermove={follow(event)}
-    on.pointerup={if is_held_by(event) { release() }}
-    on.pointercancel={if is_held_by(event) { planner.cancel_drag() }}
+    on.pointerup={drop(event)}
+    on.pointercancel={_ = drag.let_go(event.id, egg.id)}
     on.click={event.stop_propagation()}
   >
-    for i, spell in @spells key i {
-      <CutHandle egg={egg} spell={spell} is_nearest={i == @nearest}/>
+    for i, cut in @cuts key i {
+      <CutHandle egg={egg} cut={cut} is_nearest={i == @nearest}/>
     }
   </div>
 }
 
-// `spell` is the one that begins at this cut.
-view CutHandle(egg: Egg, spell: Spell, is_nearest: Bool) {
-  live day = spell.span.first
-
+view CutHandle(egg: Egg, cut: Cut, is_nearest: Bool) {
   fn nudge(event: KeyEvent, days: Int) {
     event.stop_propagation()
-    planner.move(egg.id, :shift(@day, @day + days))
+    planner.move(egg.id, :shift(cut.day, cut.day + days))
   }
 
-  allowed = leeway(egg, @day) else return
+  allowed = leeway(egg, cut.day) else return
 
   <Stretch
-    span={Span.on(@day)}
+    span={Span.on(cut.day)}
     class="cut"
     class.nearest={is_nearest}
     role="slider"
     tabindex="0"
-    aria-label="Day that {words.egg_name(planner.season, egg.id)} goes to {words.place_name(planner.season, spell.value)}"
+    aria-label="Day that {words.egg_name(planner.season, egg.id)} goes to {words.place_name(planner.season, cut.place)}"
     aria-valuemin={egg.age_on(allowed.first)}
     aria-valuemax={egg.age_on(allowed.last)}
-    aria-valuenow={egg.age_on(@day)}
-    aria-valuetext={words.date(@day)}
+    aria-valuenow={egg.age_on(cut.day)}
+    aria-valuetext={words.date(cut.day)}
     on.keydown.left.prevent={nudge(event, -1)}
     on.keydown.right.prevent={nudge(event, 1)}
   />

@@ -3,6 +3,7 @@ import icons { Icon }
 import ../rules/days { Span }
 import ../rules/egg { Egg, Spell }
 import ../rules/occupancy { time_in_pens }
+import ../state/drag
 import ../state/planner
 import ../state/selection
 import ../words
@@ -16,8 +17,8 @@ pub view EggLane(egg: Egg, days: Span, children: view()) {
   live troubles = planner.problems.flat_map(problem => problem.eggs.filter(it => it.id == egg.id))
 
   fn follow(event: PointerEvent) {
-    if planner.drag?.egg == egg.id {
-      selection.point_at(planner.drag?.to)
+    if drag.current is some(held) and held.egg == egg.id {
+      selection.point_at(held.to)
     } else {
       day = day_under(event, days)
       selection.point_at(if egg.life().has(day) { day } else { none })

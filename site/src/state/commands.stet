@@ -1,5 +1,6 @@
 // The keyboard's shortcuts.
 import widgets/shortcuts { Command }
+import ./drag
 import ./planner
 import ./selection
 
@@ -23,6 +24,6 @@ pub fn run(shortcut: Shortcut) {
     :redo => planner.redo_change()
     :earlier => selection.step(-1)
     :later => selection.step(1)
-    :let_go => if planner.drag is none { selection.clear() } else { planner.cancel_drag() }
+    :let_go => if drag.current is none { selection.clear() } else { drag.cancel() }
   }
 }

@@ -4,7 +4,6 @@ import locale
 import storage
 import extra/undo { History }
 import ../rules/calendar_eggs { all_eggs }
-import ../rules/days { Span }
 import ../rules/egg { Egg, EggId }
 import ../rules/example { example_season }
 import ../rules/journey { Place }
@@ -15,6 +14,7 @@ import ../rules/records { mark_egg, set_finished }
 import ../rules/season { DaysAhead, Mark, Season }
 import ../rules/soundness { Verified, read_season }
 import ../rules/swaps { Swap, swapped }
+import ./drag
 
 pub var today = local_day()
 
@@ -40,12 +40,8 @@ pub live is_unreadable = @store.is_unreadable
 
 var history = History<Season>.new(max_steps: 200)
 
-// A cut that's being dragged from one day to another. It follows just the pointer that took it,
-// and is only saved when it's dropped.
-pub data Drag { pointer: Int, egg: EggId, from: Int, to: Int, allowed: Span }
-pub var drag: Drag? = none
-
-pub live season = match @drag {
+// What the page shows, which includes a drag that's under way.
+pub live season = match drag.current {
   some(held) => moved(@saved, held.egg, :shift(held.from, held.to), @today)
   none => @saved
 }
@@ -84,20 +80,6 @@ pub fn set_days_ahead(days_ahead: DaysAhead) { keep(Season { ..@saved, days_ahea
 
 pub fn accept(proposal: Proposal) { keep(proposal.accepted) }
 
-pub fn grab(pointer: Int, egg: EggId, day: Int, allowed: Span) {
-  @drag = Drag { pointer, egg, from: day, to: day, allowed }
-}
-
-pub fn drag_to(day: Int) {
-  held = @drag else return
-  to = held.allowed.nearest(day)
-  if to != held.to { @drag = Drag { ..held, to } }
-}
-
-pub fn drop() { keep(@season) }
-
-pub fn cancel_drag() { @drag = none }
-
 pub fn undo_change() {
   var earlier = copy @saved
   if @history.undo(edit earlier) { save(earlier) }
@@ -110,20 +92,20 @@ pub fn redo_change() {
 
 // Makes a change as one step that can be undone.
 fn keep(changed: Season) {
-  if changed == @saved { return cancel_drag() }
+  if changed == @saved { return drag.cancel() }
   @history.record(@saved)
   save(changed)
 }
 
 fn save(changed: Season) {
   @store.set(changed)
-  cancel_drag()
+  drag.cancel()
 }
 
 // Undoing past another tab's change would erase it.
 fn forget_own_changes() {
   @history.clear()
-  cancel_drag()
+  drag.cancel()
 }
 
 // The page may be left open in a hatchery for weeks.
