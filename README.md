@@ -1,196 +1,205 @@
 # Eggs and Foster Nests
 
-A breeding season calendar for a rare bird's recovery program. It matches eggs with incubators and foster parents, projects the clutch that follows each removal, and shows when the incubators and rearing pens will overflow.
+This page is a breeding season calendar for a rare bird's recovery program. A keeper takes eggs from their parents so that they'll lay again, and each egg then needs an incubator, or a foster pair that will be ready when it hatches. The page shows which fosters suit each egg, when each pair should lay again, and when the incubators and rearing pens will overflow.
 
-It runs in the browser with no server, and saves there. It's written in Stet, whose pages are experimental, and has been tried only in Chromium.
+It runs in the browser with no server, and saves there.
 
-    stet run --watch    # serves it at http://127.0.0.1:8080
-    stet test           # needs Node 22.15 or later, and Chromium
-    stet prove
-    stet release        # writes the site to site/dist
+## Starting it
 
-## Using it
+The page is written in Stet, and needs Node 22.15 or later to build. Run this in the project's folder, and open http://127.0.0.1:8080.
 
-The first visit shows a made-up season with two problems to solve. **Season** starts your own or downloads it, and **Open** reads a download back.
+    stet run --watch
 
-1. Set the species' **Timings**. The five presets are rough figures, so check them against your own.
-2. **Add** the breeding pairs, incubators and foster pairs, and each clutch as it's laid. Click a name in the calendar to change it. No two places can share a name, and an incubator or a foster pair can't be named "Parents" or "Rearing pens", though one that already is may stay so.
-3. **Click an egg's bar** on the day of a move, and choose where it goes. The fosters that suit it light up, and the others say why they don't. A full nest may offer a swap.
-4. **Drag a cut** to change its day, or focus it and use the arrows. A drag takes the cut that's nearest to where it begins, and follows that finger alone. The projected clutches and the counts follow as you drag.
-5. Enter each hatch or failure. **Hatching** lists the fosters that will be ready for each egg, or matches them all at once, and **Diary** prints the work day by day.
+`stet release` writes the site to site/dist, for any host of plain files.
 
-Under **Its spells**, a list changes the place of that spell alone. A place that's stepped to with the keys is saved on Enter, or when the list is left. Until then, Escape or the undo key takes the step back.
+## Reading the calendar
 
-The calendar's tips need the pointer. Only they show how many are in a foster nest, the exact dates of a count, and a chick's dates in the pens. An overflow is also listed in words.
+Days run from left to right, and each egg has a **bar** from its laying to its hatching. "Willow 1b" is the second egg of the pair Willow's first clutch.
 
-The last 200 changes can be undone, until the page is reloaded, or another tab changes the season. A form that's left open can't be saved once another tab has changed what it shows, except for a new season's, which starts with the timings that are in it.
+- A **place** is the parents' nest, an incubator or a foster pair's nest.
+- A **spell** is an egg's stay in one place, and is one colored piece of its bar.
+- A **cut** is the grip between two spells, where the egg moves.
+- An egg's **plan** is all of its moves, past and future.
+- Its **due dates** run from the species' shortest incubation to its longest.
+- Its **window** is the days on which it may still hatch, and is drawn striped.
+- A **projected** egg is expected but hasn't been laid, and is drawn dashed. If its clutch has been begun, it's also called **awaited**.
+- A foster pair's **readiness** is the days of its sitting on which it will accept a chick.
 
-## Swaps
+## Solving the example's two problems
 
-Where a pair is ready for the selected egg but full, the panel suggests a swap with each egg that's in their nest on the selected day. Swaps follow the pairs that suit, in the calendar's order of pairs and then of eggs. Hatching and Match fosters suggest none.
+The first visit shows a made-up season that's set around today, so these steps work on any date. To get that season back, choose **Season**, and then **Open the example**.
 
-- **What it does.** The selected egg goes to that pair from that day until it hatches. The other egg goes to the place that the selected one had on that day, for the rest of its spell in the nest, and its later moves stay. These are an ordinary fostering and an ordinary cut, and one undo takes both back. As with any such move, dropping a return to the parents can shift a projected clutch, and a cut in the last spell replaces a plan that's out of sight past the bar's end.
-- **What it leaves.** Neither egg's place changes before that day, and no other egg's plan changes. Marks don't stop a swap, and stay with their eggs.
-- **When there's none.** The selected egg is late, or is under its parents on that day, or either egg has an outcome.
-- **A swap suggests no pair that doesn't suit.** The brief's rule on readiness and room holds for both eggs, as they'd be after the swap. So there's none if the nest would still be full on some day, as when the other egg may have hatched there already, or comes back, or a third is to come. And if the other egg would go to fosters, they have to be sitting, be ready for its whole window and have room, even if it would leave them before it hatches.
-- **The keeper decides the rest.** A late egg can be carried away to an incubator. A swap may overflow an incubator or the pens, which is then listed as a problem. The full pair is still among those that don't suit, to be chosen without a swap.
+**Needs attention**, beside the calendar, lists two problems. Incubator A may hold 4 eggs from tomorrow, and the rearing pens may later hold 4 chicks. Each has room for 3.
 
-## Matching fosters
+1. Under the incubator's problem, press **Willow 1a**. That selects the egg on the first day of the overflow, and its panel suggests Sedge and Tule.
+2. Press **Sedge**. The egg now goes to them tomorrow, three days sooner than was planned.
+3. Close the panel with its **×**. Only the pens' problem is left.
+4. Under that problem, press **Sorrel 1b**. The panel suggests Tule and Bulrush.
+5. Press **Bulrush**, who will rear the chick themselves, and close the panel.
 
-**Match fosters**, on Hatching, proposes a whole plan. It follows any change to the season or the date, and nothing moves until it's accepted. Accepting makes ordinary moves, and one undo takes them all back.
+The page now says "Nothing overflows, and every foster pair in the plan will be ready."
 
-- **Which eggs.** An egg takes part if it has no outcome, isn't late, and is planned to be in an incubator on every day of its hatching window. A projected egg does too, unless its expected day has passed. Every other egg keeps its plan, and its room in any nest.
-- **Marks.** In Hatching, an egg with no outcome can be marked *foster first* or *hand-rear*. A hand-rear egg takes no part, but can still be fostered by hand. A mark stays with its egg as the plan does, so it comes back with a hidden egg or when an outcome is taken back, and goes when the egg is deleted.
-- **Who gets a nest.** A pair can take an egg if it would be suggested for a move on the day that the window opens, with the other proposed eggs counted too. The eggs are ranked: foster first, then laid before projected, then by first due date, then in the calendar's order. Going down the ranks, an egg is chosen if it and those chosen so far can all have nests, however they're shuffled.
-- **Which nest.** Going down again, each chosen egg gets the pair whose sitting ends soonest, of those that still leave nests for the rest. Ties go by the calendar's order.
-- **Which day.** The keeper sets how many days before its window an egg should move, from 0 to 30. That's saved with the season, is 3 in a new one, and never changes who goes where. Moves are planned earliest window first, with ties in the calendar's order, each on the first day from then on which its pair would be suggested. It's never before today or the egg's laying, nor on or before the last day that its bar has under parents or fosters.
-- **What it shows.** Each move, each egg that's left over with the pairs that are ready for it but full, and the most chicks in the pens from today on, before and after. With no move to propose, it says why.
+## Keeping your own season
 
-## Eggs that never come
+1. Choose **Season**, and then **Start a new season**, and enter the species' timings. The five presets are rough figures, so check them against your own. **Timings** changes them later.
+2. **Add** the breeding pairs, incubators and foster pairs, and each clutch as it's laid. Click a name in the calendar to change it.
+3. Click an egg's bar on the day of a move, and choose where it goes. The fosters that suit it light up, and the others say why they don't.
+4. Drag a cut to change its day, or focus it and use the arrow keys.
+5. Enter each hatch or failure from the egg's panel.
 
-- While a later clutch is entered, an earlier clutch's awaited eggs are off the calendar, and count for nothing. Deleting the later clutch brings them back, with their plans.
-- From the day after its expected day, a projected egg is listed under Needs attention. If an entered clutch awaits it, that also says that the clutch can be made smaller. The egg keeps its dates and still counts, and is never overdue. Once its due dates are over too, Hatching says "Not laid" in place of its fosters.
-- A pair can be marked as **finished laying**, from its name in the calendar or from one of its projected eggs. It then has no projected or awaited eggs, and its laid eggs are unchanged. Taking the mark off, from its name, brings the others back with their plans.
-- Hidden eggs don't stop a place from being deleted. They come back without their moves to it.
-- Entering another laid egg, in any of the pair's clutches, clears the mark, and so does a new season. Correcting a date doesn't.
+**Hatching** lists the fosters that suit each egg, and can match them all at once. **Diary** prints the work day by day. **Season** also downloads the season, and **Open** reads a download back.
 
-## Due and late eggs
+## The rules
 
-A laid egg with no hatch or failure entered is taken to be unhatched, so its hatching window leaves out the days before today. Removal, the pens, the nests, the warnings, the suggestions and the stripes all go by that window. Its due dates don't change, and a projected egg's window is all of its due dates.
+SPEC.md is the owner's brief, and gives three rules. Every egg has exactly one place on every day until it hatches. Moving an egg never changes its age. A foster pair is suggested only if it's ready and has room. The rest fill in what the brief left open, so a keeper should check them.
 
-Once its first due date has passed, the diary also lists it under today: that it may hatch and by when, or that it's overdue.
+### Moves
 
-An egg is late when its laying is entered, no hatch or failure is, and its due dates ended before today. It keeps those due dates, and is listed as overdue. A projected egg is never late.
+- An egg is 0 days old on the day it's laid, and spends the day of a move in its new place.
+- A plan goes by age. So a projected egg's moves shift with its expected day, and keep their ages when its laying is first entered.
+- **Move it** changes the rest of one spell, and keeps the later moves. **Foster it** replaces them, and lasts until the egg hatches. **Remove the clutch** takes each of its eggs from the parents from that day on.
+- Shortening the timings can leave moves out of sight, past the end of a bar. Fostering the egg or moving it in its last spell replaces them. Removing the clutch replaces only those to the parents, and other moves leave them alone.
+- A drag takes the cut that's nearest to where it begins, and follows that pointer alone. The projected clutches and the counts follow it, and Escape cancels it.
+- Under **Its spells**, a list changes the place of that spell alone. A place that's stepped to with the keys is saved on Enter, or when the list is left. Until then, Escape or the undo key takes the step back.
+- The keeper decides. An unsuitable foster pair or a full incubator can still be chosen, and is then listed as a problem.
 
-- Its bar runs through today, and grows as the date changes. **It stops at 150 days old.**
-- On those days it's in its last planned place, counts there, and can be moved as on any other day. If a move was planned for an age past its due dates, as can happen when the timings are shortened, it's made when the bar reaches that age.
-- Its hatching window is its bar's last day alone. It holds no room in an incubator for tomorrow, so an overflow with it shows only on the day.
-- No foster pair is suggested for it, but one can be chosen by hand.
+### Laying again
 
-## Hatches and failures
+- A clutch is removed from the day that its parents' nest stays empty, whether its eggs were moved or failed. That's never before its last egg is laid. The next clutch is projected from that day, and is a full one.
+- Nothing is projected if an egg may hatch under the parents. That goes for a laid egg of an earlier clutch too, unless its bar ended before this clutch began. Nor is a clutch projected past the species' most clutches, or after "No clutch begins after".
+- Projected eggs can be planned for, and count everywhere. Awaited ones follow their clutch's newest egg.
+- From the day after its expected day, a projected egg is listed under Needs attention, but keeps its dates and still counts. If it's awaited, the page adds that its clutch can be made smaller. Once its due dates are over, Hatching says "Not laid" in place of its fosters.
+- A pair can be set as **finished laying**, from its name or from one of its projected eggs. That's taken back from its name, by entering another laid egg in any of its clutches, or by a new season, but not by correcting a date.
+- A finished pair's projected eggs are **hidden**, and so are a clutch's awaited eggs while a later clutch is entered. A hidden egg counts for nothing, and comes back with its plan when the cause is taken back.
 
-- The outcome form refuses a hatch or failure after today, and a hatch at less than half the shortest incubation. Only that form checks: a season that already holds one still opens, and correcting a laying date or the timings can still leave a hatch that early.
-- An egg's laying date can't be blanked, nor its clutch made too small for it, while it has a hatch or failure. **It's still an egg**, in the outcome form, takes that back. Deleting a whole clutch or pair does drop its outcomes.
-- A laying may be entered for a future day, as that's how a season is planned ahead.
+### Due and late eggs
 
-## Mistyped years
+- A laid egg with no hatch or failure entered is taken to be unhatched, so its window is its due dates from today on. A projected egg's window is all of its due dates. Every count, warning and suggestion goes by the window.
+- Once a laid egg's first due date has passed, the diary also lists it under today, until its outcome is entered.
+- A laid egg is **late** when its due dates ended before today, and it has no outcome. It keeps those dates, and is listed as overdue. A projected egg is never late.
+- A late egg's bar runs through today, and stops at 150 days old. Its window is the bar's last day alone.
+- On those days it stays in its last planned place, counts there, and can be moved. A move that was out of sight is made when the bar reaches that age.
 
-- If a laying date, a sitting date or "No clutch begins after" is entered or changed to **more than 180 days from today**, the first Save stores nothing. It shows that date with its year, and asks if it's right. A second Save with the same dates stores it. A date that's left as it was isn't asked about, nor is one in a file that's opened.
-- Any refusal comes before that question. A season's laying and sitting dates have to be within a year of each other, and that refusal names the earliest and the latest, with their years and whose they are.
+### Room
 
-## Correcting a laying date
+- Counts allow for the worst. An egg keeps its place to the end of its window, and its chick is counted from the start of it.
+- Only a chick from an incubator needs a pen. A chick in a foster nest stays there and counts, but the fosters' own eggs don't.
+- A nest overflows only while its fosters sit.
+- Needs attention lists each overflow, each egg in a nest where nobody is sitting, and each that may hatch before its fosters are ready.
+
+### Which fosters suit
+
+A pair **suits** an egg, and is suggested, when all of these hold:
+
+- The egg isn't late.
+- The pair has begun to sit by the day of the move, and is ready on every day of the egg's window.
+- Its nest has room on every day from the move to the end of its sitting, with every other egg and chick as they'd be after the move.
+
+Each foster entry stands for one sitting. An egg that has hatched or failed gets no suggestions, and can be moved to any place.
+
+### Swaps
+
+Where a pair is ready for the selected egg but full, the panel suggests a **swap** with each egg that's in their nest on the selected day. Swaps are listed after the pairs that suit, in the calendar's order of pairs and then of eggs. Hatching suggests none.
+
+- The selected egg is fostered by that pair from that day. The other egg takes the selected one's place for the rest of its spell, and its later moves stay. These are two ordinary moves, and one undo takes both back.
+- There's no swap if the selected egg is under its parents on that day, or if either egg has an outcome.
+- The pair has to suit the selected egg once the swap is made. So there's none if the other egg may have hatched there already, or comes back, or if a third egg is to come and fill the nest.
+- If the other egg would go to fosters, they have to suit it too, even if it would leave them before it hatches. A late egg can be carried away to an incubator.
+- A swap may overflow an incubator or the pens, which is then listed as a problem.
+
+### Match fosters
+
+**Match fosters**, on Hatching, proposes a whole plan, which follows any change to the season or the date. Nothing moves until it's accepted. Accepting makes ordinary moves, and one undo takes them all back.
+
+- An egg takes part if it has no outcome, isn't late, and is planned to be in an incubator for its whole window. A projected egg does too, until its expected day has passed. Every other egg keeps its plan, and its room in any nest.
+- An egg with no outcome can be given a **mark** in Hatching, either *foster first* or *hand-rear*. A hand-rear egg takes no part, but can still be fostered by hand or swapped. A mark stays with its egg until the egg is deleted.
+- A pair can take an egg if it suits it from the day that the window opens, with the other proposed eggs counted too.
+- Foster-first eggs rank highest, then laid before projected, then by first due date, and then by the calendar's order. Going down the ranks, an egg is chosen if it and those chosen so far can all have nests, however they're shuffled.
+- Going down again, each chosen egg gets the pair whose sitting ends soonest, of those that still leave nests for the rest. Ties go by the calendar's order.
+- The keeper sets how many days before its window an egg should move, from 0 to 30. That's saved with the season, is 3 in a new one, and never changes who goes where.
+- Moves are planned earliest window first, with ties in the calendar's order. Each is on the first day, from the one that was asked for, on which its pair suits the egg. It's never before today or the egg's laying, nor on or before the last day that its bar has under parents or fosters.
+- The proposal shows each move, each left-over egg with the pairs that are ready but full, and the most chicks in the pens from today on, before and after. With no move to propose, it says why.
+
+### Layings, hatches and failures
+
+- A pair's eggs are entered in the order that they were laid. A laying may be entered for a future day, to plan ahead.
+- A hatch or failure can't be entered for a day after today, or at over 150 days old. Nor can a hatch at less than half the shortest incubation.
+- While an egg has a hatch or failure, its laying date can't be blanked, nor its clutch made too small for it. **It's still an egg**, in the outcome's form, takes the outcome back.
+- Deleting a pair or its latest clutch drops those eggs with their outcomes, plans and marks, and the plans and marks of the clutches that were projected from them.
+- A place can be deleted only when no egg's bar has a day there. If a hidden egg or a move that's out of sight was to go there, that egg stays where it was instead.
+
+### Correcting a laying date
 
 - A move that's dated today or earlier keeps its date. If the laying now falls on or after it, the egg starts in the place of the last such move. If the laying is made earlier, the days that it adds up to today are spent under the parents.
 - A later move shifts with the laying, but never to before tomorrow. If two then fall on one day, the later one stands.
-- A hatch or failure stays on its day. If a season holds a hatch that's after today, the moves up to that day keep their dates too, so that the chick stays where it hatched.
-- A projected egg's moves go by age, also when its laying is first entered, and when a correction shifts its expected day.
+- A hatch or failure stays on its day, so the correction is refused if that would be before the laying, or over 150 days after it. If an old season holds a hatch that's after today, the moves up to that day keep their dates too.
 
-## How the brief was read
+### Names, dates and saving
 
-These are choices that the brief left open, and a keeper should check them.
+- No two places can share a name, whatever its case, and nor can two breeding pairs. A place can't be named "Parents" or "Rearing pens", though one that already is may stay so.
+- A season's laying and sitting dates have to be within a year of each other. That refusal names the earliest and the latest.
+- If a laying date, a sitting date or "No clutch begins after" is entered or changed to more than 180 days from today, the first Save stores nothing, and asks if the date is right. A second Save with the same dates stores it. Any refusal comes before that question. A date that's left as it was, or is in an opened file, isn't asked about.
+- A form that's left open can't be saved once another tab has changed what it shows.
+- The last 200 changes can be undone, until the page is reloaded or another tab changes the season.
 
-- **Age.** An egg is 0 days old on the day it's laid. It spends the day of a move in its new place. Moves are planned by age, so they shift with a projected laying date. A corrected one shifts only those that are still to come.
-- **Removal.** A clutch is removed from the day that its parents' nest stays empty, whether its eggs were moved or failed. If one may hatch there, nothing is projected. That goes for a laid egg of an earlier clutch too, unless its bar ended before this clutch began. Projected eggs can be planned for, and count everywhere.
-- **Readiness** is a range of days of a foster pair's own sitting. Each entry is one sitting.
-- **Room** in a nest means room on every day from the move to the end of that sitting. A chick stays, and counts. The fosters' own eggs don't. A nest overflows only while its fosters sit.
-- **Counts allow for the worst.** An egg keeps its place to the end of its window, and its chick is counted from the start of it. Only a chick from an incubator needs a pen.
-- **The keeper decides.** An unsuitable foster or a full incubator can still be chosen, and is listed as a problem.
+## What's proved, and what's only tested
 
-## The rules, and what's proved
+The proofs cover the rules, and not the page. That the page gives the rules the right season, egg and day, and draws their answers, is only tested. A rule could also stop with an error and give no answer. That's ruled out only for working out a pair's clutches.
 
-Here a *spell* is an egg's stay in one place, a *cut* is the move that begins one, and an egg's *window* is the days on which it may hatch. The files that are named are in site/src/rules.
+**Every egg has exactly one place.** It's proved that each egg is in its planned place on every day of its bar, that the bar and the window end where the rules say, and that its spells cover the bar with no gap or overlap. The counts are made from a list that has each laid and projected egg once. Moving an egg to one of the season's places never leaves it in a place that doesn't exist, and that's checked whenever a season is opened or a form is saved.
 
-Three limits apply to all that follows:
+**Moving an egg never changes its age.** It's proved that the egg keeps its laying and due dates, and that no other egg changes, except in its pair's later projected clutches. Each kind of move changes just the days that it covers, in sight or out of it. If nothing was planned past the end of a bar, a move adds nothing there.
 
-- **The proofs cover the rules, and not the page.** That the page gives the rules the right season, egg and day, and draws their answers, is only tested.
-- **A rule could stop with an error, and give no answer.** That's ruled out only for working out a pair's clutches, which is also proved to finish.
-- **A plan goes by an egg's age, and not by dates.** When a laying date shifts, a projected egg's moves shift too, as do a laid egg's moves after today, and they can crowd another nest or incubator. That's then listed as a problem. Any change to an egg's days under its parents can shift their projected clutches in this way, even if it comes from a suggestion or a swap.
+**Only fosters that suit are suggested.** It's proved that a pair is suggested exactly when it suits the egg. Once a suggestion is followed, that nest stays within its room, and the pair is sitting and ready whenever the egg may hatch. The reason that's given against a pair is proved true, but which of several is given is only tested.
 
-**Every egg has exactly one place on every day until it hatches.** It's proved that (projection.stet, egg.stet, moves.stet, records.stet):
+**A swap overfills no nest that it puts an egg in.** That's proved, and so is that a swap is suggested exactly when the rules allow it. It makes its two moves, keeps both eggs' dates and earlier places, and changes no other plan, mark or record. The order of the swaps, and that each is listed once, are only tested.
 
-- A laid egg is in its planned place on each day until its hatch or failure. If neither is entered, it's there through its due dates, and then through today, up to 150 days old. A projected egg is in its planned place through its due dates.
-- A laid egg with no outcome may hatch only on its due dates from today on or, once it's late, on its bar's last day. So it's never taken to have hatched before today, unless its bar has stopped at 150 days.
-- An egg's spells cover its bar with no gap or overlap, and end only where it moves or its bar ends.
-- The counts are made from a list that has each laid and projected egg once, and no other.
-- Moving an egg to one of the season's places never leaves it in a place that doesn't exist.
-- A place can be deleted exactly when no egg's bar has a day there. If a plan that's out of sight would send an egg there, the egg stays where it was instead.
+**Accepting Match fosters causes no new problem.** It's proved that accepting makes the listed moves and no others, and changes no egg's dates or past. It causes no cold nest or early hatch, and no new or worse overflow. Only an egg that takes part is moved, from an incubator to a pair that's sitting and will be ready. That's by the day its window opens, and never before today or earlier than the keeper asked. The left-over eggs, the pairs that are ready for each, and the figure for the pens are proved right.
 
-That each place exists is also checked whenever a season is opened or a form is saved.
+The search for the pairs isn't proved, so two rules are **checked on every call**: that no other matching would foster more eggs, and that each nest has room. The checks are proved, and if one failed, the page would stop with an error and propose nothing. That they pass is only tested. So are the ranks, which egg gets which pair, that each move is on its first possible day, and that a left-over egg's pairs are full.
 
-**Moving an egg never changes its age.** It's proved that (moves.stet):
+**Removing a clutch projects the next.** It's proved that a clutch that's taken before it can hatch counts as removed. Whether and when the pair lays again follows the rules, and so do the dates of its projected eggs. No clutch is projected to begin while the pair has an egg to sit on, and hidden eggs aren't on the calendar. A pair's being finished changes no laid egg or plan, and another laid egg or a new season ends it.
 
-- The egg keeps its laying and due dates, even if it's projected or late. No other egg changes, except those in its pair's later projected clutches.
-- Cutting a spell, fostering, dragging a cut and removing a clutch each put the egg where it was sent, on just the days that they cover. The rest of its bar stays as it was.
-- If nothing was planned past the end of its bar, a move adds nothing there. So if the egg turns out late, it stays where it is.
-- Shortening the timings can leave a plan out of sight past the end of a bar. Fostering the egg, or cutting its last spell, replaces that plan. Removing the clutch replaces only its days under the parents, and other moves leave it alone.
+**Every problem is listed.** It's proved that each day's counts are right, and that each overflow, cold nest, early hatch, overdue egg and missed laying is listed on just its days. Each overflow's peak is right. The order of the problems, that days in a row make one problem, and which eggs an overflow names are only tested.
 
-**A foster pair is suggested only if its readiness covers the whole hatching window and its nest has room.** It's proved that (suitability.stet):
+**Records change only as they're asked to.** It's proved that entering a clutch or an outcome changes no other clutch's entries, and that marking an egg changes nothing else. A correction follows its rules, so it never loses or moves an outcome, nor changes where a laid egg hatched, or where it was on a past day that's still on its bar. An outcome at up to 150 days old is accepted, and a place is deleted, exactly when the rules allow. Deleting a clutch or a pair drops just what the rules say. That a good clutch can be entered or deleted, and the reason that a refusal gives, are only tested.
 
-- A pair is suggested exactly when the egg isn't late, and the pair has begun to sit by the move, is ready on every day of the window, and has room. Room allows for every other egg and chick, as they'd be after the move.
-- Once a suggestion is followed, that nest is within its room from the move to the end of the sitting. The egg stays under a pair that's sitting, and that's ready on any day that it may hatch.
-- The reason that's given against a pair is true. Which of several reasons is given isn't proved.
+**The diary has every move.** It's also proved to be in order, to say nothing untrue, and to have each due or late egg under today. That it has each laying and hatch is only tested.
 
-**A swap changes just two eggs' plans, and overfills no nest that it puts an egg in.** It's proved that (swaps.stet):
+Everything else is only tested: the forms, the checks on names and dates, drags, keys, the rest of starting a new season, two tabs, undo, saving, and all that's drawn. Swaps, Match fosters and corrections are also compared with slow models on made-up seasons. After every event in a page test, the season has to be one that would open again.
 
-- Both eggs keep their laying and due dates, even if they're projected, and their places before the swap's day.
-- The selected egg is then under the pair to the end of its bar. The other is in its new place for the rest of that spell, and the later days of its bar are as they were.
-- No other egg's plan changes, nor does any mark or record.
-- A swap is suggested exactly when the rules under Swaps allow it. So a pair that gets an egg has begun to sit, and is ready for that egg's whole window. Its nest is within its room from that day to the end of the sitting.
+## Limits
 
-The order of the swaps, that each is listed once, and that one undo takes a swap back are only tested. The tests compare made-up seasons with a slow model. With every nest full, finding 120 swaps among 200 eggs took 0.03 seconds, and 500 among 1,000 eggs took 0.5, as timed by hand.
+These can surprise a keeper who's planning:
 
-**Accepting Match fosters causes no new problem.** It's proved that (matching.stet, proposal.stet):
+- Any change to an egg's days under its parents can shift their projected clutches, even if it comes from a suggestion or a swap. Moves that shift with them, or with a corrected laying, can crowd another nest or incubator, and that's listed only afterwards.
+- A swap's button doesn't warn of a full incubator, as an ordinary move's does. Like any move in a last spell, a swap can replace a move that's out of sight.
+- A late egg holds no room in an incubator for tomorrow, so an overflow with it shows only on the day.
+- Only the outcome's form refuses an impossible hatch. A season that holds one still opens, and correcting a laying date or the timings can leave a hatch that's too early.
+- Deleting a place doesn't warn that it changes hidden eggs' plans. A hidden egg's old plan also applies when that egg is entered as laid, even to days that have passed.
+- "No clutch begins after" isn't held to the limit of a year, so a wrong year that's confirmed can remove every projected clutch.
 
-- Accepting causes no overflow, cold nest or early hatch, and makes no overflow worse.
-- It leaves the same eggs on the calendar, projected ones included, with the same laying and due dates, and the same places before today.
-- It makes the listed moves, and changes nothing else.
-- Only an egg that takes part is moved, and it gives up only days in incubators. It goes to a pair that's sitting, and is ready for its whole window.
-- Each move is made by the day that the window opens, and never before today or earlier than the keeper asked.
-- The eggs that are left over are just those that take part and have no move. The pairs that are named for each are just those that are ready for it.
-- The figure for the most chicks in the pens is right.
+These are limits of the page itself:
 
-The search that chooses the pairs (sharing.stet) isn't proved, so two rules are **checked on every call**: that no other matching would foster more eggs, and that each nest has room. The checks themselves are proved. If one failed, the page would stop with an error, and propose nothing.
+- A one-day spell between two cuts may have no tip that the pointer can reach.
+- The calendar's tips need the pointer. Only they show how many are in a foster nest, the exact dates of a count, and a chick's dates in the pens.
+- A new season's form that's left open ignores another tab's timings.
+- Names that differ only by a doubled space inside them count as different, though they look alike.
+- Stet's pages are experimental, and this one has been tried only in Chromium, with touch emulated.
+- Very large seasons are slow. Among 1,000 eggs, finding 500 swaps took half a second, and a proposal for 250 pairs took 1.7 seconds, as timed by hand.
 
-That the checks pass is only tested. So are the ranks, which egg gets which pair, that each move is on the first day that it could be, and that a left-over egg's pairs are full. The tests compare made-up seasons with a slow model that tries every suggestion. A proposal for 200 eggs and 60 pairs took 0.2 seconds to appear, and one for 1,000 eggs and 250 pairs took 1.7, as timed by hand.
+## For the next programmer
 
-**Removing a clutch projects the next.** It's proved that (clutch.stet, projection.stet, moves.stet, records.stet):
+`stet test` runs the tests, and needs Chromium. `stet prove` proves the claims.
 
-- Removing a clutch takes each of its eggs from the parents from that day on. If none could have hatched before that day, the clutch counts as removed once any older egg has left the nest too.
-- Whether and when the pair lays again follows the timings, and Removal under How the brief was read. It never lays again while an egg of the clutch is still to be laid, or an egg of any of its clutches is still to be under it.
-- Each projected clutch is a full one, with its eggs spaced and due by the timings. Clutches are projected until the pair doesn't lay again. The latest entered clutch's awaited eggs follow its newest egg.
-- A pair that's finished laying has no projected egg. Nor does a clutch that's followed by an entered one.
-- Marking a pair as finished changes no laid egg, plan or other pair. Entering a clutch clears that mark exactly when it adds a laid egg, and no pair is finished in a new season.
+The rules and their claims are in site/src/rules, the page's state is in site/src/state, and the other folders there draw it. Each file's first line says what it's for. In rules, begin with season.stet for what's saved, projection.stet for a pair's clutches, and suitability.stet for the brief's rule on fosters.
 
-**Every overflow and other problem is listed.** It's proved that (occupancy.stet, problems.stet):
+The page tests share driver.tests, and the rules' tests share rules/fixtures.tests. A spec function or a slow model may look like a copy of the code that it checks. Keep them apart, since a slip would otherwise change both.
 
-- An egg counts where it lies, and a chick in its foster nest or the pens. Each day's count is right.
-- A day is listed as an overflow exactly when an incubator or the pens are over their room, or a nest is while its pair sits. Each overflow's peak is right.
-- Each cold nest, early hatch, overdue egg and missed laying is listed, on just its days. Only a laid egg is listed as overdue.
+The page uses Stet's starter look, icons, dialog, menus, tabs, toasts, tooltips, shortcuts, uploads' file button, extra/data_table and extra/undo. These parts were left:
 
-The order of the problems, that days in a row make one problem, and which eggs an overflow names are only tested.
-
-**Entering, correcting and deleting records.** It's proved that (records.stet):
-
-- Entering a clutch or a hatch records it, and changes no other clutch's entries.
-- Correcting a clutch never loses a hatch or a failure, and leaves each on its day.
-- Correcting a laying date never changes where a laid egg hatched, nor where it was on a day up to today that's on its bar both before and after. On each day to come, it's where its later moves take it once they've shifted with the laying. Every other egg keeps its plan by age, unless the clutch no longer has that egg.
-- A hatch or failure at up to 150 days old is accepted exactly when it's no later than today and, if it's a hatch, at half the shortest incubation or more. One at an older age can't be entered.
-- Deleting a clutch or a pair drops only its own entries and plans, and the plans for the clutches that were projected from it.
-- Marking an egg as foster first or hand-rear changes nothing else. Entering or deleting a clutch, or deleting a pair, drops just the marks of the eggs that go. A new season has none.
-
-That a good clutch can be entered or deleted is only tested, and so is the reason that a refusal gives. The tests also compare corrections with a slow model that shifts one move at a time.
-
-**The diary has every move.** It's also proved to be in order, to have nothing that's untrue, and to have under today each laid egg that has fallen due and has no outcome (agenda.stet). That it has each laying and hatch is only tested.
-
-Everything else is only tested: the forms, the checks on names and dates, which cut a drag takes, stepping through a list, the rest of starting a new season, two tabs, undo, saving, and all that's drawn. After every event in a page test, the season has to be one that would open again. The calendar's tests measure its bars in Chromium, and compare them with dates that were worked out by hand.
-
-## Stet's parts
-
-The page uses the starter's look, icons, dialog, menus, tabs, toasts, tooltips, shortcuts, uploads' file button, extra/data_table and extra/undo. These were left:
-
-- **extra/data_table for the calendar,** whose bars run across days and aren't cells. The Hatching list does use it. The proposal's two lists are sentences, as the diary's are, with nothing to sort or page.
-- **widgets/dialog for the proposal,** since marks are changed in the list below while it's open.
-- **extra/zoomable** scales a whole picture, and the names and dates have to stay in place as the days scroll.
-- **extra/panes** and its divider measure in pixels, and a cut snaps to days. The side panel has one width.
-- **extra/sortable,** since nothing is put in order by hand.
-- **widgets/combobox,** since the lists of places and presets are short enough for a select.
+- The calendar doesn't use extra/data_table, since its bars run across days and aren't cells. Nor do the proposal and the diary, which are sentences with nothing to sort.
+- The proposal isn't a dialog, since marks are changed in the list below while it's open.
+- extra/zoomable scales a whole picture, but the names and dates have to stay in place as the days scroll.
+- extra/panes measures in pixels, but a cut snaps to days, and the side panel has one width.
+- Nothing is put in order by hand, so extra/sortable isn't needed, and every list is short enough for a select in place of a combobox.

@@ -1,5 +1,5 @@
 import test_tabs { css }
-import ../driver { drawn, lane, move_to, open_page, select }
+import ../driver { drawn, lane, move_to, open_page, select, skip_to }
 
 with test_tabs
 
@@ -15,16 +15,29 @@ test "the overview counts the eggs, and lists each overflow with its eggs" {
     == ["Juniper 2a", "Juniper 2b", "Willow 1a", "Willow 1b"]
 }
 
-test "both of the example's problems can be solved from their buttons" {
+// README.md gives these steps. The dates cross a new month, a new year and a leap day.
+test "both of the example's problems can be solved from their buttons, on any date" {
+  skip_to(each("2027-03-01", "2027-10-30", "2027-12-31", "2028-02-29"))
   tab = open_page()
-  for (egg, foster) in [("Willow 1a", "Sedge"), ("Sorrel 1b", "Bulrush")] {
+  expect tab.texts(css(".problems p")) == [
+    "Incubator A may hold 4 eggs, with room for 3.",
+    "Rearing pens may hold 4 chicks, with room for 3.",
+  ]
+
+  for (egg, suggested, foster, problems_left) in [
+    ("Willow 1a", "Sedge, Tule", "Sedge", 1),
+    ("Sorrel 1b", "Tule, Bulrush", "Bulrush", 0),
+  ] {
     expect not tab.is_visible(css(".all-clear"))
     tab.click(css(".problems button", text: egg))
+    expect tab.texts(css(".suggestions b")).join(", ") == suggested
     move_to(tab, foster)
     tab.click("Close")
+    expect tab.count(css(".problems li")) == problems_left
   }
 
-  expect tab.count(css(".problems li")) == 0
+  expect tab.texts(css(".all-clear"))
+    == ["Nothing overflows, and every foster pair in the plan will be ready."]
   expect tab.is_visible(css(".all-clear"))
 }
 
