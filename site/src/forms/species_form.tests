@@ -1,5 +1,5 @@
 import test_tabs { css }
-import ../driver { alert, lane, listed_spells, move_to, open_page, places, select }
+import ../driver { alert, lane, layings, listed_spells, move_to, open_page, places, select }
 
 with test_tabs
 
@@ -77,7 +77,7 @@ test "a season is planned from nothing" {
   tab.click("Save")
   select(tab, "Topa 1a", 10)
   move_to(tab, "Cabinet")
-  expect tab.texts(css(".egg-lane small")) == ["laid Mar 1", "expected Apr 10"]
+  expect layings(tab, "Topa") == ["laid Mar 1", "expected Apr 10"]
 }
 
 test "a new season's diary is empty, and its first foster pair is guessed from its species" {
